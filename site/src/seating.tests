@@ -1,0 +1,53 @@
+import random
+
+// The redstart is 72 mm wide, the parula 68 and the ovenbird 92.
+fn pair() -> Roost {
+  var roost = Roost()
+  expect roost.land(:ovenbird, 500) and roost.land(:redstart, 400)
+  roost
+}
+
+test "the gaps are what the birds leave clear" {
+  expect gaps(Roost()) == [Gap { from: 0, to: 1140 }]
+  expect gaps(pair())
+    == [Gap { from: 0, to: 364 }, Gap { from: 436, to: 454 }, Gap { from: 546, to: 1140 }]
+  expect gap_width_at(pair(), 440) == 18 and gap_width_at(pair(), 500) == 0
+}
+
+test "birds that have elbow room stay where they are" {
+  expect plan(pair(), [Seat { bird: :parula, spot: 900 }]).map(seat => seat.spot) == [400, 500, 900]
+}
+
+test "the neighbors on both sides give way to a newcomer" {
+  seats = plan(pair(), [Seat { bird: :parula, spot: 445 }])
+  expect seats.map(seat => (seat.bird, seat.spot))
+    == [(:redstart, 365), (:parula, 445), (:ovenbird, 535)]
+}
+
+test "a bird will try any gap, but prefers a wide one" {
+  var rng = random.new(1)
+  spots = List.filled_by(1000, _ => choose_spot(pair(), edit rng))
+  expect spots.all(spot => gap_width_at(pair(), spot) > 0)
+  expect 5 < spots.count(spot => 436 <= spot <= 454) < 50
+}
+
+test "wherever birds sit and wherever the rest aim, all get to land" (
+  sitting: List<Seat>,
+  seed: u8,
+) {
+  var roost = Roost(), rng = random.new(seed)
+  for seat in sitting { _ = roost.land(seat.bird, seat.spot) }
+
+  var arriving = List<Seat>()
+  for bird in Warbler.all {
+    if roost.place(bird) == :flying { arriving.push(Seat { bird, spot: rng.below(1141) }) }
+  }
+
+  for _ in 0..line_length {
+    if arriving.is_empty() { break }
+    make_room(edit roost, edit arriving)
+    arriving.retain(seat => not roost.land(seat.bird, seat.spot))
+  }
+
+  expect roost.perched_count() == 12
+}
