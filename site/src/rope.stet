@@ -1,0 +1,152 @@
+// The line itself: a row of knots that move up and down, each pulled by its two neighbors. Hauling
+// on it takes out the sag and makes waves run faster, as it does with a real one.
+import ./motion { Vector, ease, mix, tick }
+import ./roost { Spot, line_length }
+
+const segments = 38
+const spacing = F64(line_length) / F64(segments)
+const gravity = 1500.0
+const knot_grams = 10.0
+
+// The air slows every knot, and the fibers rub out sharp ripples much sooner than long swings.
+const air_drag = 1.1
+const fiber_drag = 9.0
+
+pub type Tension = Int where 0 <= it <= 100
+
+// One of the knots between the ends.
+pub type KnotIndex = Int where 0 < it < segments
+
+pub data Load { spot: Spot, grams: Int }
+
+data Knot { y: F64 = 0.0, speed: F64 = 0.0, acceleration: F64 = 0.0, grams: F64 = knot_grams }
+
+// A knot that's being held, and how far below its resting height it's wanted.
+pub data Grip { knot: KnotIndex, pull: F64 }
+
+pub type Rope {
+  pub tension: Tension,
+  // This follows the tension, from 0 to 1, as the slack is taken in.
+  pub readonly tautness: F64,
+  left: Vector,
+  right: Vector,
+  knots: List<Knot>,
+}
+
+// The rope starts out hanging still under its loads.
+pub fn Rope.new(left: Vector, right: Vector, tension: Tension, loads: [Load]) -> Rope {
+  knots = List.filled(segments + 1, Knot {})
+  var rope = Rope { tension, tautness: F64(tension) / 100.0, left, right, knots }
+  rope.carry(loads)
+  for i in 0..=segments { rope.knots[i].y = rope.resting_height(i) }
+  rope
+}
+
+pub fn nearest_knot(spot: Spot) -> KnotIndex {
+  (F64(spot) / spacing).round().to_int_clamped(1, segments - 1)
+}
+
+// Which segment a spot is in, and how far along it.
+fn locate(spot: Spot) -> (Int, F64) {
+  segment = (F64(spot) / spacing).to_int_clamped(0, segments - 1)
+  (segment, F64(spot) / spacing - F64(segment))
+}
+
+pub fn Rope.point_at(self, spot: Spot) -> Vector {
+  (i, share) = locate(spot)
+  @knot_point(i).toward(@knot_point(i + 1), share)
+}
+
+pub fn Rope.speed_at(self, spot: Spot) -> F64 {
+  (i, share) = locate(spot)
+  mix(@knots[i].speed, @knots[i + 1].speed, share)
+}
+
+pub fn Rope.acceleration_at(self, spot: Spot) -> F64 {
+  (i, share) = locate(spot)
+  mix(@knots[i].acceleration, @knots[i + 1].acceleration, share)
+}
+
+pub fn Rope.knot_point(self, i: Int) -> Vector {
+  Vector { x: mix(@left.x, @right.x, F64(i) / F64(segments)), y: @knots[i].y }
+}
+
+pub fn Rope.points(self) -> List<Vector> { List.filled_by(segments + 1, i => @knot_point(i)) }
+
+// The spot that's nearest to being straight above or below x.
+pub fn Rope.spot_at(self, x: F64) -> Spot {
+  ((x - @left.x) / (@right.x - @left.x) * F64(line_length)).round().to_int_clamped(0, line_length)
+}
+
+// The farthest that a knot can be pulled. There's less give near the ends and in a tight line.
+pub fn Rope.give(self, knot: KnotIndex) -> F64 {
+  share = F64(knot) / F64(segments)
+  mix(170.0, 80.0, @tautness) * (4.0 * share * (1.0 - share)).pow(0.75)
+}
+
+// Says who is sitting on it now.
+pub fn Rope.carry(edit self, loads: [Load]) {
+  for edit knot in @knots { knot.grams = knot_grams }
+  for load in loads {
+    (i, share) = locate(load.spot)
+    @knots[i].grams += F64(load.grams) * (1.0 - share)
+    @knots[i + 1].grams += F64(load.grams) * share
+  }
+}
+
+// Shoves the rope downward. The shove is spread over a few knots, as a pair of feet would spread
+// it.
+pub fn Rope.kick(edit self, spot: Spot, speed: F64) {
+  for i in 1..segments {
+    distance = (F64(i) * spacing - F64(spot)) / 60.0
+    @knots[i].speed += speed * (-distance * distance).exp()
+  }
+}
+
+pub fn Rope.step(edit self, left: Vector, right: Vector, grip: Grip?) {
+  @tautness = ease(@tautness, F64(@tension) / 100.0, 5.0)
+  @knots[0] = Knot { y: left.y, speed: (left.y - @left.y) / tick }
+  @knots[segments] = Knot { y: right.y, speed: (right.y - @right.y) / tick }
+  (@left, @right) = (left, right)
+
+  stiffness = @stiffness()
+  for i in 1..segments {
+    @knots[i].acceleration = free_acceleration(@knots[i - 1], @knots[i], @knots[i + 1], stiffness)
+  }
+
+  if grip is some(held) { @knots[held.knot].acceleration = @held_acceleration(held) }
+  for i in 1..segments {
+    @knots[i].speed += @knots[i].acceleration * tick
+    @knots[i].y += @knots[i].speed * tick
+  }
+}
+
+fn free_acceleration(before: Knot, knot: Knot, after: Knot, stiffness: F64) -> F64 {
+  bend = before.y - 2.0 * knot.y + after.y
+  rub = before.speed - 2.0 * knot.speed + after.speed
+  gravity + (stiffness * bend + fiber_drag * knot_grams * rub) / knot.grams - air_drag * knot.speed
+}
+
+// A hand is far stronger than the rope, so a held knot goes where it's wanted and doesn't
+// overshoot.
+fn Rope.held_acceleration(self, grip: Grip) -> F64 {
+  quickness = 16.0
+  knot = @knots[grip.knot]
+  quickness * (quickness * (@resting_height(grip.knot) + grip.pull - knot.y) - 2.0 * knot.speed)
+}
+
+fn Rope.stiffness(self) -> F64 {
+  wave_speed = mix(1700.0, 3800.0, @tautness)
+  knot_grams * (wave_speed / spacing).powi(2)
+}
+
+// Where a knot would hang if all were still. Each knot's weight pulls the rope into a V, and the
+// sag is the sum of those.
+pub fn Rope.resting_height(self, at: Int) -> F64 {
+  var moment = 0.0
+  for i in 1..segments {
+    moment += @knots[i].grams * F64(min(i, at) * (segments - max(i, at)))
+  }
+
+  mix(@left.y, @right.y, F64(at) / F64(segments)) + gravity * moment / F64(segments) / @stiffness()
+}
