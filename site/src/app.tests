@@ -1,5 +1,5 @@
 import test_tabs { css, open_blank_tab, wait }
-import ./helpers { numbers_in, open_calm, sag }
+import ./helpers { numbers_in, open_calm, part_of, sag }
 
 with test_tabs
 
@@ -22,4 +22,14 @@ test "the deck is still for someone who asks for less motion, until they choose 
   tab.click("Gale")
   wait(2s)
   expect numbers_in(tab, ".deck", "transform")[2].abs() > 1.0
+}
+
+test "a small change in the line bobs the birds' bodies, and their heads don't move" {
+  tab = open_calm()
+  expect tab.count(css("#scene .warbler")) == 12
+  (head, body) = (part_of(tab, "ovenbird", "head"), part_of(tab, "ovenbird", "body"))
+  tab.type("Tension", "22")
+  wait(3s)
+  expect part_of(tab, "ovenbird", "head") == head
+  expect part_of(tab, "ovenbird", "body").y < body.y - 0.3
 }

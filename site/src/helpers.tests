@@ -1,5 +1,6 @@
 // What the page tests use to read the drawing back.
 import test_tabs { BrowserTab, css, open_blank_tab, open_tab }
+import ./motion { Vector }
 
 // Opens the page in a flat calm, where nothing moves unless the test moves it.
 pub fn open_calm() -> BrowserTab {
@@ -16,3 +17,9 @@ pub fn numbers_in(tab: BrowserTab, selector: Str, attribute: Str) -> List<F64> {
 
 // The line's ends are 262 down the picture, and its middle is the 20th of its 39 points.
 pub fn sag(tab: BrowserTab) -> F64 { numbers_in(tab, "#scene .line", "d")[39] - 262.0 }
+
+// Where a part of a bird is drawn, such as its "head" or its "body".
+pub fn part_of(tab: BrowserTab, kind: Str, part: Str) -> Vector {
+  numbers = numbers_in(tab, "#scene .kind-{kind} .{part}", "transform")
+  Vector { x: numbers[0], y: numbers[1] }
+}

@@ -1,4 +1,5 @@
 // The picture.
+import ./figure { Figure }
 import ./rigging { Deck, Line }
 import ./seascape { Seascape }
 import ./voyage
@@ -12,6 +13,7 @@ pub view Stage() {
       <Seascape seconds={voyage.world.seconds}/>
       <Deck ship={voyage.world.ship} tautness={voyage.world.rope.tautness}/>
       <Line rope={voyage.world.rope}/>
+      for pose in voyage.poses { <Figure pose={pose}/> }
     </svg>
   </div>
 }

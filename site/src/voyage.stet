@@ -2,7 +2,8 @@
 import ./ship { Sea }
 import ./world { World }
 
-pub var world = World(first_sea())
+pub var world = World(first_sea(), Random.below(1_000_000))
+pub live poses = @world.poses()
 
 fn first_sea() -> Sea {
   if Window.matches_media("(prefers-reduced-motion: reduce)") { :calm } else { :swell }

@@ -1,7 +1,11 @@
 // Everything that moves, and the order that it moves in. It knows nothing about the page.
+import random { Rng }
+import ./flock { Flock, first_roost, loads }
 import ./motion { tick }
+import ./pose { Pose, perched_pose }
 import ./rope { Rope, Tension }
 import ./ship { Sea, Ship, left_eye, right_eye }
+import ./warblers { Warbler }
 
 const first_tension = 15
 
@@ -9,13 +13,28 @@ pub type World {
   pub readonly seconds: F64 = 0.0,
   pub readonly ship: Ship,
   pub readonly rope: Rope,
+  pub readonly flock: Flock,
+  rng: Rng,
   // Time that has passed, and is too short to make a tick.
   spare_seconds: F64 = 0.0,
 }
 
-pub fn World.new(sea: Sea) -> World {
-  World { ship: Ship(sea), rope: Rope(left_eye, right_eye, first_tension, []) }
+pub fn World.new(sea: Sea, seed: Int) -> World {
+  var rng = random.new(seed)
+  roost = first_roost(edit rng)
+  rope = Rope(left_eye, right_eye, first_tension, loads(roost))
+  flock = Flock(roost, rope, edit rng)
+  World { ship: Ship(sea), rope, flock, rng }
 }
+
+pub fn World.pose(self, warbler: Warbler) -> Pose {
+  match @flock.roost.place(warbler) {
+    :perched(spot) => perched_pose(@flock.bird(warbler), spot, @rope)
+    :flying => panic("nothing makes a bird fly yet")
+  }
+}
+
+pub fn World.poses(self) -> List<Pose> { Warbler.all.map(warbler => @pose(warbler)) }
 
 pub fn World.set_sea(edit self, sea: Sea) { @ship.sea = sea }
 
@@ -33,4 +52,5 @@ fn World.step(edit self) {
   @seconds += tick
   @ship.step()
   @rope.step(@ship.carry(left_eye), @ship.carry(right_eye), none)
+  @flock.step(@rope)
 }

@@ -1,0 +1,59 @@
+// Works out where each part of a bird is to be drawn.
+import ./flock { Bird }
+import ./motion { Vector }
+import ./roost { Spot }
+import ./rope { Rope }
+import ./warblers { Warbler }
+
+// The drawing is of a bird that's this wide, and is scaled for the others.
+const drawn_width = 76.0
+
+// These are measured on that drawing, which faces right.
+const body_over_feet = Vector { x: -1.0, y: -39.0 }
+const head_over_body = Vector { x: 11.0, y: -23.0 }
+
+// The angles are in degrees.
+pub data Pose {
+  key warbler: Warbler,
+  size: F64,
+  facing: F64,
+  body: Vector,
+  head: Vector,
+  feet: List<Vector> = [],
+  pitch: F64 = 0.0,
+  tail: F64 = 0.0,
+  wing_lift: F64 = 0.0,
+  is_drowsy: Bool = false,
+}
+
+// Turns a measurement on the drawing into one on this bird.
+pub fn Pose.scaled(self, offset: Vector) -> Vector {
+  Vector { x: offset.x * @facing, y: offset.y } * @size
+}
+
+// A point on the body, which tilts with it.
+pub fn Pose.on_body(self, offset: Vector) -> Vector { @body + @scaled(offset.rotated(@pitch)) }
+
+fn blank_pose(bird: Bird) -> Pose {
+  size = F64(bird.warbler.width) / drawn_width
+  Pose { warbler: bird.warbler, size, facing: bird.facing, body: Vector {}, head: Vector {} }
+}
+
+pub fn perched_pose(bird: Bird, spot: Spot, rope: Rope) -> Pose {
+  posture = bird.posture
+  unease = min(F64(posture.shaking()) / F64(bird.warbler.tolerance), 1.0)
+  blank = blank_pose(bird)
+
+  // The feet open and close as the spot changes, which makes a shuffle look like sidesteps.
+  stance = (6.0 + 3.0 * (F64(spot) / 2.5).sin()).round().to_int_clamped(3, 9)
+  Pose {
+    ..blank,
+    body: posture.bob() + blank.scaled(body_over_feet),
+    head: posture.anchor + blank.scaled(body_over_feet + head_over_body),
+    feet: [rope.point_at(spot - stance), rope.point_at(spot + stance)],
+    pitch: 0.25 * posture.tail,
+    tail: posture.tail,
+    wing_lift: 55.0 * unease * unease,
+    is_drowsy: unease < 0.2,
+  }
+}
