@@ -6,6 +6,7 @@ view Page() {
   <main class="dark sea-{voyage.world.ship.sea.name}">
     <header>
       <h1>"Warblers on a Ship’s Line"</h1>
+      <p>"Twelve tired migrants are resting. Drag the line and let go to pluck it."</p>
     </header>
     <Stage/>
     <Controls/>

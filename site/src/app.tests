@@ -33,3 +33,15 @@ test "a small change in the line bobs the birds' bodies, and their heads don't m
   expect part_of(tab, "ovenbird", "head") == head
   expect part_of(tab, "ovenbird", "body").y < body.y - 0.3
 }
+
+test "Lift holds the line up, and Lower puts it back" {
+  tab = open_calm()
+  before = sag(tab)
+  tab.click("Lift")
+  wait(3s)
+  expect sag(tab).is_near(before - 156.5, 2.0) and tab.count(css("#scene .boathook")) == 1
+  tab.click("Lower")
+  wait(6s)
+  expect sag(tab).is_near(before, 3.0) and tab.count(css("#scene .boathook")) == 0
+  expect tab.is_visible("Lift")
+}

@@ -11,3 +11,6 @@
 
 .tension { display: flex; align-items: center; gap: 0.6rem; color: var(--muted-foreground) }
 .tension input { width: 9rem }
+.group { display: flex; align-items: center; gap: 0.35rem }
+.caption { margin-right: 0.25rem; color: var(--muted-foreground) }
+.lift { min-width: 5.75rem }

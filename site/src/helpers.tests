@@ -23,3 +23,5 @@ pub fn part_of(tab: BrowserTab, kind: Str, part: Str) -> Vector {
   numbers = numbers_in(tab, "#scene .kind-{kind} .{part}", "transform")
   Vector { x: numbers[0], y: numbers[1] }
 }
+
+pub fn point_in_scene(tab: BrowserTab, x: F64, y: F64) { tab.point_at(css("#scene"), x, y) }

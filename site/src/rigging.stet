@@ -1,4 +1,5 @@
 // The drawings of the ship and the line.
+import ./hook { Hook }
 import ./motion { Vector }
 import ./rope { Rope }
 import ./ship { Ship, keel, left_eye, right_eye }
@@ -79,4 +80,22 @@ pub view Line(rope: Rope) {
 
   <path class="rope line" d={@path}/>
   <path class="twist" d={@path}/>
+}
+
+// It slides up from below the rail, and leans in from the middle of the deck.
+pub view Boathook(hook: Hook) {
+  live lean = (hook.tip.x - keel.x) / 40.0 - 8.0
+
+  if hook.presence > 0.01 {
+    <g
+      class="boathook"
+      opacity={min(hook.presence * 3.0, 1.0)}
+      transform="{translate(hook.tip)} {rotate(@lean)} translate(0 {(1.0 - hook.presence) * 320.0})"
+    >
+      <path class="wood pale" d="M 5 44 h 12 l 3 700 h -18 z"/>
+      <path class="shade" d="M 5 44 h 4 v 700 h -7 z"/>
+      <path class="brass" d="M 7 18 h 8 l 3 34 h -14 z"/>
+      <path class="claw" d="M 11 20 V 0 a 10 10 0 0 0 -20 -1 M 11 20 q -14 -4 -18 -10"/>
+    </g>
+  }
 }

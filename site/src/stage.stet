@@ -1,19 +1,82 @@
-// The picture.
+// The picture, and what the pointer does in it.
 import ./figure { Figure }
-import ./rigging { Deck, Line }
+import ./motion { Vector }
+import ./rigging { Boathook, Deck, Line }
 import ./seascape { Seascape }
 import ./voyage
 
 const width = 1400.0
 const height = 600.0
 
+// A press that moves less than this is a tap.
+const tap_distance = 6.0
+
+data Press { pointer: Int, from: Vector, is_drag: Bool = false }
+
+// There's one boathook, so only the first finger down counts.
+var press: Press? = none
+
+// The event gives pixels on the screen, and the picture may be drawn at any size.
+fn scene_point(event: PointerEvent) -> Vector {
+  Vector { x: event.x, y: event.y } * (width / event.width)
+}
+
+fn press_of(event: PointerEvent) -> Press? {
+  current = try @press
+  if current.pointer == event.id { current } else { none }
+}
+
+fn start_press(event: PointerEvent) {
+  if event.button != 0 or @press is not none { return }
+  @press = Press { pointer: event.id, from: scene_point(event) }
+}
+
+fn move_press(event: PointerEvent) {
+  current = press_of(event) else return
+  point = scene_point(event)
+  if not current.is_drag and (point - current.from).length() < tap_distance { return }
+  @press = Press { ..current, is_drag: true }
+  voyage.drag(point.x, point.y - current.from.y)
+}
+
+fn finish_press(event: PointerEvent) {
+  current = press_of(event) else return
+  @press = none
+  if current.is_drag { voyage.let_go() } else { voyage.pluck_at(current.from.x) }
+}
+
+// Nobody meant to pluck the line, so it's put back gently.
+fn abandon_press() {
+  current = @press.take() else return
+  if current.is_drag { voyage.lower() }
+}
+
+// A button that's let go in another window is never reported.
+task abandon_on_blur {
+  loop {
+    await Window.wait_for(["blur"])
+    abandon_press()
+  }
+}
+
 pub view Stage() {
   <div class="stage">
-    <svg id="scene" viewBox="0 0 {width} {height}" role="img" aria-label="The line">
+    <svg
+      id="scene"
+      class.pressed={@press is not none}
+      viewBox="0 0 {width} {height}"
+      role="img"
+      aria-label="A line between two masts, with {voyage.world.flock.roost.perched_count()} warblers on it"
+      on.pointerdown={start_press(event)}
+      on.pointermove={move_press(event)}
+      on.pointerup={finish_press(event)}
+      on.pointercancel={if press_of(event) is not none { abandon_press() }}
+    >
       <Seascape seconds={voyage.world.seconds}/>
       <Deck ship={voyage.world.ship} tautness={voyage.world.rope.tautness}/>
       <Line rope={voyage.world.rope}/>
       for pose in voyage.poses { <Figure pose={pose}/> }
+      <Boathook hook={voyage.world.hook}/>
     </svg>
   </div>
 }

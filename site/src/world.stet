@@ -1,8 +1,10 @@
 // Everything that moves, and the order that it moves in. It knows nothing about the page.
 import random { Rng }
 import ./flock { Flock, first_roost, loads }
+import ./hook { Hook, Pluck }
 import ./motion { tick }
 import ./pose { Pose, perched_pose }
+import ./roost { Spot }
 import ./rope { Rope, Tension }
 import ./ship { Sea, Ship, left_eye, right_eye }
 import ./warblers { Warbler }
@@ -14,6 +16,7 @@ pub type World {
   pub readonly ship: Ship,
   pub readonly rope: Rope,
   pub readonly flock: Flock,
+  pub readonly hook: Hook = Hook(),
   rng: Rng,
   // Time that has passed, and is too short to make a tick.
   spare_seconds: F64 = 0.0,
@@ -40,6 +43,18 @@ pub fn World.set_sea(edit self, sea: Sea) { @ship.sea = sea }
 
 pub fn World.set_tension(edit self, tension: Tension) { @rope.tension = tension }
 
+pub fn World.pluck(edit self, spot: Spot, pluck: Pluck) { @hook.pluck(@rope, spot, pluck) }
+
+pub fn World.lift(edit self, spot: Spot) { @hook.lift(@rope, spot) }
+
+pub fn World.lower(edit self) { @hook.lower() }
+
+pub fn World.drag(edit self, x: F64, distance: F64) {
+  @hook.drag(@rope, @rope.spot_at(x), distance)
+}
+
+pub fn World.let_go(edit self) { @hook.let_go() }
+
 pub fn World.advance(edit self, seconds: F64) {
   @spare_seconds += seconds
   while @spare_seconds >= tick {
@@ -51,6 +66,7 @@ pub fn World.advance(edit self, seconds: F64) {
 fn World.step(edit self) {
   @seconds += tick
   @ship.step()
-  @rope.step(@ship.carry(left_eye), @ship.carry(right_eye), none)
+  @hook.step(@rope)
+  @rope.step(@ship.carry(left_eye), @ship.carry(right_eye), @hook.grip())
   @flock.step(@rope)
 }

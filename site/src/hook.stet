@@ -1,0 +1,101 @@
+// The birdwatcher's boathook, which plucks and lifts the line.
+import ./motion { Vector, ease, walk }
+import ./roost { Spot }
+import ./rope { Grip, KnotIndex, Rope, nearest_knot }
+
+// When the hook moves by itself, it's this slow, so that only letting go shakes the birds.
+const gentle_speed = 130.0
+
+// A pluck's strength is how much of the line's give it takes up.
+pub table Pluck | manner: Str | strength: F64 {
+  soft          | "softly"    | 0.17
+  firm          | "firmly"    | 0.5
+  hard          | "hard"      | 1.0
+}
+
+// A drag's distance is measured from where the line was caught, and is negative going up.
+pub type Job =
+  | resting
+  | dragging(caught_at: F64, distance: F64)
+  | plucking(Pluck)
+  | lifting
+  | lowering
+
+pub type Hook {
+  pub readonly job: Job = :resting,
+  knot: KnotIndex = 1,
+  pull: F64 = 0.0,
+  // These are for the drawing. Presence runs from 0, out of sight, to 1, on the line.
+  pub readonly tip: Vector = Vector {},
+  pub readonly presence: F64 = 0.0,
+}
+
+pub fn Hook.new() -> Hook { Hook {} }
+
+pub fn Hook.grip(self) -> Grip? {
+  if @job == :resting { none } else { Grip { knot: @knot, pull: @pull } }
+}
+
+pub fn Hook.pluck(edit self, rope: Rope, spot: Spot, pluck: Pluck) {
+  @catch_line(rope, spot)
+  @job = :plucking(pluck)
+}
+
+pub fn Hook.lift(edit self, rope: Rope, spot: Spot) {
+  @catch_line(rope, spot)
+  @job = :lifting
+}
+
+// The first call of a drag catches the line, and later ones slide along it.
+pub fn Hook.drag(edit self, rope: Rope, spot: Spot, distance: F64) {
+  if @job is :dragging(caught_at, _) {
+    @knot = nearest_knot(spot)
+    @job = :dragging(caught_at, distance)
+  } else {
+    @catch_line(rope, spot)
+    @job = :dragging(@pull, distance)
+  }
+}
+
+// Puts the line back where it hangs, and then lets go.
+pub fn Hook.lower(edit self) {
+  if @job != :resting { @job = :lowering }
+}
+
+pub fn Hook.let_go(edit self) { @job = :resting }
+
+// The line is caught wherever it happens to be, so that catching it doesn't jerk it.
+fn Hook.catch_line(edit self, rope: Rope, spot: Spot) {
+  @knot = nearest_knot(spot)
+  @pull = rope.knot_point(@knot).y - rope.resting_height(@knot)
+  if @presence < 0.1 { @tip = rope.knot_point(@knot) }
+}
+
+pub fn Hook.step(edit self, rope: Rope) {
+  give = rope.give(@knot)
+  match @job {
+    :resting => {}
+    :dragging(caught_at, distance) => @pull = (caught_at + distance).clamp(-give, give)
+    :lifting => @pull = walk(@pull, -give, gentle_speed)
+    :plucking(pluck) => @let_go_at(give * pluck.strength, rope)
+    :lowering => @let_go_at(0.0, rope)
+  }
+
+  @follow(rope.knot_point(@knot))
+}
+
+// The line lags a little behind the pull, so this waits until it has caught up.
+fn Hook.let_go_at(edit self, goal: F64, rope: Rope) {
+  @pull = walk(@pull, goal, gentle_speed)
+  lag = rope.resting_height(@knot) + goal - rope.knot_point(@knot).y
+  if @pull == goal and lag.abs() < 4.0 { @let_go() }
+}
+
+fn Hook.follow(edit self, held: Vector) {
+  if @job == :resting {
+    @presence = ease(@presence, 0.0, 4.0)
+  } else {
+    @presence = ease(@presence, 1.0, 22.0)
+    @tip = Vector { x: ease(@tip.x, held.x, 40.0), y: held.y }
+  }
+}

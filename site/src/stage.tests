@@ -1,0 +1,77 @@
+import test_tabs { BrowserTab, css, wait }
+import ./helpers { open_calm, point_in_scene, sag }
+
+with test_tabs
+
+// Presses in the middle of the picture, and moves down slowly enough to disturb nobody.
+fn pull_down(tab: BrowserTab, distance: Int) {
+  point_in_scene(tab, 700.0, 380.0)
+  tab.pointer_down()
+  for step in 1..=distance / 10 {
+    point_in_scene(tab, 700.0, 380.0 + F64(10 * step))
+    wait(100ms)
+  }
+
+  wait(1s)
+}
+
+// The least sag in the next three seconds.
+fn highest_swing(tab: BrowserTab) -> F64 {
+  var highest = sag(tab)
+  for _ in 0..30 {
+    wait(100ms)
+    highest = min(highest, sag(tab))
+  }
+
+  highest
+}
+
+test "the line follows a drag, and springs back past its rest when it's let go" {
+  tab = open_calm()
+  rest = sag(tab)
+  pull_down(tab, 80)
+  expect sag(tab).is_near(rest + 80.0, 2.0)
+  tab.pointer_up()
+  expect highest_swing(tab) < rest - 35.0
+}
+
+test "a tap plucks the line softly" {
+  tab = open_calm()
+  rest = sag(tab)
+  point_in_scene(tab, 700.0, 420.0)
+  tab.pointer_down()
+  tab.pointer_up()
+  expect rest - 30.0 < highest_swing(tab) < rest - 10.0
+}
+
+test "a drag that's interrupted puts the line back without plucking it" {
+  tab = open_calm()
+  rest = sag(tab)
+  pull_down(tab, 80)
+  tab.hide()
+  tab.show()
+  point_in_scene(tab, 700.0, 500.0)
+  tab.pointer_up()
+  expect highest_swing(tab) > rest - 15.0
+  expect sag(tab).is_near(rest, 8.0)
+}
+
+test "a second finger doesn't take the line from the first, and a canceled touch lets it down" {
+  tab = open_calm()
+  rest = sag(tab)
+  tab.finger_down(css("#scene"), 600.0, 400.0)
+  tab.finger_move(css("#scene"), 600.0, 420.0)
+  wait(2s)
+  held = sag(tab)
+  expect held > rest + 8.0
+
+  tab.finger_down(css("#scene"), 500.0, 200.0, finger: 2)
+  tab.finger_move(css("#scene"), 500.0, 100.0, finger: 2)
+  tab.finger_up(finger: 2)
+  wait(1s)
+  expect sag(tab).is_near(held, 2.0)
+
+  tab.cancel_touch()
+  wait(4s)
+  expect sag(tab).is_near(rest, 3.0)
+}
