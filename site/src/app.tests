@@ -45,3 +45,15 @@ test "Lift holds the line up, and Lower puts it back" {
   expect sag(tab).is_near(before, 3.0) and tab.count(css("#scene .boathook")) == 0
   expect tab.is_visible("Lift")
 }
+
+test "a hard pluck sends birds up, and they all come back" {
+  tab = open_calm()
+  tab.click("Pluck hard")
+  wait(3s)
+  flying = tab.count(css("#scene .flying"))
+  expect 3 <= flying < 12
+  expect tab.name_of(css("#scene"))
+    == "A line between two masts, with {12 - flying} of 12 warblers on it"
+  wait(15s)
+  expect tab.count(css("#scene .flying")) == 0
+}

@@ -19,6 +19,7 @@
 .bars { fill: none; stroke: var(--bars, none); stroke-width: 2.4 }
 .patch { fill: var(--patch, none) }
 .flash { fill: var(--flash, none) }
+.far-side .wing { fill: color-mix(in oklab, var(--wing), #000 25%) }
 .nape { stroke: var(--nape, var(--back)) }
 .gorget { stroke: var(--throat) }
 .face { fill: var(--face) }

@@ -7,16 +7,23 @@ import ./svg { pair, path_through, rotate, translate }
 const leg_bone = 15.0
 
 pub view Figure(pose: Pose) {
-  <g class="warbler kind-{pose.warbler.name}">
+  <g class="warbler kind-{pose.warbler.name}" class.flying={pose.wingbeat is not none}>
     for i, foot in pose.feet key i { <path class="leg" d={leg(pose, foot)}/> }
     <g class="body" transform="{placed(pose, pose.body)} {rotate(pose.pitch)}">
+      if pose.wingbeat is some(beat) {
+        <g class="far-side"><SpreadWing beat={beat} sweep={-14.0}/></g>
+      }
       <Tail angle={pose.tail}/>
       <Body/>
     </g>
     <path class="neck nape" stroke-width={21.0 * pose.size} d={neck(pose, -3.5)}/>
     <path class="neck gorget" stroke-width={17.0 * pose.size} d={neck(pose, 3.5)}/>
     <g transform="{placed(pose, pose.body)} {rotate(pose.pitch)}">
-      <FoldedWing lift={pose.wing_lift}/>
+      if pose.wingbeat is some(beat) {
+        <SpreadWing beat={beat} sweep={8.0}/>
+      } else {
+        <FoldedWing lift={pose.wing_lift}/>
+      }
     </g>
     <g class="head" transform={placed(pose, pose.head)}><Head is_drowsy={pose.is_drowsy}/></g>
   </g>
@@ -73,6 +80,22 @@ view FoldedWing(lift: F64) {
     <path class="quills" d="M -3 18 Q -12 28 -25 34 M -9 16 Q -15 25 -23 30"/>
     <path class="bars" d="M -12 4 q 6 5 15 3 M -15 10 q 6 5 15 4"/>
     <path class="patch" d="M -14 11 q 6 5 15 4 l -4 6 q -8 1 -14 -3 z"/>
+  </g>
+}
+
+// The wing is hinged along the bird's back, and is foreshortened as it beats past level.
+view SpreadWing(beat: F64, sweep: F64) {
+  <g transform="translate(-4 -5) rotate(-48) scale(1 {beat.to_fixed(2)}) skewX({sweep})">
+    <path
+      class="wing"
+      d="M 12 2 C 20 -16 14 -40 -8 -62 q -5 3 -4 10 q -6 2 -4 10 q -6 3 -3 10 q -6 4 -2 11 q -4 6 0 11 q -1 8 6 12 z"
+    />
+    <path
+      class="quills"
+      d="M 6 -26 L -9 -50 M 3 -21 L -13 -40 M 0 -16 L -16 -30 M -2 -11 L -17 -20"
+    />
+    <path class="bars" d="M 11 -24 Q -1 -18 -9 -5 M 11 -15 Q 3 -11 -2 -2"/>
+    <path class="patch" d="M 9 -29 Q -3 -23 -13 -9 l 6 4 Q 1 -16 11 -20 z"/>
   </g>
 }
 

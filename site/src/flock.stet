@@ -1,20 +1,43 @@
 // The birds in motion. Whether each is perched or flying is the roost's to say, and only the
 // roost's.
 import random { Rng }
+import ./flight { Flight }
+import ./motion { walk }
 import ./posture { Posture }
-import ./roost { Roost, line_length }
+import ./roost { Roost, Spot, line_length }
 import ./rope { Load, Rope }
-import ./seating
+import ./seating { Seat }
 import ./warblers { Warbler }
 
+// How hard a bird shoves the line as it leaves and as it lands, for each gram that it weighs.
+const takeoff_kick = 50.0
+const landing_kick = 11.0
+
+// A bird won't drop onto a line that's moving faster than this.
+const landing_speed = 220.0
+
+// A step is a millimeter, so this makes a shuffle of 80 mm a second.
+const ticks_per_step = 3
+
+// The posture counts while the bird is perched, and the flight while it's flying.
 pub data Bird {
   key warbler: Warbler,
   // This is 1 for a bird that faces right, and -1 for one that faces left.
   facing: F64,
   posture: Posture,
+  flight: Flight,
 }
 
-pub type Flock { pub readonly roost: Roost, pub readonly birds: List<Bird> }
+pub type News = let_go(warbler: Warbler, shaking: Int) | landed(warbler: Warbler, gap: Int)
+
+pub type Flock {
+  pub readonly roost: Roost,
+  pub readonly birds: List<Bird>,
+  // The flying birds that have chosen where to land.
+  arriving: List<Seat> = [],
+  ticks: Int = 0,
+  rng: Rng,
+}
 
 // Seats the birds evenly, in an order that's different each time.
 pub fn first_roost(edit rng: Rng) -> Roost {
@@ -32,23 +55,79 @@ pub fn loads(roost: Roost) -> List<Load> {
   seating.seats_taken(roost).map(seat => Load { spot: seat.spot, grams: seat.bird.grams })
 }
 
-pub fn Flock.new(roost: Roost, rope: Rope, edit rng: Rng) -> Flock {
+pub fn Flock.new(roost: Roost, rope: Rope, take rng: Rng) -> Flock {
   var birds = List<Bird>()
   for warbler in Warbler.all {
-    spot = if roost.place(warbler) is :perched(at) { at } else { 0 }
+    feet = rope.point_at(if roost.place(warbler) is :perched(spot) { spot } else { 0 })
     facing = if rng.chance(0.5) { 1.0 } else { -1.0 }
-    birds.push(Bird { warbler, facing, posture: Posture(rope.point_at(spot)) })
+    birds.push(Bird {
+      warbler,
+      facing,
+      posture: Posture(feet),
+      flight: Flight(feet, facing, edit rng),
+    })
   }
 
-  Flock { roost, birds }
+  Flock { roost, birds, rng }
 }
 
 pub fn Flock.bird(self, warbler: Warbler) -> read Bird { @birds[Int(warbler)] }
 
-pub fn Flock.step(edit self, rope: Rope) {
-  for edit bird in @birds {
-    if @roost.place(bird.warbler) is :perched(spot) {
-      bird.posture.ride(rope.point_at(spot), rope.acceleration_at(spot), bird.warbler.reach)
+// Where a flying bird means to land, once it has chosen.
+pub fn Flock.aim(self, warbler: Warbler) -> Spot? {
+  @arriving.first_where(seat => seat.bird == warbler).map(seat => seat.spot)
+}
+
+pub fn Flock.step(edit self, edit rope: Rope, edit news: List<News>) {
+  for warbler in Warbler.all {
+    match @roost.place(warbler) {
+      :perched(spot) => @ride(warbler, spot, edit rope, edit news)
+      :flying => @fly(warbler, edit rope, edit news)
     }
+  }
+
+  for edit bird in @birds { bird.facing = walk(bird.facing, bird.flight.heading, 14.0) }
+  @ticks += 1
+  if @ticks % ticks_per_step == 0 {
+    seating.make_room(edit @roost, edit @arriving)
+    rope.carry(loads(@roost))
+  }
+}
+
+fn Flock.ride(edit self, warbler: Warbler, spot: Spot, edit rope: Rope, edit news: List<News>) {
+  edit bird = @birds[Int(warbler)]
+  bird.posture.ride(rope.point_at(spot), rope.acceleration_at(spot), warbler.reach)
+  if @roost.shake(warbler, bird.posture.shaking()) {
+    bird.flight = Flight(bird.posture.bob(), bird.flight.heading, edit @rng)
+    rope.kick(spot, takeoff_kick * F64(warbler.grams))
+    news.push(:let_go(warbler, bird.posture.shaking()))
+  }
+}
+
+fn Flock.fly(edit self, warbler: Warbler, edit rope: Rope, edit news: List<News>) {
+  if @aim(warbler) is some(spot) {
+    @come_in(warbler, spot, edit rope, edit news)
+    return
+  }
+
+  edit flight = @birds[Int(warbler)].flight
+  flight.circle()
+  if flight.is_done_circling() {
+    @arriving.push(Seat { bird: warbler, spot: seating.choose_spot(@roost, edit @rng) })
+  }
+}
+
+fn Flock.come_in(edit self, warbler: Warbler, spot: Spot, edit rope: Rope, edit news: List<News>) {
+  edit bird = @birds[Int(warbler)]
+  is_clear = @roost.has_room(warbler, spot) and rope.speed_at(spot).abs() < landing_speed
+  bird.flight.approach(rope.point_at(spot), is_clear)
+  if bird.flight.drop < 1.0 { return }
+
+  gap = seating.gap_width_at(@roost, spot)
+  if @roost.land(warbler, spot) {
+    bird.posture = Posture(rope.point_at(spot))
+    @arriving.retain(seat => seat.bird != warbler)
+    rope.kick(spot, landing_kick * F64(warbler.grams))
+    news.push(:landed(warbler, gap))
   }
 }

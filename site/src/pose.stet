@@ -12,6 +12,8 @@ const drawn_width = 76.0
 const body_over_feet = Vector { x: -1.0, y: -39.0 }
 const head_over_body = Vector { x: 11.0, y: -23.0 }
 
+pub type Layer = far | perched | near
+
 // The angles are in degrees.
 pub data Pose {
   key warbler: Warbler,
@@ -23,7 +25,10 @@ pub data Pose {
   pitch: F64 = 0.0,
   tail: F64 = 0.0,
   wing_lift: F64 = 0.0,
+  // A flying bird's wings are spread, and this runs from 1, straight up, to -1, straight down.
+  wingbeat: F64? = none,
   is_drowsy: Bool = false,
+  layer: Layer = :perched,
 }
 
 // Turns a measurement on the drawing into one on this bird.
@@ -56,4 +61,24 @@ pub fn perched_pose(bird: Bird, spot: Spot, rope: Rope) -> Pose {
     wing_lift: 55.0 * unease * unease,
     is_drowsy: unease < 0.2,
   }
+}
+
+// A bird flies flat when it's fast and stands up as it slows, so it lands in the pose it perches
+// in.
+pub fn flying_pose(bird: Bird) -> Pose {
+  flight = bird.flight
+  pace = min(flight.velocity.x.abs() / 380.0, 1.0)
+  var pose = blank_pose(bird)
+  pose.size *= 1.0 - 0.45 * flight.distance
+  pose.pitch = pace * (42.0 + flight.velocity.y / 22.0)
+  pose.tail = 14.0 * pace
+  pose.body = flight.feet() + pose.scaled(body_over_feet)
+  pose.head = pose.on_body(head_over_body)
+  pose.wingbeat = (flight.seconds * 46.0).cos()
+  pose.layer = if flight.distance > 0.3 { :far } else { :near }
+  if flight.drop > 0.0 {
+    pose.feet = [-5.0, 5.0].map(x => flight.feet() + Vector { x, y: 10.0 * (flight.drop - 1.0) })
+  }
+
+  pose
 }

@@ -98,13 +98,13 @@ pub fn Rope.carry(edit self, loads: [Load]) {
 // it.
 pub fn Rope.kick(edit self, spot: Spot, speed: F64) {
   for i in 1..segments {
-    distance = (F64(i) * spacing - F64(spot)) / 60.0
+    distance = (F64(i) * spacing - F64(spot)) / 32.0
     @knots[i].speed += speed * (-distance * distance).exp()
   }
 }
 
 pub fn Rope.step(edit self, left: Vector, right: Vector, grip: Grip?) {
-  @tautness = ease(@tautness, F64(@tension) / 100.0, 5.0)
+  @tautness = ease(@tautness, F64(@tension) / 100.0, 2.2)
   @knots[0] = Knot { y: left.y, speed: (left.y - @left.y) / tick }
   @knots[segments] = Knot { y: right.y, speed: (right.y - @right.y) / tick }
   (@left, @right) = (left, right)
@@ -136,7 +136,7 @@ fn Rope.held_acceleration(self, grip: Grip) -> F64 {
 }
 
 fn Rope.stiffness(self) -> F64 {
-  wave_speed = mix(1700.0, 3800.0, @tautness)
+  wave_speed = mix(1700.0, 3400.0, @tautness)
   knot_grams * (wave_speed / spacing).powi(2)
 }
 

@@ -14,7 +14,7 @@ test "an empty rope sags as the textbook says, and a tight one less" {
   expect sag(rope).is_near(84.3, 0.1)
   rope.tension = 100
   run(edit rope, 15)
-  expect sag(rope).is_near(16.9, 0.1)
+  expect sag(rope).is_near(21.1, 0.1)
 }
 
 test "a bird weighs the rope down, and then it hangs still" {

@@ -5,7 +5,7 @@ import ./motion { Vector, ease, tick }
 pub table Sea | label: Str | roll: F64 | heave: F64 | slam: F64 {
   calm        | "Calm"     | 0.0       | 0.0        | 0.0
   swell       | "Swell"    | 1.0       | 7.0        | 0.0
-  gale        | "Gale"     | 3.0       | 16.0       | 16.0
+  gale        | "Gale"     | 3.0       | 16.0       | 25.0
 }
 
 // These are where things are in the picture while the ship is level.
@@ -38,7 +38,7 @@ pub fn Ship.roll(self) -> F64 {
 
 // The high power leaves a sine's peaks and nothing else, which makes a thump every nine seconds.
 pub fn Ship.heave(self) -> F64 {
-  @most_heave * (@seconds * 1.4).sin() - @most_slam * (@seconds * 0.35).sin().powi(600)
+  @most_heave * (@seconds * 1.4).sin() - @most_slam * (@seconds * 0.35).sin().powi(220)
 }
 
 // Where a part of the ship has been carried to.

@@ -66,7 +66,7 @@ pub view Stage() {
       class.pressed={@press is not none}
       viewBox="0 0 {width} {height}"
       role="img"
-      aria-label="A line between two masts, with {voyage.world.flock.roost.perched_count()} warblers on it"
+      aria-label="A line between two masts, with {voyage.world.flock.roost.perched_count()} of 12 warblers on it"
       on.pointerdown={start_press(event)}
       on.pointermove={move_press(event)}
       on.pointerup={finish_press(event)}

@@ -18,7 +18,7 @@ task sail {
     now = await Window.next_frame()
 
     // A hidden tab gets no frames, so a long gap counts as a short one.
-    @world.advance(min(now - last_frame, 100.0) / 1000.0)
+    _ = @world.advance(min(now - last_frame, 100.0) / 1000.0)
     last_frame = now
   }
 }

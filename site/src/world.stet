@@ -1,9 +1,9 @@
 // Everything that moves, and the order that it moves in. It knows nothing about the page.
-import random { Rng }
-import ./flock { Flock, first_roost, loads }
+import random
+import ./flock { Flock, News, first_roost, loads }
 import ./hook { Hook, Pluck }
 import ./motion { tick }
-import ./pose { Pose, perched_pose }
+import ./pose { Pose, flying_pose, perched_pose }
 import ./roost { Spot }
 import ./rope { Rope, Tension }
 import ./ship { Sea, Ship, left_eye, right_eye }
@@ -17,7 +17,6 @@ pub type World {
   pub readonly rope: Rope,
   pub readonly flock: Flock,
   pub readonly hook: Hook = Hook(),
-  rng: Rng,
   // Time that has passed, and is too short to make a tick.
   spare_seconds: F64 = 0.0,
 }
@@ -26,18 +25,21 @@ pub fn World.new(sea: Sea, seed: Int) -> World {
   var rng = random.new(seed)
   roost = first_roost(edit rng)
   rope = Rope(left_eye, right_eye, first_tension, loads(roost))
-  flock = Flock(roost, rope, edit rng)
-  World { ship: Ship(sea), rope, flock, rng }
+  flock = Flock(roost, rope, rng)
+  World { ship: Ship(sea), rope, flock }
 }
 
 pub fn World.pose(self, warbler: Warbler) -> Pose {
   match @flock.roost.place(warbler) {
     :perched(spot) => perched_pose(@flock.bird(warbler), spot, @rope)
-    :flying => panic("nothing makes a bird fly yet")
+    :flying => flying_pose(@flock.bird(warbler))
   }
 }
 
-pub fn World.poses(self) -> List<Pose> { Warbler.all.map(warbler => @pose(warbler)) }
+// They come in the order to draw them, from back to front.
+pub fn World.poses(self) -> List<Pose> {
+  Warbler.all.map(warbler => @pose(warbler)).sorted_by(pose => Int(pose.layer))
+}
 
 pub fn World.set_sea(edit self, sea: Sea) { @ship.sea = sea }
 
@@ -55,18 +57,22 @@ pub fn World.drag(edit self, x: F64, distance: F64) {
 
 pub fn World.let_go(edit self) { @hook.let_go() }
 
-pub fn World.advance(edit self, seconds: F64) {
+// Lets time pass, and returns who let go and who landed meanwhile.
+pub fn World.advance(edit self, seconds: F64) -> List<News> {
+  var news = List<News>()
   @spare_seconds += seconds
   while @spare_seconds >= tick {
     @spare_seconds -= tick
-    @step()
+    @step(edit news)
   }
+
+  news
 }
 
-fn World.step(edit self) {
+fn World.step(edit self, edit news: List<News>) {
   @seconds += tick
   @ship.step()
   @hook.step(@rope)
   @rope.step(@ship.carry(left_eye), @ship.carry(right_eye), @hook.grip())
-  @flock.step(@rope)
+  @flock.step(edit @rope, edit news)
 }

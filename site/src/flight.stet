@@ -1,0 +1,74 @@
+// A bird in the air. It circles the ship, comes to hover over the spot that it wants, and drops
+// onto it when it's told that the way is clear.
+import random { Rng }
+import ./motion { Vector, ease, smooth, tick, walk }
+
+const top_speed = 640.0
+const hover_height = 92.0
+const drop_seconds = 0.35
+
+// A circle round the ship, seen nearly edge on.
+data Orbit { center: Vector, radius: F64, angle: F64 }
+
+pub type Flight {
+  // This is where its feet would be if it weren't dropping.
+  position: Vector,
+  pub readonly velocity: Vector,
+  // This is 1 when it's heading right, and -1 when it's heading left.
+  pub readonly heading: F64,
+  pub readonly seconds: F64 = 0.0,
+  // This runs from 0, over the line, to 1, at the far side of its circle.
+  pub readonly distance: F64 = 0.0,
+  // This runs from 0, hovering, to 1, with its feet on the perch.
+  pub readonly drop: F64 = 0.0,
+  perch: Vector = Vector {},
+  orbit: Orbit,
+  seconds_to_circle: F64,
+}
+
+// The bird leaps the way that it's facing, and joins a circle that's going that way overhead.
+pub fn Flight.new(position: Vector, heading: F64, edit rng: Rng) -> Flight {
+  center = Vector { x: 620.0 + 160.0 * rng.float(), y: 135.0 + 70.0 * rng.float() }
+  radius = 380.0 + 160.0 * rng.float()
+  angle = -heading * ((position.x - center.x) / radius).clamp(-1.0, 1.0).acos()
+  Flight {
+    position,
+    velocity: Vector { x: 140.0 * heading, y: -430.0 },
+    heading,
+    orbit: Orbit { center, radius, angle },
+    seconds_to_circle: 3.0 + 4.0 * rng.float(),
+  }
+}
+
+pub fn Flight.feet(self) -> Vector { @position.toward(@perch, smooth(@drop)) }
+
+pub fn Flight.is_done_circling(self) -> Bool { @seconds >= @seconds_to_circle }
+
+pub fn Flight.circle(edit self) {
+  @orbit.angle += 1.25 * tick
+  (sin, cos) = (@orbit.angle.sin(), @orbit.angle.cos())
+
+  // Warblers fly in bounds, so the circle has a dip in it every second or so.
+  bound = 26.0 * (@seconds * 6.0).sin()
+  @steer(@orbit.center + Vector { x: @orbit.radius * cos, y: 48.0 * sin + bound })
+  @distance = ease(@distance, (1.0 - sin) / 2.0, 2.0)
+}
+
+// Makes for a perch. A bird that has begun to drop goes back up if the way stops being clear.
+pub fn Flight.approach(edit self, perch: Vector, is_clear: Bool) {
+  hover = perch - Vector { y: hover_height }
+  @perch = perch
+  @steer(hover)
+  @distance = walk(@distance, 0.0, 1.2)
+
+  is_overhead = (hover.x - @position.x).abs() < 16.0 and @distance == 0.0
+  @drop = walk(@drop, if is_clear and is_overhead { 1.0 } else { 0.0 }, 1.0 / drop_seconds)
+}
+
+fn Flight.steer(edit self, goal: Vector) {
+  wanted = ((goal - @position) * 3.2).limited_to(top_speed)
+  @velocity = @velocity.toward(wanted, 9.0 * tick)
+  @position = @position + @velocity * tick
+  @seconds += tick
+  if @velocity.x.abs() > 110.0 { @heading = @velocity.x.sign() }
+}

@@ -1,0 +1,72 @@
+import ./ship { left_eye, right_eye }
+
+data Scene { flock: Flock, rope: Rope, news: List<News> = [] }
+
+// The whole flock on a still line, packed from the left in this order with 10 mm between them.
+fn packed() -> Scene {
+  order: List<Warbler> = [
+    :blackpoll, :hooded, :blue, :yellow, :magnolia, :ovenbird,
+    :redstart, :prothonotary, :blackburnian, :parula, :black_and_white, :yellowthroat,
+  ]
+  var roost = Roost(), edge = 40
+  for bird in order {
+    expect roost.land(bird, edge + bird.width / 2)
+    edge += bird.width + 10
+  }
+
+  rope = Rope(left_eye, right_eye, 15, loads(roost))
+  Scene { flock: Flock(roost, rope, random.new(1)), rope }
+}
+
+fn Scene.run(edit self, ticks: Int) {
+  for _ in 0..ticks {
+    @rope.step(left_eye, right_eye, none)
+    @flock.step(edit @rope, edit @news)
+  }
+}
+
+// Jolts one bird without touching the line, so that all that follows comes from its takeoff.
+fn Scene.jolt(edit self, warbler: Warbler) {
+  edit posture = @flock.birds[Int(warbler)].posture
+  posture.ride(copy posture.feet, 2_000_000.0, warbler.reach)
+}
+
+fn Scene.leavers(self) -> List<Warbler> {
+  @news.filter_map(item => if item is :let_go(warbler, _) { some(warbler) } else { none })
+}
+
+test "on a still line, nobody stirs" {
+  var scene = packed()
+  scene.run(2 * 240)
+  expect scene.news == [] and scene.flock.roost == packed().flock.roost
+}
+
+test "a heavy bird's takeoff unseats its jumpy neighbor" {
+  var scene = packed()
+  scene.jolt(:ovenbird)
+  scene.run(2 * 240)
+  expect scene.leavers() == [:ovenbird, :redstart]
+}
+
+test "a light bird's takeoff shakes its neighbors, but they stay" {
+  var scene = packed()
+  scene.jolt(:parula)
+  scene.run(120)
+  expect scene.flock.bird(:blackburnian).posture.shaking() > 5
+  scene.run(360)
+  expect scene.leavers() == [:parula]
+}
+
+test "a bird that wants a spot between two others hovers until they've shuffled apart" {
+  var scene = packed()
+  scene.jolt(:parula)
+  scene.run(240)
+
+  // The blue warbler ends at 302 and the yellow one starts at 312.
+  scene.flock.arriving.push(Seat { bird: :parula, spot: 307 })
+  scene.run(8 * 240)
+  expect scene.news.last() is some(:landed(:parula, gap)) and gap >= 68
+  order = seating.seats_taken(scene.flock.roost).map(seat => seat.bird)
+  expect order[2..5] == [:blue, :parula, :yellow]
+  expect scene.flock.roost.place(:yellow) != packed().flock.roost.place(:yellow)
+}

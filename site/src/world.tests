@@ -1,0 +1,99 @@
+type Move =
+  | pluck(Spot, Pluck)
+  | lift(Spot)
+  | lower
+  | drag(i16, i16)
+  | let_go
+  | tension(Tension)
+  | sea(Sea)
+
+fn World.make(edit self, move: Move) {
+  match move {
+    :pluck(spot, pluck) => @pluck(spot, pluck)
+    :lift(spot) => @lift(spot)
+    :lower => @lower()
+    :drag(x, distance) => @drag(F64(x), F64(distance))
+    :let_go => @let_go()
+    :tension(tension) => @set_tension(tension)
+    :sea(sea) => @set_sea(sea)
+  }
+}
+
+fn takeoffs(news: [News]) -> Int { news.count(item => item is :let_go(_, _)) }
+
+// Who goes depends on who is sitting next to whom, so this adds up three different seatings.
+fn takeoffs_after(move: Move) -> Int {
+  [0, 1, 2].sum(seed => {
+    var world = World(:calm, seed)
+    world.make(move)
+    takeoffs(world.advance(4.0))
+  })
+}
+
+test "the swell alone unseats nobody" {
+  var world = World(:swell, 1)
+  expect world.advance(30.0) == []
+}
+
+test "a soft pluck or a lift unseats nobody, and a hard pluck more than a firm one" {
+  expect takeoffs_after(:pluck(570, :soft)) == 0 and takeoffs_after(:lift(570)) == 0
+  expect 0 < takeoffs_after(:pluck(570, :firm)) < takeoffs_after(:pluck(570, :hard)) < 3 * 12
+}
+
+test "the frame rate makes no difference" {
+  var smooth = World(:gale, 3), jerky = World(:gale, 3)
+  smooth.pluck(400, :hard)
+  jerky.pluck(400, :hard)
+  for _ in 0..3 * 128 { _ = smooth.advance(1.0 / 128.0) }
+  _ = smooth.advance(0.001)
+  _ = jerky.advance(3.001)
+  expect smooth.poses() == jerky.poses()
+}
+
+// Checks each piece of news against the brief, and that everything drawn is somewhere sensible.
+fn World.watch(edit self, seconds: F64) {
+  for item in @advance(seconds) {
+    match item {
+      :let_go(warbler, shaking) => expect shaking > warbler.tolerance
+      :landed(warbler, gap) => expect gap >= warbler.width
+    }
+  }
+
+  expect @poses().all(pose => 0.0 < pose.body.x < 1400.0 and -300.0 < pose.body.y < 900.0)
+}
+
+test "after any mischief, every bird comes back to a line that's left in peace" (
+  moves: [Move; 6],
+  seed: u8,
+) {
+  set_time_limit(120s)
+  var world = World(:swell, seed)
+  for move in moves {
+    world.make(move)
+    world.watch(0.6)
+  }
+
+  world.lower()
+  world.set_sea(:calm)
+  world.watch(6.0)
+  for _ in 0..40 {
+    if world.flock.roost.perched_count() == 12 { return }
+    world.watch(1.0)
+  }
+
+  expect world.flock.roost.perched_count() == 12
+}
+
+test "no bird jumps from one place to another as it leaves, circles or lands" {
+  var world = World(:swell, 4), landings = 0
+  world.pluck(570, :hard)
+  for _ in 0..16 * 60 {
+    before = Warbler.all.map(warbler => world.pose(warbler).body)
+    landings += world.advance(1.0 / 60.0).count(item => item is :landed(_, _))
+    expect Warbler.all.all(
+      warbler => (world.pose(warbler).body - before[Int(warbler)]).length() < 25.0
+    )
+  }
+
+  expect landings >= 5
+}
