@@ -38,6 +38,7 @@ pub type Flock {
   ticks: Int = 0,
   rng: Rng,
 }
+  claim @birds.size == Warbler.all.size
 
 // Seats the birds evenly, in an order that's different each time.
 pub fn first_roost(edit rng: Rng) -> Roost {
@@ -78,7 +79,18 @@ pub fn Flock.aim(self, warbler: Warbler) -> Spot? {
   @arriving.first_where(seat => seat.bird == warbler).map(seat => seat.spot)
 }
 
+// Whoever was perched before and is flying after was being shaken by more than its tolerance.
+pub spec fn only_the_shaken_left(before: Flock, after: Flock) -> Bool {
+  every warbler: Warbler {
+    if before.roost.place(warbler) != :flying and after.roost.place(warbler) == :flying {
+      after.birds[Int(warbler)].posture.shaking() > warbler.tolerance
+    }
+  }
+}
+
 pub fn Flock.step(edit self, edit rope: Rope, edit news: List<News>) {
+  claim only_the_shaken_left(old self, self)
+
   for warbler in Warbler.all {
     match @roost.place(warbler) {
       :perched(spot) => @ride(warbler, spot, edit rope, edit news)

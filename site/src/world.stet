@@ -1,6 +1,6 @@
 // Everything that moves, and the order that it moves in. It knows nothing about the page.
 import random
-import ./flock { Flock, News, first_roost, loads }
+import ./flock { Flock, News, first_roost, loads, only_the_shaken_left }
 import ./hook { Hook, Pluck }
 import ./motion { tick }
 import ./pose { Pose, flying_pose, perched_pose }
@@ -70,6 +70,8 @@ pub fn World.advance(edit self, seconds: F64) -> List<News> {
 }
 
 fn World.step(edit self, edit news: List<News>) {
+  claim only_the_shaken_left(old @flock, @flock)
+
   @seconds += tick
   @ship.step()
   @hook.step(@rope)

@@ -77,7 +77,7 @@ test "after any mischief, every bird comes back to a line that's left in peace" 
   world.set_sea(:calm)
   world.watch(6.0)
   for _ in 0..40 {
-    if world.flock.roost.perched_count() == 12 { return }
+    if world.flock.roost.perched_count() == 12 { break }
     world.watch(1.0)
   }
 
