@@ -4,6 +4,9 @@
 
 :root { --font-heading: "Iowan Old Style", "Palatino Linotype", Palatino, Georgia, "Liberation Serif", serif }
 
+/* The page is always dark, in the navy of the sea at night. */
+:root, main.dark { --background: #0d1b2a; --card: #132538; --border: #27405a }
+
 main { position: relative; max-width: 110rem; margin-inline: auto; padding: 0 }
 
 /* The weather colors the sky and the water. */
@@ -21,3 +24,15 @@ main > header {
 }
 
 h1 { font-size: clamp(1.5rem, 2.7vw, 2.75rem); font-weight: 500; letter-spacing: -0.01em }
+main > header p { margin: 0.1rem 0 0; font-size: 1rem }
+
+.panels {
+  display: grid;
+  grid-template-columns: 1.25fr 1fr 1fr;
+  gap: 1.5rem 2.25rem;
+  align-items: start;
+  padding: 1rem 1.75rem;
+}
+
+.panels > section { min-width: 0; margin: 0 }
+.panels h2 { margin: 0; font-size: 1.3rem; font-weight: 500 }

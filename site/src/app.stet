@@ -1,3 +1,4 @@
+import ./binoculars { Binoculars }
 import ./controls { Controls }
 import ./stage { Stage }
 import ./voyage
@@ -10,5 +11,8 @@ view Page() {
     </header>
     <Stage/>
     <Controls/>
+    <div class="panels">
+      <Binoculars/>
+    </div>
   </main>
 }

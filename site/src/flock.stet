@@ -30,6 +30,14 @@ pub data Bird {
 
 pub type News = let_go(warbler: Warbler, shaking: Int) | landed(warbler: Warbler, gap: Int)
 
+pub table Activity | label: Str {
+  steady           | "Head held still"
+  out_of_reach     | "Out of reach"
+  circling         | "Circling"
+  waiting          | "Waiting for a gap"
+  landing          | "Coming in to land"
+}
+
 pub type Flock {
   pub readonly roost: Roost,
   pub readonly birds: List<Bird>,
@@ -75,8 +83,22 @@ pub fn Flock.new(roost: Roost, rope: Rope, take rng: Rng) -> Flock {
 pub fn Flock.bird(self, warbler: Warbler) -> read Bird { @birds[Int(warbler)] }
 
 // Where a flying bird means to land, once it has chosen.
-pub fn Flock.aim(self, warbler: Warbler) -> Spot? {
+fn Flock.aim(self, warbler: Warbler) -> Spot? {
   @arriving.first_where(seat => seat.bird == warbler).map(seat => seat.spot)
+}
+
+pub fn Flock.activity(self, warbler: Warbler) -> Activity {
+  if @roost.place(warbler) != :flying {
+    return if @bird(warbler).posture.is_steady() { :steady } else { :out_of_reach }
+  }
+
+  spot = @aim(warbler) else return :circling
+  if @roost.has_room(warbler, spot) { :landing } else { :waiting }
+}
+
+// This is none for a flying bird, which nothing shakes.
+pub fn Flock.shaking(self, warbler: Warbler) -> Int? {
+  if @roost.place(warbler) == :flying { none } else { @bird(warbler).posture.shaking() }
 }
 
 // Whoever was perched before and is flying after was being shaken by more than its tolerance.

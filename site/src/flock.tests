@@ -61,9 +61,11 @@ test "a bird that wants a spot between two others hovers until they've shuffled 
   var scene = packed()
   scene.jolt(:parula)
   scene.run(240)
+  expect scene.flock.activity(:parula) == :circling
 
   // The blue warbler ends at 302 and the yellow one starts at 312.
   scene.flock.arriving.push(Seat { bird: :parula, spot: 307 })
+  expect scene.flock.activity(:parula) == :waiting
   scene.run(8 * 240)
   expect scene.news.last() is some(:landed(:parula, gap)) and gap >= 68
   order = seating.seats_taken(scene.flock.roost).map(seat => seat.bird)

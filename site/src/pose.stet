@@ -39,6 +39,10 @@ pub fn Pose.scaled(self, offset: Vector) -> Vector {
 // A point on the body, which tilts with it.
 pub fn Pose.on_body(self, offset: Vector) -> Vector { @body + @scaled(offset.rotated(@pitch)) }
 
+pub fn Pose.covers(self, point: Vector) -> Bool {
+  (point - @body).length() < 30.0 * @size or (point - @head).length() < 20.0 * @size
+}
+
 fn blank_pose(bird: Bird) -> Pose {
   size = F64(bird.warbler.width) / drawn_width
   Pose { warbler: bird.warbler, size, facing: bird.facing, body: Vector {}, head: Vector {} }

@@ -1,8 +1,10 @@
 // The picture, and what the pointer does in it.
+import ./binoculars { lens_radius }
 import ./figure { Figure }
 import ./motion { Vector }
 import ./rigging { Boathook, Deck, Line }
 import ./seascape { Seascape }
+import ./svg { translate }
 import ./voyage
 
 const width = 1400.0
@@ -42,7 +44,7 @@ fn move_press(event: PointerEvent) {
 fn finish_press(event: PointerEvent) {
   current = press_of(event) else return
   @press = none
-  if current.is_drag { voyage.let_go() } else { voyage.pluck_at(current.from.x) }
+  if current.is_drag { voyage.let_go() } else { voyage.tap(current.from) }
 }
 
 // Nobody meant to pluck the line, so it's put back gently.
@@ -74,6 +76,7 @@ pub view Stage() {
     >
       <Seascape seconds={voyage.world.seconds}/>
       <Deck ship={voyage.world.ship} tautness={voyage.world.rope.tautness}/>
+      <circle class="watched" r={lens_radius} transform={translate(voyage.lens.center)}/>
       <Line rope={voyage.world.rope}/>
       for pose in voyage.poses { <Figure pose={pose}/> }
       <Boathook hook={voyage.world.hook}/>

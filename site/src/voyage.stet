@@ -1,10 +1,15 @@
 // The page's state, and the loop that keeps it moving.
 import ./hook { Pluck }
+import ./lens { Lens }
+import ./motion { Vector }
 import ./roost { line_length }
 import ./ship { Sea }
+import ./warblers { Warbler }
 import ./world { World }
 
 pub var world = World(first_sea(), Random.below(1_000_000))
+pub var lens = Lens(@world, :blackburnian)
+
 pub live poses = @world.poses()
 pub live is_lifted = @world.hook.job == :lifting
 
@@ -19,6 +24,7 @@ task sail {
 
     // A hidden tab gets no frames, so a long gap counts as a short one.
     _ = @world.advance(min(now - last_frame, 100.0) / 1000.0)
+    @lens.follow(@world)
     last_frame = now
   }
 }
@@ -29,7 +35,18 @@ pub fn set_tension(tension: Int) { @world.set_tension(tension.clamp(0, 100)) }
 
 pub fn pluck(strength: Pluck) { @world.pluck(line_length / 2, strength) }
 
-pub fn pluck_at(x: F64) { @world.pluck(@world.rope.spot_at(x), :soft) }
+pub fn watch(warbler: Warbler) {
+  if warbler != @lens.warbler { @lens = Lens(@world, warbler) }
+}
+
+// A tap on a bird turns the binoculars on it, and one anywhere else plucks the line.
+pub fn tap(point: Vector) {
+  if @world.bird_at(point) is some(warbler) {
+    watch(warbler)
+  } else {
+    @world.pluck(@world.rope.spot_at(point.x), :soft)
+  }
+}
 
 pub fn lift_or_lower() {
   if @is_lifted { @world.lower() } else { @world.lift(line_length / 2) }

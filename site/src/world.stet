@@ -2,7 +2,7 @@
 import random
 import ./flock { Flock, News, first_roost, loads, only_the_shaken_left }
 import ./hook { Hook, Pluck }
-import ./motion { tick }
+import ./motion { Vector, tick }
 import ./pose { Pose, flying_pose, perched_pose }
 import ./roost { Spot }
 import ./rope { Rope, Tension }
@@ -39,6 +39,11 @@ pub fn World.pose(self, warbler: Warbler) -> Pose {
 // They come in the order to draw them, from back to front.
 pub fn World.poses(self) -> List<Pose> {
   Warbler.all.map(warbler => @pose(warbler)).sorted_by(pose => Int(pose.layer))
+}
+
+// The bird that's drawn at a point, if any. Of two that overlap, it's the one in front.
+pub fn World.bird_at(self, point: Vector) -> Warbler? {
+  @poses().last_where(pose => pose.covers(point)).map(pose => pose.warbler)
 }
 
 pub fn World.set_sea(edit self, sea: Sea) { @ship.sea = sea }

@@ -1,0 +1,34 @@
+.binoculars { display: flex; align-items: center; gap: 1.1rem }
+
+.lens {
+  flex: none;
+  width: clamp(7rem, 12vw, 11.5rem);
+  aspect-ratio: 1;
+  border-radius: 50%;
+  background: radial-gradient(transparent 58%, #0008 74%), linear-gradient(var(--midair), var(--haze));
+  box-shadow: 0 0 0 4px #060c14, 0 0 0 5px var(--border);
+}
+
+.notes { flex: 1; min-width: 0 }
+p { margin: 0 }
+.facts, .legend, .shaking { color: var(--muted-foreground); font-size: 0.8rem }
+
+.reading {
+  display: flex;
+  flex-wrap: wrap;
+  align-items: baseline;
+  justify-content: space-between;
+  gap: 0 0.75rem;
+  margin-block: 0.55rem 0.3rem;
+  font-variant-numeric: tabular-nums;
+  white-space: nowrap;
+}
+
+.trace { display: block; width: 100%; height: 4.75rem; border-radius: var(--radius); background: #0004 }
+.trace path { fill: none; stroke: var(--ink); stroke-width: 2; stroke-linejoin: round; vector-effect: non-scaling-stroke }
+.of-head { --ink: var(--primary) }
+.of-feet { --ink: #6fb4dc }
+
+.legend { display: flex; gap: 0.75rem; margin-top: 0.3rem; white-space: nowrap }
+.legend [class^="of-"]::before { content: "━ "; color: var(--ink) }
+.span { margin-left: auto }

@@ -1,0 +1,72 @@
+// A close look at one bird.
+import ./figure { Figure }
+import ./lens { Sample, plot }
+import ./rigging { Line }
+import ./svg { pair, path_through }
+import ./motion { Vector }
+import ./voyage
+
+pub const lens_radius = 62.0
+
+pub view Binoculars() {
+  live warbler = voyage.lens.warbler
+  live activity = voyage.world.flock.activity(@warbler)
+
+  <section class="binoculars" aria-label="Binoculars">
+    <CloseUp/>
+    <div class="notes">
+      <h2>{@warbler.title}</h2>
+      <p class="facts">"{@warbler.grams} g · needs {@warbler.width} mm of line"</p>
+      <p class="reading">
+        <span class="activity">{@activity.label}</span>
+        <span class="shaking">
+          if voyage.world.flock.shaking(@warbler) is some(shaking) {
+            "Shaking {shaking}, bears {@warbler.tolerance}"
+          } else {
+            "Bears {@warbler.tolerance}"
+          }
+        </span>
+      </p>
+      <Trace samples={voyage.lens.samples}/>
+    </div>
+  </section>
+}
+
+view CloseUp() {
+  live center = voyage.lens.center
+  live corner = @center - Vector { x: lens_radius, y: lens_radius }
+
+  <svg
+    class="lens"
+    viewBox="{pair(@corner)} {2.0 * lens_radius} {2.0 * lens_radius}"
+    role="img"
+    aria-label="The {voyage.lens.warbler.title}, close up"
+  >
+    <Line rope={voyage.world.rope}/>
+    for pose in voyage.poses if (pose.body - @center).length() < 2.0 * lens_radius {
+      <Figure pose={pose}/>
+    }
+  </svg>
+}
+
+view Trace(samples: [Sample]) {
+  live trace = plot(samples, 300.0, 60.0)
+
+  <svg
+    class="trace"
+    viewBox="0 -6 300 72"
+    preserveAspectRatio="none"
+    role="img"
+    aria-label="The height of its head and its feet"
+  >
+    if not @trace.feet.is_empty() {
+      <path class="of-feet" d={path_through(@trace.feet)}/>
+      <path class="of-head" d={path_through(@trace.head)}/>
+    }
+  </svg>
+  <p class="legend">
+    <span class="of-head">"head"</span>
+    <span class="of-feet">"feet"</span>
+    <span class="span">"last five seconds perched"</span>
+  </p>
+}

@@ -1,0 +1,47 @@
+import test_tabs { BrowserTab, css, wait }
+import ./helpers { numbers_in, open_calm, part_of, point_in_scene, sag }
+
+with test_tabs
+
+// How far a trace moves up and down. Its numbers are pairs of x and y.
+fn spread_of(tab: BrowserTab, trace: Str) -> F64 {
+  heights = numbers_in(tab, "path.{trace}", "d")
+    .chunks(2)
+    .map(point => point[1])
+    .sorted_by(y => y.ordered_bits())
+  heights[heights.size - 1] - heights[0]
+}
+
+test "the binoculars describe a bird at rest" {
+  tab = open_calm()
+  expect tab.texts(css(".binoculars h2, .facts, .activity, .shaking")) == [
+    "Blackburnian Warbler",
+    "10 g · needs 76 mm of line",
+    "Head held still",
+    "Shaking 0, bears 70",
+  ]
+  expect tab.count(css(".lens .kind-blackburnian")) == 1
+}
+
+test "the trace shows the feet moving under a still head" {
+  tab = open_calm()
+  tab.type("Tension", "24")
+  wait(3s)
+  expect spread_of(tab, "of-feet") > 2.0 and spread_of(tab, "of-head") == 0.0
+}
+
+test "a tap on a bird turns the binoculars on it, and leaves the line alone" {
+  tab = open_calm()
+  rest = sag(tab)
+  body = part_of(tab, "redstart", "body")
+  point_in_scene(tab, body.x, body.y)
+  tab.pointer_down()
+  tab.pointer_up()
+  wait(300ms)
+  expect tab.texts(css(".binoculars h2")) == ["American Redstart"] and sag(tab) == rest
+
+  tab.click("Pluck hard")
+  wait(3s)
+  expect tab.texts(css(".activity, .shaking")) == ["Circling", "Bears 24"]
+  expect tab.count(css(".lens .kind-redstart.flying")) == 1
+}
