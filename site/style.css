@@ -36,3 +36,6 @@ main > header p { margin: 0.1rem 0 0; font-size: 1rem }
 
 .panels > section { min-width: 0; margin: 0 }
 .panels h2 { margin: 0; font-size: 1.3rem; font-weight: 500 }
+
+.heading { display: flex; align-items: baseline; justify-content: space-between; gap: 1rem; margin-bottom: 0.5rem }
+.heading p { margin: 0; color: var(--muted-foreground); font-variant-numeric: tabular-nums }

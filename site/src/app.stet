@@ -1,5 +1,7 @@
+import widgets/tooltips
 import ./binoculars { Binoculars }
 import ./controls { Controls }
+import ./roster { Roster }
 import ./stage { Stage }
 import ./voyage
 
@@ -13,6 +15,8 @@ view Page() {
     <Controls/>
     <div class="panels">
       <Binoculars/>
+      <Roster/>
     </div>
+    <tooltips.Tooltips/>
   </main>
 }

@@ -86,3 +86,7 @@ pub fn flying_pose(bird: Bird) -> Pose {
 
   pose
 }
+
+pub fn portrait(warbler: Warbler) -> Pose {
+  Pose { warbler, size: 1.0, facing: 1.0, body: Vector {}, head: head_over_body, tail: 14.0 }
+}
