@@ -1,6 +1,8 @@
+import widgets/toasts
 import widgets/tooltips
 import ./binoculars { Binoculars }
 import ./controls { Controls }
+import ./notes { Notes }
 import ./roster { Roster }
 import ./stage { Stage }
 import ./voyage
@@ -16,7 +18,9 @@ view Page() {
     <div class="panels">
       <Binoculars/>
       <Roster/>
+      <Notes/>
     </div>
+    <toasts.ToastList/>
     <tooltips.Tooltips/>
   </main>
 }

@@ -1,6 +1,8 @@
 // The page's state, and the loop that keeps it moving.
+import widgets/toasts
 import ./hook { Pluck }
 import ./lens { Lens }
+import ./logbook { Logbook }
 import ./motion { Vector }
 import ./roost { line_length }
 import ./ship { Sea }
@@ -9,6 +11,7 @@ import ./world { World }
 
 pub var world = World(first_sea(), Random.below(1_000_000))
 pub var lens = Lens(@world, :blackburnian)
+pub var logbook = Logbook()
 
 pub live poses = @world.poses()
 pub live is_lifted = @world.hook.job == :lifting
@@ -23,9 +26,16 @@ task sail {
     now = await Window.next_frame()
 
     // A hidden tab gets no frames, so a long gap counts as a short one.
-    _ = @world.advance(min(now - last_frame, 100.0) / 1000.0)
-    @lens.follow(@world)
+    advance(min(now - last_frame, 100.0) / 1000.0)
     last_frame = now
+  }
+}
+
+fn advance(seconds: F64) {
+  news = @world.advance(seconds)
+  @lens.follow(@world)
+  for feat in @logbook.note(news, @world.seconds, @world.flock) {
+    toasts.show(feat.praise, kind: :success)
   }
 }
 

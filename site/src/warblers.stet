@@ -17,3 +17,13 @@ pub table Warbler | title: Str                    | grams: Int | width: Int | re
   ovenbird        | "Ovenbird"                    | 19         | 92         | 23.0       | 140
   blackpoll       | "Blackpoll Warbler"           | 13         | 84         | 20.0       | 160
 }
+
+// The name that a birdwatcher would call out.
+pub fn Warbler.short_title(self) -> Str {
+  match self {
+    :redstart => "Redstart"
+    :parula => "Parula"
+    :yellowthroat => "Yellowthroat"
+    else => @title.strip_suffix(" Warbler") else @title
+  }
+}

@@ -1,0 +1,59 @@
+// The birdwatcher's notes: what has happened, and which of the things to try have been done.
+import ./flock { Flock, News }
+import ./warblers { Warbler }
+
+const most_entries = 40
+
+pub table Feat    | label: Str                 | praise: Str {
+  just_one        | "Unseat just one bird"     | "One bird left and came back, and the rest sat tight."
+  eight_stretched | "Stretch eight, lose none" | "Eight birds were out of reach at once, with nobody in the air."
+  blackpoll       | "Unseat the Blackpoll"     | "Even the Blackpoll, the steadiest bird aboard, has let go."
+  empty_line      | "Empty the line"           | "Every bird is in the air. Now let them rest."
+}
+
+pub data Entry { key number: Int, seconds: Int, news: News }
+
+pub type Logbook {
+  // The newest is first.
+  pub readonly entries: List<Entry> = [],
+  pub readonly feats: Set<Feat> = Set(),
+  takeoffs_since_all_perched: Int = 0,
+}
+
+pub fn Logbook.new() -> Logbook { Logbook {} }
+
+// Writes down the news, and returns the feats that have just been done for the first time.
+pub fn Logbook.note(edit self, news: [News], seconds: F64, flock: Flock) -> List<Feat> {
+  for item in news {
+    number = @entries.first().map(entry => entry.number + 1) else 1
+    @entries.insert(0, Entry { number, seconds: seconds.to_int_clamped(0), news: item })
+    if item is :let_go(_, _) { @takeoffs_since_all_perched += 1 }
+  }
+
+  @entries.truncate(most_entries)
+  done = Feat.all.filter(feat => not @feats.has(feat) and @is_happening(feat, flock))
+  for feat in done { @feats.add(feat) }
+  if is_full(flock) { @takeoffs_since_all_perched = 0 }
+  done
+}
+
+fn is_full(flock: Flock) -> Bool { flock.roost.perched_count() == Warbler.all.size }
+
+fn Logbook.is_happening(self, feat: Feat, flock: Flock) -> Bool {
+  match feat {
+    :just_one => is_full(flock) and @takeoffs_since_all_perched == 1
+    :eight_stretched =>
+      is_full(flock) and Warbler.all.count(bird => flock.activity(bird) == :out_of_reach) >= 8
+    :blackpoll => flock.roost.place(:blackpoll) == :flying
+    :empty_line => flock.roost.perched_count() == 0
+  }
+}
+
+pub fn Entry.time(self) -> Text { "{@seconds / 60}:{(@seconds % 60).zero_pad(2)}" }
+
+pub fn Entry.sentence(self) -> Text {
+  match @news {
+    :let_go(bird, shaking) => "{bird.short_title()} let go at {shaking}, past its {bird.tolerance}."
+    :landed(bird, gap) => "{bird.short_title()} fitted its {bird.width} mm into a gap of {gap}."
+  }
+}

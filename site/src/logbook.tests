@@ -1,0 +1,71 @@
+import ./hook { Pluck }
+import ./seating
+import ./world { World }
+
+data Outing { world: World, logbook: Logbook = Logbook(), announced: List<Feat> = [] }
+
+fn Outing.wait(edit self, seconds: Int) {
+  for _ in 0..seconds * 20 {
+    news = @world.advance(0.05)
+    @announced.append(@logbook.note(news, @world.seconds, @world.flock))
+  }
+}
+
+fn Outing.takeoffs(self) -> Int { @logbook.entries.count(entry => entry.news is :let_go(_, _)) }
+
+test "entries give the time and the figures, newest first" {
+  var logbook = Logbook()
+  flock = World(:calm, 0).flock
+  _ = logbook.note([:let_go(:hooded, 85)], 7.9, flock)
+  _ = logbook.note([:landed(:ovenbird, 101)], 65.0, flock)
+  expect logbook.entries.map(entry => "{entry.time()} {entry.sentence()}") == [
+    "1:05 Ovenbird fitted its 92 mm into a gap of 101.",
+    "0:07 Hooded let go at 85, past its 82.",
+  ]
+}
+
+test "only the latest forty entries are kept" {
+  var logbook = Logbook()
+  _ = logbook.note(List.filled(45, News.let_go(:hooded, 85)), 1.0, World(:calm, 0).flock)
+  expect logbook.entries.map(entry => entry.number) == List.filled_by(40, i => 45 - i)
+}
+
+test "unseating just one bird counts once it's back, and even after a larger flurry" {
+  var outing = Outing { world: World(:calm, 0) }
+  outing.world.pluck(570, :hard)
+  outing.wait(16)
+  flurry = outing.takeoffs()
+  expect flurry > 1 and not outing.logbook.feats.has(:just_one)
+
+  redstart = outing.world.pose(:redstart).body
+  outing.world.drag(redstart.x, 26.0)
+  outing.wait(1)
+  outing.world.let_go()
+  outing.wait(2)
+  expect outing.takeoffs() == flurry + 1 and not outing.logbook.feats.has(:just_one)
+  outing.wait(10)
+  expect outing.announced.count(feat => feat == :just_one) == 1
+}
+
+test "a lift can stretch eight birds at once" {
+  var outing = Outing { world: World(:swell, 0) }
+  outing.wait(2)
+  expect outing.announced == []
+  outing.world.lift(570)
+  outing.wait(3)
+  expect outing.announced == [:eight_stretched]
+}
+
+test "plucking beside each holdout empties a tight line, and each feat is announced once" {
+  var outing = Outing { world: World(:swell, each(0..4)) }
+  outing.world.set_tension(100)
+  outing.wait(14)
+  for _ in 0..8 {
+    holdout = seating.seats_taken(outing.world.flock.roost).first() else break
+    outing.world.pluck(holdout.spot.clamp(200, 940), :hard)
+    outing.wait(1)
+  }
+
+  expect outing.announced.filter(feat => feat is :blackpoll | :empty_line)
+    == [:blackpoll, :empty_line]
+}

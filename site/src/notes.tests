@@ -1,0 +1,27 @@
+import test_tabs { css, wait }
+import ./helpers { open_calm }
+
+with test_tabs
+
+test "the logbook starts empty, and then has each takeoff and each landing" {
+  tab = open_calm()
+  expect tab.count(css(".entries .quiet")) == 1
+  tab.click("Pluck hard")
+  wait(3s)
+  flying = tab.count(css("#scene .flying"))
+  expect tab.count(css(".entries li")) == flying and tab.count(css(".takeoff")) == flying
+  expect tab.texts(css(".takeoff span")).has("Redstart let go at 25, past its 24.")
+  wait(15s)
+  expect tab.count(css(".entries li")) == 2 * flying and tab.count(css(".takeoff")) == flying
+  expect tab.texts(css(".entries span"))[0].contains("into a gap of")
+}
+
+test "a feat is ticked off and announced" {
+  tab = open_calm()
+  expect tab.texts(css(".score")) == ["0 of 4 feats"] and tab.count(css(".done")) == 0
+  tab.click("Lift")
+  wait(2s)
+  expect tab.texts(css(".score")) == ["1 of 4 feats"]
+  expect tab.texts(css(".done")) == ["Stretch eight, lose none (done)"]
+  expect tab.has_text(css(".toast"), "Eight birds were out of reach")
+}
