@@ -2,13 +2,14 @@ import widgets/toasts
 import widgets/tooltips
 import ./binoculars { Binoculars }
 import ./controls { Controls }
+import ./keys
 import ./notes { Notes }
 import ./roster { Roster }
 import ./stage { Stage }
 import ./voyage
 
 view Page() {
-  <main class="dark sea-{voyage.world.ship.sea.name}">
+  <main class="dark sea-{voyage.world.ship.sea.name}" on.keydown={keys.press(event)}>
     <header>
       <h1>"Warblers on a Ship’s Line"</h1>
       <p>"Twelve tired migrants are resting. Drag the line and let go to pluck it."</p>
@@ -20,6 +21,7 @@ view Page() {
       <Roster/>
       <Notes/>
     </div>
+    <keys.Help/>
     <toasts.ToastList/>
     <tooltips.Tooltips/>
   </main>

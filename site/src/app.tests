@@ -57,3 +57,28 @@ test "a hard pluck sends birds up, and they all come back" {
   wait(15s)
   expect tab.count(css("#scene .flying")) == 0
 }
+
+test "a pause freezes the birds in midair, and a pluck ends it" {
+  tab = open_calm()
+  tab.click("Pluck hard")
+  wait(3s)
+  tab.click("Pause")
+  frozen = part_of(tab, "redstart", "body")
+  wait(2s)
+  expect part_of(tab, "redstart", "body") == frozen
+  tab.click("Pluck softly")
+  wait(500ms)
+  expect part_of(tab, "redstart", "body") != frozen
+  expect tab.attribute("Pause", "aria-pressed") == "false"
+}
+
+test "slow motion runs at a fifth of the speed" {
+  tab = open_calm()
+  before = sag(tab)
+  tab.click("Slow motion")
+  tab.click("Lift")
+  wait(5s)
+
+  // The hook rises 130 mm a second, and the line is an eighth of a second behind it.
+  expect (before - sag(tab)).is_near(114.0, 4.0)
+}

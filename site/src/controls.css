@@ -13,4 +13,5 @@
 .tension input { width: 9rem }
 .group { display: flex; align-items: center; gap: 0.35rem }
 .caption { margin-right: 0.25rem; color: var(--muted-foreground) }
-.lift { min-width: 5.75rem }
+.lift { min-width: 5.75rem; margin-left: 0.75rem }
+.ghost[aria-pressed="true"] { color: var(--primary-foreground); background: var(--primary) }

@@ -1,4 +1,3 @@
-import ./hook { Pluck }
 import ./seating
 import ./world { World }
 

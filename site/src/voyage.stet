@@ -4,14 +4,19 @@ import ./hook { Pluck }
 import ./lens { Lens }
 import ./logbook { Logbook }
 import ./motion { Vector }
-import ./roost { line_length }
+import ./roost { Spot, line_length }
 import ./ship { Sea }
 import ./warblers { Warbler }
 import ./world { World }
 
+const middle = line_length / 2
+const slow_pace = 0.2
+
 pub var world = World(first_sea(), Random.below(1_000_000))
 pub var lens = Lens(@world, :blackburnian)
 pub var logbook = Logbook()
+pub var is_paused = false
+pub var is_slow = false
 
 pub live poses = @world.poses()
 pub live is_lifted = @world.hook.job == :lifting
@@ -21,12 +26,14 @@ fn first_sea() -> Sea {
 }
 
 task sail {
+  run while not @is_paused
+
   var last_frame = await Window.next_frame()
   loop {
     now = await Window.next_frame()
 
     // A hidden tab gets no frames, so a long gap counts as a short one.
-    advance(min(now - last_frame, 100.0) / 1000.0)
+    advance(min(now - last_frame, 100.0) / 1000.0 * if @is_slow { slow_pace } else { 1.0 })
     last_frame = now
   }
 }
@@ -39,14 +46,39 @@ fn advance(seconds: F64) {
   }
 }
 
-pub fn set_sea(sea: Sea) { @world.set_sea(sea) }
+pub fn toggle_pause() { @is_paused = not @is_paused }
 
-pub fn set_tension(tension: Int) { @world.set_tension(tension.clamp(0, 100)) }
-
-pub fn pluck(strength: Pluck) { @world.pluck(line_length / 2, strength) }
+pub fn toggle_slow_motion() { @is_slow = not @is_slow }
 
 pub fn watch(warbler: Warbler) {
   if warbler != @lens.warbler { @lens = Lens(@world, warbler) }
+}
+
+// Whoever does something to the line wants to see what comes of it, so each of these ends a pause.
+
+pub fn set_sea(sea: Sea) {
+  @world.set_sea(sea)
+  @is_paused = false
+}
+
+pub fn set_tension(tension: Int) {
+  @world.set_tension(tension.clamp(0, 100))
+  @is_paused = false
+}
+
+pub fn pluck(strength: Pluck, spot: Spot = middle) {
+  @world.pluck(spot, strength)
+  @is_paused = false
+}
+
+pub fn lift_or_lower() {
+  if @is_lifted { @world.lower() } else { @world.lift(middle) }
+  @is_paused = false
+}
+
+pub fn drag(x: F64, distance: F64) {
+  @world.drag(x, distance)
+  @is_paused = false
 }
 
 // A tap on a bird turns the binoculars on it, and one anywhere else plucks the line.
@@ -54,15 +86,9 @@ pub fn tap(point: Vector) {
   if @world.bird_at(point) is some(warbler) {
     watch(warbler)
   } else {
-    @world.pluck(@world.rope.spot_at(point.x), :soft)
+    pluck(:soft, spot: @world.rope.spot_at(point.x))
   }
 }
-
-pub fn lift_or_lower() {
-  if @is_lifted { @world.lower() } else { @world.lift(line_length / 2) }
-}
-
-pub fn drag(x: F64, distance: F64) { @world.drag(x, distance) }
 
 pub fn let_go() { @world.let_go() }
 

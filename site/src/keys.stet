@@ -1,0 +1,70 @@
+// The keyboard's shortcuts, and the dialog that explains the page.
+import widgets/dialog
+import widgets/shortcuts { Command }
+import ./hook { Pluck }
+import ./ship { Sea }
+import ./voyage
+import ./warblers { Warbler }
+
+type Order = pluck(Pluck) | lift | haul(Int) | next_sea | next_bird | slow_motion | pause | help
+
+const commands: List<Command<Order>> = [
+  Command { id: :pluck(:soft), label: "Pluck softly", keys: "1" },
+  Command { id: :pluck(:firm), label: "Pluck firmly", keys: "2" },
+  Command { id: :pluck(:hard), label: "Pluck hard", keys: "3" },
+  Command { id: :lift, label: "Lift or lower", keys: "l" },
+  Command { id: :haul(5), label: "Tighten", keys: "t" },
+  Command { id: :haul(-5), label: "Ease off", keys: "e" },
+  Command { id: :next_sea, label: "Change the weather", keys: "w" },
+  Command { id: :next_bird, label: "Watch the next bird", keys: "b" },
+  Command { id: :slow_motion, label: "Slow motion", keys: "s" },
+  Command { id: :pause, label: "Pause", keys: "p" },
+  Command { id: :help, label: "How it works", keys: "?" },
+]
+
+var listener = shortcuts.Listener()
+var is_help_open = false
+
+pub fn open_help() { @is_help_open = true }
+
+// Holding a key down keeps hauling, but does anything else just once.
+pub fn press(event: KeyEvent) {
+  order = @listener.press(event, commands) else return
+  if not event.repeat or order is :haul(_) { carry_out(order) }
+}
+
+fn carry_out(order: Order) {
+  match order {
+    :pluck(pluck) => voyage.pluck(pluck)
+    :lift => voyage.lift_or_lower()
+    :haul(change) => voyage.set_tension(voyage.world.rope.tension + change)
+    :next_sea => voyage.set_sea(Sea.all[(Int(voyage.world.ship.sea) + 1) % Sea.all.size])
+    :next_bird => voyage.watch(Warbler.all[(Int(voyage.lens.warbler) + 1) % Warbler.all.size])
+    :slow_motion => voyage.toggle_slow_motion()
+    :pause => voyage.toggle_pause()
+    :help => open_help()
+  }
+}
+
+pub view Help() {
+  if @is_help_open {
+    <dialog.Dialog aria-label="How it works" on.close={@is_help_open = false}>
+      <h2>"How it works"</h2>
+      <p>
+        "Drag anywhere in the picture to pull the line, and let go to pluck it. "
+        "Tap a bird to turn the binoculars on it."
+      </p>
+      <p>
+        "Each bird holds its head still while its legs and tail soak up the motion. "
+        "Once it runs out of reach, it feels the shaking in full, and past its own tolerance it lets go. "
+        "That kicks the line, which may be too much for the next bird."
+      </p>
+      <p>
+        "A bird only comes back to a gap that it fits, so its neighbors may have to shuffle along. "
+        "A tight line shakes much harder than a slack one."
+      </p>
+      <shortcuts.Sheet commands={commands}/>
+      <footer><button on.click={@is_help_open = false}>"Back on deck"</button></footer>
+    </dialog.Dialog>
+  }
+}

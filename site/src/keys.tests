@@ -1,0 +1,58 @@
+import test_tabs { css, role, wait }
+import ./helpers { open_calm, sag }
+
+with test_tabs
+
+test "the number keys pluck, each harder than the last" {
+  (key, pull) = each(("1", 26.6), ("2", 78.3), ("3", 156.5))
+  tab = open_calm()
+  tab.set_frame_rate(50)
+  rest = sag(tab)
+  tab.press(key)
+  var lowest = rest
+  for _ in 0..80 {
+    wait(20ms)
+    lowest = max(lowest, sag(tab))
+  }
+
+  expect (lowest - rest).is_near(pull, 8.0)
+}
+
+test "the keys change the tension, the weather and the bird, and stop or wrap at the ends" {
+  tab = open_calm()
+  tab.press("t")
+  expect tab.value("Tension") == "20"
+  for _ in 0..6 { tab.press("e") }
+  expect tab.value("Tension") == "0"
+
+  tab.click("Gale")
+  tab.press("w")
+  expect tab.attribute("Calm", "aria-pressed") == "true"
+
+  tab.click("Blackpoll Warbler")
+  tab.press("b")
+  expect tab.texts(css(".binoculars h2")) == ["American Redstart"]
+}
+
+test "holding a key lifts once, but keeps tightening" {
+  tab = open_calm()
+  for key in ["l", "t"] {
+    tab.key_down(key)
+    tab.key_repeat(key)
+    tab.key_up(key)
+  }
+
+  expect tab.is_visible("Lower") and tab.value("Tension") == "25"
+}
+
+test "the help opens by its button or its key, and closes" {
+  tab = open_calm()
+  tab.click("How it works")
+  expect tab.has_text(role(:dialog), "Lift or lower")
+  tab.click("Back on deck")
+  expect tab.count(role(:dialog)) == 0
+  tab.press("?")
+  expect tab.count(role(:dialog)) == 1
+  tab.press("escape")
+  expect tab.count(role(:dialog)) == 0
+}
