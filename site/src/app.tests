@@ -82,3 +82,14 @@ test "slow motion runs at a fifth of the speed" {
   // The hook rises 130 mm a second, and the line is an eighth of a second behind it.
   expect (before - sag(tab)).is_near(114.0, 4.0)
 }
+
+test "sound is off at first, and the page carries on with it on" {
+  tab = open_calm()
+  expect tab.attribute("Sound", "aria-pressed") == "false"
+  tab.click("Sound")
+  tab.click("Pluck hard")
+  wait(3s)
+  expect tab.attribute("Sound", "aria-pressed") == "true" and tab.count(css("#scene .flying")) > 0
+  tab.press("m")
+  expect tab.attribute("Sound", "aria-pressed") == "false"
+}

@@ -3,6 +3,7 @@ import icons { Icon }
 import ./hook { Pluck }
 import ./keys
 import ./ship { Sea }
+import ./sound
 import ./voyage
 
 pub view Controls() {
@@ -61,6 +62,9 @@ view WatchingButtons() {
     </button>
     <IconButton label="Pause" aria-pressed={voyage.is_paused} on.click={voyage.toggle_pause()}>
       <Icon name={icons.pause}/>
+    </IconButton>
+    <IconButton label="Sound" aria-pressed={sound.is_on} on.click={sound.toggle()}>
+      <Icon name={if sound.is_on { icons.volume_2 } else { icons.volume_x }}/>
     </IconButton>
     <IconButton label="How it works" on.click={keys.open_help()}><Icon name={icons.info}/></IconButton>
   </div>

@@ -3,10 +3,11 @@ import widgets/dialog
 import widgets/shortcuts { Command }
 import ./hook { Pluck }
 import ./ship { Sea }
+import ./sound
 import ./voyage
 import ./warblers { Warbler }
 
-type Order = pluck(Pluck) | lift | haul(Int) | next_sea | next_bird | slow_motion | pause | help
+type Order = pluck(Pluck) | lift | haul(Int) | next_sea | next_bird | slow_motion | pause | sound | help
 
 const commands: List<Command<Order>> = [
   Command { id: :pluck(:soft), label: "Pluck softly", keys: "1" },
@@ -19,6 +20,7 @@ const commands: List<Command<Order>> = [
   Command { id: :next_bird, label: "Watch the next bird", keys: "b" },
   Command { id: :slow_motion, label: "Slow motion", keys: "s" },
   Command { id: :pause, label: "Pause", keys: "p" },
+  Command { id: :sound, label: "Sound", keys: "m" },
   Command { id: :help, label: "How it works", keys: "?" },
 ]
 
@@ -42,6 +44,7 @@ fn carry_out(order: Order) {
     :next_bird => voyage.watch(Warbler.all[(Int(voyage.lens.warbler) + 1) % Warbler.all.size])
     :slow_motion => voyage.toggle_slow_motion()
     :pause => voyage.toggle_pause()
+    :sound => sound.toggle()
     :help => open_help()
   }
 }

@@ -1,11 +1,13 @@
 // The page's state, and the loop that keeps it moving.
 import widgets/toasts
+import ./flock { News }
 import ./hook { Pluck }
 import ./lens { Lens }
 import ./logbook { Logbook }
 import ./motion { Vector }
 import ./roost { Spot, line_length }
 import ./ship { Sea }
+import ./sound
 import ./warblers { Warbler }
 import ./world { World }
 
@@ -17,6 +19,9 @@ pub var lens = Lens(@world, :blackburnian)
 pub var logbook = Logbook()
 pub var is_paused = false
 pub var is_slow = false
+
+// How far the line was being pulled at the last frame.
+var last_pull = 0.0
 
 pub live poses = @world.poses()
 pub live is_lifted = @world.hook.job == :lifting
@@ -41,9 +46,19 @@ task sail {
 fn advance(seconds: F64) {
   news = @world.advance(seconds)
   @lens.follow(@world)
+  make_sounds(news)
   for feat in @logbook.note(news, @world.seconds, @world.flock) {
     toasts.show(feat.praise, kind: :success)
   }
+}
+
+fn make_sounds(news: [News]) {
+  for item in news { sound.call(item) }
+
+  // A line that's lowered is let go with no pull left, and makes no sound.
+  grip = @world.hook.grip()
+  if grip is none and @last_pull > 8.0 { sound.twang(@world.rope.tautness, @last_pull) }
+  @last_pull = grip.map(held => held.pull.abs()) else 0.0
 }
 
 pub fn toggle_pause() { @is_paused = not @is_paused }
