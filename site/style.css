@@ -2,40 +2,77 @@
 
 @palette { color: #f2c14e; gray: cool }
 
-:root { --font-heading: "Iowan Old Style", "Palatino Linotype", Palatino, Georgia, "Liberation Serif", serif }
-
 /* The page is always dark, in the navy of the sea at night. */
-:root, main.dark { --background: #0d1b2a; --card: #132538; --border: #27405a }
+:root {
+  --background: light-dark(#fff, #0d1b2a);
+  --card: light-dark(#fff, #132538);
+  --popover: light-dark(#fff, #132538);
+  --muted: light-dark(#f5f7fa, #182d43);
+  --secondary: light-dark(#eef2f6, #1d3650);
+  --accent: light-dark(#e4eaf0, #254260);
+  --border: light-dark(#d9e1ea, #27405a);
+  --muted-foreground: light-dark(#4f5d6b, #a9bbcd);
+  --font-heading: "Iowan Old Style", "Palatino Linotype", Palatino, Georgia, "Liberation Serif", serif;
+}
 
-main { position: relative; max-width: 110rem; margin-inline: auto; padding: 0 }
+/* In a wide, low window, the picture stops growing while the controls are still in view. */
+main { position: relative; max-width: max(60rem, (100dvh - 4rem) * 7 / 3); margin-inline: auto; padding: 0 }
+
+h1, h2 { font-family: var(--font-heading); font-weight: 500 }
+h1 { font-size: clamp(1.6rem, 2.7vw, 3rem) }
 
 /* The weather colors the sky and the water. */
-.sea-calm { --zenith: #3f7fb5; --midair: #a9d2e6; --haze: #fff0cf; --water: #1d6585; --sheen: #b5ecf2; --cloud: #ffffff70; --sunlight: 1 }
-.sea-swell { --zenith: #35608f; --midair: #a5bfd6; --haze: #ffd8a8; --water: #17496a; --sheen: #a8d8f0; --cloud: #ffe9d850; --sunlight: 1 }
-.sea-gale { --zenith: #27333f; --midair: #71828f; --haze: #c3c6bd; --water: #1b3540; --sheen: #9db8b8; --cloud: #2f3b47a0; --sunlight: 0.1 }
+.sea-calm {
+  --zenith: #2f6ea6; --midair: #a9d2e6; --haze: #fff0cf;
+  --water: #1d6585; --sheen: #b5ecf2; --cloud: #ffffff50; --sunlight: 1;
+}
+.sea-swell {
+  --zenith: #2d5585; --midair: #a5bfd6; --haze: #ffd8a8;
+  --water: #17496a; --sheen: #a8d8f0; --cloud: #ffe9d848; --sunlight: 1;
+}
+.sea-gale {
+  --zenith: #27333f; --midair: #7d8e9a; --haze: #c3c6bd;
+  --water: #1b3540; --sheen: #9db8b8; --cloud: #2f3b4780; --sunlight: 0.1;
+}
 
 /* The title is written across the sky, and lets the pointer through. */
 main > header {
   position: absolute;
-  inset: 1.1rem auto auto 10%;
+  z-index: 1;
+  inset: 1rem 1rem auto 11%;
+  display: block;
   color: #fff;
-  text-shadow: 0 1px 10px #0b223a66;
+  text-shadow: 0 1px 8px #0b223a99;
   pointer-events: none;
 }
 
-h1 { font-size: clamp(1.5rem, 2.7vw, 2.75rem); font-weight: 500; letter-spacing: -0.01em }
-main > header p { margin: 0.1rem 0 0; font-size: 1rem }
+main > header p { margin: 0.15rem 0 0; font-size: 1rem }
+.swipe-hint { display: none }
+
+.toasts { --toasts-inset: 1rem 1rem auto auto }
 
 .panels {
   display: grid;
   grid-template-columns: 1.25fr 1fr 1fr;
   gap: 1.5rem 2.25rem;
   align-items: start;
-  padding: 1rem 1.75rem;
+  padding: 0.75rem 1.75rem;
 }
 
 .panels > section { min-width: 0; margin: 0 }
-.panels h2 { margin: 0; font-size: 1.3rem; font-weight: 500 }
+.panels h2 { margin: 0; font-size: 1.3rem }
 
-.heading { display: flex; align-items: baseline; justify-content: space-between; gap: 1rem; margin-bottom: 0.5rem }
+.heading { display: flex; align-items: baseline; justify-content: space-between; gap: 1rem; margin-bottom: 0.35rem }
 .heading p { margin: 0; color: var(--muted-foreground); font-variant-numeric: tabular-nums }
+
+@media (width < 75rem) {
+  .panels { grid-template-columns: 1fr 1fr }
+  .panels > :first-child { grid-column: 1 / -1 }
+}
+
+@media (width < 52rem) {
+  main > header { inset: 0.6rem 1rem auto }
+  main > header p { font-size: 0.85rem; line-height: 1.3 }
+  .swipe-hint { display: inline }
+  .panels { grid-template-columns: 1fr; padding: 1rem }
+}

@@ -9,10 +9,13 @@ import ./stage { Stage }
 import ./voyage
 
 view Page() {
-  <main class="dark sea-{voyage.world.ship.sea.name}" on.keydown={keys.press(event)}>
+  <main class="sea-{voyage.world.ship.sea.name}" on.keydown={keys.press(event)}>
     <header>
       <h1>"Warblers on a Ship’s Line"</h1>
-      <p>"Twelve tired migrants are resting. Drag the line and let go to pluck it."</p>
+      <p>
+        "Twelve tired migrants are resting. Drag the line down and let go."
+        <span class="swipe-hint">" Swipe sideways to see them all."</span>
+      </p>
     </header>
     <Stage/>
     <Controls/>

@@ -93,3 +93,12 @@ test "sound is off at first, and the page carries on with it on" {
   tab.press("m")
   expect tab.attribute("Sound", "aria-pressed") == "false"
 }
+
+test "on a phone the page fits, and the picture starts at the middle of the line" {
+  tab = open_blank_tab()
+  tab.resize(390, 800)
+  tab.visit("/")
+  expect not tab.overflows_horizontally(css("html"))
+  scene = tab.bounding_box(css("#scene"))
+  expect scene.width > 700.0 and (scene.x + scene.width / 2.0).is_near(195.0, 2.0)
+}

@@ -21,9 +21,9 @@ pub view Binoculars() {
         <span class="activity">{@activity.label}</span>
         <span class="shaking">
           if voyage.world.flock.shaking(@warbler) is some(shaking) {
-            "Shaking {shaking}, bears {@warbler.tolerance}"
+            "Shaking {shaking}, tolerates {@warbler.tolerance}"
           } else {
-            "Bears {@warbler.tolerance}"
+            "Tolerates {@warbler.tolerance}"
           }
         </span>
       </p>
@@ -67,6 +67,6 @@ view Trace(samples: [Sample]) {
   <p class="legend">
     <span class="of-head">"head"</span>
     <span class="of-feet">"feet"</span>
-    <span class="span">"last five seconds perched"</span>
+    <span class="span">"last 5 s perched"</span>
   </p>
 }

@@ -14,11 +14,12 @@ fn spread_of(tab: BrowserTab, trace: Str) -> F64 {
 
 test "the binoculars describe a bird at rest" {
   tab = open_calm()
+  tab.click("Blackburnian Warbler")
   expect tab.texts(css(".binoculars h2, .facts, .activity, .shaking")) == [
     "Blackburnian Warbler",
     "10 g · needs 76 mm of line",
     "Head held still",
-    "Shaking 0, bears 70",
+    "Shaking 0, tolerates 70",
   ]
   expect tab.count(css(".lens .kind-blackburnian")) == 1
 }
@@ -42,6 +43,6 @@ test "a tap on a bird turns the binoculars on it, and leaves the line alone" {
 
   tab.click("Pluck hard")
   wait(3s)
-  expect tab.texts(css(".activity, .shaking")) == ["Circling", "Bears 24"]
+  expect tab.texts(css(".activity, .shaking")) == ["Circling", "Tolerates 24"]
   expect tab.count(css(".lens .kind-redstart.flying")) == 1
 }

@@ -19,11 +19,15 @@ view HookButtons() {
   <div class="group" role="group" aria-label="The boathook">
     <span class="caption" aria-hidden="true">"Pluck"</span>
     for pluck in Pluck.all {
-      <button aria-label="Pluck {pluck.manner}" on.click={voyage.pluck(pluck)}>{pluck.manner}</button>
+      <button aria-label="Pluck {pluck.manner}" on.click={voyage.pluck(pluck)}>
+        {pluck.manner}
+      </button>
     }
 
     <button class="lift" on.click={voyage.lift_or_lower()}>
-      <Icon name={if voyage.is_lifted { icons.arrow_down_to_line } else { icons.arrow_up_from_line }}/>
+      <Icon
+        name={if voyage.is_lifted { icons.arrow_down_to_line } else { icons.arrow_up_from_line }}
+      />
       if voyage.is_lifted { "Lower" } else { "Lift" }
     </button>
   </div>
@@ -66,7 +70,9 @@ view WatchingButtons() {
     <IconButton label="Sound" aria-pressed={sound.is_on} on.click={sound.toggle()}>
       <Icon name={if sound.is_on { icons.volume_2 } else { icons.volume_x }}/>
     </IconButton>
-    <IconButton label="How it works" on.click={keys.open_help()}><Icon name={icons.info}/></IconButton>
+    <IconButton label="How it works" on.click={keys.open_help()}>
+      <Icon name={icons.info}/>
+    </IconButton>
   </div>
 }
 

@@ -7,7 +7,16 @@ import ./sound
 import ./voyage
 import ./warblers { Warbler }
 
-type Order = pluck(Pluck) | lift | haul(Int) | next_sea | next_bird | slow_motion | pause | sound | help
+type Order =
+  | pluck(Pluck)
+  | lift
+  | haul(Int)
+  | next_sea
+  | next_bird
+  | slow_motion
+  | pause
+  | sound
+  | help
 
 const commands: List<Command<Order>> = [
   Command { id: :pluck(:soft), label: "Pluck softly", keys: "1" },

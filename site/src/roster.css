@@ -5,14 +5,14 @@
   display: block;
   padding: 0.3rem 0.35rem 0.4rem;
   border-radius: var(--radius);
-  background: #35546f;
+  background: #6f93b3;
 }
 
-.tile:hover { background: #41658a }
+.tile:hover { background: #87a9c7 }
 .tile[aria-pressed="true"] { box-shadow: 0 0 0 2px var(--primary) }
 .tile.away { background: var(--card) }
 
-.portrait { display: block; width: 100%; height: 3.3rem; transition: opacity 0.3s }
+.portrait { display: block; width: 100%; height: 3.1rem; transition: opacity 0.3s }
 .away .portrait { opacity: 0.3 }
 .wings { position: absolute; top: 0.2rem; left: 0.3rem; color: var(--foreground) }
 

@@ -26,7 +26,7 @@ test "the tally and the tiles agree with the picture" {
   expect tab.count(css(".tile.away")) == flying and tab.count(css(".away .kind-redstart")) == 1
 }
 
-test "a bird's bar is its shaking as a share of what it bears" {
+test "a bird's bar is its shaking as a share of its tolerance" {
   tab = open_calm()
   tab.click("Blackpoll Warbler")
   expect bar_of(tab, "Blackpoll Warbler").contains(" 0%")

@@ -22,8 +22,8 @@ pub view Seascape(seconds: F64) {
     <circle fill="url(#glow)" cx="1085" cy="440" r="300"/>
     <circle fill="#fffaea" cx="1085" cy="440" r="34"/>
   </g>
-  <Cloud x={640.0 - 5.0 * seconds} y={120.0} size={1.25}/>
-  <Cloud x={1130.0 - 3.5 * seconds} y={190.0} size={0.85}/>
+  <Cloud x={880.0 - 5.0 * seconds} y={110.0} size={1.1}/>
+  <Cloud x={420.0 - 3.5 * seconds} y={190.0} size={0.85}/>
   <Cloud x={1700.0 - 4.2 * seconds} y={80.0} size={1.0}/>
   <Cloud x={300.0 - 1.6 * seconds} y={425.0} size={0.55}/>
   <Cloud x={860.0 - 1.2 * seconds} y={436.0} size={0.36}/>

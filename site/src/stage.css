@@ -1,5 +1,12 @@
-#scene { display: block; width: 100%; cursor: grab; touch-action: none; user-select: none }
+/* On a phone the picture stays large enough to see the birds, and is swiped from side to side. */
+.stage { overflow-x: auto; scrollbar-width: thin }
+
+#scene { display: block; width: 100%; min-width: 52rem; cursor: grab; touch-action: none; user-select: none }
 #scene.pressed { cursor: grabbing }
 #scene :global(.warbler) { cursor: pointer }
+
+@media (width < 52rem) {
+  #scene { touch-action: pan-x }
+}
 
 .watched { fill: #ffffff26; stroke: #ffffff90; stroke-width: 1.5 }

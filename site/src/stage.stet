@@ -1,4 +1,5 @@
 // The picture, and what the pointer does in it.
+import page
 import ./binoculars { lens_radius }
 import ./figure { Figure }
 import ./motion { Vector }
@@ -10,8 +11,8 @@ import ./voyage
 const width = 1400.0
 const height = 600.0
 
-// A press that moves less than this is a tap.
-const tap_distance = 6.0
+// A press becomes a drag once it has moved this far up or down. A sideways swipe is the browser's.
+const drag_distance = 8.0
 
 data Press { pointer: Int, from: Vector, is_drag: Bool = false }
 
@@ -36,7 +37,7 @@ fn start_press(event: PointerEvent) {
 fn move_press(event: PointerEvent) {
   current = press_of(event) else return
   point = scene_point(event)
-  if not current.is_drag and (point - current.from).length() < tap_distance { return }
+  if not current.is_drag and (point.y - current.from.y).abs() < drag_distance { return }
   @press = Press { ..current, is_drag: true }
   voyage.drag(point.x, point.y - current.from.y)
 }
@@ -61,8 +62,14 @@ task abandon_on_blur {
   }
 }
 
+fn scroll_to_middle() {
+  frame = page.rect("#stage") else return
+  scene = page.rect("#scene") else return
+  Window.scroll("stage", ((scene.width - frame.width) / 2.0).to_int_clamped(0), 0)
+}
+
 pub view Stage() {
-  <div class="stage">
+  <div id="stage" class="stage" on.mount={scroll_to_middle()}>
     <svg
       id="scene"
       class.pressed={@press is not none}

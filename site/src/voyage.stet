@@ -6,6 +6,7 @@ import ./lens { Lens }
 import ./logbook { Logbook }
 import ./motion { Vector }
 import ./roost { Spot, line_length }
+import ./seating { seats_taken }
 import ./ship { Sea }
 import ./sound
 import ./warblers { Warbler }
@@ -15,7 +16,7 @@ const middle = line_length / 2
 const slow_pace = 0.2
 
 pub var world = World(first_sea(), Random.below(1_000_000))
-pub var lens = Lens(@world, :blackburnian)
+pub var lens = Lens(@world, seats_taken(@world.flock.roost)[Warbler.all.size / 2].bird)
 pub var logbook = Logbook()
 pub var is_paused = false
 pub var is_slow = false
