@@ -6,7 +6,7 @@ const most_entries = 40
 
 pub table Feat    | label: Str                 | praise: Str {
   just_one        | "Unseat just one bird"     | "One bird left and came back, and the rest sat tight."
-  eight_stretched | "Stretch eight, lose none" | "Eight birds were out of reach at once, with nobody in the air."
+  eight_stretched | "Stretch eight, lose none" | "Eight birds were out of reach at once, and every one held on."
   blackpoll       | "Unseat the Blackpoll"     | "Even the Blackpoll, the steadiest bird aboard, has let go."
   empty_line      | "Empty the line"           | "Every bird is in the air. Now let them rest."
 }
@@ -18,6 +18,8 @@ pub type Logbook {
   pub readonly entries: List<Entry> = [],
   pub readonly feats: Set<Feat> = Set(),
   takeoffs_since_all_perched: Int = 0,
+  // Eight birds have been out of reach at once, and nobody has left since.
+  were_eight_stretched: Bool = false,
 }
 
 pub fn Logbook.new() -> Logbook { Logbook {} }
@@ -31,6 +33,7 @@ pub fn Logbook.note(edit self, news: [News], seconds: F64, flock: Flock) -> List
   }
 
   @entries.truncate(most_entries)
+  @were_eight_stretched = is_full(flock) and (@were_eight_stretched or stretched_count(flock) >= 8)
   done = Feat.all.filter(feat => not @feats.has(feat) and @is_happening(feat, flock))
   for feat in done { @feats.add(feat) }
   if is_full(flock) { @takeoffs_since_all_perched = 0 }
@@ -39,11 +42,14 @@ pub fn Logbook.note(edit self, news: [News], seconds: F64, flock: Flock) -> List
 
 fn is_full(flock: Flock) -> Bool { flock.roost.perched_count() == Warbler.all.size }
 
+fn stretched_count(flock: Flock) -> Int {
+  Warbler.all.count(warbler => flock.activity(warbler) == :out_of_reach)
+}
+
 fn Logbook.is_happening(self, feat: Feat, flock: Flock) -> Bool {
   match feat {
     :just_one => is_full(flock) and @takeoffs_since_all_perched == 1
-    :eight_stretched =>
-      is_full(flock) and Warbler.all.count(bird => flock.activity(bird) == :out_of_reach) >= 8
+    :eight_stretched => @were_eight_stretched and stretched_count(flock) == 0
     :blackpoll => flock.roost.place(:blackpoll) == :flying
     :empty_line => flock.roost.perched_count() == 0
   }

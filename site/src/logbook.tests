@@ -68,3 +68,10 @@ test "plucking beside each holdout empties a tight line, and each feat is announ
   expect outing.announced.filter(feat => feat is :blackpoll | :empty_line)
     == [:blackpoll, :empty_line]
 }
+
+test "a pluck that stretches eight birds and then loses some earns nothing" {
+  var outing = Outing { world: World(:calm, each(0..3)) }
+  outing.world.pluck(570, :hard)
+  outing.wait(16)
+  expect outing.takeoffs() > 1 and not outing.logbook.feats.has(:eight_stretched)
+}
