@@ -19,7 +19,7 @@
 main { position: relative; max-width: max(60rem, (100dvh - 4rem) * 7 / 3); margin-inline: auto; padding: 0 }
 
 h1, h2 { font-family: var(--font-heading); font-weight: 500 }
-h1 { font-size: clamp(1.6rem, 2.7vw, 3rem) }
+h1 { margin: 0; font-size: clamp(1.6rem, 2.7vw, 3rem) }
 
 /* The weather colors the sky and the water. */
 .sea-calm {
@@ -32,7 +32,7 @@ h1 { font-size: clamp(1.6rem, 2.7vw, 3rem) }
 }
 .sea-gale {
   --zenith: #27333f; --midair: #7d8e9a; --haze: #c3c6bd;
-  --water: #1b3540; --sheen: #9db8b8; --cloud: #2f3b4780; --sunlight: 0.1;
+  --water: #1b3540; --sheen: #9db8b8; --cloud: #2f3b4780; --sunlight: 0.1; --rain: 0.45;
 }
 
 /* The title is written across the sky, and lets the pointer through. */

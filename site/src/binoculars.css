@@ -9,19 +9,23 @@
   box-shadow: 0 0 0 4px #060c14, 0 0 0 5px var(--border);
 }
 
-.notes { flex: 1; min-width: 0 }
+.notes { flex: 1; min-width: 0; container-type: inline-size }
 p { margin: 0 }
 .facts, .legend, .shaking { color: var(--muted-foreground); font-size: 0.8rem }
 
 .reading {
   display: flex;
-  flex-wrap: wrap;
   align-items: baseline;
   justify-content: space-between;
   gap: 0 0.75rem;
   margin-block: 0.55rem 0.3rem;
   font-variant-numeric: tabular-nums;
   white-space: nowrap;
+}
+
+/* The words keep changing, so they'd jump about if they wrapped only when they had to. */
+@container (width < 17.5rem) {
+  .reading { flex-direction: column }
 }
 
 .trace { display: block; width: 100%; height: 4.75rem; border-radius: var(--radius); background: #0004 }

@@ -60,7 +60,7 @@ fn carry_out(order: Order) {
 
 pub view Help() {
   if @is_help_open {
-    <dialog.Dialog aria-label="How it works" on.close={@is_help_open = false}>
+    <dialog.Dialog class="help" aria-label="How it works" on.close={@is_help_open = false}>
       <h2>"How it works"</h2>
       <p>
         "Drag anywhere in the picture to pull the line, and let go to pluck it. "

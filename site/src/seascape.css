@@ -11,3 +11,5 @@ stop, .water, .cloud, .sun { transition: stop-color 2.5s, fill 2.5s, opacity 2.5
 .water.row-1 { fill: color-mix(in oklab, var(--water), var(--sheen) 26%) }
 .water.row-2 { fill: color-mix(in oklab, var(--water), var(--sheen) 12%) }
 .water.row-3 { fill: var(--water) }
+
+.rain { stroke: #e8f1f5; stroke-width: 1.3; opacity: var(--rain, 0); transition: opacity 2.5s; pointer-events: none }

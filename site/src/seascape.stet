@@ -4,6 +4,14 @@ import ./svg { translate }
 
 const horizon = 452.0
 
+// Each streak starts at its own height, and has a dash every 300 mm of its fall.
+const rain_streaks: Text = List
+  .filled_by(44, i => {
+    top = -300 - i * i * 53 % 300
+    "M {90 + 40 * i} {top}" + " l -9 30 m -81 270".repeat(4)
+  })
+  .join(" ")
+
 pub view Seascape(seconds: F64) {
   <defs>
     <linearGradient id="sky" x2="0" y2="1">
@@ -34,6 +42,17 @@ pub view Seascape(seconds: F64) {
   <path
     class="sun glitter"
     d="M 1048 457 h 74 M 1062 464 h 52 M 1034 473 h 44 m 16 0 h 40 M 1058 484 h 62 M 1030 498 h 34 m 30 0 h 50"
+  />
+}
+
+// The rain is a sheet of dashes that slides down. It's always drawn, and only a gale shows it.
+pub view Rain(seconds: F64) {
+  live fallen = (seconds * 900.0).floor_mod(300.0)
+
+  <path
+    class="rain"
+    d={rain_streaks}
+    transform={translate(Vector { x: -0.3 * @fallen, y: @fallen })}
   />
 }
 

@@ -4,7 +4,7 @@ import ./binoculars { lens_radius }
 import ./figure { Figure }
 import ./motion { Vector }
 import ./rigging { Boathook, Deck, Line }
-import ./seascape { Seascape }
+import ./seascape { Rain, Seascape }
 import ./svg { translate }
 import ./voyage
 
@@ -62,7 +62,9 @@ task abandon_on_blur {
   }
 }
 
+// The picture is only wider than its frame in a narrow window.
 fn scroll_to_middle() {
+  if not Window.matches_media("(max-width: 52rem)") { return }
   frame = page.rect("#stage") else return
   scene = page.rect("#scene") else return
   Window.scroll("stage", ((scene.width - frame.width) / 2.0).to_int_clamped(0), 0)
@@ -87,6 +89,7 @@ pub view Stage() {
       <Line rope={voyage.world.rope}/>
       for pose in voyage.poses { <Figure pose={pose}/> }
       <Boathook hook={voyage.world.hook}/>
+      <Rain seconds={voyage.world.seconds}/>
     </svg>
   </div>
 }
