@@ -102,3 +102,8 @@ test "on a phone the page fits, and the picture starts at the middle of the line
   scene = tab.bounding_box(css("#scene"))
   expect scene.width > 700.0 and (scene.x + scene.width / 2.0).is_near(195.0, 2.0)
 }
+
+test "the page stands up to being clicked and typed at random" {
+  set_time_limit(120s)
+  open_calm().run_random_steps(40)
+}

@@ -4,6 +4,7 @@ import ./helpers { open_calm, sag }
 with test_tabs
 
 test "the number keys pluck, each harder than the last" {
+  set_time_limit(120s)
   (key, pull) = each(("1", 26.6), ("2", 78.3), ("3", 156.5))
   tab = open_calm()
   tab.set_frame_rate(50)

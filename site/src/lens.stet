@@ -23,9 +23,10 @@ pub fn Lens.new(world: World, warbler: Warbler) -> Lens {
   lens
 }
 
-// The binoculars keep to the head, so they're still for as long as it is.
+// The binoculars keep to a perched bird's head, so they're still for as long as it is.
 fn middle_of(world: World, warbler: Warbler) -> Vector {
   pose = world.pose(warbler)
+  if pose.wingbeat is not none { return pose.body }
   pose.head + pose.scaled(Vector { x: -13.0, y: 27.0 })
 }
 

@@ -42,3 +42,16 @@ test "the trace keeps five seconds, stops at a takeoff and starts over at a land
   lens.watch_until(edit world, false)
   expect lens.samples.size == 1
 }
+
+test "the binoculars are still while the bird's head is, and follow it into the air" {
+  var world = World(:calm, 1)
+  var lens = Lens(world, :redstart)
+  before = lens.center
+  world.set_tension(20)
+  _ = world.advance(1.0)
+  lens.follow(world)
+  expect lens.center == before
+  world.pluck(570, :hard)
+  lens.watch_until(edit world, true)
+  expect lens.center == world.pose(:redstart).body
+}

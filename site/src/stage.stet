@@ -29,8 +29,10 @@ fn press_of(event: PointerEvent) -> Press? {
   if current.pointer == event.id { current } else { none }
 }
 
+// The same pointer can come down twice if a menu swallowed its release, and then it starts over.
 fn start_press(event: PointerEvent) {
-  if event.button != 0 or @press is not none { return }
+  if event.button != 0 or (@press is not none and press_of(event) is none) { return }
+  abandon_press()
   @press = Press { pointer: event.id, from: scene_point(event) }
 }
 

@@ -1,3 +1,5 @@
+import ./seating
+
 type Move =
   | pluck(Spot, Pluck)
   | lift(Spot)
@@ -50,6 +52,11 @@ test "the frame rate makes no difference" {
   expect smooth.poses() == jerky.poses()
 }
 
+fn World.drawn_x(self, warbler: Warbler) -> F64 {
+  feet = @pose(warbler).feet
+  (feet[0].x + feet[1].x) / 2.0
+}
+
 // Checks each piece of news against the brief, and that everything drawn is somewhere sensible.
 fn World.watch(edit self, seconds: F64) {
   for item in @advance(seconds) {
@@ -57,6 +64,14 @@ fn World.watch(edit self, seconds: F64) {
       :let_go(warbler, shaking) => expect shaking > warbler.tolerance
       :landed(warbler, gap) => expect gap >= warbler.width
     }
+  }
+
+  seats = seating.seats_taken(@flock.roost)
+  for i in 1..max(seats.size, 1) {
+    (left, right) = (seats[i - 1].bird, seats[i].bird)
+
+    // A tilted deck foreshortens the line by up to a quarter of a percent.
+    expect @drawn_x(right) - @drawn_x(left) >= 0.997 * F64(left.width + right.width) / 2.0
   }
 
   expect @poses().all(pose => 0.0 < pose.body.x < 1400.0 and -300.0 < pose.body.y < 900.0)
