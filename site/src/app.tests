@@ -32,6 +32,7 @@ test "a small change in the line bobs the birds' bodies, and their heads don't m
   wait(3s)
   expect part_of(tab, "ovenbird", "head") == head
   expect part_of(tab, "ovenbird", "body").y < body.y - 0.3
+  expect numbers_in(tab, "#scene .kind-ovenbird .tail", "transform")[2] < -1.0
 }
 
 test "Lift holds the line up, and Lower puts it back" {
@@ -106,4 +107,18 @@ test "on a phone the page fits, and the picture starts at the middle of the line
 test "the page stands up to being clicked and typed at random" {
   set_time_limit(120s)
   open_calm().run_random_steps(40)
+}
+
+// The line's ends are 570 to each side of the keel, and 458 above it.
+test "the line's ends stay on the masts as the deck rolls" {
+  tab = open_calm()
+  tab.click("Gale")
+  wait(2s)
+  [_, heave, degrees, ..] =
+    numbers_in(tab, ".deck", "transform") else panic("the deck isn't placed")
+  (sin, cos) = (degrees.to_radians().sin(), degrees.to_radians().cos())
+  line = numbers_in(tab, "#scene .line", "d")
+  expect line[0].is_near(700.0 - 570.0 * cos + 458.0 * sin, 0.3)
+  expect line[1].is_near(720.0 + heave - 570.0 * sin - 458.0 * cos, 0.3)
+  expect line[77].is_near(720.0 + heave + 570.0 * sin - 458.0 * cos, 0.3)
 }

@@ -72,3 +72,27 @@ test "a bird that wants a spot between two others hovers until they've shuffled 
   expect order[2..5] == [:blue, :parula, :yellow]
   expect scene.flock.roost.place(:yellow) != packed().flock.roost.place(:yellow)
 }
+
+test "a bird whose place is still open comes straight in, and the news gives that gap" {
+  var scene = packed()
+  place = scene.flock.roost.place(:parula)
+  :perched(spot) = place else panic("the parula starts on the line")
+  scene.jolt(:parula)
+  scene.run(240)
+  scene.flock.arriving.push(Seat { bird: :parula, spot })
+  expect scene.flock.activity(:parula) == :landing
+  scene.run(8 * 240)
+  expect scene.news.last() == some(News.landed(:parula, 88))
+    and scene.flock.roost == packed().flock.roost
+}
+
+test "the news gives a wide gap's whole width" {
+  var scene = packed()
+  scene.jolt(:yellowthroat)
+  scene.run(240)
+
+  // The last bird left on the line ends at 1004, and the line at 1140.
+  scene.flock.arriving.push(Seat { bird: :yellowthroat, spot: 1080 })
+  scene.run(8 * 240)
+  expect scene.news.last() == some(News.landed(:yellowthroat, 136))
+}

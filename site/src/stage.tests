@@ -1,5 +1,5 @@
 import test_tabs { BrowserTab, css, wait }
-import ./helpers { open_calm, point_in_scene, sag }
+import ./helpers { numbers_in, open_calm, point_in_scene, sag }
 
 with test_tabs
 
@@ -74,4 +74,24 @@ test "a second finger doesn't take the line from the first, and a canceled touch
   tab.cancel_touch()
   wait(4s)
   expect sag(tab).is_near(rest, 3.0)
+}
+
+fn hook_x(tab: BrowserTab) -> F64 { numbers_in(tab, ".boathook", "transform")[0] }
+
+test "the boathook takes the line where it's tapped or dragged, and slides along with the drag" {
+  tab = open_calm()
+  point_in_scene(tab, 1000.0, 420.0)
+  tab.pointer_down()
+  tab.pointer_up()
+  wait(200ms)
+  expect hook_x(tab).is_near(1000.0, 1.0)
+
+  point_in_scene(tab, 400.0, 420.0)
+  tab.pointer_down()
+  point_in_scene(tab, 400.0, 440.0)
+  wait(500ms)
+  expect hook_x(tab).is_near(400.0, 1.0)
+  point_in_scene(tab, 520.0, 440.0)
+  wait(500ms)
+  expect hook_x(tab).is_near(520.0, 1.0)
 }
