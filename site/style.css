@@ -7,10 +7,11 @@
   --background: light-dark(#fff, #0d1b2a);
   --card: light-dark(#fff, #132538);
   --popover: light-dark(#fff, #132538);
-  --muted: light-dark(#f5f7fa, #182d43);
-  --secondary: light-dark(#eef2f6, #1d3650);
-  --accent: light-dark(#e4eaf0, #254260);
+  --muted: light-dark(#f5f7fa, #152a3f);
+  --secondary: light-dark(#eef2f6, #182e46);
+  --accent: light-dark(#e4eaf0, #1b344f);
   --border: light-dark(#d9e1ea, #27405a);
+  --input: light-dark(#6b7885, #7f94a9);
   --muted-foreground: light-dark(#4f5d6b, #a9bbcd);
   --font-heading: "Iowan Old Style", "Palatino Linotype", Palatino, Georgia, "Liberation Serif", serif;
 }

@@ -1,7 +1,7 @@
 ul, ol { margin: 0; padding: 0; list-style: none; font-size: 0.85rem }
 li { display: flex; gap: 0.45rem; margin: 0 }
 
-.feats { display: grid; grid-template-columns: repeat(auto-fit, minmax(10.5rem, 1fr)); gap: 0.25rem 0.5rem }
+.feats { display: grid; grid-template-columns: repeat(auto-fit, minmax(max(10.5rem, 45%), 1fr)); gap: 0.25rem 0.5rem }
 .feats li { align-items: center }
 .done { color: var(--primary) }
 
