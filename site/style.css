@@ -8,8 +8,8 @@
   --card: light-dark(#fff, #132538);
   --popover: light-dark(#fff, #132538);
   --muted: light-dark(#f5f7fa, #152a3f);
-  --secondary: light-dark(#eef2f6, #182e46);
-  --accent: light-dark(#e4eaf0, #1b344f);
+  --secondary: light-dark(#eef2f6, #172c44);
+  --accent: light-dark(#e4eaf0, #19314b);
   --border: light-dark(#d9e1ea, #27405a);
   --input: light-dark(#6b7885, #7f94a9);
   --muted-foreground: light-dark(#4f5d6b, #a9bbcd);
