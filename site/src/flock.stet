@@ -65,6 +65,8 @@ pub fn loads(roost: Roost) -> List<Load> {
 }
 
 pub fn Flock.new(roost: Roost, rope: Rope, take rng: Rng) -> Flock {
+  claim every warbler: Warbler { result.posture(warbler).shaking() == 0 }
+
   var birds = List<Bird>()
   for warbler in Warbler.all {
     feet = rope.point_at(if roost.place(warbler) is :perched(spot) { spot } else { 0 })
@@ -101,24 +103,81 @@ pub fn Flock.shaking(self, warbler: Warbler) -> Int? {
   if @roost.place(warbler) == :flying { none } else { @bird(warbler).posture.shaking() }
 }
 
+pub spec fn Flock.is_perched(self, warbler: Warbler) -> Bool { @roost.place(warbler) != :flying }
+
+pub spec fn Flock.posture(self, warbler: Warbler) -> Posture { @birds[Int(warbler)].posture }
+
 // Whoever was perched before and is flying after was being shaken by more than its tolerance.
 pub spec fn only_the_shaken_left(before: Flock, after: Flock) -> Bool {
   every warbler: Warbler {
-    if before.roost.place(warbler) != :flying and after.roost.place(warbler) == :flying {
-      after.birds[Int(warbler)].posture.shaking() > warbler.tolerance
+    if before.is_perched(warbler) and not after.is_perched(warbler) {
+      after.posture(warbler).shaking() > warbler.tolerance
     }
+  }
+}
+
+// No bird is still on the line with more shaking than it tolerates.
+pub spec fn nobody_endures_too_much(flock: Flock) -> Bool {
+  every warbler: Warbler {
+    if flock.is_perched(warbler) { flock.posture(warbler).shaking() <= warbler.tolerance }
+  }
+}
+
+// What one tick does to one bird.
+pub spec fn fared_by_the_rules(warbler: Warbler, before: Flock, after: Flock) -> Bool {
+  posture = after.posture(warbler)
+  if before.is_perched(warbler) {
+    after.is_perched(warbler) == (posture.shaking() <= warbler.tolerance)
+  } else if after.is_perched(warbler) {
+    posture.shaking() == 0
+  } else {
+    identical(posture, before.posture(warbler))
   }
 }
 
 pub fn Flock.step(edit self, edit rope: Rope, edit news: List<News>) {
   claim only_the_shaken_left(old self, self)
+  claim nobody_endures_too_much(self)
+  claim every warbler: Warbler { fared_by_the_rules(warbler, old self, self) }
 
-  for warbler in Warbler.all {
-    match @roost.place(warbler) {
-      :perched(spot) => @ride(warbler, spot, edit rope, edit news)
-      :flying => @fly(warbler, edit rope, edit news)
+  @take_turns(edit rope, edit news)
+  @turn_and_shuffle(edit rope)
+}
+
+fn Flock.take_turns(edit self, edit rope: Rope, edit news: List<News>) {
+  claim every warbler: Warbler { fared_by_the_rules(warbler, old self, self) }
+
+  for done, warbler in Warbler.all {
+    invariant every other: Warbler {
+      if Int(other) < done { fared_by_the_rules(other, old self, self) }
     }
+
+    invariant every other: Warbler {
+      if Int(other) >= done { is_untouched(other, old self, self) }
+    }
+
+    @take_turn(warbler, edit rope, edit news)
   }
+}
+
+spec fn is_untouched(warbler: Warbler, before: Flock, after: Flock) -> Bool {
+  after.roost.place(warbler) == before.roost.place(warbler)
+    and identical(after.posture(warbler), before.posture(warbler))
+}
+
+fn Flock.take_turn(edit self, warbler: Warbler, edit rope: Rope, edit news: List<News>) {
+  claim fared_by_the_rules(warbler, old self, self)
+  claim every other: Warbler { other == warbler or is_untouched(other, old self, self) }
+
+  match @roost.place(warbler) {
+    :perched(spot) => @ride(warbler, spot, edit rope, edit news)
+    :flying => @fly(warbler, edit rope, edit news)
+  }
+}
+
+fn Flock.turn_and_shuffle(edit self, edit rope: Rope) {
+  claim every warbler: Warbler { @is_perched(warbler) == (old self).is_perched(warbler) }
+  claim every warbler: Warbler { identical(@posture(warbler), (old self).posture(warbler)) }
 
   for edit bird in @birds { bird.facing = walk(bird.facing, bird.flight.heading, 14.0) }
   @ticks += 1

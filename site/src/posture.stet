@@ -24,7 +24,11 @@ pub type Posture {
   ticks_to_recover: Size = 0,
 }
 
-pub fn Posture.new(feet: Vector) -> Posture { Posture { feet, anchor: feet } }
+pub fn Posture.new(feet: Vector) -> Posture {
+  claim result.shaking() == 0 and result.is_steady()
+
+  Posture { feet, anchor: feet }
+}
 
 pub fn Posture.shaking(self) -> Int { @recent_shaking.round().to_int_clamped(0) }
 

@@ -1,6 +1,6 @@
 // Everything that moves, and the order that it moves in. It knows nothing about the page.
 import random
-import ./flock { Flock, News, first_roost, loads, only_the_shaken_left }
+import ./flock { Flock, News, first_roost, loads, nobody_endures_too_much, only_the_shaken_left }
 import ./hook { Hook, Pluck }
 import ./motion { Vector, tick }
 import ./pose { Pose, flying_pose, perched_pose }
@@ -20,6 +20,10 @@ pub type World {
   // Time that has passed, and is too short to make a tick.
   spare_seconds: F64 = 0.0,
 }
+  // Only time moves a bird. Whatever the birdwatcher does has to reach it through the line.
+  claim every method except [advance, step] { identical(@flock, old @flock) }
+  claim every method { only_the_shaken_left(old @flock, @flock) }
+  claim nobody_endures_too_much(@flock)
 
 pub fn World.new(sea: Sea, seed: Int) -> World {
   var rng = random.new(seed)
@@ -67,6 +71,8 @@ pub fn World.advance(edit self, seconds: F64) -> List<News> {
   var news = List<News>()
   @spare_seconds += seconds
   while @spare_seconds >= tick {
+    invariant only_the_shaken_left(old @flock, @flock)
+
     @spare_seconds -= tick
     @step(edit news)
   }
@@ -75,8 +81,6 @@ pub fn World.advance(edit self, seconds: F64) -> List<News> {
 }
 
 fn World.step(edit self, edit news: List<News>) {
-  claim only_the_shaken_left(old @flock, @flock)
-
   @seconds += tick
   @ship.step()
   @hook.step(@rope)
