@@ -4,7 +4,7 @@ import random { Rng }
 import ./flight { Flight }
 import ./motion { walk }
 import ./posture { Posture }
-import ./roost { Roost, Spot, line_length }
+import ./roost { Roost, Spot, line_length, moved_a_step_at_most, nobody_swapped }
 import ./rope { Load, Rope }
 import ./seating { Seat }
 import ./warblers { Warbler }
@@ -47,6 +47,7 @@ pub type Flock {
   rng: Rng,
 }
   claim @birds.size == Warbler.all.size
+  claim every seat in @arriving { @roost.place(seat.bird) == :flying }
 
 // Seats the birds evenly, in an order that's different each time.
 pub fn first_roost(edit rng: Rng) -> Roost {
@@ -139,15 +140,19 @@ pub fn Flock.step(edit self, edit rope: Rope, edit news: List<News>) {
   claim only_the_shaken_left(old self, self)
   claim nobody_endures_too_much(self)
   claim every warbler: Warbler { fared_by_the_rules(warbler, old self, self) }
+  claim moved_a_step_at_most(old @roost, @roost)
+  claim nobody_swapped(old @roost, @roost)
 
   @take_turns(edit rope, edit news)
   @turn_and_shuffle(edit rope)
 }
 
 fn Flock.take_turns(edit self, edit rope: Rope, edit news: List<News>) {
+  claim nobody_slid(old @roost, @roost)
   claim every warbler: Warbler { fared_by_the_rules(warbler, old self, self) }
 
   for done, warbler in Warbler.all {
+    invariant nobody_slid(old @roost, @roost)
     invariant every other: Warbler {
       if Int(other) < done { fared_by_the_rules(other, old self, self) }
     }
@@ -160,6 +165,12 @@ fn Flock.take_turns(edit self, edit rope: Rope, edit news: List<News>) {
   }
 }
 
+spec fn nobody_slid(before: Roost, after: Roost) -> Bool {
+  every bird: Warbler {
+    if before.place(bird) is :perched(from) and after.place(bird) is :perched(to) { from == to }
+  }
+}
+
 spec fn is_untouched(warbler: Warbler, before: Flock, after: Flock) -> Bool {
   after.roost.place(warbler) == before.roost.place(warbler)
     and identical(after.posture(warbler), before.posture(warbler))
@@ -167,6 +178,7 @@ spec fn is_untouched(warbler: Warbler, before: Flock, after: Flock) -> Bool {
 
 fn Flock.take_turn(edit self, warbler: Warbler, edit rope: Rope, edit news: List<News>) {
   claim fared_by_the_rules(warbler, old self, self)
+  claim nobody_slid(old @roost, @roost)
   claim every other: Warbler { other == warbler or is_untouched(other, old self, self) }
 
   match @roost.place(warbler) {
@@ -176,6 +188,7 @@ fn Flock.take_turn(edit self, warbler: Warbler, edit rope: Rope, edit news: List
 }
 
 fn Flock.turn_and_shuffle(edit self, edit rope: Rope) {
+  claim moved_a_step_at_most(old @roost, @roost)
   claim every warbler: Warbler { @is_perched(warbler) == (old self).is_perched(warbler) }
   claim every warbler: Warbler { identical(@posture(warbler), (old self).posture(warbler)) }
 
@@ -198,6 +211,8 @@ fn Flock.ride(edit self, warbler: Warbler, spot: Spot, edit rope: Rope, edit new
 }
 
 fn Flock.fly(edit self, warbler: Warbler, edit rope: Rope, edit news: List<News>) {
+  proved require not @is_perched(warbler)
+
   if @aim(warbler) is some(spot) {
     @come_in(warbler, spot, edit rope, edit news)
     return

@@ -42,6 +42,28 @@ spec fn Roost.would_fit(self, bird: Warbler, spot: Int) -> Bool {
   }
 }
 
+// Whoever is perched both times has moved by a millimeter at most.
+pub spec fn moved_a_step_at_most(before: Roost, after: Roost) -> Bool {
+  every bird: Warbler {
+    if before.place(bird) is :perched(from) and after.place(bird) is :perched(to) {
+      (to - from).abs() <= 1
+    }
+  }
+}
+
+// Both birds are perched, and in this order.
+pub spec fn Roost.is_left_of(self, bird: Warbler, other: Warbler) -> Bool {
+  @place(bird) is :perched(spot) and @place(other) is :perched(other_spot) and spot < other_spot
+}
+
+pub spec fn nobody_swapped(before: Roost, after: Roost) -> Bool {
+  every bird: Warbler {
+    every other: Warbler {
+      not (before.is_left_of(bird, other) and after.is_left_of(other, bird))
+    }
+  }
+}
+
 pub fn Roost.has_room(self, bird: Warbler, spot: Spot) -> Bool {
   claim result == @would_fit(bird, spot)
 

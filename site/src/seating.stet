@@ -1,7 +1,7 @@
 // How the birds make room for each other. This only proposes where each would like to be, and the
 // roost decides whether it may go there.
 import random { Rng }
-import ./roost { Roost, Spot, line_length }
+import ./roost { Roost, Spot, line_length, moved_a_step_at_most }
 import ./warblers { Warbler }
 
 // A bird likes this much clear line on each side, though it will land with none.
@@ -15,10 +15,20 @@ pub data Gap { from: Int, to: Int }
 
 pub fn Gap.width(self) -> Int { @to - @from }
 
+pub spec fn seats_for(bird: Warbler, seats: [Seat]) -> Int {
+  seats.count(seat => seat.bird == bird)
+}
+
 // The perched birds, from left to right.
 pub fn seats_taken(roost: Roost) -> List<Seat> {
+  claim every bird: Warbler { seats_for(bird, result) == Int(roost.place(bird) != :flying) }
+
   var seats = List<Seat>()
-  for bird in Warbler.all {
+  for done, bird in Warbler.all {
+    invariant every other: Warbler {
+      seats_for(other, seats) == Int(Int(other) < done and roost.place(other) != :flying)
+    }
+
     if roost.place(bird) is :perched(spot) { seats.push(Seat { bird, spot }) }
   }
 
@@ -52,6 +62,10 @@ pub fn choose_spot(roost: Roost, edit rng: Rng) -> Spot {
 // Where everyone should be, so that both the perched birds and those arriving have elbow room. The
 // birds keep their order, and nobody moves who doesn't have to.
 pub fn plan(roost: Roost, arriving: [Seat]) -> List<Seat> {
+  claim every bird: Warbler {
+    seats_for(bird, result) == Int(roost.place(bird) != :flying) + seats_for(bird, arriving)
+  }
+
   var seats = seats_taken(roost)
   seats.extend(arriving)
   seats.sort_by(seat => (seat.spot, Int(seat.bird)))
@@ -90,11 +104,23 @@ fn shove_left(seats: [Seat], take spots: List<Int>) -> List<Int> {
 // Everyone takes one step toward the plan. An arriving bird shifts its aim at the same pace, so
 // that it stays between the same two neighbors.
 pub fn make_room(edit roost: Roost, edit arriving: [Seat]) {
+  // A perched bird that was also arriving would be in the plan twice, and take two steps.
+  proved require every seat in arriving { roost.place(seat.bird) == :flying }
+
+  claim moved_a_step_at_most(old roost, roost)
+  claim every i, seat in arriving { seat.bird == (old arriving)[i].bird }
   claim every bird: Warbler {
     (roost.place(bird) == :flying) == (old roost.place(bird) == :flying)
   }
 
-  for goal in plan(roost, arriving) {
+  goals = plan(roost, arriving)
+  for done, goal in goals {
+    invariant every bird: Warbler {
+      if old roost.place(bird) is :perched(from) {
+        roost.place(bird) is :perched(to) and (to - from).abs() <= seats_for(bird, goals[..done])
+      }
+    }
+
     roost.shuffle(goal.bird, goal.spot)
     for edit aim in arriving {
       if aim.bird == goal.bird { aim.spot += (goal.spot - aim.spot).clamp(-1, 1) }

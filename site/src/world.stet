@@ -4,7 +4,7 @@ import ./flock { Flock, News, first_roost, loads, nobody_endures_too_much, only_
 import ./hook { Hook, Pluck }
 import ./motion { Vector, tick }
 import ./pose { Pose, flying_pose, perched_pose }
-import ./roost { Spot }
+import ./roost { Spot, moved_a_step_at_most, nobody_swapped }
 import ./rope { Rope, Tension }
 import ./ship { Sea, Ship, left_eye, right_eye }
 import ./warblers { Warbler }
@@ -81,6 +81,9 @@ pub fn World.advance(edit self, seconds: F64) -> List<News> {
 }
 
 fn World.step(edit self, edit news: List<News>) {
+  claim moved_a_step_at_most(old @flock.roost, @flock.roost)
+  claim nobody_swapped(old @flock.roost, @flock.roost)
+
   @seconds += tick
   @ship.step()
   @hook.step(@rope)
