@@ -5,7 +5,7 @@ import ./flight { Flight }
 import ./motion { walk }
 import ./posture { Posture }
 import ./roost { Roost, Spot, line_length, moved_a_step_at_most, nobody_swapped }
-import ./rope { Load, Rope }
+import ./rope { Load, Rope, feel_the_same }
 import ./seating { Seat }
 import ./warblers { Warbler }
 
@@ -124,11 +124,14 @@ pub spec fn nobody_endures_too_much(flock: Flock) -> Bool {
   }
 }
 
-// What one tick does to one bird.
-pub spec fn fared_by_the_rules(warbler: Warbler, before: Flock, after: Flock) -> Bool {
+// What one tick does to one bird. If it's perched, it rides the line at its own spot and with its
+// own reach, and stays if and only if it can tolerate that. If it lands, it starts out unshaken.
+pub spec fn fared_by_the_rules(warbler: Warbler, before: Flock, after: Flock, rope: Rope) -> Bool {
   posture = after.posture(warbler)
-  if before.is_perched(warbler) {
-    after.is_perched(warbler) == (posture.shaking() <= warbler.tolerance)
+  if before.roost.place(warbler) is :perched(spot) {
+    (feet, acceleration) = (rope.point_at(spot), rope.acceleration_at(spot))
+    identical(posture, before.posture(warbler).ridden(feet, acceleration, warbler.reach))
+      and after.is_perched(warbler) == (posture.shaking() <= warbler.tolerance)
   } else if after.is_perched(warbler) {
     posture.shaking() == 0
   } else {
@@ -136,10 +139,26 @@ pub spec fn fared_by_the_rules(warbler: Warbler, before: Flock, after: Flock) ->
   }
 }
 
+// A perched bird's feet stay on the line. If it was steady, its head holds still while that spot of
+// the line is within its own reach, and it loses its steadiness once that's out of reach.
+pub spec fn held_its_head(warbler: Warbler, before: Flock, after: Flock, rope: Rope) -> Bool {
+  :perched(spot) = before.roost.place(warbler) else return true
+  (was, now) = (before.posture(warbler), after.posture(warbler))
+  stretch = (was.anchor - rope.point_at(spot)).length()
+  identical(now.feet, rope.point_at(spot))
+    and if stretch > warbler.reach {
+      not now.is_steady()
+    } else if was.is_steady() {
+      now.is_steady() and identical(now.anchor, was.anchor)
+    } else {
+      true
+    }
+}
+
 pub fn Flock.step(edit self, edit rope: Rope, edit news: List<News>) {
   claim only_the_shaken_left(old self, self)
   claim nobody_endures_too_much(self)
-  claim every warbler: Warbler { fared_by_the_rules(warbler, old self, self) }
+  claim every warbler: Warbler { fared_by_the_rules(warbler, old self, self, rope) }
   claim moved_a_step_at_most(old @roost, @roost)
   claim nobody_swapped(old @roost, @roost)
 
@@ -149,12 +168,14 @@ pub fn Flock.step(edit self, edit rope: Rope, edit news: List<News>) {
 
 fn Flock.take_turns(edit self, edit rope: Rope, edit news: List<News>) {
   claim nobody_slid(old @roost, @roost)
-  claim every warbler: Warbler { fared_by_the_rules(warbler, old self, self) }
+  claim every warbler: Warbler { fared_by_the_rules(warbler, old self, self, old rope) }
+  claim feel_the_same(old rope, rope)
 
   for done, warbler in Warbler.all {
     invariant nobody_slid(old @roost, @roost)
+    invariant feel_the_same(old rope, rope)
     invariant every other: Warbler {
-      if Int(other) < done { fared_by_the_rules(other, old self, self) }
+      if Int(other) < done { fared_by_the_rules(other, old self, self, old rope) }
     }
 
     invariant every other: Warbler {
@@ -177,7 +198,8 @@ spec fn is_untouched(warbler: Warbler, before: Flock, after: Flock) -> Bool {
 }
 
 fn Flock.take_turn(edit self, warbler: Warbler, edit rope: Rope, edit news: List<News>) {
-  claim fared_by_the_rules(warbler, old self, self)
+  claim fared_by_the_rules(warbler, old self, self, old rope)
+  claim feel_the_same(old rope, rope)
   claim nobody_slid(old @roost, @roost)
   claim every other: Warbler { other == warbler or is_untouched(other, old self, self) }
 
@@ -188,6 +210,7 @@ fn Flock.take_turn(edit self, warbler: Warbler, edit rope: Rope, edit news: List
 }
 
 fn Flock.turn_and_shuffle(edit self, edit rope: Rope) {
+  claim feel_the_same(old rope, rope)
   claim moved_a_step_at_most(old @roost, @roost)
   claim every warbler: Warbler { @is_perched(warbler) == (old self).is_perched(warbler) }
   claim every warbler: Warbler { identical(@posture(warbler), (old self).posture(warbler)) }

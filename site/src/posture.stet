@@ -26,6 +26,7 @@ pub type Posture {
 
 pub fn Posture.new(feet: Vector) -> Posture {
   claim result.shaking() == 0 and result.is_steady()
+  claim identical(result.feet, feet) and identical(result.anchor, feet)
 
   Posture { feet, anchor: feet }
 }
@@ -42,6 +43,7 @@ pub fn Posture.ride(edit self, feet: Vector, acceleration: F64, reach: F64) {
   spec is_within_reach = (old @anchor - feet).length() <= reach
   claim if old @is_steady() and is_within_reach { identical(@anchor, old @anchor) and @is_steady() }
   claim if (old @anchor - feet).length() > reach { not @is_steady() }
+  claim identical(@feet, feet)
 
   @feet = feet
   @hold_head(reach)
@@ -49,6 +51,13 @@ pub fn Posture.ride(edit self, feet: Vector, acceleration: F64, reach: F64) {
 
   felt = acceleration.abs() * if @is_steady() { felt_within_reach } else { 1.0 }
   @recent_shaking += (shaking_scale * felt - @recent_shaking / memory_seconds) * tick
+}
+
+// What `ride` would make of this posture. It's for claims, which can't make a call that edits.
+pub fn Posture.ridden(self, feet: Vector, acceleration: F64, reach: F64) -> Posture {
+  var posture = copy self
+  posture.ride(feet, acceleration, reach)
+  posture
 }
 
 fn Posture.hold_head(edit self, reach: F64) {

@@ -32,6 +32,7 @@ pub type Rope {
   right: Vector,
   knots: List<Knot>,
 }
+  claim @knots.size == segments + 1
 
 // The rope starts out hanging still under its loads.
 pub fn Rope.new(left: Vector, right: Vector, tension: Tension, loads: [Load]) -> Rope {
@@ -84,8 +85,18 @@ pub fn Rope.give(self, knot: KnotIndex) -> F64 {
   mix(170.0, 80.0, @tautness) * (4.0 * share * (1.0 - share)).pow(0.75)
 }
 
+// At every spot, the two ropes are in the same place and have the same acceleration.
+pub spec fn feel_the_same(rope: Rope, other: Rope) -> Bool {
+  every spot: Spot {
+    identical(rope.point_at(spot), other.point_at(spot))
+      and identical(rope.acceleration_at(spot), other.acceleration_at(spot))
+  }
+}
+
 // Says who is sitting on it now.
 pub fn Rope.carry(edit self, loads: [Load]) {
+  claim feel_the_same(old self, self)
+
   for edit knot in @knots { knot.grams = knot_grams }
   for load in loads {
     (i, share) = locate(load.spot)
@@ -97,6 +108,9 @@ pub fn Rope.carry(edit self, loads: [Load]) {
 // Shoves the rope downward. The shove is spread over a few knots, as a pair of feet would spread
 // it.
 pub fn Rope.kick(edit self, spot: Spot, speed: F64) {
+  // Nobody feels it until the next tick, so it makes no difference whose turn comes first.
+  claim feel_the_same(old self, self)
+
   for i in 1..segments {
     distance = (F64(i) * spacing - F64(spot)) / 32.0
     @knots[i].speed += speed * (-distance * distance).exp()

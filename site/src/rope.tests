@@ -53,3 +53,16 @@ test "the rope stays steady at any tension" (tension: Tension, spot: Spot) {
   run(edit rope, 2)
   expect rope.points().all(point => -100.0 < point.y < 200.0)
 }
+
+// The claims about a bird's ride take these readings on trust.
+test "the place, speed and acceleration at a spot are those of that very spot" (spot: Spot) {
+  var rope = Rope(left, right, 50, [])
+  rope.kick(max(spot - 40, 0), 2000.0)
+  for _ in 0..20 {
+    (y, speed) = (rope.point_at(spot).y, rope.speed_at(spot))
+    rope.step(left, right, none)
+    expect rope.point_at(spot).x.is_near(F64(spot), 0.001)
+    expect rope.speed_at(spot).is_near((rope.point_at(spot).y - y) / tick, 0.001)
+    expect rope.acceleration_at(spot).is_near((rope.speed_at(spot) - speed) / tick, 0.001)
+  }
+}

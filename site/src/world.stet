@@ -1,6 +1,9 @@
 // Everything that moves, and the order that it moves in. It knows nothing about the page.
 import random
-import ./flock { Flock, News, first_roost, loads, nobody_endures_too_much, only_the_shaken_left }
+import ./flock {
+  Flock, News, fared_by_the_rules, first_roost, held_its_head, loads, nobody_endures_too_much,
+  only_the_shaken_left,
+}
 import ./hook { Hook, Pluck }
 import ./motion { Vector, tick }
 import ./pose { Pose, flying_pose, perched_pose }
@@ -81,6 +84,9 @@ pub fn World.advance(edit self, seconds: F64) -> List<News> {
 }
 
 fn World.step(edit self, edit news: List<News>) {
+  // The rope here is the one that's drawn after this tick.
+  claim every warbler: Warbler { fared_by_the_rules(warbler, old @flock, @flock, @rope) }
+  claim every warbler: Warbler { held_its_head(warbler, old @flock, @flock, @rope) }
   claim moved_a_step_at_most(old @flock.roost, @flock.roost)
   claim nobody_swapped(old @flock.roost, @flock.roost)
 
