@@ -47,6 +47,7 @@ pub type Flock {
   rng: Rng,
 }
   claim @birds.size == Warbler.all.size
+  claim every i, bird in @birds { Int(bird.warbler) == i }
   claim every seat in @arriving { @roost.place(seat.bird) == :flying }
 
 // Seats the birds evenly, in an order that's different each time.
@@ -67,9 +68,17 @@ pub fn loads(roost: Roost) -> List<Load> {
 
 pub fn Flock.new(roost: Roost, rope: Rope, take rng: Rng) -> Flock {
   claim every warbler: Warbler { result.posture(warbler).shaking() == 0 }
+  claim every warbler: Warbler { result.stands_within(0, warbler, rope) }
 
   var birds = List<Bird>()
-  for warbler in Warbler.all {
+  for done, warbler in Warbler.all {
+    invariant birds.size == done
+    invariant every other: Warbler {
+      if Int(other) < done and roost.place(other) is :perched(at) {
+        identical(birds[Int(other)].posture.feet, rope.point_at(at))
+      }
+    }
+
     feet = rope.point_at(if roost.place(warbler) is :perched(spot) { spot } else { 0 })
     facing = if rng.chance(0.5) { 1.0 } else { -1.0 }
     birds.push(Bird {
@@ -124,8 +133,16 @@ pub spec fn nobody_endures_too_much(flock: Flock) -> Bool {
   }
 }
 
+// If the bird is perched, its feet are on the line, no farther than this from its spot.
+pub spec fn Flock.stands_within(self, millimeters: Int, warbler: Warbler, rope: Rope) -> Bool {
+  :perched(spot) = @roost.place(warbler) else return true
+  any near: Spot {
+    (near - spot).abs() <= millimeters and identical(@posture(warbler).feet, rope.point_at(near))
+  }
+}
+
 // What one tick does to one bird. If it's perched, it rides the line at its own spot and with its
-// own reach, and stays if and only if it can tolerate that. If it lands, it starts out unshaken.
+// own reach, and stays if and only if it can tolerate that. If it lands, it starts out at ease.
 pub spec fn fared_by_the_rules(warbler: Warbler, before: Flock, after: Flock, rope: Rope) -> Bool {
   posture = after.posture(warbler)
   if before.roost.place(warbler) is :perched(spot) {
@@ -133,7 +150,7 @@ pub spec fn fared_by_the_rules(warbler: Warbler, before: Flock, after: Flock, ro
     identical(posture, before.posture(warbler).ridden(feet, acceleration, warbler.reach))
       and after.is_perched(warbler) == (posture.shaking() <= warbler.tolerance)
   } else if after.is_perched(warbler) {
-    posture.shaking() == 0
+    posture.shaking() == 0 and posture.is_steady() and identical(posture.anchor, posture.feet)
   } else {
     identical(posture, before.posture(warbler))
   }
@@ -158,6 +175,7 @@ pub spec fn held_its_head(warbler: Warbler, before: Flock, after: Flock, rope: R
 pub fn Flock.step(edit self, edit rope: Rope, edit news: List<News>) {
   claim only_the_shaken_left(old self, self)
   claim nobody_endures_too_much(self)
+  claim every warbler: Warbler { @stands_within(1, warbler, rope) }
   claim every warbler: Warbler { fared_by_the_rules(warbler, old self, self, rope) }
   claim moved_a_step_at_most(old @roost, @roost)
   claim nobody_swapped(old @roost, @roost)
@@ -169,13 +187,16 @@ pub fn Flock.step(edit self, edit rope: Rope, edit news: List<News>) {
 fn Flock.take_turns(edit self, edit rope: Rope, edit news: List<News>) {
   claim nobody_slid(old @roost, @roost)
   claim every warbler: Warbler { fared_by_the_rules(warbler, old self, self, old rope) }
+  claim every warbler: Warbler { @stands_within(0, warbler, old rope) }
   claim feel_the_same(old rope, rope)
 
   for done, warbler in Warbler.all {
     invariant nobody_slid(old @roost, @roost)
     invariant feel_the_same(old rope, rope)
     invariant every other: Warbler {
-      if Int(other) < done { fared_by_the_rules(other, old self, self, old rope) }
+      if Int(other) < done {
+        fared_by_the_rules(other, old self, self, old rope) and @stands_within(0, other, old rope)
+      }
     }
 
     invariant every other: Warbler {
@@ -199,6 +220,7 @@ spec fn is_untouched(warbler: Warbler, before: Flock, after: Flock) -> Bool {
 
 fn Flock.take_turn(edit self, warbler: Warbler, edit rope: Rope, edit news: List<News>) {
   claim fared_by_the_rules(warbler, old self, self, old rope)
+  claim @stands_within(0, warbler, old rope)
   claim feel_the_same(old rope, rope)
   claim nobody_slid(old @roost, @roost)
   claim every other: Warbler { other == warbler or is_untouched(other, old self, self) }

@@ -27,6 +27,8 @@ pub type World {
   claim every method except [advance, step] { identical(@flock, old @flock) }
   claim every method { only_the_shaken_left(old @flock, @flock) }
   claim nobody_endures_too_much(@flock)
+  // A bird that has just shuffled has its feet a step behind, until the next tick.
+  claim every warbler: Warbler { @flock.stands_within(1, warbler, @rope) }
 
 pub fn World.new(sea: Sea, seed: Int) -> World {
   var rng = random.new(seed)
@@ -37,10 +39,23 @@ pub fn World.new(sea: Sea, seed: Int) -> World {
 }
 
 pub fn World.pose(self, warbler: Warbler) -> Pose {
+  claim result.warbler == warbler
+  claim (result.wingbeat is none) == @flock.is_perched(warbler)
+
   match @flock.roost.place(warbler) {
     :perched(spot) => perched_pose(@flock.bird(warbler), spot, @rope)
     :flying => flying_pose(@flock.bird(warbler))
   }
+}
+
+// Where a perched bird's head is to be drawn depends only on the point that it's held over, and on
+// which way it's facing.
+pub proof fn a_held_head_is_posed_still(before: World, after: World, warbler: Warbler) {
+  require before.flock.is_perched(warbler), after.flock.is_perched(warbler)
+  require identical(before.flock.posture(warbler).anchor, after.flock.posture(warbler).anchor)
+  require identical(before.flock.bird(warbler).facing, after.flock.bird(warbler).facing)
+
+  claim identical(before.pose(warbler).head, after.pose(warbler).head)
 }
 
 // They come in the order to draw them, from back to front.
