@@ -4,7 +4,7 @@ import random { Rng }
 import ./flight { Flight }
 import ./motion { walk }
 import ./posture { Posture }
-import ./roost { Roost, Spot, line_length, moved_a_step_at_most, nobody_swapped }
+import ./roost { Change, Roost, Spot, line_length, moved_a_step_at_most, nobody_swapped }
 import ./rope { Load, Rope, feel_the_same }
 import ./seating { Seat }
 import ./warblers { Warbler }
@@ -29,6 +29,13 @@ pub data Bird {
 }
 
 pub type News = let_go(warbler: Warbler, shaking: Int) | landed(warbler: Warbler, gap: Int)
+
+pub spec fn News.change(self) -> Change {
+  match self {
+    :let_go(warbler, _) => :takeoff(warbler)
+    :landed(warbler, _) => :landing(warbler)
+  }
+}
 
 pub table Activity | label: Str {
   steady           | "Head held still"
@@ -172,6 +179,16 @@ pub spec fn held_its_head(warbler: Warbler, before: Flock, after: Flock, rope: R
     }
 }
 
+// The news has an item for each takeoff and each landing, in order, and nothing else.
+pub spec fn tells_what_happened(news: [News], before: Flock, after: Flock) -> Bool {
+  after.roost.history == before.roost.history + news.map(item => item.change())
+}
+
+// The same, of the items that have been added to the earlier news.
+pub spec fn adds_what_happened(earlier: [News], news: [News], before: Flock, after: Flock) -> Bool {
+  earlier.is_prefix_of(news) and tells_what_happened(news[earlier.size..], before, after)
+}
+
 pub fn Flock.step(edit self, edit rope: Rope, edit news: List<News>) {
   claim only_the_shaken_left(old self, self)
   claim nobody_endures_too_much(self)
@@ -179,12 +196,14 @@ pub fn Flock.step(edit self, edit rope: Rope, edit news: List<News>) {
   claim every warbler: Warbler { fared_by_the_rules(warbler, old self, self, rope) }
   claim moved_a_step_at_most(old @roost, @roost)
   claim nobody_swapped(old @roost, @roost)
+  claim adds_what_happened(old news, news, old self, self)
 
   @take_turns(edit rope, edit news)
   @turn_and_shuffle(edit rope)
 }
 
 fn Flock.take_turns(edit self, edit rope: Rope, edit news: List<News>) {
+  claim adds_what_happened(old news, news, old self, self)
   claim nobody_slid(old @roost, @roost)
   claim every warbler: Warbler { fared_by_the_rules(warbler, old self, self, old rope) }
   claim every warbler: Warbler { @stands_within(0, warbler, old rope) }
@@ -193,6 +212,7 @@ fn Flock.take_turns(edit self, edit rope: Rope, edit news: List<News>) {
   for done, warbler in Warbler.all {
     invariant nobody_slid(old @roost, @roost)
     invariant feel_the_same(old rope, rope)
+    invariant adds_what_happened(old news, news, old self, self)
     invariant every other: Warbler {
       if Int(other) < done {
         fared_by_the_rules(other, old self, self, old rope) and @stands_within(0, other, old rope)
@@ -221,6 +241,7 @@ spec fn is_untouched(warbler: Warbler, before: Flock, after: Flock) -> Bool {
 fn Flock.take_turn(edit self, warbler: Warbler, edit rope: Rope, edit news: List<News>) {
   claim fared_by_the_rules(warbler, old self, self, old rope)
   claim @stands_within(0, warbler, old rope)
+  claim adds_what_happened(old news, news, old self, self)
   claim feel_the_same(old rope, rope)
   claim nobody_slid(old @roost, @roost)
   claim every other: Warbler { other == warbler or is_untouched(other, old self, self) }
@@ -232,6 +253,7 @@ fn Flock.take_turn(edit self, warbler: Warbler, edit rope: Rope, edit news: List
 }
 
 fn Flock.turn_and_shuffle(edit self, edit rope: Rope) {
+  claim @roost.history == old @roost.history
   claim feel_the_same(old rope, rope)
   claim moved_a_step_at_most(old @roost, @roost)
   claim every warbler: Warbler { @is_perched(warbler) == (old self).is_perched(warbler) }

@@ -1,3 +1,4 @@
+import ./roost { Place }
 import ./ship { left_eye, right_eye }
 
 data Scene { flock: Flock, rope: Rope, news: List<News> = [] }
@@ -31,6 +32,8 @@ fn Scene.jolt(edit self, warbler: Warbler) {
   posture.ride(copy posture.feet, 2_000_000.0, warbler.reach)
 }
 
+fn Scene.places(self) -> List<Place> { Warbler.all.map(warbler => @flock.roost.place(warbler)) }
+
 fn Scene.leavers(self) -> List<Warbler> {
   @news.filter_map(item => if item is :let_go(warbler, _) { some(warbler) } else { none })
 }
@@ -38,7 +41,7 @@ fn Scene.leavers(self) -> List<Warbler> {
 test "on a still line, nobody stirs" {
   var scene = packed()
   scene.run(2 * 240)
-  expect scene.news == [] and scene.flock.roost == packed().flock.roost
+  expect scene.news == [] and scene.places() == packed().places()
 }
 
 test "a heavy bird's takeoff unseats its jumpy neighbor" {
@@ -82,8 +85,7 @@ test "a bird whose place is still open comes straight in, and the news gives tha
   scene.flock.arriving.push(Seat { bird: :parula, spot })
   expect scene.flock.activity(:parula) == :landing
   scene.run(8 * 240)
-  expect scene.news.last() == some(News.landed(:parula, 88))
-    and scene.flock.roost == packed().flock.roost
+  expect scene.news.last() == some(News.landed(:parula, 88)) and scene.places() == packed().places()
 }
 
 test "the news gives a wide gap's whole width" {

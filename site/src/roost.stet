@@ -9,7 +9,13 @@ pub type Spot = Int where 0 <= it <= line_length
 
 pub type Place = perched(spot: Spot) | flying
 
-pub type Roost { spots: Map<Warbler, Spot> = Map() }
+pub type Change = takeoff(Warbler) | landing(Warbler)
+
+pub type Roost {
+  spots: Map<Warbler, Spot> = Map(),
+  // Every takeoff and landing so far, to prove the news against. It's never built.
+  pub readonly history: ProofOnly<List<Change>> = proof_only([]),
+}
   // No two birds overlap, and none hangs off an end.
   claim every bird, spot in @spots {
     every other, other_spot in @spots {
@@ -24,6 +30,7 @@ pub type Roost { spots: Map<Warbler, Spot> = Map() }
   claim every method except [land] {
     every bird, _ in @spots { (old @spots).has(bird) }
   }
+  claim every method except [shake, land] { @history == old @history }
 
 // The line starts empty, with every bird in the air.
 pub fn Roost.new() -> Roost { Roost {} }
@@ -78,20 +85,25 @@ pub fn Roost.has_room(self, bird: Warbler, spot: Spot) -> Bool {
 pub fn Roost.shake(edit self, bird: Warbler, shaking: Int) -> Bool {
   claim result == (old @place(bird) != :flying and shaking > bird.tolerance)
   claim @place(bird) == if result { Place.flying } else { old @place(bird) }
+  claim @history == if result { old @history + [Change.takeoff(bird)] } else { old @history }
   claim every other: Warbler { other == bird or @place(other) == old @place(other) }
 
   if shaking <= bird.tolerance { return false }
-  @spots.swap_remove(bird) is not none
+  if @spots.swap_remove(bird) is none { return false }
+  @history = proof_only(@history + [Change.takeoff(bird)])
+  true
 }
 
 // Returns whether the bird could land there.
 pub fn Roost.land(edit self, bird: Warbler, spot: Spot) -> Bool {
   claim result == (old @place(bird) == :flying and old @would_fit(bird, spot))
   claim @place(bird) == if result { Place.perched(spot) } else { old @place(bird) }
+  claim @history == if result { old @history + [Change.landing(bird)] } else { old @history }
   claim every other: Warbler { other == bird or @place(other) == old @place(other) }
 
   if @spots.has(bird) or not @has_room(bird, spot) { return false }
   @spots[bird] = spot
+  @history = proof_only(@history + [Change.landing(bird)])
   true
 }
 

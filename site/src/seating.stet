@@ -108,6 +108,7 @@ pub fn make_room(edit roost: Roost, edit arriving: [Seat]) {
   proved require every seat in arriving { roost.place(seat.bird) == :flying }
 
   claim moved_a_step_at_most(old roost, roost)
+  claim roost.history == old roost.history
   claim every i, seat in arriving { seat.bird == (old arriving)[i].bird }
   claim every bird: Warbler {
     (roost.place(bird) == :flying) == (old roost.place(bird) == :flying)

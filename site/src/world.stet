@@ -1,8 +1,8 @@
 // Everything that moves, and the order that it moves in. It knows nothing about the page.
 import random
 import ./flock {
-  Flock, News, fared_by_the_rules, first_roost, held_its_head, loads, nobody_endures_too_much,
-  only_the_shaken_left,
+  Flock, News, adds_what_happened, fared_by_the_rules, first_roost, held_its_head, loads,
+  nobody_endures_too_much, only_the_shaken_left, tells_what_happened,
 }
 import ./hook { Hook, Pluck }
 import ./motion { Vector, tick }
@@ -86,10 +86,13 @@ pub fn World.let_go(edit self) { @hook.let_go() }
 
 // Lets time pass, and returns who let go and who landed meanwhile.
 pub fn World.advance(edit self, seconds: F64) -> List<News> {
+  claim tells_what_happened(result, old @flock, @flock)
+
   var news = List<News>()
   @spare_seconds += seconds
   while @spare_seconds >= tick {
     invariant only_the_shaken_left(old @flock, @flock)
+    invariant tells_what_happened(news, old @flock, @flock)
 
     @spare_seconds -= tick
     @step(edit news)
@@ -104,6 +107,7 @@ fn World.step(edit self, edit news: List<News>) {
   claim every warbler: Warbler { held_its_head(warbler, old @flock, @flock, @rope) }
   claim moved_a_step_at_most(old @flock.roost, @flock.roost)
   claim nobody_swapped(old @flock.roost, @flock.roost)
+  claim adds_what_happened(old news, news, old @flock, @flock)
 
   @seconds += tick
   @ship.step()
