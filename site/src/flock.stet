@@ -37,6 +37,10 @@ pub spec fn News.change(self) -> Change {
   }
 }
 
+pub spec fn news_of(warbler: Warbler, news: [News]) -> [News] {
+  news.filter(item => item.change() == :takeoff(warbler) or item.change() == :landing(warbler))
+}
+
 pub table Activity | label: Str {
   steady           | "Head held still"
   out_of_reach     | "Out of reach"
@@ -189,6 +193,25 @@ pub spec fn adds_what_happened(earlier: [News], news: [News], before: Flock, aft
   earlier.is_prefix_of(news) and tells_what_happened(news[earlier.size..], before, after)
 }
 
+// What one tick adds to the news of one bird. This goes by where the bird was and is, and not by
+// the roost's history.
+pub spec fn is_reported_truly(
+  warbler: Warbler,
+  earlier: [News],
+  news: [News],
+  before: Flock,
+  after: Flock,
+) -> Bool {
+  (known, told) = (news_of(warbler, earlier), news_of(warbler, news))
+  match (before.is_perched(warbler), after.is_perched(warbler)) {
+    (true, false) => told == known + [News.let_go(warbler, after.posture(warbler).shaking())]
+    (false, true) => told.last() is some(:landed(_, gap))
+      and gap >= warbler.width
+      and told == known + [News.landed(warbler, gap)]
+    else => told == known
+  }
+}
+
 pub fn Flock.step(edit self, edit rope: Rope, edit news: List<News>) {
   claim only_the_shaken_left(old self, self)
   claim nobody_endures_too_much(self)
@@ -196,6 +219,8 @@ pub fn Flock.step(edit self, edit rope: Rope, edit news: List<News>) {
   claim every warbler: Warbler { fared_by_the_rules(warbler, old self, self, rope) }
   claim moved_a_step_at_most(old @roost, @roost)
   claim nobody_swapped(old @roost, @roost)
+  claim every warbler: Warbler { is_reported_truly(warbler, old news, news, old self, self) }
+
   claim adds_what_happened(old news, news, old self, self)
 
   @take_turns(edit rope, edit news)
@@ -207,12 +232,16 @@ fn Flock.take_turns(edit self, edit rope: Rope, edit news: List<News>) {
   claim nobody_slid(old @roost, @roost)
   claim every warbler: Warbler { fared_by_the_rules(warbler, old self, self, old rope) }
   claim every warbler: Warbler { @stands_within(0, warbler, old rope) }
+  claim every warbler: Warbler { is_reported_truly(warbler, old news, news, old self, self) }
+
   claim feel_the_same(old rope, rope)
 
   for done, warbler in Warbler.all {
     invariant nobody_slid(old @roost, @roost)
     invariant feel_the_same(old rope, rope)
     invariant adds_what_happened(old news, news, old self, self)
+    invariant every other: Warbler { is_reported_truly(other, old news, news, old self, self) }
+
     invariant every other: Warbler {
       if Int(other) < done {
         fared_by_the_rules(other, old self, self, old rope) and @stands_within(0, other, old rope)
@@ -245,6 +274,10 @@ fn Flock.take_turn(edit self, warbler: Warbler, edit rope: Rope, edit news: List
   claim feel_the_same(old rope, rope)
   claim nobody_slid(old @roost, @roost)
   claim every other: Warbler { other == warbler or is_untouched(other, old self, self) }
+  claim is_reported_truly(warbler, old news, news, old self, self)
+  claim every other: Warbler {
+    other == warbler or news_of(other, news) == news_of(other, old news)
+  }
 
   match @roost.place(warbler) {
     :perched(spot) => @ride(warbler, spot, edit rope, edit news)

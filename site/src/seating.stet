@@ -22,6 +22,7 @@ pub spec fn seats_for(bird: Warbler, seats: [Seat]) -> Int {
 // The perched birds, from left to right.
 pub fn seats_taken(roost: Roost) -> List<Seat> {
   claim every bird: Warbler { seats_for(bird, result) == Int(roost.place(bird) != :flying) }
+  claim every seat in result { roost.place(seat.bird) == :perched(seat.spot) }
 
   var seats = List<Seat>()
   for done, bird in Warbler.all {
@@ -35,10 +36,42 @@ pub fn seats_taken(roost: Roost) -> List<Seat> {
   seats.sorted_by(seat => seat.spot)
 }
 
+spec fn could_land(roost: Roost, aim: Seat) -> Bool {
+  roost.place(aim.bird) == :flying and roost.has_room(aim.bird, aim.spot)
+}
+
+spec fn holds_whoever_lands(gap: Gap, roost: Roost) -> Bool {
+  every aim: Seat {
+    if could_land(roost, aim) and gap.from <= aim.spot <= gap.to {
+      gap.from <= aim.spot - aim.bird.width / 2 and aim.spot + aim.bird.width / 2 <= gap.to
+    }
+  }
+}
+
 // The stretches between neighbors and at the two ends, from left to right. Some may have no width.
 pub fn gaps(roost: Roost) -> List<Gap> {
+  // Wherever a bird could land is in a gap, and the whole of the bird would be in that gap.
+  claim every aim: Seat {
+    if could_land(roost, aim) {
+      any gap in result { gap.from <= aim.spot <= gap.to }
+    }
+  }
+
+  claim every gap in result { holds_whoever_lands(gap, roost) }
+
   var found = List<Gap>(), from = 0
   for seat in seats_taken(roost) {
+    invariant every gap in found { holds_whoever_lands(gap, roost) }
+    invariant every aim: Seat {
+      if could_land(roost, aim) {
+        if aim.spot >= from {
+          aim.spot - aim.bird.width / 2 >= from
+        } else {
+          any gap in found { gap.from <= aim.spot <= gap.to }
+        }
+      }
+    }
+
     found.push(Gap { from, to: seat.spot - seat.bird.width / 2 })
     from = seat.spot + seat.bird.width / 2
   }
@@ -49,6 +82,10 @@ pub fn gaps(roost: Roost) -> List<Gap> {
 
 // How wide the gap is at a spot, which is zero if a bird is sitting there.
 pub fn gap_width_at(roost: Roost, spot: Spot) -> Int {
+  claim every bird: Warbler {
+    if could_land(roost, Seat { bird, spot }) { result >= bird.width }
+  }
+
   gaps(roost).first_where(gap => gap.from <= spot <= gap.to).map(gap => gap.width()) else 0
 }
 

@@ -14,6 +14,22 @@ test "the gaps are what the birds leave clear" {
   expect gap_width_at(pair(), 440) == 18 and gap_width_at(pair(), 500) == 0
 }
 
+test "a gap is as wide as pacing it out finds" (sitting: List<Seat>) {
+  var roost = Roost(), is_taken = List.filled(line_length, false)
+  for seat in sitting {
+    if not roost.land(seat.bird, seat.spot) { continue }
+    for at in 0..seat.bird.width { is_taken[seat.spot - seat.bird.width / 2 + at] = true }
+  }
+
+  for spot in 1..line_length by 37 {
+    if is_taken[spot] { continue }
+    var from = spot, to = spot
+    while from > 0 and not is_taken[from - 1] { from -= 1 }
+    while to < line_length and not is_taken[to] { to += 1 }
+    expect gap_width_at(roost, spot) == to - from
+  }
+}
+
 test "birds that have elbow room stay where they are" {
   expect plan(pair(), [Seat { bird: :parula, spot: 900 }]).map(seat => seat.spot) == [400, 500, 900]
 }

@@ -1,8 +1,8 @@
 // Everything that moves, and the order that it moves in. It knows nothing about the page.
 import random
 import ./flock {
-  Flock, News, adds_what_happened, fared_by_the_rules, first_roost, held_its_head, loads,
-  nobody_endures_too_much, only_the_shaken_left, tells_what_happened,
+  Flock, News, adds_what_happened, fared_by_the_rules, first_roost, held_its_head,
+  is_reported_truly, loads, nobody_endures_too_much, only_the_shaken_left, tells_what_happened,
 }
 import ./hook { Hook, Pluck }
 import ./motion { Vector, tick }
@@ -108,6 +108,9 @@ fn World.step(edit self, edit news: List<News>) {
   claim moved_a_step_at_most(old @flock.roost, @flock.roost)
   claim nobody_swapped(old @flock.roost, @flock.roost)
   claim adds_what_happened(old news, news, old @flock, @flock)
+  claim every warbler: Warbler {
+    is_reported_truly(warbler, old news, news, old @flock, @flock)
+  }
 
   @seconds += tick
   @ship.step()
