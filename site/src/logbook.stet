@@ -21,12 +21,59 @@ pub type Logbook {
   // Eight birds have been out of reach at once, and nobody has left since.
   were_eight_stretched: Bool = false,
 }
+  claim @entries.size <= most_entries
+  // The numbers count down, so no two entries have the same key.
+  claim every i, entry in @entries { entry.number == @entries[0].number - i }
 
 pub fn Logbook.new() -> Logbook { Logbook {} }
 
+spec fn are_all_perched(flock: Flock) -> Bool {
+  every warbler: Warbler { flock.is_perched(warbler) }
+}
+
+// The takeoffs are those since every bird was last seen perched.
+spec fn is_earned(feat: Feat, flock: Flock, takeoffs: Int, were_eight_stretched: Bool) -> Bool {
+  match feat {
+    :just_one => are_all_perched(flock) and takeoffs == 1
+    :eight_stretched => were_eight_stretched
+      and are_all_perched(flock)
+      and every warbler: Warbler { flock.posture(warbler).is_steady() }
+    :blackpoll => not flock.is_perched(:blackpoll)
+    :empty_line => every warbler: Warbler { not flock.is_perched(warbler) }
+  }
+}
+
 // Writes down the news, and returns the feats that have just been done for the first time.
 pub fn Logbook.note(edit self, news: [News], seconds: F64, flock: Flock) -> List<Feat> {
-  for item in news {
+  // Each item gets an entry, newest first, and only those past the fortieth are lost.
+  claim @entries.size == min(news.size + old @entries.size, 40)
+  claim every i, entry in @entries {
+    if i < news.size {
+      entry.news == news[news.size - 1 - i]
+    } else {
+      entry == (old @entries)[i - news.size]
+    }
+  }
+
+  // A feat is announced when it's first earned, and is kept from then on.
+  spec takeoffs = old @takeoffs_since_all_perched + news.count(item => item is :let_go(_, _))
+  claim every feat: Feat {
+    @feats.has(feat)
+      == ((old @feats).has(feat) or is_earned(feat, flock, takeoffs, old @were_eight_stretched))
+  }
+
+  claim every feat: Feat {
+    result.count(other => other == feat) == Int(@feats.has(feat) and not (old @feats).has(feat))
+  }
+
+  claim @takeoffs_since_all_perched == if are_all_perched(flock) { 0 } else { takeoffs }
+  claim @were_eight_stretched
+    == (are_all_perched(flock) and (old @were_eight_stretched or stretched_count(flock) >= 8))
+
+  for at, item in news {
+    invariant @takeoffs_since_all_perched
+      == old @takeoffs_since_all_perched + news[..at].count(told => told is :let_go(_, _))
+
     number = @entries.first().map(entry => entry.number + 1) else 1
     @entries.insert(0, Entry { number, seconds: seconds.to_int_clamped(0), news: item })
     if item is :let_go(_, _) { @takeoffs_since_all_perched += 1 }
@@ -40,13 +87,25 @@ pub fn Logbook.note(edit self, news: [News], seconds: F64, flock: Flock) -> List
   done
 }
 
-fn is_full(flock: Flock) -> Bool { flock.roost.perched_count() == Warbler.all.size }
+fn is_full(flock: Flock) -> Bool {
+  claim result == are_all_perched(flock)
+
+  flock.roost.perched_count() == Warbler.all.size
+}
 
 fn stretched_count(flock: Flock) -> Int {
+  claim result == Warbler.all.count(
+    warbler => flock.is_perched(warbler) and not flock.posture(warbler).is_steady()
+  )
+
   Warbler.all.count(warbler => flock.activity(warbler) == :out_of_reach)
 }
 
 fn Logbook.is_happening(self, feat: Feat, flock: Flock) -> Bool {
+  proved require not @were_eight_stretched or are_all_perched(flock)
+
+  claim result == is_earned(feat, flock, @takeoffs_since_all_perched, @were_eight_stretched)
+
   match feat {
     :just_one => is_full(flock) and @takeoffs_since_all_perched == 1
     :eight_stretched => @were_eight_stretched and stretched_count(flock) == 0

@@ -23,6 +23,7 @@ pub type Roost {
     }
   }
   claim every bird, spot in @spots { bird.width <= 2 * spot <= 2 * line_length - bird.width }
+  claim @spots.size == Warbler.all.count(bird => @spots.has(bird))
   // Shaking is the only way off the line, and landing is the only way onto it.
   claim every method except [shake] {
     every bird, _ in old @spots { @spots.has(bird) }
@@ -39,7 +40,11 @@ pub fn Roost.place(self, bird: Warbler) -> Place {
   if @spots.get(bird) is some(spot) { :perched(spot) } else { :flying }
 }
 
-pub fn Roost.perched_count(self) -> Int { @spots.size }
+pub fn Roost.perched_count(self) -> Int {
+  claim result == Warbler.all.count(bird => @place(bird) != :flying)
+
+  @spots.size
+}
 
 // The rules' own measure of a gap: this bird, sitting at this spot, would be wholly on the line and
 // wouldn't overlap any other.
@@ -91,6 +96,7 @@ pub fn Roost.shake(edit self, bird: Warbler, shaking: Int) -> Bool {
   if shaking <= bird.tolerance { return false }
   if @spots.swap_remove(bird) is none { return false }
   @history = proof_only(@history + [Change.takeoff(bird)])
+  proof count_differs_at(Warbler.all, Int(bird), b => @spots.has(b), b => (old @spots).has(b))
   true
 }
 
@@ -104,6 +110,7 @@ pub fn Roost.land(edit self, bird: Warbler, spot: Spot) -> Bool {
   if @spots.has(bird) or not @has_room(bird, spot) { return false }
   @spots[bird] = spot
   @history = proof_only(@history + [Change.landing(bird)])
+  proof count_differs_at(Warbler.all, Int(bird), b => @spots.has(b), b => (old @spots).has(b))
   true
 }
 
