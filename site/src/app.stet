@@ -3,10 +3,16 @@ import widgets/tooltips
 import ./binoculars { Binoculars }
 import ./controls { Controls }
 import ./keys
+import ./logbook { Logbook }
 import ./notes { Notes }
 import ./roster { Roster }
 import ./stage { Stage }
 import ./voyage
+import ./world { World }
+
+// No handler or task lets time pass without the logbook hearing of it, or makes up news of its own.
+claim never uses World.advance except [voyage.advance]
+claim never uses Logbook.note except [voyage.advance]
 
 view Page() {
   <main class="sea-{voyage.world.ship.sea.name}" on.keydown={keys.press(event)}>

@@ -30,6 +30,12 @@ pub data Bird {
 
 pub type News = let_go(warbler: Warbler, shaking: Int) | landed(warbler: Warbler, gap: Int)
 
+pub fn News.subject(self) -> Warbler {
+  match self {
+    :let_go(warbler, _) | :landed(warbler, _) => warbler
+  }
+}
+
 pub spec fn News.change(self) -> Change {
   match self {
     :let_go(warbler, _) => :takeoff(warbler)
@@ -38,7 +44,7 @@ pub spec fn News.change(self) -> Change {
 }
 
 pub spec fn news_of(warbler: Warbler, news: [News]) -> [News] {
-  news.filter(item => item.change() == :takeoff(warbler) or item.change() == :landing(warbler))
+  news.filter(item => item.subject() == warbler)
 }
 
 pub table Activity | label: Str {

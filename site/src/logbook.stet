@@ -87,6 +87,18 @@ pub fn Logbook.note(edit self, news: [News], seconds: F64, flock: Flock) -> List
   done
 }
 
+// Each bird is where its latest entry says. One with no entry is perched, unless it may have had
+// one that's no longer kept.
+pub fn Logbook.agrees_with(self, flock: Flock) -> Bool {
+  Warbler.all.all(warbler => {
+    is_perched = flock.roost.place(warbler) != :flying
+    match @entries.first_where(entry => entry.news.subject() == warbler) {
+      some(latest) => is_perched == (latest.news is :landed(_, _))
+      none => is_perched or @entries.size == most_entries
+    }
+  })
+}
+
 fn is_full(flock: Flock) -> Bool {
   claim result == are_all_perched(flock)
 

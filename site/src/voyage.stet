@@ -27,6 +27,9 @@ var last_pull = 0.0
 pub live poses = @world.poses()
 pub live is_lifted = @world.hook.job == :lifting
 
+// No proof stops a handler from replacing the world or the logbook, so every page test checks this.
+tested claim @logbook.agrees_with(@world.flock)
+
 fn first_sea() -> Sea {
   if Window.matches_media("(prefers-reduced-motion: reduce)") { :calm } else { :swell }
 }
@@ -45,6 +48,10 @@ task sail {
 }
 
 fn advance(seconds: F64) {
+  // The logbook gets all of this frame's news, once.
+  claim World.advance.calls.size == 1 and Logbook.note.calls.size == 1
+  claim before Logbook.note(_, told, _, _) { last World.advance returned news and told == news }
+
   news = @world.advance(seconds)
   @lens.follow(@world)
   make_sounds(news)
