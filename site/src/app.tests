@@ -1,7 +1,20 @@
-import test_tabs { css, open_blank_tab, wait }
+import test_tabs { css, open_blank_tab, open_tab, wait }
 import ./helpers { numbers_in, open_calm, part_of, sag }
 
 with test_tabs
+
+test "a visit starts in a swell that unseats nobody, and a reload seats the birds anew" {
+  tab = open_tab("/")
+  tab.set_frame_rate(10)
+  kinds = ["redstart", "ovenbird", "blackpoll"]
+  first_places = kinds.map(kind => part_of(tab, kind, "body").x)
+  wait(10s)
+  expect tab.attribute("Swell", "aria-pressed") == "true" and tab.value("Tension") == "15"
+  expect tab.texts(css(".tally")) == ["12 perched, 0 flying"]
+  expect tab.count(css(".entries .quiet")) == 1
+  tab.reload()
+  expect [0, 1, 2].any(i => (part_of(tab, kinds[i], "body").x - first_places[i]).abs() > 60.0)
+}
 
 test "tightening the line takes out its sag" {
   tab = open_calm()

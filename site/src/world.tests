@@ -1,4 +1,8 @@
+import ./roost { Roost, line_length }
 import ./seating
+
+// These are all the seeds that a visit may get.
+type Seed = Int where 0 <= it < 1_000_000
 
 type Move =
   | pluck(Spot, Pluck)
@@ -32,9 +36,48 @@ fn takeoffs_after(move: Move) -> Int {
   })
 }
 
-test "the swell alone unseats nobody" {
-  var world = World(:swell, 1)
-  expect world.advance(30.0) == []
+// Tests can try only a few seatings, so they ask for room to spare. A change that brought any bird
+// near to leaving in these would probably unseat one in some other.
+fn World.expect_peace(edit self, seconds: Int) {
+  expect @flock.roost.perched_count() == 12
+  for _ in 0..seconds * 4 {
+    expect @advance(0.25) == []
+    for warbler in Warbler.all {
+      expect @flock.shaking(warbler) is some(shaking) and shaking <= warbler.tolerance / 2
+    }
+  }
+}
+
+test "the swell alone unseats nobody, whatever seating the visit starts with" (seed: Seed) {
+  set_time_limit(120s)
+  var world = World(:swell, seed)
+  world.expect_peace(30)
+}
+
+// The swell's three waves have rates of 1.05, 1.4 and 1.67, so together they repeat in 629 seconds.
+test "the swell alone unseats nobody, in a whole cycle of its waves" {
+  set_time_limit(120s)
+  var world = World(:swell, each(1, 2, 3))
+  world.expect_peace(640)
+}
+
+// A visit starts with the birds evenly spaced, but landings can leave them bunched.
+test "the swell alone unseats nobody, with the flock crowded to the ends" (seed: Seed) {
+  set_time_limit(120s)
+  var rng = random.new(seed), roost = Roost(), edge = 0
+  on_the_left = rng.below(13)
+  for i, bird in rng.sample(Warbler.all, 12) {
+    if i == on_the_left {
+      edge += line_length - Warbler.all.sum(warbler => warbler.width)
+    }
+
+    expect roost.land(bird, edge + bird.width / 2)
+    edge += bird.width
+  }
+
+  rope = Rope(left_eye, right_eye, first_tension, loads(roost))
+  var world = World { ship: Ship(:swell), flock: Flock(roost, rope, rng), rope }
+  world.expect_peace(30)
 }
 
 test "a soft pluck or a lift unseats nobody, and a hard pluck more than a firm one" {
@@ -46,9 +89,10 @@ test "the frame rate makes no difference" {
   var smooth = World(:gale, 3), jerky = World(:gale, 3)
   smooth.pluck(400, :hard)
   jerky.pluck(400, :hard)
-  for _ in 0..3 * 128 { _ = smooth.advance(1.0 / 128.0) }
-  _ = smooth.advance(0.001)
-  _ = jerky.advance(3.001)
+  var news = List<News>()
+  for _ in 0..3 * 128 { news.append(smooth.advance(1.0 / 128.0)) }
+  news.append(smooth.advance(0.001))
+  expect jerky.advance(3.001) == news and takeoffs(news) > 0
   expect smooth.poses() == jerky.poses()
 }
 
