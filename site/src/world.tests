@@ -102,8 +102,10 @@ fn World.drawn_x(self, warbler: Warbler) -> F64 {
 }
 
 // Checks each piece of news against the brief, and that everything drawn is somewhere sensible.
-fn World.watch(edit self, seconds: F64) {
-  for item in @advance(seconds) {
+// Returns how many pieces there were.
+fn World.watch(edit self, seconds: F64) -> Int {
+  news = @advance(seconds)
+  for item in news {
     match item {
       :let_go(warbler, shaking) => expect shaking > warbler.tolerance
       :landed(warbler, gap) => expect gap >= warbler.width
@@ -118,29 +120,79 @@ fn World.watch(edit self, seconds: F64) {
     expect @drawn_x(right) - @drawn_x(left) >= 0.997 * F64(left.width + right.width) / 2.0
   }
 
+  for seat in seats {
+    posture = @flock.bird(seat.bird).posture
+    expect (posture.anchor - posture.feet).length() <= seat.bird.reach
+  }
+
   expect @poses().all(pose => 0.0 < pose.body.x < 1400.0 and -300.0 < pose.body.y < 900.0)
+  news.size
 }
 
-test "after any mischief, every bird comes back to a line that's left in peace" (
+// The last one to land may unseat a neighbor, so this waits for ten seconds with all twelve down.
+fn World.expect_all_back(edit self) {
+  var seconds_settled = 0
+  for _ in 0..46 {
+    changes = @watch(1.0)
+    is_settled = changes == 0 and @flock.roost.perched_count() == 12
+    seconds_settled = if is_settled { seconds_settled + 1 } else { 0 }
+    if seconds_settled == 10 { break }
+  }
+
+  expect seconds_settled == 10
+}
+
+test "after any mischief, every bird comes back to a line that's left in a calm or a swell" (
   moves: [Move; 6],
-  seed: u8,
+  seed: Seed,
 ) {
   set_time_limit(120s)
   var world = World(:swell, seed)
   for move in moves {
     world.make(move)
-    world.watch(0.6)
+    _ = world.watch(0.6)
   }
 
   world.lower()
-  world.set_sea(:calm)
-  world.watch(6.0)
-  for _ in 0..40 {
-    if world.flock.roost.perched_count() == 12 { break }
-    world.watch(1.0)
+  for sea in [Sea.calm, :swell] {
+    var left_alone = copy world
+    left_alone.set_sea(sea)
+    left_alone.expect_all_back()
+  }
+}
+
+// Drawn moves seldom clear the whole line.
+test "every bird comes back to an emptied line in a swell, at any tension" (
+  tension: Tension,
+  seed: Seed,
+) {
+  set_time_limit(120s)
+  var world = World(:swell, seed)
+  world.set_tension(tension)
+  for i in 0..40 {
+    jolt = if i % 2 == 0 { 1500.0 } else { -1500.0 }
+    for seat in seating.seats_taken(world.flock.roost) { world.rope.kick(seat.spot, jolt) }
+    _ = world.watch(0.05)
   }
 
-  expect world.flock.roost.perched_count() == 12
+  expect world.flock.roost.perched_count() == 0
+  world.expect_all_back()
+}
+
+// A bird needs a third of a second to recover, so one that's steady in two frames was so between
+// them.
+test "a head that's said to be held still is posed still, even just after a landing" (seed: Seed) {
+  set_time_limit(120s)
+  var world = World(:swell, seed)
+  world.pluck(570, :hard)
+  for _ in 0..14 * 20 {
+    steady = world.poses().filter(pose => world.flock.activity(pose.warbler) == :steady)
+    _ = world.advance(0.05)
+    for pose in steady {
+      if world.flock.activity(pose.warbler) != :steady { continue }
+      expect world.pose(pose.warbler).head == pose.head
+    }
+  }
 }
 
 test "no bird jumps from one place to another as it leaves, circles or lands" {
