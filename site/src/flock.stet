@@ -225,12 +225,19 @@ pub fn Flock.step(edit self, edit rope: Rope, edit news: List<News>) {
   claim every warbler: Warbler { fared_by_the_rules(warbler, old self, self, rope) }
   claim moved_a_step_at_most(old @roost, @roost)
   claim nobody_swapped(old @roost, @roost)
+  claim adds_what_happened(old news, news, old self, self)
   claim every warbler: Warbler { is_reported_truly(warbler, old news, news, old self, self) }
 
-  claim adds_what_happened(old news, news, old self, self)
-
   @take_turns(edit rope, edit news)
+  spec unshuffled = @roost
   @turn_and_shuffle(edit rope)
+
+  // Each bird's feet are still at the spot that it had before it shuffled.
+  prove every warbler: Warbler {
+    if unshuffled.place(warbler) is :perched(spot) {
+      identical(@posture(warbler).feet, rope.point_at(spot))
+    }
+  }
 }
 
 fn Flock.take_turns(edit self, edit rope: Rope, edit news: List<News>) {
@@ -239,7 +246,6 @@ fn Flock.take_turns(edit self, edit rope: Rope, edit news: List<News>) {
   claim every warbler: Warbler { fared_by_the_rules(warbler, old self, self, old rope) }
   claim every warbler: Warbler { @stands_within(0, warbler, old rope) }
   claim every warbler: Warbler { is_reported_truly(warbler, old news, news, old self, self) }
-
   claim feel_the_same(old rope, rope)
 
   for done, warbler in Warbler.all {

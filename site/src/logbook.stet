@@ -70,10 +70,7 @@ pub fn Logbook.note(edit self, news: [News], seconds: F64, flock: Flock) -> List
   claim @were_eight_stretched
     == (are_all_perched(flock) and (old @were_eight_stretched or stretched_count(flock) >= 8))
 
-  for at, item in news {
-    invariant @takeoffs_since_all_perched
-      == old @takeoffs_since_all_perched + news[..at].count(told => told is :let_go(_, _))
-
+  for item in news {
     number = @entries.first().map(entry => entry.number + 1) else 1
     @entries.insert(0, Entry { number, seconds: seconds.to_int_clamped(0), news: item })
     if item is :let_go(_, _) { @takeoffs_since_all_perched += 1 }

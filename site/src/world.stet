@@ -92,7 +92,6 @@ pub fn World.advance(edit self, seconds: F64) -> List<News> {
   @spare_seconds += seconds
   while @spare_seconds >= tick {
     invariant only_the_shaken_left(old @flock, @flock)
-    invariant tells_what_happened(news, old @flock, @flock)
 
     @spare_seconds -= tick
     @step(edit news)
