@@ -19,21 +19,28 @@ On a phone, swipe the picture sideways to see the whole line. If the device asks
 
 ## The rules
 
-These are proved:
+The simulation moves in ticks, 240 to the second. These are proved, for any seating, weather and handling of the line:
 
-- **Every bird is either perched or flying.** That's so by construction: a bird has one spot in the roost or none, and nothing else records it.
-- **No two share a spot.** Perched birds' widths never overlap or hang off an end, and a bird that shuffles never passes a neighbor.
-- **A bird lets go only when the shaking exceeds its own tolerance,** and the roost always lets it go then. Nothing else takes a bird off the line. In each tick of the whole simulation, whoever left had more shaking than it tolerates. Working out that shaking from the line's motion is only tested.
-- **A bird returns only to a gap wide enough for it,** and the roost never refuses one that fits. Nothing else puts a bird on the line.
-- **A steady head doesn't move while the feet are within reach.** This is about the point that the head is held over. That the head is drawn there is only tested.
+- **Every bird is either perched or flying.** That's so by construction: a bird has one spot in the roost or none, and nothing else records it. The count of perched birds agrees with that, and so does whether a bird is posed with its wings spread.
+- **No two share a spot.** Perched birds' widths never overlap or hang off an end. In each tick they keep their order, and each moves a millimeter at most.
+- **A bird lets go only when the shaking exceeds its own tolerance,** and it always lets go then, in that same tick. Plucking, lifting, dragging, tightening and changing the weather do nothing to any bird until time passes.
+- **Each bird feels the line at its own spot.** In each tick, a perched bird gets the line's place and acceleration there, just once, and meets them with its own reach. Its feet are always on the line, within a millimeter of its spot. Reading the line at a spot, and adding up the shaking from that, are only tested.
+- **A bird returns only to a gap wide enough for it,** and the roost never refuses one that fits. Nothing else puts a bird on the line, and it lands steady and unshaken. That a bird ever tries to land is only tested.
+- **A steady head doesn't move while the feet are within the bird's own reach,** and past that reach the bird stops being steady. This is about the point that the head is held over. The head is posed by that point and the way that the bird faces, and nothing else. That a perched bird doesn't turn, and that the picture follows the pose, are only tested.
+- **The news has one item for each takeoff and each landing,** in order, and no others. A tick's takeoff gives the shaking that the bird had, and its landing gives a gap that's no narrower than the bird. The gap's exact width is only tested.
+- **The logbook has the latest forty items of the news,** newest first. The page hands it each frame's news once, and has no other way to let time pass or to add to it. An entry's time and wording are only tested.
+- **A feat is awarded just when it's earned,** is reported once and is never taken back. Feats are judged once a frame, so something that begins and ends between two frames isn't seen.
+
+The proofs are about calls that return, so they don't rule out a panic. Those about the page rely on Stet's experimental model of one. None stops a new handler from replacing the whole world or logbook. For that, every page test checks after each event that the logbook agrees with where the birds are. No rule is left to a check at run time.
 
 These are only tested:
 
-- The rope sags and swings as a string should, and the frame rate makes no difference to it.
-- A bird is never stretched past its reach.
-- A heavy bird's takeoff can unseat a neighbor, and at the starting tension the swell alone unseats nobody.
-- Neighbors make room, and every bird comes back to a line that's left alone.
-- What's drawn, each figure in the panels, the feats, and the pointer, touch and keys.
+- The rope sags and swings as a string should, and the frame rate makes no difference to it or to the news.
+- A bird is never stretched past its own reach.
+- A heavy bird's takeoff can unseat a neighbor.
+- At the starting tension, the swell alone unseats nobody, and shakes nobody past half its tolerance. That's tried for 30 seconds on generated seatings, both even and crowded, and on three seatings for the ten and a half minutes in which the waves repeat.
+- Neighbors make room, and every bird comes back and settles on a line that's left alone in a calm or a swell. That's tried after generated mischief, and in a swell from an empty line at generated tensions.
+- What's drawn, each figure in the panels, that each feat can be done, and the pointer, touch and keys.
 
 No test listens to the sound. One only checks that the page carries on with it on.
 
@@ -51,7 +58,7 @@ It's all in site/src.
 
 | Part | Files |
 |-|-|
-| The rules | `roost` says who may leave, land and step, and `warblers` lists the birds |
+| The rules | `roost` says who may leave, land and step, and `warblers` lists the birds. The claims about a whole tick are in `world` |
 | The simulation | `world` steps the `ship`, `hook`, `rope` and `flock`. A bird has a `posture` and a `flight`, and `seating` makes room for it |
 | What's worked out for showing | `pose`, `lens` and `logbook` |
 | The page's state | `voyage` and `sound` |
