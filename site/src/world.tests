@@ -208,3 +208,16 @@ test "no bird jumps from one place to another as it leaves, circles or lands" {
 
   expect landings >= 5
 }
+
+test "lowering a tight line unseats nobody" {
+  var world = World(:calm, each(0..4))
+  for tension in 15..=100 {
+    world.set_tension(tension)
+    expect world.advance(0.1) == []
+  }
+
+  world.lift(570)
+  expect world.advance(4.0) == []
+  world.lower()
+  expect world.advance(4.0) == []
+}
