@@ -221,3 +221,30 @@ test "lowering a tight line unseats nobody" {
   world.lower()
   expect world.advance(4.0) == []
 }
+
+// A visit that starts at this tension, so that no shaking is left over from hauling.
+fn settled_world(sea: Sea, tension: Tension, seed: Seed) -> World {
+  var rng = random.new(seed)
+  roost = first_roost(edit rng)
+  rope = Rope(left_eye, right_eye, tension, loads(roost))
+  World { ship: Ship(sea), flock: Flock(roost, rope, rng), rope }
+}
+
+test "a line that's put back unseats nobody, at any tension and wherever it was held" (
+  tension: Tension,
+  spot: Spot,
+  is_pulled_down: Bool,
+  seed: Seed,
+) {
+  set_time_limit(120s)
+  var world = settled_world(:calm, tension, seed)
+  x = world.rope.point_at(spot).x
+  for distance in 0..=170 {
+    world.drag(x, F64(if is_pulled_down { distance } else { -distance }))
+    expect world.advance(0.015) == []
+  }
+
+  expect world.advance(1.0) == []
+  world.lower()
+  expect world.advance(4.0) == [] and world.hook.job == :resting
+}
