@@ -6,6 +6,11 @@ import ./rope { Grip, KnotIndex, Rope, nearest_knot }
 // When the hook moves by itself, it's this slow, so that only letting go shakes the birds.
 const gentle_speed = 130.0
 
+// Where there's little give, even a short quick move is a pluck. So a full pull takes this long to
+// put back, however small it is, and the line is then eased out of the hook.
+const lowering_seconds = 1.2
+const easing_seconds = 0.75
+
 // A pluck's strength is how much of the line's give it takes up.
 pub table Pluck | manner: Str | strength: F64 {
   soft          | "softly"    | 0.17
@@ -20,6 +25,7 @@ pub type Job =
   | plucking(Pluck)
   | lifting
   | lowering
+  | easing_off(firmness: F64)
 
 pub type Hook {
   pub readonly job: Job = :resting,
@@ -33,7 +39,11 @@ pub type Hook {
 pub fn Hook.new() -> Hook { Hook {} }
 
 pub fn Hook.grip(self) -> Grip? {
-  if @job == :resting { none } else { Grip { knot: @knot, pull: @pull } }
+  match @job {
+    :resting => none
+    :easing_off(firmness) => Grip { knot: @knot, pull: @pull, firmness }
+    else => Grip { knot: @knot, pull: @pull }
+  }
 }
 
 pub fn Hook.pluck(edit self, rope: Rope, spot: Spot, pluck: Pluck) {
@@ -59,7 +69,7 @@ pub fn Hook.drag(edit self, rope: Rope, spot: Spot, distance: F64) {
 
 // Puts the line back where it hangs, and then lets go.
 pub fn Hook.lower(edit self) {
-  if @job != :resting { @job = :lowering }
+  if @job is not :resting | :easing_off(_) { @job = :lowering }
 }
 
 pub fn Hook.let_go(edit self) { @job = :resting }
@@ -78,7 +88,14 @@ pub fn Hook.step(edit self, rope: Rope) {
     :dragging(caught_at, distance) => @pull = (caught_at + distance).clamp(-give, give)
     :lifting => @pull = walk(@pull, -give, gentle_speed)
     :plucking(pluck) => @let_go_at(give * pluck.strength, rope)
-    :lowering => @let_go_at(0.0, rope)
+    :lowering => {
+      @pull = walk(@pull, 0.0, give / lowering_seconds)
+      if @pull == 0.0 { @job = :easing_off(1.0) }
+    }
+    :easing_off(firmness) => {
+      looser = walk(firmness, 0.0, 1.0 / easing_seconds)
+      @job = if looser == 0.0 { :resting } else { :easing_off(looser) }
+    }
   }
 
   @follow(rope.knot_point(@knot))

@@ -21,8 +21,9 @@ pub data Load { spot: Spot, grams: Int }
 
 data Knot { y: F64 = 0.0, speed: F64 = 0.0, acceleration: F64 = 0.0, grams: F64 = knot_grams }
 
-// A knot that's being held, and how far below its resting height it's wanted.
-pub data Grip { knot: KnotIndex, pull: F64 }
+// A knot that's being held, and how far below its resting height it's wanted. The firmness runs
+// from 1, held fast, to 0, free.
+pub data Grip { knot: KnotIndex, pull: F64, firmness: F64 = 1.0 }
 
 pub type Rope {
   pub tension: Tension,
@@ -128,7 +129,11 @@ pub fn Rope.step(edit self, left: Vector, right: Vector, grip: Grip?) {
     @knots[i].acceleration = free_acceleration(@knots[i - 1], @knots[i], @knots[i + 1], stiffness)
   }
 
-  if grip is some(held) { @knots[held.knot].acceleration = @held_acceleration(held) }
+  if grip is some(held) {
+    free = @knots[held.knot].acceleration
+    @knots[held.knot].acceleration = mix(free, @held_acceleration(held), held.firmness)
+  }
+
   for i in 1..segments {
     @knots[i].speed += @knots[i].acceleration * tick
     @knots[i].y += @knots[i].speed * tick
