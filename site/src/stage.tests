@@ -95,3 +95,14 @@ test "the boathook takes the line where it's tapped or dragged, and slides along
   wait(500ms)
   expect hook_x(tab).is_near(520.0, 1.0)
 }
+
+test "a tap on a lifted line is a soft pluck too" {
+  tab = open_calm()
+  tab.click("Lift")
+  wait(3s)
+  point_in_scene(tab, 300.0, 420.0)
+  tab.pointer_down()
+  tab.pointer_up()
+  wait(4s)
+  expect tab.texts(css(".tally")) == ["12 perched, 0 flying"] and tab.is_visible("Lift")
+}
