@@ -35,6 +35,10 @@ pub type Hook {
   pub readonly tip: Vector = Vector {},
   pub readonly presence: F64 = 0.0,
 }
+  // Moving to another knot would drop a line that's held up, which is worse than any pluck.
+  claim every method except [drag, lift, catch_line] {
+    if old @job != :resting and old @pull < 0.0 { @knot == old @knot }
+  }
 
 pub fn Hook.new() -> Hook { Hook {} }
 
