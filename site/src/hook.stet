@@ -50,8 +50,10 @@ pub fn Hook.grip(self) -> Grip? {
   }
 }
 
+// A line that's held up is drawn down and plucked where it's held.
 pub fn Hook.pluck(edit self, rope: Rope, spot: Spot, pluck: Pluck) {
-  @catch_line(rope, spot)
+  is_held_up = @job != :resting and @pull < 0.0
+  if not is_held_up { @catch_line(rope, spot) }
   @job = :plucking(pluck)
 }
 
