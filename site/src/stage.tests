@@ -106,3 +106,23 @@ test "a tap on a lifted line is a soft pluck too" {
   wait(4s)
   expect tab.texts(css(".tally")) == ["12 perched, 0 flying"] and tab.is_visible("Lift")
 }
+
+test "a key that's pressed during a drag doesn't jerk the line away from the pointer" {
+  tab = open_calm()
+  rest = sag(tab)
+  pull_down(tab, 80)
+  tab.press("1")
+  point_in_scene(tab, 700.0, 461.0)
+  wait(1s)
+  expect sag(tab).is_near(rest + 81.0, 2.0)
+}
+
+test "a menu that opens during a drag puts the line back" {
+  tab = open_calm()
+  rest = sag(tab)
+  pull_down(tab, 80)
+  tab.fire_event(css("#scene"), "contextmenu")
+  point_in_scene(tab, 700.0, 500.0)
+  expect highest_swing(tab) > rest - 15.0
+  expect sag(tab).is_near(rest, 8.0)
+}
