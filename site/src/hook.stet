@@ -39,6 +39,10 @@ pub type Hook {
   claim every method except [drag, lift, catch_line] {
     if old @job != :resting and old @pull < 0.0 { @knot == old @knot }
   }
+  // A drag has the hook to itself until it ends.
+  claim every method except [drag, lower, let_go, catch_line, let_go_at] {
+    if old @job is :dragging(_, _) { identical(@job, old @job) and @knot == old @knot }
+  }
 
 pub fn Hook.new() -> Hook { Hook {} }
 
