@@ -56,12 +56,14 @@ pub fn Hook.grip(self) -> Grip? {
 
 // A line that's held up is drawn down and plucked where it's held.
 pub fn Hook.pluck(edit self, rope: Rope, spot: Spot, pluck: Pluck) {
+  if @job is :dragging(_, _) { return }
   is_held_up = @job != :resting and @pull < 0.0
   if not is_held_up { @catch_line(rope, spot) }
   @job = :plucking(pluck)
 }
 
 pub fn Hook.lift(edit self, rope: Rope, spot: Spot) {
+  if @job is :dragging(_, _) { return }
   @catch_line(rope, spot)
   @job = :lifting
 }

@@ -29,7 +29,7 @@ fn press_of(event: PointerEvent) -> Press? {
   if current.pointer == event.id { current } else { none }
 }
 
-// The same pointer can come down twice if a menu swallowed its release, and then it starts over.
+// The same pointer can come down twice if its release was lost, and then it starts over.
 fn start_press(event: PointerEvent) {
   if event.button != 0 or (@press is not none and press_of(event) is none) { return }
   abandon_press()
@@ -84,6 +84,8 @@ pub view Stage() {
       on.pointermove={move_press(event)}
       on.pointerup={finish_press(event)}
       on.pointercancel={if press_of(event) is not none { abandon_press() }}
+      // A menu swallows a mouse's release. A resting finger sends this too, and may still drag.
+      on.contextmenu={if not event.touch { abandon_press() }}
     >
       <Seascape seconds={voyage.world.seconds}/>
       <Deck ship={voyage.world.ship} tautness={voyage.world.rope.tautness}/>
