@@ -46,3 +46,32 @@ test "a tap on a bird turns the binoculars on it, and leaves the line alone" {
   expect tab.texts(css(".activity, .shaking")) == ["Circling", "Tolerates 24"]
   expect tab.count(css(".lens .kind-redstart.flying")) == 1
 }
+
+test "a click on a flying bird turns the binoculars on it, though it moves on before the release" {
+  tab = open_calm()
+  tab.click("Blackpoll Warbler")
+  tab.click("Pluck hard")
+  wait(4s)
+  body = part_of(tab, "redstart", "body")
+  point_in_scene(tab, body.x, body.y)
+  tab.pointer_down()
+  wait(200ms)
+  tab.pointer_up()
+  expect tab.texts(css(".binoculars h2")) == ["American Redstart"]
+}
+
+// Clicks a point on the drawing of a resting bird's "head" or "body".
+fn click_on(tab: BrowserTab, kind: Str, part: Str, x: F64, y: F64) {
+  [left, top, across, down, ..] =
+    numbers_in(tab, "#scene .kind-{kind} .{part}", "transform") else panic("it isn't placed")
+  point_in_scene(tab, left + across * x, top + down * y)
+  tab.pointer_down()
+  tab.pointer_up()
+}
+
+test "a click on a bird's tail turns the binoculars on it" {
+  tab = open_calm()
+  tab.click("Blackpoll Warbler")
+  click_on(tab, "redstart", "body", -31.0, 36.0)
+  expect tab.texts(css(".binoculars h2")) == ["American Redstart"]
+}
