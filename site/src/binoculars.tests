@@ -1,5 +1,6 @@
 import test_tabs { BrowserTab, css, wait }
 import ./helpers { numbers_in, open_calm, part_of, point_in_scene, sag }
+import ./warblers { Warbler }
 
 with test_tabs
 
@@ -74,4 +75,25 @@ test "a click on a bird's tail turns the binoculars on it" {
   tab.click("Blackpoll Warbler")
   click_on(tab, "redstart", "body", -31.0, 36.0)
   expect tab.texts(css(".binoculars h2")) == ["American Redstart"]
+}
+
+test "every bird can be picked by any part that's drawn, without plucking the line" {
+  set_time_limit(120s)
+  tab = open_calm()
+  tab.click("Pause")
+  tail_wing_belly_and_beak: List<(Text, F64, F64)> = [
+    ("body", -31.0, 36.0),
+    ("body", -24.0, 22.0),
+    ("body", 18.0, 5.0),
+    ("head", 22.0, 0.5),
+  ]
+  for (part, x, y) in tail_wing_belly_and_beak {
+    for warbler in Warbler.all {
+      click_on(tab, warbler.name, part, x, y)
+      expect tab.texts(css(".binoculars h2")) == [warbler.title]
+    }
+  }
+
+  // A pluck would have ended the pause.
+  expect tab.attribute("Pause", "aria-pressed") == "true"
 }
