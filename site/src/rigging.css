@@ -18,4 +18,5 @@ path { stroke-linecap: round; stroke-linejoin: round }
 .twist { fill: none; stroke: #e6cc98; stroke-width: 5; stroke-dasharray: 7 3; stroke-linecap: butt }
 .lashing { stroke: #d5b981; stroke-width: 7 }
 .knot { fill: #e6cc98; stroke: #8d6b40; stroke-width: 2 }
+.boathook { pointer-events: none }
 .claw { fill: none; stroke: #b9893a; stroke-width: 5 }

@@ -7,6 +7,7 @@ import ./rigging { Boathook, Deck, Line }
 import ./seascape { Rain, Seascape }
 import ./svg { translate }
 import ./voyage
+import ./warblers { Warbler }
 
 const width = 1400.0
 const height = 600.0
@@ -14,10 +15,14 @@ const height = 600.0
 // A press becomes a drag once it has moved this far up or down. A sideways swipe is the browser's.
 const drag_distance = 8.0
 
-data Press { pointer: Int, from: Vector, is_drag: Bool = false }
+// The bird is the one that was under the pointer when it came down, and may have flown on since.
+data Press { pointer: Int, from: Vector, bird: Warbler?, is_drag: Bool = false }
 
 // There's one boathook, so only the first finger down counts.
 var press: Press? = none
+
+// A bird's drawing hears a press just before the picture does, and leaves its name here.
+var bird_hit: Warbler? = none
 
 // The event gives pixels on the screen, and the picture may be drawn at any size.
 fn scene_point(event: PointerEvent) -> Vector {
@@ -31,9 +36,12 @@ fn press_of(event: PointerEvent) -> Press? {
 
 // The same pointer can come down twice if its release was lost, and then it starts over.
 fn start_press(event: PointerEvent) {
+  hit = @bird_hit.take()
   if event.button != 0 or (@press is not none and press_of(event) is none) { return }
   abandon_press()
-  @press = Press { pointer: event.id, from: scene_point(event) }
+  from = scene_point(event)
+  bird = if hit is none { voyage.world.bird_at(from) } else { hit }
+  @press = Press { pointer: event.id, from, bird }
 }
 
 fn move_press(event: PointerEvent) {
@@ -44,10 +52,17 @@ fn move_press(event: PointerEvent) {
   voyage.drag(point.x, point.y - current.from.y)
 }
 
+// A tap on a bird turns the binoculars on it, and one anywhere else plucks the line.
 fn finish_press(event: PointerEvent) {
   current = press_of(event) else return
   @press = none
-  if current.is_drag { voyage.let_go() } else { voyage.tap(current.from) }
+  if current.is_drag {
+    voyage.let_go()
+  } else if current.bird is some(warbler) {
+    voyage.watch(warbler)
+  } else {
+    voyage.pluck(:soft, spot: voyage.world.rope.spot_at(current.from.x))
+  }
 }
 
 // Nobody meant to pluck the line, so it's put back gently.
@@ -91,7 +106,10 @@ pub view Stage() {
       <Deck ship={voyage.world.ship} tautness={voyage.world.rope.tautness}/>
       <circle class="watched" r={lens_radius} transform={translate(voyage.lens.center)}/>
       <Line rope={voyage.world.rope}/>
-      for pose in voyage.poses { <Figure pose={pose}/> }
+      for pose in voyage.poses {
+        <g on.pointerdown={@bird_hit = pose.warbler}><Figure pose={pose}/></g>
+      }
+
       <Boathook hook={voyage.world.hook}/>
       <Rain seconds={voyage.world.seconds}/>
     </svg>

@@ -4,7 +4,6 @@ import ./flock { News }
 import ./hook { Pluck }
 import ./lens { Lens }
 import ./logbook { Logbook }
-import ./motion { Vector }
 import ./roost { Spot, line_length }
 import ./seating { seats_taken }
 import ./ship { Sea }
@@ -102,15 +101,6 @@ pub fn lift_or_lower() {
 pub fn drag(x: F64, distance: F64) {
   @world.drag(x, distance)
   @is_paused = false
-}
-
-// A tap on a bird turns the binoculars on it, and one anywhere else plucks the line.
-pub fn tap(point: Vector) {
-  if @world.bird_at(point) is some(warbler) {
-    watch(warbler)
-  } else {
-    pluck(:soft, spot: @world.rope.spot_at(point.x))
-  }
 }
 
 pub fn let_go() { @world.let_go() }

@@ -63,7 +63,7 @@ pub fn World.poses(self) -> List<Pose> {
   Warbler.all.map(warbler => @pose(warbler)).sorted_by(pose => Int(pose.layer))
 }
 
-// The bird that's drawn at a point, if any. Of two that overlap, it's the one in front.
+// The bird whose body or head is at a point, or nearly. Of two, it's the one in front.
 pub fn World.bird_at(self, point: Vector) -> Warbler? {
   @poses().last_where(pose => pose.covers(point)).map(pose => pose.warbler)
 }
