@@ -248,3 +248,11 @@ test "a line that's put back unseats nobody, at any tension and wherever it was 
   world.lower()
   expect world.advance(4.0) == [] and world.hook.job == :resting
 }
+
+test "lowering a line that's still rising unseats nobody" {
+  var world = World(:calm, 84)
+  world.lift(570)
+  expect world.advance(0.5) == []
+  world.lower()
+  expect world.advance(4.0) == []
+}
