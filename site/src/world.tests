@@ -249,10 +249,11 @@ test "a line that's put back unseats nobody, at any tension and wherever it was 
   expect world.advance(4.0) == [] and world.hook.job == :resting
 }
 
-test "lowering a line that's still rising unseats nobody" {
-  var world = World(:calm, 84)
+test "lowering a line that's still rising unseats nobody, at any moment of the lift" {
+  set_time_limit(120s)
+  var world = World(:calm, each(0, 1, 2, 3, 84))
   world.lift(570)
-  expect world.advance(0.5) == []
+  expect world.advance(F64(each(0..16)) / 10.0) == []
   world.lower()
   expect world.advance(4.0) == []
 }
