@@ -6,10 +6,12 @@ import ./rope { Grip, KnotIndex, Rope, nearest_knot }
 // When the hook moves by itself, it's this slow, so that only letting go shakes the birds.
 const gentle_speed = 130.0
 
-// Where there's little give, even a short quick move is a pluck. So a full pull takes this long to
-// put back, however small it is, and the line is then eased out of the hook.
-const lowering_seconds = 1.2
-const easing_seconds = 0.75
+// Putting the line back mustn't pluck it. So the hook picks up pace slowly, in case the line was
+// going the other way, moves in proportion to the give, and then loosens its grip. Each of these is
+// a share of the whole, for each second.
+const pickup_rate = 0.7
+const lowering_rate = 0.8
+const easing_rate = 1.3
 
 // A pluck's strength is how much of the line's give it takes up.
 pub table Pluck | manner: Str | strength: F64 {
@@ -18,13 +20,14 @@ pub table Pluck | manner: Str | strength: F64 {
   hard          | "hard"      | 1.0
 }
 
-// A drag's distance is measured from where the line was caught, and is negative going up.
+// A drag's distance is measured from where the line was caught, and is negative going up. The
+// pace and the firmness run from 0 to 1.
 pub type Job =
   | resting
   | dragging(caught_at: F64, distance: F64)
   | plucking(Pluck)
   | lifting
-  | lowering
+  | lowering(pace: F64)
   | easing_off(firmness: F64)
 
 pub type Hook {
@@ -81,7 +84,7 @@ pub fn Hook.drag(edit self, rope: Rope, spot: Spot, distance: F64) {
 
 // Puts the line back where it hangs, and then lets go.
 pub fn Hook.lower(edit self) {
-  if @job is not :resting | :easing_off(_) { @job = :lowering }
+  if @job is not :resting | :lowering(_) | :easing_off(_) { @job = :lowering(0.0) }
 }
 
 pub fn Hook.let_go(edit self) { @job = :resting }
@@ -100,12 +103,12 @@ pub fn Hook.step(edit self, rope: Rope) {
     :dragging(caught_at, distance) => @pull = (caught_at + distance).clamp(-give, give)
     :lifting => @pull = walk(@pull, -give, gentle_speed)
     :plucking(pluck) => @let_go_at(give * pluck.strength, rope)
-    :lowering => {
-      @pull = walk(@pull, 0.0, give / lowering_seconds)
-      if @pull == 0.0 { @job = :easing_off(1.0) }
+    :lowering(pace) => {
+      @pull = walk(@pull, 0.0, pace * give * lowering_rate)
+      @job = if @pull == 0.0 { :easing_off(1.0) } else { :lowering(walk(pace, 1.0, pickup_rate)) }
     }
     :easing_off(firmness) => {
-      looser = walk(firmness, 0.0, 1.0 / easing_seconds)
+      looser = walk(firmness, 0.0, easing_rate)
       @job = if looser == 0.0 { :resting } else { :easing_off(looser) }
     }
   }
