@@ -3,9 +3,9 @@ import ./world { World }
 
 data Outing { world: World, logbook: Logbook = Logbook(), announced: List<Feat> = [] }
 
-fn Outing.wait(edit self, seconds: Int) {
-  for _ in 0..seconds * 20 {
-    news = @world.advance(0.05)
+fn Outing.wait(edit self, seconds: Int, frame_rate: Int = 20) {
+  for _ in 0..seconds * frame_rate {
+    news = @world.advance(1.0 / F64(frame_rate))
     @announced.append(@logbook.note(news, @world.seconds, @world.flock))
   }
 }
@@ -74,4 +74,16 @@ test "a pluck that stretches eight birds and then loses some earns nothing" {
   outing.world.pluck(570, :hard)
   outing.wait(16)
   expect outing.takeoffs() > 1 and not outing.logbook.feats.has(:eight_stretched)
+}
+
+// Here the first bird is back a few ticks after the last has left.
+test "a line that's empty only between two frames has still been emptied" {
+  var outing = Outing { world: World(:swell, 2582) }
+  for _ in 0..4 {
+    outing.world.pluck(570, :hard)
+    outing.wait(2, frame_rate: 30)
+  }
+
+  outing.wait(2, frame_rate: 30)
+  expect outing.announced.has(:empty_line)
 }
