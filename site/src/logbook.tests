@@ -1,3 +1,6 @@
+import ./hook { Pluck }
+import ./roost { Spot }
+import ./ship { Sea }
 import ./seating
 import ./world { World }
 
@@ -86,4 +89,23 @@ test "a line that's empty only between two frames has still been emptied" {
 
   outing.wait(2, frame_rate: 30)
   expect outing.announced.has(:empty_line)
+}
+
+// A 256th of a second is less than a tick, and adds up exactly.
+test "the logbook is the same at any frame rate" (
+  spots: [Spot; 3],
+  plucks: [Pluck; 3],
+  sea: Sea,
+  seed: u16,
+) {
+  set_time_limit(120s)
+  var smooth = Outing { world: World(sea, seed) }, jerky = Outing { world: World(sea, seed) }
+  for i, spot in spots {
+    smooth.world.pluck(spot, plucks[i])
+    jerky.world.pluck(spot, plucks[i])
+    smooth.wait(2, frame_rate: 256)
+    jerky.wait(2, frame_rate: 1)
+  }
+
+  expect jerky.announced == smooth.announced and jerky.logbook.entries == smooth.logbook.entries
 }
