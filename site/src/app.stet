@@ -3,16 +3,14 @@ import widgets/tooltips
 import ./binoculars { Binoculars }
 import ./controls { Controls }
 import ./keys
-import ./logbook { Logbook }
 import ./notes { Notes }
 import ./roster { Roster }
 import ./stage { Stage }
 import ./voyage
 import ./world { World }
 
-// No handler or task lets time pass without the logbook hearing of it, or makes up news of its own.
+// No other handler or task lets time pass, which could earn a feat that's never announced.
 claim never uses World.advance except [voyage.advance]
-claim never uses Logbook.note except [voyage.advance]
 
 view Page() {
   <main class="sea-{voyage.world.ship.sea.name}" on.keydown={keys.press(event)}>

@@ -43,27 +43,27 @@ spec fn is_earned(feat: Feat, flock: Flock, takeoffs: Int, were_eight_stretched:
   }
 }
 
-// Writes down the news, and returns the feats that have just been done for the first time.
-pub fn Logbook.note(edit self, news: [News], seconds: F64, flock: Flock) -> List<Feat> {
-  // Each item gets an entry, newest first, and only those past the fortieth are lost.
-  claim @entries.size == min(news.size + old @entries.size, 40)
-  claim every i, entry in @entries {
-    if i < news.size {
-      entry.news == news[news.size - 1 - i]
-    } else {
-      entry == (old @entries)[i - news.size]
+// Each item gets an entry, newest first, and only those past the fortieth are lost.
+pub spec fn writes_down(news: [News], before: Logbook, after: Logbook) -> Bool {
+  after.entries.size == min(news.size + before.entries.size, 40)
+    and every i, entry in after.entries {
+      if i < news.size {
+        entry.news == news[news.size - 1 - i]
+      } else {
+        entry == before.entries[i - news.size]
+      }
     }
-  }
+}
 
-  // A feat is announced when it's first earned, and is kept from then on.
+// Writes down one tick's news, and awards any feat that it has earned.
+pub fn Logbook.note(edit self, news: [News], seconds: F64, flock: Flock) {
+  claim writes_down(news, old self, self)
+
+  // A feat is awarded when it's first earned, and is kept from then on.
   spec takeoffs = old @takeoffs_since_all_perched + news.count(item => item is :let_go(_, _))
   claim every feat: Feat {
     @feats.has(feat)
       == ((old @feats).has(feat) or is_earned(feat, flock, takeoffs, old @were_eight_stretched))
-  }
-
-  claim every feat: Feat {
-    result.count(other => other == feat) == Int(@feats.has(feat) and not (old @feats).has(feat))
   }
 
   claim @takeoffs_since_all_perched == if are_all_perched(flock) { 0 } else { takeoffs }
@@ -78,10 +78,16 @@ pub fn Logbook.note(edit self, news: [News], seconds: F64, flock: Flock) -> List
 
   @entries.truncate(most_entries)
   @were_eight_stretched = is_full(flock) and (@were_eight_stretched or stretched_count(flock) >= 8)
-  done = Feat.all.filter(feat => not @feats.has(feat) and @is_happening(feat, flock))
+  done = Feat.all.filter(feat => @is_happening(feat, flock))
   for feat in done { @feats.add(feat) }
   if is_full(flock) { @takeoffs_since_all_perched = 0 }
-  done
+}
+
+// What `note` would make of this logbook. It's for claims, which can't make a call that edits.
+pub fn Logbook.noted(self, news: [News], seconds: F64, flock: Flock) -> Logbook {
+  var logbook = copy self
+  logbook.note(news, seconds, flock)
+  logbook
 }
 
 // Each bird is where its latest entry says. One with no entry is perched, unless it may have had

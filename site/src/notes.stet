@@ -7,11 +7,11 @@ pub view Notes() {
   <section aria-label="Logbook">
     <div class="heading">
       <h2>"Logbook"</h2>
-      <p class="score">"{voyage.logbook.feats.size} of {Feat.all.size} feats"</p>
+      <p class="score">"{voyage.world.logbook.feats.size} of {Feat.all.size} feats"</p>
     </div>
     <ul class="feats">
       for feat in Feat.all {
-        is_done = voyage.logbook.feats.has(feat)
+        is_done = voyage.world.logbook.feats.has(feat)
         <li class.done={is_done}>
           <Icon name={if is_done { icons.circle_check } else { icons.circle }}/>
           {feat.label}
@@ -20,14 +20,14 @@ pub view Notes() {
       }
     </ul>
     <ol class="entries" tabindex="0" aria-label="Takeoffs and landings, newest first">
-      for entry in voyage.logbook.entries {
+      for entry in voyage.world.logbook.entries {
         <li class.takeoff={entry.news is :let_go(_, _)}>
           <time>{entry.time()}</time>
           <span>{entry.sentence()}</span>
         </li>
       }
 
-      if voyage.logbook.entries.is_empty() {
+      if voyage.world.logbook.entries.is_empty() {
         <li class="quiet">"All twelve are dozing. Takeoffs and landings will be noted here."</li>
       }
     </ol>

@@ -24,4 +24,5 @@ test "a feat is ticked off and announced" {
   expect tab.texts(css(".score")) == ["1 of 4 feats"]
   expect tab.texts(css(".done")) == ["Stretch eight, lose none (done)"]
   expect tab.has_text(css(".toast"), "Eight birds were out of reach")
+  expect tab.count(css(".toast")) == 1
 }

@@ -3,7 +3,6 @@ import widgets/toasts
 import ./flock { News }
 import ./hook { Pluck }
 import ./lens { Lens }
-import ./logbook { Logbook }
 import ./roost { Spot, line_length }
 import ./seating { seats_taken }
 import ./ship { Sea }
@@ -16,7 +15,6 @@ const slow_pace = 0.2
 
 pub var world = World(first_sea(), Random.below(1_000_000))
 pub var lens = Lens(@world, seats_taken(@world.flock.roost)[Warbler.all.size / 2].bird)
-pub var logbook = Logbook()
 pub var is_paused = false
 pub var is_slow = false
 
@@ -26,8 +24,8 @@ var last_pull = 0.0
 pub live poses = @world.poses()
 pub live is_lifted = @world.hook.job == :lifting
 
-// No proof stops a handler from replacing the world or the logbook, so every page test checks this.
-tested claim @logbook.agrees_with(@world.flock)
+// The logbook starts out empty, so this also needs a visit to start with every bird perched.
+tested claim @world.logbook.agrees_with(@world.flock)
 
 fn first_sea() -> Sea {
   if Window.matches_media("(prefers-reduced-motion: reduce)") { :calm } else { :swell }
@@ -47,15 +45,12 @@ task sail {
 }
 
 fn advance(seconds: F64) {
-  // The logbook gets all of this frame's news, once.
-  claim World.advance.calls.size == 1 and Logbook.note.calls.size == 1
-  claim before Logbook.note(_, told, _, _) { last World.advance returned news and told == news }
-
+  announced = copy @world.logbook.feats
   news = @world.advance(seconds)
   @lens.follow(@world)
   make_sounds(news)
-  for feat in @logbook.note(news, @world.seconds, @world.flock) {
-    toasts.show(feat.praise, kind: :success)
+  for feat in @world.logbook.feats {
+    if not announced.has(feat) { toasts.show(feat.praise, kind: :success) }
   }
 }
 

@@ -5,6 +5,7 @@ import ./flock {
   is_reported_truly, loads, nobody_endures_too_much, only_the_shaken_left, tells_what_happened,
 }
 import ./hook { Hook, Pluck }
+import ./logbook { Logbook, writes_down }
 import ./motion { Vector, tick }
 import ./pose { Pose, flying_pose, perched_pose }
 import ./roost { Spot, moved_a_step_at_most, nobody_swapped }
@@ -20,6 +21,7 @@ pub type World {
   pub readonly rope: Rope,
   pub readonly flock: Flock,
   pub readonly hook: Hook = Hook(),
+  pub readonly logbook: Logbook = Logbook(),
   // Time that has passed, and is too short to make a tick.
   spare_seconds: F64 = 0.0,
 }
@@ -27,6 +29,11 @@ pub type World {
   claim every method except [advance, step] { identical(@flock, old @flock) }
   claim every method { only_the_shaken_left(old @flock, @flock) }
   claim nobody_endures_too_much(@flock)
+  // Only time adds to the logbook, and a feat is never taken back.
+  claim every method except [advance, step] { identical(@logbook, old @logbook) }
+  claim every method {
+    every feat in old @logbook.feats { @logbook.feats.has(feat) }
+  }
   // A bird that has just shuffled has its feet a step behind, until the next tick.
   claim every warbler: Warbler { @flock.stands_within(1, warbler, @rope) }
 
@@ -87,11 +94,13 @@ pub fn World.let_go(edit self) { @hook.let_go() }
 // Lets time pass, and returns who let go and who landed meanwhile.
 pub fn World.advance(edit self, seconds: F64) -> List<News> {
   claim tells_what_happened(result, old @flock, @flock)
+  claim writes_down(result, old @logbook, @logbook)
 
   var news = List<News>()
   @spare_seconds += seconds
   while @spare_seconds >= tick {
     invariant only_the_shaken_left(old @flock, @flock)
+    invariant writes_down(news, old @logbook, @logbook)
 
     @spare_seconds -= tick
     @step(edit news)
@@ -111,9 +120,14 @@ fn World.step(edit self, edit news: List<News>) {
     is_reported_truly(warbler, old news, news, old @flock, @flock)
   }
 
+  // The logbook sees every tick, as that tick leaves the flock.
+  claim identical(@logbook, (old @logbook).noted(news[(old news).size..], @seconds, @flock))
+
+  told = news.size
   @seconds += tick
   @ship.step()
   @hook.step(@rope)
   @rope.step(@ship.carry(left_eye), @ship.carry(right_eye), @hook.grip())
   @flock.step(edit @rope, edit news)
+  @logbook.note(news[told..], @seconds, @flock)
 }
