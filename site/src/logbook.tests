@@ -103,3 +103,19 @@ test "the logbook is the same at any frame rate" (
 
   expect jerky.logbook == smooth.logbook
 }
+
+test "a pluck that stretches eight birds and loses one a moment later hasn't lost none" {
+  var world = World(:calm, 23)
+  world.pluck(570, :firm)
+  wait(edit world, 16)
+  expect world.logbook.takeoffs() == 1 and not world.logbook.feats.has(:eight_stretched)
+}
+
+test "a flurry whose last landing unseats one more bird isn't just one" {
+  var world = World(:calm, 128)
+  world.set_tension(60)
+  expect world.advance(5.0) == []
+  world.pluck(570, :firm)
+  wait(edit world, 24)
+  expect world.logbook.takeoffs() == 10 and not world.logbook.feats.has(:just_one)
+}
