@@ -1,3 +1,4 @@
+import ./logbook { Feat }
 import ./roost { Roost, line_length }
 import ./seating
 
@@ -256,4 +257,28 @@ test "lowering a line that's still rising unseats nobody, at any moment of the l
   expect world.advance(F64(each(0..16)) / 10.0) == []
   world.lower()
   expect world.advance(4.0) == []
+}
+
+test "the feats that one pluck earns agree with how many birds it loses in the end" (
+  tension: Tension,
+  spot: Spot,
+  pluck: Pluck,
+  seed: Seed,
+) {
+  set_time_limit(120s)
+  var world = settled_world(:calm, tension, seed), lost = 0, quiet_frames = 0
+  world.pluck(spot, pluck)
+  while quiet_frames < 6 * 20 {
+    earned = copy world.logbook.feats
+    lost += takeoffs(world.advance(0.05))
+    quiet_frames = if world.flock.roost.perched_count() == 12 { quiet_frames + 1 } else { 0 }
+
+    // A pluck or a landing can take a second to unseat a bird, so it's too soon to tell before.
+    for feat in [Feat.just_one, :eight_stretched] {
+      if world.logbook.feats.has(feat) and not earned.has(feat) { expect quiet_frames > 30 }
+    }
+  }
+
+  expect world.logbook.feats.has(:just_one) == (lost == 1)
+  expect lost == 0 or not world.logbook.feats.has(:eight_stretched)
 }
