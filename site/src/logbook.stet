@@ -4,6 +4,10 @@ import ./warblers { Warbler }
 
 const most_entries = 40
 
+// A pluck or a landing can take a second to unseat a bird. So a flurry is only over, and can only
+// be judged, after two quiet seconds, with every bird perched and fewer than eight out of reach.
+const ticks_to_settle = 480
+
 pub table Feat    | label: Str                 | praise: Str {
   just_one        | "Unseat just one bird"     | "One bird left and came back, and the rest sat tight."
   eight_stretched | "Stretch eight, lose none" | "Eight birds were out of reach at once, and every one held on."
@@ -13,13 +17,14 @@ pub table Feat    | label: Str                 | praise: Str {
 
 pub data Entry { key number: Int, seconds: Int, news: News }
 
+// What has happened since the flock last settled.
+data Flurry { takeoffs: Int = 0, were_eight_stretched: Bool = false, quiet_ticks: Int = 0 }
+
 pub type Logbook {
   // The newest is first.
   pub readonly entries: List<Entry> = [],
   pub readonly feats: Set<Feat> = Set(),
-  takeoffs_since_all_perched: Int = 0,
-  // Eight birds have been out of reach at once, and nobody has left since.
-  were_eight_stretched: Bool = false,
+  flurry: Flurry = Flurry {},
 }
   claim @entries.size <= most_entries
   // The numbers count down, so no two entries have the same key.
@@ -31,13 +36,10 @@ spec fn are_all_perched(flock: Flock) -> Bool {
   every warbler: Warbler { flock.is_perched(warbler) }
 }
 
-// The takeoffs are those since every bird was last seen perched.
-spec fn is_earned(feat: Feat, flock: Flock, takeoffs: Int, were_eight_stretched: Bool) -> Bool {
+spec fn is_earned(feat: Feat, flock: Flock, is_over: Bool, takeoffs: Int, saw_eight: Bool) -> Bool {
   match feat {
-    :just_one => are_all_perched(flock) and takeoffs == 1
-    :eight_stretched => were_eight_stretched
-      and are_all_perched(flock)
-      and every warbler: Warbler { flock.posture(warbler).is_steady() }
+    :just_one => is_over and takeoffs == 1
+    :eight_stretched => is_over and takeoffs == 0 and saw_eight
     :blackpoll => not flock.is_perched(:blackpoll)
     :empty_line => every warbler: Warbler { not flock.is_perched(warbler) }
   }
@@ -59,28 +61,40 @@ pub spec fn writes_down(news: [News], before: Logbook, after: Logbook) -> Bool {
 pub fn Logbook.note(edit self, news: [News], seconds: F64, flock: Flock) {
   claim writes_down(news, old self, self)
 
+  spec takeoffs = old @flurry.takeoffs + news.count(item => item is :let_go(_, _))
+  spec saw_eight = old @flurry.were_eight_stretched or stretched_count(flock) >= 8
+  spec is_quiet = are_all_perched(flock) and stretched_count(flock) < 8
+  spec is_over = is_quiet and old @flurry.quiet_ticks + 1 >= 2 * 240
+
   // A feat is awarded when it's first earned, and is kept from then on.
-  spec takeoffs = old @takeoffs_since_all_perched + news.count(item => item is :let_go(_, _))
   claim every feat: Feat {
     @feats.has(feat)
-      == ((old @feats).has(feat) or is_earned(feat, flock, takeoffs, old @were_eight_stretched))
+      == ((old @feats).has(feat) or is_earned(feat, flock, is_over, takeoffs, saw_eight))
   }
 
-  claim @takeoffs_since_all_perched == if are_all_perched(flock) { 0 } else { takeoffs }
-  claim @were_eight_stretched
-    == (are_all_perched(flock) and (old @were_eight_stretched or stretched_count(flock) >= 8))
+  claim @flurry.takeoffs == if is_over { 0 } else { takeoffs }
+  claim @flurry.were_eight_stretched == (saw_eight and not is_over)
+  claim @flurry.quiet_ticks
+    == if is_quiet and not is_over { old @flurry.quiet_ticks + 1 } else { 0 }
 
   for item in news {
     number = @entries.first().map(entry => entry.number + 1) else 1
     @entries.insert(0, Entry { number, seconds: seconds.to_int_clamped(0), news: item })
-    if item is :let_go(_, _) { @takeoffs_since_all_perched += 1 }
+    if item is :let_go(_, _) { @flurry.takeoffs += 1 }
   }
 
   @entries.truncate(most_entries)
-  @were_eight_stretched = is_full(flock) and (@were_eight_stretched or stretched_count(flock) >= 8)
-  done = Feat.all.filter(feat => @is_happening(feat, flock))
+  are_eight_stretched = stretched_count(flock) >= 8
+  if are_eight_stretched { @flurry.were_eight_stretched = true }
+  @flurry.quiet_ticks = if is_full(flock) and not are_eight_stretched {
+    @flurry.quiet_ticks + 1
+  } else {
+    0
+  }
+
+  done = Feat.all.filter(feat => @flurry.earns(feat, flock))
   for feat in done { @feats.add(feat) }
-  if is_full(flock) { @takeoffs_since_all_perched = 0 }
+  if @flurry.is_over() { @flurry = Flurry {} }
 }
 
 // What `note` would make of this logbook. It's for claims, which can't make a call that edits.
@@ -116,14 +130,14 @@ fn stretched_count(flock: Flock) -> Int {
   Warbler.all.count(warbler => flock.activity(warbler) == :out_of_reach)
 }
 
-fn Logbook.is_happening(self, feat: Feat, flock: Flock) -> Bool {
-  proved require not @were_eight_stretched or are_all_perched(flock)
+fn Flurry.is_over(self) -> Bool { @quiet_ticks >= ticks_to_settle }
 
-  claim result == is_earned(feat, flock, @takeoffs_since_all_perched, @were_eight_stretched)
+fn Flurry.earns(self, feat: Feat, flock: Flock) -> Bool {
+  claim result == is_earned(feat, flock, @is_over(), @takeoffs, @were_eight_stretched)
 
   match feat {
-    :just_one => is_full(flock) and @takeoffs_since_all_perched == 1
-    :eight_stretched => @were_eight_stretched and stretched_count(flock) == 0
+    :just_one => @is_over() and @takeoffs == 1
+    :eight_stretched => @is_over() and @takeoffs == 0 and @were_eight_stretched
     :blackpoll => flock.roost.place(:blackpoll) == :flying
     :empty_line => flock.roost.perched_count() == 0
   }

@@ -49,7 +49,7 @@ test "a lift can stretch eight birds at once" {
   wait(edit world, 2)
   expect world.logbook.feats.size == 0
   world.lift(570)
-  wait(edit world, 3)
+  wait(edit world, 4)
   expect world.logbook.feats == Set.of([Feat.eight_stretched])
 }
 

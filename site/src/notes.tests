@@ -20,7 +20,7 @@ test "a feat is ticked off and announced" {
   tab = open_calm()
   expect tab.texts(css(".score")) == ["0 of 4 feats"] and tab.count(css(".done")) == 0
   tab.click("Lift")
-  wait(3s)
+  wait(4s)
   expect tab.texts(css(".score")) == ["1 of 4 feats"]
   expect tab.texts(css(".done")) == ["Stretch eight, lose none (done)"]
   expect tab.has_text(css(".toast"), "Eight birds were out of reach")
