@@ -1,4 +1,4 @@
-import test_tabs { css, open_blank_tab, open_tab, wait }
+import test_tabs { BrowserTab, css, open_blank_tab, open_tab, wait }
 import ./helpers { numbers_in, open_calm, part_of, sag }
 
 with test_tabs
@@ -134,4 +134,27 @@ test "the line's ends stay on the masts as the deck rolls" {
   expect line[0].is_near(700.0 - 570.0 * cos + 458.0 * sin, 0.3)
   expect line[1].is_near(720.0 + heave - 570.0 * sin - 458.0 * cos, 0.3)
   expect line[77].is_near(720.0 + heave + 570.0 * sin - 458.0 * cos, 0.3)
+}
+
+fn open_sized(width: Int, height: Int) -> BrowserTab {
+  tab = open_blank_tab()
+  tab.resize(width, height)
+  tab.set_frame_rate(10)
+  tab.visit("/")
+  tab
+}
+
+// A finger on the picture pulls the line, so the page can only be scrolled from somewhere else.
+test "on a phone that's held sideways, the bar shows under the picture" {
+  expect open_sized(844, 340).bounding_box(css(".controls")).y <= 340.0 - 48.0
+}
+
+test "the page fits the narrowest phone" {
+  expect not open_sized(320, 568).overflows_horizontally(css("html"))
+}
+
+test "on a phone the help opens at its top" {
+  tab = open_sized(375, 550)
+  tab.click("How it works")
+  expect tab.bounding_box(css("dialog h2")).y >= 0.0
 }
