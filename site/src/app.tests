@@ -158,3 +158,20 @@ test "on a phone the help opens at its top" {
   tab.click("How it works")
   expect tab.bounding_box(css("dialog h2")).y >= 0.0
 }
+
+test "in a window of any size, the page fits, can be scrolled, and opens its help at the top" {
+  set_time_limit(120s)
+  tab = open_sized(1280, 800)
+  tab.click("Lift")
+  tab.click("Pause")
+  for width in [320, 360, 568, 667, 831, 844, 960, 1199, 1280, 1920] {
+    for height in [260, 340, 420, 550, 900] {
+      tab.resize(width, height)
+      expect not tab.overflows_horizontally(css("html"))
+      expect tab.bounding_box(css("#stage")).height <= F64(height - 48)
+      tab.press("?")
+      expect tab.bounding_box(css("dialog h2")).y >= 0.0
+      tab.press("escape")
+    }
+  }
+}
