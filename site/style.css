@@ -16,8 +16,15 @@
   --font-heading: "Iowan Old Style", "Palatino Linotype", Palatino, Georgia, "Liberation Serif", serif;
 }
 
-/* In a wide, low window, the picture stops growing while the controls are still in view. */
-main { position: relative; max-width: max(60rem, (100dvh - 4rem) * 7 / 3); margin-inline: auto; padding: 0 }
+/* In a wide, low window, the picture stops growing while the controls are still in view. A finger
+   can't scroll the page from the picture, so it must never fill the screen. */
+main {
+  --widest-picture: calc((100svh - 4rem) * 7 / 3);
+  position: relative;
+  max-width: max(60rem, var(--widest-picture));
+  margin-inline: auto;
+  padding: 0;
+}
 
 h1, h2 { font-family: var(--font-heading); font-weight: 500 }
 h1 { margin: 0; font-size: clamp(1.6rem, 2.7vw, 3rem) }
@@ -40,7 +47,7 @@ h1 { margin: 0; font-size: clamp(1.6rem, 2.7vw, 3rem) }
 main > header {
   position: absolute;
   z-index: 1;
-  inset: 1rem 1rem auto 11%;
+  inset: 1rem 1rem auto max(11%, 50% - var(--widest-picture) * 0.39);
   display: block;
   color: #fff;
   text-shadow: 0 1px 8px #0b223a99;
@@ -72,8 +79,11 @@ main > header p { margin: 0.15rem 0 0; font-size: 1rem }
 }
 
 @media (width < 52rem) {
-  main > header { inset: 0.6rem 1rem auto }
+  main > header { inset: 0.6rem 1rem auto max(1rem, 50% - var(--widest-picture) * 0.39) }
   main > header p { font-size: 0.85rem; line-height: 1.3 }
-  .swipe-hint { display: inline }
   .panels { grid-template-columns: 1fr; padding: 1rem }
+}
+
+@media (width < 52rem) and (width < calc((100svh - 4rem) * 7 / 3)) {
+  .swipe-hint { display: inline }
 }

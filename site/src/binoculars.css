@@ -33,6 +33,6 @@ p { margin: 0 }
 .of-head { --ink: var(--primary) }
 .of-feet { --ink: #6fb4dc }
 
-.legend { display: flex; gap: 0.75rem; margin-top: 0.3rem; white-space: nowrap }
+.legend { display: flex; flex-wrap: wrap; gap: 0 0.75rem; margin-top: 0.3rem; white-space: nowrap }
 .legend [class^="of-"]::before { content: "━ "; color: var(--ink) }
 .span { margin-left: auto }

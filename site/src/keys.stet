@@ -61,7 +61,8 @@ fn carry_out(order: Order) {
 pub view Help() {
   if @is_help_open {
     <dialog.Dialog class="help" aria-label="How it works" on.close={@is_help_open = false}>
-      <h2>"How it works"</h2>
+      // The focus would otherwise go to the button, and scroll a small screen to the end.
+      <h2 tabindex="-1" autofocus>"How it works"</h2>
       <p>
         "Drag anywhere in the picture to pull the line, and let go to pluck it. "
         "Tap a bird to turn the binoculars on it."

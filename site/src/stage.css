@@ -1,7 +1,7 @@
 /* On a phone the picture stays large enough to see the birds, and is swiped from side to side. */
-.stage { overflow-x: auto; scrollbar-width: thin }
+.stage { max-width: var(--widest-picture); margin-inline: auto; overflow-x: auto; scrollbar-width: thin }
 
-#scene { display: block; width: 100%; min-width: 52rem; cursor: grab; touch-action: none; user-select: none }
+#scene { display: block; width: 100%; min-width: min(52rem, var(--widest-picture)); cursor: grab; touch-action: none; user-select: none }
 #scene.pressed { cursor: grabbing }
 #scene :global(.warbler) { cursor: pointer }
 
