@@ -1,5 +1,5 @@
 import test_tabs { css, role, wait }
-import ./helpers { open_calm, sag }
+import ./helpers { numbers_in, open_calm, part_of, sag }
 
 with test_tabs
 
@@ -56,4 +56,22 @@ test "the help opens by its button or its key, and closes" {
   expect tab.count(role(:dialog)) == 1
   tab.press("escape")
   expect tab.count(role(:dialog)) == 0
+}
+
+test "the keyboard alone can pluck the line under any bird" {
+  set_time_limit(120s)
+  tab = open_calm()
+  for _ in Warbler.all {
+    tab.press("b")
+    title = tab.texts(css(".binoculars h2"))[0]
+    watched = Warbler.all.first_where(bird => bird.title == title) else panic("no such bird")
+    tab.press("4")
+    wait(200ms)
+
+    // The hook takes the nearest knot, and they're 30 mm apart.
+    expect tab.count(css(".boathook")) == 1
+    hook = numbers_in(tab, ".boathook", "transform")[0]
+    expect hook.is_near(part_of(tab, watched.name, "body").x, 20.0)
+    wait(3s)
+  }
 }
