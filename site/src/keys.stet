@@ -9,6 +9,7 @@ import ./warblers { Warbler }
 
 type Order =
   | pluck(Pluck)
+  | pluck_by_bird(Pluck)
   | lift
   | haul(Int)
   | next_sea
@@ -22,6 +23,9 @@ const commands: List<Command<Order>> = [
   Command { id: :pluck(:soft), label: "Pluck softly", keys: "1" },
   Command { id: :pluck(:firm), label: "Pluck firmly", keys: "2" },
   Command { id: :pluck(:hard), label: "Pluck hard", keys: "3" },
+  Command { id: :pluck_by_bird(:soft), label: "Softly, by the watched bird", keys: "4" },
+  Command { id: :pluck_by_bird(:firm), label: "Firmly, by the watched bird", keys: "5" },
+  Command { id: :pluck_by_bird(:hard), label: "Hard, by the watched bird", keys: "6" },
   Command { id: :lift, label: "Lift or lower", keys: "l" },
   Command { id: :haul(5), label: "Tighten", keys: "t" },
   Command { id: :haul(-5), label: "Ease off", keys: "e" },
@@ -47,6 +51,7 @@ pub fn press(event: KeyEvent) {
 fn carry_out(order: Order) {
   match order {
     :pluck(pluck) => voyage.pluck(pluck)
+    :pluck_by_bird(pluck) => voyage.pluck_by_watched_bird(pluck)
     :lift => voyage.lift_or_lower()
     :haul(change) => voyage.set_tension(voyage.world.rope.tension + change)
     :next_sea => voyage.set_sea(Sea.all[(Int(voyage.world.ship.sea) + 1) % Sea.all.size])

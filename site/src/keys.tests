@@ -75,3 +75,16 @@ test "the keyboard alone can pluck the line under any bird" {
     wait(3s)
   }
 }
+
+test "the keys that pluck by the watched bird are each harder than the last" {
+  lost = ["4", "5", "6"].map(key => {
+    tab = open_calm()
+    tab.press(key)
+    wait(3s)
+    flying = tab.count(css("#scene .flying"))
+    tab.close()
+    flying
+  })
+
+  expect 0 == lost[0] < lost[1] < lost[2]
+}

@@ -88,6 +88,11 @@ pub fn pluck(strength: Pluck, spot: Spot = middle) {
   @is_paused = false
 }
 
+// If the bird is flying, this plucks the line below it.
+pub fn pluck_by_watched_bird(strength: Pluck) {
+  pluck(strength, spot: @world.rope.spot_at(@world.pose(@lens.warbler).body.x))
+}
+
 pub fn lift_or_lower() {
   if @is_lifted { @world.lower() } else { @world.lift(middle) }
   @is_paused = false
