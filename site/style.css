@@ -84,6 +84,7 @@ main > header p { margin: 0.15rem 0 0; font-size: 1rem }
   .panels { grid-template-columns: 1fr; padding: 1rem }
 }
 
-@media (width < 52rem) and (width < calc((100svh - 4rem) * 7 / 3)) {
+/* A window that's much wider than it's high shows the whole picture. */
+@media (width < 52rem) and (max-aspect-ratio: 9/5) {
   .swipe-hint { display: inline }
 }
