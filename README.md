@@ -8,14 +8,25 @@ It's a page of HTML and SVG, written in Stet. Stet's pages are experimental, and
     stet test
     stet prove
 
+## Open questions
+
+The brief doesn't settle these. Each says what the page does today.
+
+- **Should the weather earn feats?** A gale that's left alone earns "Stretch eight, lose none" within two minutes, and sometimes "Unseat just one bird". So, rarely, does a swell just after a flurry. They could count only after the birdwatcher has touched the line.
+- **Should tightening be gentle?** Hauling straight from the starting tension to the tightest in a swell unseats a bird in about two visits of three. The slack could be taken in more slowly.
+- **Should a drag drop a lifted line?** There's one boathook, so a drag that starts far from it drops the line, and about seven birds go. The drag could take the line where it's held, as a tap does.
+- **Should every feat be as easy on every visit?** A Blackpoll at the very end of a slack line is hard to unseat. Hard plucks on a tight line in a gale emptied it in all of 1,000 seatings.
+- **May tails and beaks cross?** Only the birds' stretches of line are kept apart. Keeping the drawings apart would need a longer line or fewer birds.
+- **Does the keyboard need a drag?** It can pluck under any bird, but can't pluck upward, choose a strength between the three, or slide the hook along.
+
 ## Using it
 
-- **Drag** up or down anywhere in the picture to pull the line, and let go to pluck it. A tap is a soft pluck.
-- **The bar** plucks and lifts the middle of the line, tightens it and changes the weather. It also has slow motion, a pause and sound. Press `?` for the keys.
+- **Drag** up or down anywhere in the picture to pull the line, and let go to pluck it. A tap is a soft pluck. A lifted line is plucked where it's held, and nothing else takes the hook during a drag.
+- **The bar** plucks and lifts the middle of the line, tightens it and changes the weather. It also has slow motion, a pause and sound. Press `?` for the keys, which can also pluck by the bird that you're watching.
 - **Tap a bird,** or its tile, to turn the binoculars on it. The trace shows its feet moving under its head.
-- **The logbook** notes the latest forty takeoffs and landings, and has four feats to try. A reload starts over, with the birds in a new order.
+- **The logbook** notes the latest forty takeoffs and landings, and has four feats to try. "Unseat just one bird" and "Stretch eight, lose none" are judged once the flock has settled: all twelve perched, with fewer than eight out of reach, for two seconds. A reload starts over, with the birds in a new order.
 
-On a phone, swipe the picture sideways to see the whole line. If the device asks for less motion, the sea starts calm.
+On a phone, swipe the picture sideways to see the whole line. If the device asks for less motion, the sea starts calm, though the clouds and waves still drift.
 
 ## The rules
 
@@ -28,19 +39,21 @@ The simulation moves in ticks, 240 to the second. These are proved, for any seat
 - **A bird returns only to a gap wide enough for it,** and the roost never refuses one that fits. Nothing else puts a bird on the line, and it lands steady and unshaken. That a bird ever tries to land is only tested.
 - **A steady head doesn't move while the feet are within the bird's own reach,** and past that reach the bird stops being steady. This is about the point that the head is held over. The head is posed by that point and the way that the bird faces, and nothing else. That a perched bird doesn't turn, and that the picture follows the pose, are only tested.
 - **The news has one item for each takeoff and each landing,** in order, and no others. A tick's takeoff gives the shaking that the bird had, and its landing gives a gap that's no narrower than the bird. The gap's exact width is only tested.
-- **The logbook has the latest forty items of the news,** newest first. The page hands it each frame's news once, and has no other way to let time pass or to add to it. An entry's time and wording are only tested.
-- **A feat is awarded just when it's earned,** is reported once and is never taken back. Feats are judged once a frame, so something that begins and ends between two frames isn't seen.
+- **The logbook has the latest forty items of the news,** newest first. It's written up at every tick, and nothing else changes it. An entry's time and wording are only tested.
+- **A feat is awarded just when it's earned,** and is never taken back. Feats are judged at every tick, so none is missed between two frames. That the page announces each one once, and that two seconds is long enough to wait for a late takeoff, are only tested.
+- **A pluck doesn't move the hook off a line that it's holding up,** and neither a pluck nor a lift takes it from a drag. What the pointer and the keys ask of the hook is only tested.
 
-The proofs are about calls that return, so they don't rule out a panic. Those about the page rely on Stet's experimental model of one. None stops a new handler from replacing the whole world or logbook. For that, every page test checks after each event that the logbook agrees with where the birds are. No rule is left to a check at run time.
+The proofs are about calls that return, so they don't rule out a panic. They say what a tick may do, and it's only tested that ticks come at the right pace. None stops a new handler from replacing the whole world, which would start the visit over, logbook and all. No rule is left to a check at run time.
 
 These are only tested:
 
-- The rope sags and swings as a string should, and the frame rate makes no difference to it or to the news.
+- The rope sags and swings as a string should, and the frame rate makes no difference to it, the news or the logbook.
 - A bird is never stretched past its own reach.
+- Lowering a line that's been held still in a calm unseats nobody, at generated tensions and spots. Lowering one that's still rising is tried on five seatings, and can rarely cost a bird.
 - A heavy bird's takeoff can unseat a neighbor.
 - At the starting tension, the swell alone unseats nobody, and shakes nobody past half its tolerance. That's tried for 30 seconds on generated seatings, both even and crowded, and on three seatings for the ten and a half minutes in which the waves repeat.
 - Neighbors make room, and every bird comes back and settles on a line that's left alone in a calm or a swell. That's tried after generated mischief, and in a swell from an empty line at generated tensions.
-- What's drawn, each figure in the panels, that each feat can be done, and the pointer, touch and keys.
+- What's drawn, each figure in the panels, that each feat can be done, the pointer, touch and keys, and the layout in fifty sizes of window.
 
 No test listens to the sound. One only checks that the page carries on with it on.
 
@@ -59,8 +72,8 @@ It's all in site/src.
 | Part | Files |
 |-|-|
 | The rules | `roost` says who may leave, land and step, and `warblers` lists the birds. The claims about a whole tick are in `world` |
-| The simulation | `world` steps the `ship`, `hook`, `rope` and `flock`. A bird has a `posture` and a `flight`, and `seating` makes room for it |
-| What's worked out for showing | `pose`, `lens` and `logbook` |
+| The simulation | `world` steps the `ship`, `hook`, `rope` and `flock`, and writes up the `logbook`. A bird has a `posture` and a `flight`, and `seating` makes room for it |
+| What's worked out for showing | `pose` and `lens` |
 | The page's state | `voyage` and `sound` |
 | The views | `app` lays out `stage`, `controls`, `binoculars`, `roster`, `notes` and `keys`. The drawings are `seascape`, `rigging` and `figure` |
 
