@@ -1,4 +1,4 @@
-import test_tabs { css, wait }
+import test_tabs { css, open_tab, wait }
 import ./helpers { open_calm }
 
 with test_tabs
@@ -25,4 +25,33 @@ test "a feat is ticked off and announced" {
   expect tab.texts(css(".done")) == ["Stretch eight, lose none (done)"]
   expect tab.has_text(css(".toast"), "Eight birds were out of reach")
   expect tab.count(css(".toast")) == 1
+}
+
+test "a gale that's left alone earns nothing, though its takeoffs are noted" {
+  set_time_limit(120s)
+  tab = open_tab("/")
+  tab.set_frame_rate(10)
+  tab.click("Gale")
+  for _ in 0..60 {
+    wait(2s)
+    expect tab.count(css(".toast")) == 0
+  }
+
+  expect tab.texts(css(".score")) == ["0 of 4 feats"] and tab.count(css(".takeoff")) > 0
+}
+
+test "a gale adds no feat to those that tightening the line earned" {
+  set_time_limit(120s)
+  tab = open_calm()
+  tab.type("Tension", "100")
+  wait(10s)
+  earned = tab.texts(css(".done"))
+  tab.click("Gale")
+  for _ in 0..4 {
+    latest = tab.texts(css(".takeoff time")).first().map(time => Text(time))
+    wait(30s)
+    expect tab.texts(css(".takeoff time")).first() != latest
+  }
+
+  expect tab.texts(css(".done")) == earned
 }
