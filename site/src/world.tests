@@ -282,3 +282,125 @@ test "the feats that one pluck earns agree with how many birds it loses in the e
   expect world.logbook.feats.has(:just_one) == (lost == 1)
   expect lost == 0 or not world.logbook.feats.has(:eight_stretched)
 }
+
+// What one tick looked like, and whether the line was handled then or in the five seconds before.
+data Sighting { left: List<Warbler>, perched: Int, stretched: Int, counts: Bool }
+
+// A world that's watched tick by tick, to judge its feats without the logbook's help.
+data Diary { world: World, sightings: List<Sighting> = [], last_handled: Int? = none }
+
+fn Diary.make(edit self, move: Move) {
+  tension = @world.rope.tension
+  @world.make(move)
+  if @world.hook.grip() is not none or @world.rope.tension != tension {
+    @last_handled = @sightings.size
+  }
+}
+
+fn Diary.wait(edit self, ticks: Int) {
+  for _ in 0..ticks {
+    news = @world.advance(tick)
+    now = @sightings.size + 1
+    if @world.hook.grip() is not none { @last_handled = now }
+    @sightings.push(Sighting {
+      left: news.filter(item => item is :let_go(_, _)).map(item => item.subject()),
+      perched: @world.flock.roost.perched_count(),
+      stretched: Warbler.all.count(warbler => @world.flock.activity(warbler) == :out_of_reach),
+      counts: @last_handled is some(then) and now - then <= 5 * 240,
+    })
+  }
+}
+
+fn Diary.feats(self) -> Set<Feat> {
+  var feats = Set<Feat>(), start = 0, quiet = 0
+  for i, seen in @sightings {
+    if seen.counts and seen.left.has(:blackpoll) { feats.add(:blackpoll) }
+    if seen.counts and seen.left.size > 0 and seen.perched == 0 { feats.add(:empty_line) }
+    quiet = if seen.perched == 12 and seen.stretched < 8 { quiet + 1 } else { 0 }
+    if quiet < 2 * 240 { continue }
+
+    flurry = @sightings[start..=i]
+    lost = flurry.sum(past => past.left.size)
+    if lost == 1 and flurry.any(past => past.counts and past.left.size == 1) {
+      feats.add(:just_one)
+    }
+
+    if lost == 0 and flurry.any(past => past.counts and past.stretched >= 8) {
+      feats.add(:eight_stretched)
+    }
+
+    (start, quiet) = (i + 1, 0)
+  }
+
+  feats
+}
+
+type Wait = Int where 0 <= it <= 10
+
+test "the feats are just those whose deciding moments came within five seconds of handling" (
+  moves: [Move; 5],
+  waits: [Wait; 5],
+  sea: Sea,
+  tension: Tension,
+  seed: Seed,
+) {
+  set_time_limit(120s)
+  var diary = Diary { world: settled_world(sea, tension, seed) }
+  for i, move in moves {
+    diary.wait(waits[i] * 240)
+    expect diary.world.logbook.feats == diary.feats()
+    diary.make(move)
+  }
+
+  diary.make(:let_go)
+  diary.wait(12 * 240)
+  expect diary.world.logbook.feats == diary.feats()
+}
+
+test "a gale alone earns nothing, whatever the seating and the tension" (
+  tension: Tension,
+  seed: Seed,
+) {
+  set_time_limit(120s)
+  var world = settled_world(:gale, tension, seed)
+  _ = world.advance(30.0)
+  expect world.logbook.feats.size == 0
+}
+
+// A flick that ends before the next tick is handling, and yet leaves the birds to do as they would.
+fn gale_feats_if_flicked(tension: Tension, seed: Seed, flick_tick: Int) -> Set<Feat> {
+  var world = settled_world(:gale, tension, seed)
+  for _ in 0..flick_tick { _ = world.advance(tick) }
+  world.drag(700.0, 9.0)
+  world.let_go()
+  _ = world.advance(30.0)
+  world.logbook.feats
+}
+
+test "a deciding moment counts five seconds after handling, and not a tick later or beforehand" {
+  set_time_limit(120s)
+  (feat, tension, seed) = each<(Feat, Tension, Seed)>(
+    (:just_one, 15, 10),
+    (:eight_stretched, 15, 0),
+    (:blackpoll, 100, 0),
+    (:empty_line, 100, 0),
+  )
+
+  var diary = Diary { world: settled_world(:gale, tension, seed) }
+  diary.wait(10 * 240)
+  index = diary.sightings.find_where(seen => match feat {
+    :just_one => seen.left.size > 0
+    :eight_stretched => seen.stretched >= 8
+    :blackpoll => seen.left.has(:blackpoll)
+    :empty_line => seen.perched == 0
+  })
+
+  moment = 1 + try index
+  expect gale_feats_if_flicked(tension, seed, moment - 5 * 240).has(feat)
+  expect not gale_feats_if_flicked(tension, seed, moment - 5 * 240 - 1).has(feat)
+
+  // Eight birds stay stretched for more than a tick, and each of those ticks is a deciding moment.
+  if feat != :eight_stretched {
+    expect not gale_feats_if_flicked(tension, seed, moment).has(feat)
+  }
+}
