@@ -12,7 +12,6 @@ It's a page of HTML and SVG, written in Stet. Stet's pages are experimental, and
 
 The brief doesn't settle these. Each says what the page does today.
 
-- **Should the weather earn feats?** A gale that's left alone earns "Stretch eight, lose none" within two minutes, and sometimes "Unseat just one bird". So, rarely, does a swell just after a flurry. They could count only after the birdwatcher has touched the line.
 - **Should tightening be gentle?** Hauling straight from the starting tension to the tightest in a swell unseats a bird in about two visits of three. The slack could be taken in more slowly.
 - **Should a drag drop a lifted line?** There's one boathook, so a drag that starts far from it drops the line, and about seven birds go. The drag could take the line where it's held, as a tap does.
 - **Should every feat be as easy on every visit?** A Blackpoll at the very end of a slack line is hard to unseat. Hard plucks on a tight line in a gale emptied it in all of 1,000 seatings.
@@ -25,6 +24,14 @@ The brief doesn't settle these. Each says what the page does today.
 - **The bar** plucks and lifts the middle of the line, tightens it and changes the weather. It also has slow motion, a pause and sound. Press `?` for the keys, which can also pluck by the bird that you're watching.
 - **Tap a bird,** or its tile, to turn the binoculars on it. The trace shows its feet moving under its head.
 - **The logbook** notes the latest forty takeoffs and landings, and has four feats to try. "Unseat just one bird" and "Stretch eight, lose none" are judged once the flock has settled: all twelve perched, with fewer than eight out of reach, for two seconds. A reload starts over, with the birds in a new order.
+- **Feats must be your own doing.** Each has a deciding moment, which counts only if you're handling the line then, or were in the five seconds before. That's by the logbook's clock, which slow motion slows and a pause stops. You're handling the line while the boathook is on it, and when you change its tension. Changing the weather, watching a bird and asking for the tension that's already set aren't handling. A takeoff that the weather caused still spoils "just one" and "lose none". If their moment counted, those two may be awarded long after it, even after a change of weather.
+
+| Feat | Its deciding moment |
+|-|-|
+| Unseat just one bird | The flurry's only takeoff |
+| Stretch eight, lose none | Any moment of the flurry when eight are out of reach |
+| Unseat the Blackpoll | Its takeoff |
+| Empty the line | The takeoff that leaves nobody perched |
 
 On a phone, swipe the picture sideways to see the whole line. If the device asks for less motion, the sea starts calm, though the clouds and waves still drift.
 
@@ -41,6 +48,7 @@ The simulation moves in ticks, 240 to the second. These are proved, for any seat
 - **The news has one item for each takeoff and each landing,** in order, and no others. A tick's takeoff gives the shaking that the bird had, and its landing gives a gap that's no narrower than the bird. The gap's exact width is only tested.
 - **The logbook has the latest forty items of the news,** newest first. It's written up at every tick, and nothing else changes it. An entry's time and wording are only tested.
 - **A feat is awarded just when it's earned,** and is never taken back. Feats are judged at every tick, so none is missed between two frames. That the page announces each one once, and that two seconds is long enough to wait for a late takeoff, are only tested.
+- **No feat is earned by a moment more than five seconds after the line was last handled,** or before it first was. Only having the hook on the line or changing its tension is handling. That the page's other controls do neither is only tested.
 - **A pluck doesn't move the hook off a line that it's holding up,** and neither a pluck nor a lift takes it from a drag. What the pointer and the keys ask of the hook is only tested.
 
 The proofs are about calls that return, so they don't rule out a panic. They say what a tick may do, and it's only tested that ticks come at the right pace. None stops a new handler from replacing the whole world, which would start the visit over, logbook and all. No rule is left to a check at run time.

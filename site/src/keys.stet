@@ -81,6 +81,10 @@ pub view Help() {
         "A bird only comes back to a gap that it fits, so its neighbors may have to shuffle along. "
         "A tight line shakes much harder than a slack one."
       </p>
+      <p>
+        "A feat counts only if it’s decided while you’re handling the line, or within five seconds after. "
+        "That means having the boathook on it, or changing its tension."
+      </p>
       <shortcuts.Sheet commands={commands}/>
       <footer><button on.click={@is_help_open = false}>"Back on deck"</button></footer>
     </dialog.Dialog>

@@ -17,8 +17,14 @@ pub table Feat    | label: Str                 | praise: Str {
 
 pub data Entry { key number: Int, seconds: Int, news: News }
 
-// What has happened since the flock last settled.
-data Flurry { takeoffs: Int = 0, were_eight_stretched: Bool = false, quiet_ticks: Int = 0 }
+// What has happened since the flock last settled. Every takeoff is counted, but the two flags are
+// only set by what was the birdwatcher's own doing.
+data Flurry {
+  takeoffs: Int = 0,
+  has_unseated: Bool = false,
+  has_stretched_eight: Bool = false,
+  quiet_ticks: Int = 0,
+}
 
 pub type Logbook {
   // The newest is first.
@@ -36,12 +42,16 @@ spec fn are_all_perched(flock: Flock) -> Bool {
   every warbler: Warbler { flock.is_perched(warbler) }
 }
 
-spec fn is_earned(feat: Feat, flock: Flock, is_over: Bool, takeoffs: Int, saw_eight: Bool) -> Bool {
-  match feat {
-    :just_one => is_over and takeoffs == 1
-    :eight_stretched => is_over and takeoffs == 0 and saw_eight
-    :blackpoll => not flock.is_perched(:blackpoll)
-    :empty_line => every warbler: Warbler { not flock.is_perched(warbler) }
+// The feat has been awarded, or has had its deciding moment and only waits for the flock to settle.
+pub spec fn Logbook.gives_credit_for(self, feat: Feat) -> Bool {
+  @feats.has(feat)
+    or (feat == :just_one and @flurry.has_unseated)
+    or (feat == :eight_stretched and @flurry.has_stretched_eight)
+}
+
+pub spec fn gives_no_more_credit(before: Logbook, after: Logbook) -> Bool {
+  every feat: Feat {
+    if after.gives_credit_for(feat) { before.gives_credit_for(feat) }
   }
 }
 
@@ -57,23 +67,41 @@ pub spec fn writes_down(news: [News], before: Logbook, after: Logbook) -> Bool {
     }
 }
 
-// Writes down one tick's news, and awards any feat that it has earned.
-pub fn Logbook.note(edit self, news: [News], seconds: F64, flock: Flock) {
+// Writes down one tick's news, and awards any feat that it has earned. A feat's deciding moment has
+// to come in a tick that's the birdwatcher's own doing.
+pub fn Logbook.note(
+  edit self,
+  news: [News],
+  seconds: F64,
+  flock: Flock,
+  is_own_doing: Bool = false,
+) {
   claim writes_down(news, old self, self)
+  claim is_own_doing or gives_no_more_credit(old self, self)
 
   spec takeoffs = old @flurry.takeoffs + news.count(item => item is :let_go(_, _))
-  spec saw_eight = old @flurry.were_eight_stretched or stretched_count(flock) >= 8
+  spec unseats = is_own_doing and news.any(item => item is :let_go(_, _))
+  spec has_unseated = old @flurry.has_unseated or unseats
+  spec has_stretched_eight =
+    old @flurry.has_stretched_eight or (is_own_doing and stretched_count(flock) >= 8)
   spec is_quiet = are_all_perched(flock) and stretched_count(flock) < 8
   spec is_over = is_quiet and old @flurry.quiet_ticks + 1 >= 2 * 240
 
   // A feat is awarded when it's first earned, and is kept from then on.
   claim every feat: Feat {
-    @feats.has(feat)
-      == ((old @feats).has(feat) or is_earned(feat, flock, is_over, takeoffs, saw_eight))
+    spec is_earned = match feat {
+      :just_one => is_over and takeoffs == 1 and has_unseated
+      :eight_stretched => is_over and takeoffs == 0 and has_stretched_eight
+      :blackpoll => is_own_doing and news.any(item => item is :let_go(:blackpoll, _))
+      :empty_line => unseats and every warbler: Warbler { not flock.is_perched(warbler) }
+    }
+
+    @feats.has(feat) == ((old @feats).has(feat) or is_earned)
   }
 
   claim @flurry.takeoffs == if is_over { 0 } else { takeoffs }
-  claim @flurry.were_eight_stretched == (saw_eight and not is_over)
+  claim @flurry.has_unseated == (has_unseated and not is_over)
+  claim @flurry.has_stretched_eight == (has_stretched_eight and not is_over)
   claim @flurry.quiet_ticks
     == if is_quiet and not is_over { old @flurry.quiet_ticks + 1 } else { 0 }
 
@@ -85,22 +113,41 @@ pub fn Logbook.note(edit self, news: [News], seconds: F64, flock: Flock) {
 
   @entries.truncate(most_entries)
   are_eight_stretched = stretched_count(flock) >= 8
-  if are_eight_stretched { @flurry.were_eight_stretched = true }
   @flurry.quiet_ticks = if is_full(flock) and not are_eight_stretched {
     @flurry.quiet_ticks + 1
   } else {
     0
   }
 
-  done = Feat.all.filter(feat => @flurry.earns(feat, flock))
-  for feat in done { @feats.add(feat) }
-  if @flurry.is_over() { @flurry = Flurry {} }
+  if is_own_doing { @give_credit(news, flock, are_eight_stretched) }
+  if @flurry.quiet_ticks >= ticks_to_settle { @judge_flurry() }
+}
+
+fn Logbook.give_credit(edit self, news: [News], flock: Flock, are_eight_stretched: Bool) {
+  if are_eight_stretched { @flurry.has_stretched_eight = true }
+  if news.any(item => item is :let_go(:blackpoll, _)) { @feats.add(:blackpoll) }
+  if news.any(item => item is :let_go(_, _)) {
+    @flurry.has_unseated = true
+    if flock.roost.perched_count() == 0 { @feats.add(:empty_line) }
+  }
+}
+
+fn Logbook.judge_flurry(edit self) {
+  if @flurry.takeoffs == 1 and @flurry.has_unseated { @feats.add(:just_one) }
+  if @flurry.takeoffs == 0 and @flurry.has_stretched_eight { @feats.add(:eight_stretched) }
+  @flurry = Flurry {}
 }
 
 // What `note` would make of this logbook. It's for claims, which can't make a call that edits.
-pub fn Logbook.noted(self, news: [News], seconds: F64, flock: Flock) -> Logbook {
+pub fn Logbook.noted(
+  self,
+  news: [News],
+  seconds: F64,
+  flock: Flock,
+  is_own_doing: Bool,
+) -> Logbook {
   var logbook = copy self
-  logbook.note(news, seconds, flock)
+  logbook.note(news, seconds, flock, is_own_doing)
   logbook
 }
 
@@ -128,19 +175,6 @@ fn stretched_count(flock: Flock) -> Int {
   )
 
   Warbler.all.count(warbler => flock.activity(warbler) == :out_of_reach)
-}
-
-fn Flurry.is_over(self) -> Bool { @quiet_ticks >= ticks_to_settle }
-
-fn Flurry.earns(self, feat: Feat, flock: Flock) -> Bool {
-  claim result == is_earned(feat, flock, @is_over(), @takeoffs, @were_eight_stretched)
-
-  match feat {
-    :just_one => @is_over() and @takeoffs == 1
-    :eight_stretched => @is_over() and @takeoffs == 0 and @were_eight_stretched
-    :blackpoll => flock.roost.place(:blackpoll) == :flying
-    :empty_line => flock.roost.perched_count() == 0
-  }
 }
 
 pub fn Entry.time(self) -> Text { "{@seconds / 60}:{(@seconds % 60).zero_pad(2)}" }

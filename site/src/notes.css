@@ -3,6 +3,7 @@ li { display: flex; gap: 0.45rem; margin: 0 }
 
 .feats { display: grid; grid-template-columns: repeat(auto-fit, minmax(max(10.5rem, 45%), 1fr)); gap: 0.25rem 0.5rem }
 .feats li { align-items: center }
+.proviso { margin: 0.35rem 0 0; color: var(--muted-foreground); font-size: 0.85rem }
 .done { color: var(--primary) }
 
 .entries {

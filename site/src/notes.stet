@@ -19,6 +19,7 @@ pub view Notes() {
         </li>
       }
     </ul>
+    <p class="proviso">"Feats must be your own doing, not the weather’s."</p>
     <ol class="entries" tabindex="0" aria-label="Takeoffs and landings, newest first">
       for entry in voyage.world.logbook.entries {
         <li class.takeoff={entry.news is :let_go(_, _)}>

@@ -27,7 +27,7 @@ test "a feat is ticked off and announced" {
   expect tab.count(css(".toast")) == 1
 }
 
-test "a gale that's left alone earns nothing, though its takeoffs are noted" {
+test "a gale that's left alone earns nothing, and the page says why" {
   set_time_limit(120s)
   tab = open_tab("/")
   tab.set_frame_rate(10)
@@ -37,7 +37,8 @@ test "a gale that's left alone earns nothing, though its takeoffs are noted" {
     expect tab.count(css(".toast")) == 0
   }
 
-  expect tab.texts(css(".score")) == ["0 of 4 feats"] and tab.count(css(".takeoff")) > 0
+  expect tab.texts(css(".score")) == ["0 of 4 feats"]
+  expect tab.is_visible("Feats must be your own doing, not the weather’s.")
 }
 
 test "a gale adds no feat to those that tightening the line earned" {
@@ -54,4 +55,22 @@ test "a gale adds no feat to those that tightening the line earned" {
   }
 
   expect tab.texts(css(".done")) == earned
+}
+
+test "changing the weather, watching a bird and asking for the same tension aren't handling" {
+  set_time_limit(120s)
+  tab = open_calm()
+  tab.type("Tension", "100")
+  wait(20s)
+  earned = tab.texts(css(".done"))
+  var most_flying = 0
+  for _ in 0..15 {
+    tab.click("Gale")
+    tab.press("b")
+    tab.press("t")
+    wait(2s)
+    most_flying = max(most_flying, tab.count(css("#scene .flying")))
+  }
+
+  expect most_flying == 12 and tab.texts(css(".done")) == earned and earned.size < 2
 }

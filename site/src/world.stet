@@ -5,7 +5,7 @@ import ./flock {
   is_reported_truly, loads, nobody_endures_too_much, only_the_shaken_left, tells_what_happened,
 }
 import ./hook { Hook, Pluck }
-import ./logbook { Logbook, writes_down }
+import ./logbook { Feat, Logbook, gives_no_more_credit, writes_down }
 import ./motion { Vector, tick }
 import ./pose { Pose, flying_pose, perched_pose }
 import ./roost { Spot, moved_a_step_at_most, nobody_swapped }
@@ -14,6 +14,9 @@ import ./ship { Sea, Ship, left_eye, right_eye }
 import ./warblers { Warbler }
 
 const first_tension = 15
+
+// For five seconds after the line was last handled, what happens is the birdwatcher's own doing.
+const ticks_of_credit = 1200
 
 pub type World {
   pub readonly seconds: F64 = 0.0,
@@ -24,6 +27,8 @@ pub type World {
   pub readonly logbook: Logbook = Logbook(),
   // Time that has passed, and is too short to make a tick.
   spare_seconds: F64 = 0.0,
+  // The ticks since the line was last handled, or none if it never has been.
+  idle_ticks: Int? = none,
 }
   // Only time moves a bird. Whatever the birdwatcher does has to reach it through the line.
   claim every method except [advance, step] { identical(@flock, old @flock) }
@@ -33,6 +38,22 @@ pub type World {
   claim every method except [advance, step] { identical(@logbook, old @logbook) }
   claim every method {
     every feat in old @logbook.feats { @logbook.feats.has(feat) }
+  }
+  // The line is being handled while the hook is on it and when its tension changes, and only then.
+  claim if @hook.job != :resting { @idle_ticks == 0 }
+  claim every method except [advance, step] {
+    if @hook.job != :resting or @rope.tension != old @rope.tension {
+      @idle_ticks == 0
+    } else {
+      @idle_ticks == old @idle_ticks
+    }
+  }
+  // The weather earns nothing, before the line is first handled or once it's been left alone.
+  claim if @idle_ticks is none {
+    every feat: Feat { not @logbook.gives_credit_for(feat) }
+  }
+  claim every method {
+    if (old self).is_left_alone() { gives_no_more_credit(old @logbook, @logbook) }
   }
   // A bird that has just shuffled has its feet a step behind, until the next tick.
   claim every warbler: Warbler { @flock.stands_within(1, warbler, @rope) }
@@ -44,6 +65,13 @@ pub fn World.new(sea: Sea, seed: Int) -> World {
   flock = Flock(roost, rope, rng)
   World { ship: Ship(sea), rope, flock }
 }
+
+spec fn World.was_handled_within(self, ticks: Int) -> Bool {
+  @idle_ticks is some(idle) and idle <= ticks
+}
+
+// Even the next tick will come more than five seconds after any handling.
+spec fn World.is_left_alone(self) -> Bool { not @was_handled_within(5 * 240 - 1) }
 
 pub fn World.pose(self, warbler: Warbler) -> Pose {
   claim result.warbler == warbler
@@ -77,16 +105,26 @@ pub fn World.bird_at(self, point: Vector) -> Warbler? {
 
 pub fn World.set_sea(edit self, sea: Sea) { @ship.sea = sea }
 
-pub fn World.set_tension(edit self, tension: Tension) { @rope.tension = tension }
+pub fn World.set_tension(edit self, tension: Tension) {
+  if tension != @rope.tension { @idle_ticks = 0 }
+  @rope.tension = tension
+}
 
-pub fn World.pluck(edit self, spot: Spot, pluck: Pluck) { @hook.pluck(@rope, spot, pluck) }
+pub fn World.pluck(edit self, spot: Spot, pluck: Pluck) {
+  @hook.pluck(@rope, spot, pluck)
+  @idle_ticks = 0
+}
 
-pub fn World.lift(edit self, spot: Spot) { @hook.lift(@rope, spot) }
+pub fn World.lift(edit self, spot: Spot) {
+  @hook.lift(@rope, spot)
+  @idle_ticks = 0
+}
 
 pub fn World.lower(edit self) { @hook.lower() }
 
 pub fn World.drag(edit self, x: F64, distance: F64) {
   @hook.drag(@rope, @rope.spot_at(x), distance)
+  @idle_ticks = 0
 }
 
 pub fn World.let_go(edit self) { @hook.let_go() }
@@ -101,6 +139,9 @@ pub fn World.advance(edit self, seconds: F64) -> List<News> {
   while @spare_seconds >= tick {
     invariant only_the_shaken_left(old @flock, @flock)
     invariant writes_down(news, old @logbook, @logbook)
+    invariant if (old self).is_left_alone() {
+      @is_left_alone() and gives_no_more_credit(old @logbook, @logbook)
+    }
 
     @spare_seconds -= tick
     @step(edit news)
@@ -120,8 +161,13 @@ fn World.step(edit self, edit news: List<News>) {
     is_reported_truly(warbler, old news, news, old @flock, @flock)
   }
 
+  claim if @hook.job == :resting { @idle_ticks == (old @idle_ticks).map(ticks => ticks + 1) }
+
   // The logbook sees every tick, as that tick leaves the flock.
-  claim identical(@logbook, (old @logbook).noted(news[(old news).size..], @seconds, @flock))
+  claim identical(
+    @logbook,
+    (old @logbook).noted(news[(old news).size..], @seconds, @flock, @was_handled_within(5 * 240)),
+  )
 
   told = news.size
   @seconds += tick
@@ -129,5 +175,7 @@ fn World.step(edit self, edit news: List<News>) {
   @hook.step(@rope)
   @rope.step(@ship.carry(left_eye), @ship.carry(right_eye), @hook.grip())
   @flock.step(edit @rope, edit news)
-  @logbook.note(news[told..], @seconds, @flock)
+  @idle_ticks = if @hook.job == :resting { @idle_ticks.map(ticks => ticks + 1) } else { 0 }
+  is_own_doing = @idle_ticks is some(ticks) and ticks <= ticks_of_credit
+  @logbook.note(news[told..], @seconds, @flock, is_own_doing)
 }

@@ -381,7 +381,7 @@ test "a deciding moment counts five seconds after handling, and not a tick later
   set_time_limit(120s)
   (feat, tension, seed) = each<(Feat, Tension, Seed)>(
     (:just_one, 15, 10),
-    (:eight_stretched, 15, 0),
+    (:eight_stretched, 15, 38),
     (:blackpoll, 100, 0),
     (:empty_line, 100, 0),
   )
@@ -396,6 +396,7 @@ test "a deciding moment counts five seconds after handling, and not a tick later
   })
 
   moment = 1 + try index
+  expect moment > 5 * 240
   expect gale_feats_if_flicked(tension, seed, moment - 5 * 240).has(feat)
   expect not gale_feats_if_flicked(tension, seed, moment - 5 * 240 - 1).has(feat)
 
