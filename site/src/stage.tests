@@ -126,3 +126,66 @@ test "a menu that opens during a drag puts the line back" {
   expect highest_swing(tab) > rest - 15.0
   expect sag(tab).is_near(rest, 8.0)
 }
+
+fn hook_y(tab: BrowserTab) -> F64 { numbers_in(tab, ".boathook", "transform")[1] }
+
+fn start_drag(tab: BrowserTab, x: F64, distance: F64) {
+  point_in_scene(tab, x, 420.0)
+  tab.pointer_down()
+  point_in_scene(tab, x, 420.0 + distance)
+}
+
+test "a drag takes a lifted line where it's held, moves it as far as the pointer, and plucks it" {
+  set_time_limit(120s)
+  tab = open_calm()
+  rest = sag(tab)
+  tab.click("Lift")
+  wait(5s)
+  lifted = hook_y(tab)
+
+  // The second of these is past the line's left end.
+  x = each(400.0, 40.0)
+  start_drag(tab, x, 9.0)
+  wait(3s)
+  expect hook_x(tab).is_near(700.0, 1.0) and hook_y(tab).is_near(lifted + 9.0, 0.5)
+  expect tab.texts(css(".tally")) == ["12 perched, 0 flying"]
+  expect tab.count(css(".takeoff")) == 0
+
+  point_in_scene(tab, x + 60.0, 429.0)
+  wait(500ms)
+  expect hook_x(tab).is_near(760.0, 1.0)
+
+  tab.pointer_up()
+  var lowest = sag(tab)
+  for _ in 0..20 {
+    wait(100ms)
+    lowest = max(lowest, sag(tab))
+  }
+
+  expect lowest > rest + 35.0 and tab.count(css(".boathook")) == 0
+}
+
+test "a drag catches a line that's hanging free under the pointer" {
+  tab = open_calm()
+  start_drag(tab, 400.0, 9.0)
+  wait(1s)
+  expect hook_x(tab).is_near(400.0, 1.0)
+}
+
+test "Lift takes a line that's being lowered where it's held" {
+  tab = open_calm()
+  start_drag(tab, 400.0, -10.0)
+  for step in 2..=10 {
+    point_in_scene(tab, 400.0, 420.0 - F64(10 * step))
+    wait(100ms)
+  }
+
+  tab.fire_event(css("#scene"), "contextmenu")
+  tab.pointer_up()
+  wait(500ms)
+  held = hook_y(tab)
+  tab.click("Lift")
+  wait(2s)
+  expect hook_x(tab).is_near(400.0, 1.0) and hook_y(tab) < held - 15.0
+  expect tab.count(css(".takeoff")) == 0
+}
