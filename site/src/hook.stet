@@ -39,8 +39,8 @@ pub type Hook {
   pub readonly presence: F64 = 0.0,
 }
   // Moving to another knot would drop a line that's held up, which is worse than any pluck.
-  claim every method except [drag, lift, catch_line] {
-    if old @job != :resting and old @pull < 0.0 { @knot == old @knot }
+  claim every method except [drag] {
+    if (old self).is_holding_up() { @knot == old @knot }
   }
   // A drag has the hook to itself until it ends.
   claim every method except [drag, lower, let_go, catch_line, let_go_at] {
@@ -48,6 +48,10 @@ pub type Hook {
   }
 
 pub fn Hook.new() -> Hook { Hook {} }
+
+// That includes a line that's being lifted from below where it hangs. One that has been put back,
+// and is only being eased off, isn't held up.
+fn Hook.is_holding_up(self) -> Bool { @job == :lifting or (@job != :resting and @pull < 0.0) }
 
 pub fn Hook.grip(self) -> Grip? {
   match @job {
@@ -73,6 +77,8 @@ pub fn Hook.lift(edit self, rope: Rope, spot: Spot) {
 
 // The first call of a drag catches the line, and later ones slide along it.
 pub fn Hook.drag(edit self, rope: Rope, spot: Spot, distance: F64) {
+  claim if (old self).is_holding_up() and old @job is not :dragging(_, _) { @knot == old @knot }
+
   if @job is :dragging(caught_at, _) {
     @knot = nearest_knot(spot)
     @job = :dragging(caught_at, distance)

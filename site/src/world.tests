@@ -405,3 +405,71 @@ test "a deciding moment counts five seconds after handling, and not a tick later
     expect not gale_feats_if_flicked(tension, seed, moment).has(feat)
   }
 }
+
+type Stage = rising | lifted | being_lowered | being_plucked
+type Tenths = Int where 5 <= it <= 10
+type PointerX = Int where 0 <= it <= 1400
+type Travel = Int where -1400 <= it <= 1400
+
+// Returns the knot that the line is held at.
+fn World.hold_up(edit self, spot: Spot, stage: Stage, tenths: Tenths) -> Int {
+  @lift(spot)
+  if stage != :rising { _ = @advance(3.0) }
+  if stage == :being_lowered { @lower() }
+  if stage == :being_plucked { @pluck(spot, :soft) }
+  _ = @advance(F64(tenths) * if stage == :being_plucked { 0.005 } else { 0.1 })
+  @held_knot()
+}
+
+fn World.held_knot(self) -> Int {
+  @hook.grip().map(grip => grip.knot) else panic("it's not held")
+}
+
+test "a drag from anywhere takes a raised line where it's held, and moves as the pointer does" (
+  spot: Spot,
+  stage: Stage,
+  tenths: Tenths,
+  tension: Tension,
+  x: PointerX,
+  travels: [Travel; 3],
+  seed: Seed,
+) {
+  set_time_limit(120s)
+  var world = settled_world(:calm, tension, seed)
+  knot = world.hold_up(spot, stage, tenths)
+  held = world.rope.knot_point(knot)
+  world.drag(F64(x), 9.0)
+  expect world.advance(2.0) == [] and world.held_knot() == knot
+  expect world.hook.tip.y.is_near(held.y + 9.0, 0.5)
+
+  // The knots are 30 mm apart, and the outermost that can be held are at 160 and 1240.
+  for travel in travels {
+    world.drag(F64(x + travel), 9.0)
+    wanted = (held.x + F64(travel)).clamp(160.0, 1240.0)
+    expect world.rope.knot_point(world.held_knot()).x.is_near(wanted, 15.01)
+  }
+}
+
+test "a lift takes a raised line where it's held" (
+  spot: Spot,
+  stage: Stage,
+  tenths: Tenths,
+  seed: Seed,
+) {
+  set_time_limit(120s)
+  var world = World(:calm, seed)
+  knot = world.hold_up(spot, stage, tenths)
+  world.lift(570)
+  expect world.advance(3.0) == [] and world.held_knot() == knot
+  expect world.hook.tip.y.is_near(world.rope.resting_height(knot) - world.rope.give(knot), 0.5)
+}
+
+test "the deck's roll doesn't slide the hook along a lifted line that a drag has taken" {
+  var world = World(:gale, 0)
+  knot = world.hold_up(570, :lifted, 5)
+  for step in 0..30 {
+    world.drag(400.0, 9.0 + F64(step))
+    _ = world.advance(0.2)
+    expect world.held_knot() == knot
+  }
+}
