@@ -13,14 +13,14 @@ It's a page of HTML and SVG, written in Stet. Stet's pages are experimental, and
 The brief doesn't settle these. Each says what the page does today.
 
 - **Should tightening be gentle?** Hauling straight from the starting tension to the tightest in a swell unseats a bird in about two visits of three. The slack could be taken in more slowly.
-- **Should a drag drop a lifted line?** There's one boathook, so a drag that starts far from it drops the line, and about seven birds go. The drag could take the line where it's held, as a tap does.
 - **Should every feat be as easy on every visit?** A Blackpoll at the very end of a slack line is hard to unseat. Hard plucks on a tight line in a gale emptied it in all of 1,000 seatings.
 - **May tails and beaks cross?** Only the birds' stretches of line are kept apart. Keeping the drawings apart would need a longer line or fewer birds.
 - **Does the keyboard need a drag?** It can pluck under any bird, but can't pluck upward, choose a strength between the three, or slide the hook along.
 
 ## Using it
 
-- **Drag** up or down anywhere in the picture to pull the line, and let go to pluck it. A tap is a soft pluck. A lifted line is plucked where it's held, and nothing else takes the hook during a drag.
+- **Drag** up or down anywhere in the picture to pull the line, and let go to pluck it. A tap is a soft pluck. Nothing else takes the hook during a drag.
+- **A line that's held up is taken where it's held,** by a drag, a pluck or Lift, even if it's still rising or being lowered. From there a drag moves the hook as far as the pointer moves, within the line's ends and its give. A moving line runs on a little, and then settles back. Any other line is caught under the pointer, including one that's back in place with the hook still easing off. The hook slides along in steps of 30 mm, which shake a line that's pulled far.
 - **The bar** plucks and lifts the middle of the line, tightens it and changes the weather. It also has slow motion, a pause and sound. Press `?` for the keys, which can also pluck by the bird that you're watching.
 - **Tap a bird,** or its tile, to turn the binoculars on it. The trace shows its feet moving under its head.
 - **The logbook** notes the latest forty takeoffs and landings, and has four feats to try. "Unseat just one bird" and "Stretch eight, lose none" are judged once the flock has settled: all twelve perched, with fewer than eight out of reach, for two seconds. A reload starts over, with the birds in a new order.
@@ -49,7 +49,7 @@ The simulation moves in ticks, 240 to the second. These are proved, for any seat
 - **The logbook has the latest forty items of the news,** newest first. It's written up at every tick, and nothing else changes it. An entry's time and wording are only tested.
 - **A feat is awarded just when it's earned,** and is never taken back. Feats are judged at every tick, so none is missed between two frames. That the page announces each one once, and that two seconds is long enough to wait for a late takeoff, are only tested.
 - **No feat is earned by a moment more than five seconds after the line was last handled,** or before it first was. Only having the hook on the line or changing its tension is handling. That the page's other controls do neither is only tested.
-- **A pluck doesn't move the hook off a line that it's holding up,** and neither a pluck nor a lift takes it from a drag. What the pointer and the keys ask of the hook is only tested.
+- **The hook never jumps to another place on a line that it's holding up.** No pluck, lift or start of a drag moves it along such a line, and neither a pluck nor a lift takes it from a drag. How far it then moves with a drag, and what the pointer and the keys ask of it, are only tested.
 
 The proofs are about calls that return, so they don't rule out a panic. They say what a tick may do, and it's only tested that ticks come at the right pace. None stops a new handler from replacing the whole world, which would start the visit over, logbook and all. No rule is left to a check at run time.
 
@@ -58,6 +58,7 @@ These are only tested:
 - The rope sags and swings as a string should, and the frame rate makes no difference to it, the news or the logbook.
 - A bird is never stretched past its own reach.
 - Lowering a line that's been held still in a calm unseats nobody, at generated tensions and spots. Lowering one that's still rising is tried on five seatings, and can rarely cost a bird.
+- A drag that takes a lifted line unseats nobody. Taking one that's still moving is tried on four seatings, and can rarely cost a bird. Lifting a line that's coming down quickly often does.
 - A heavy bird's takeoff can unseat a neighbor.
 - At the starting tension, the swell alone unseats nobody, and shakes nobody past half its tolerance. That's tried for 30 seconds on generated seatings, both even and crowded, and on three seatings for the ten and a half minutes in which the waves repeat.
 - Neighbors make room, and every bird comes back and settles on a line that's left alone in a calm or a swell. That's tried after generated mischief, and in a swell from an empty line at generated tensions.

@@ -35,7 +35,7 @@ test "a lift holds the line up until it's lowered, and lowering leaves it nearly
 
 test "a drag can't pull the line farther than it gives" {
   var hook = Hook(), rope = slack_rope()
-  hook.drag(rope, 570, 5000.0)
+  hook.drag(rope, 570.0, 5000.0)
   expect run(edit hook, edit rope, 2).is_near(84.3 + 170.0, 0.5)
 }
 
@@ -43,7 +43,7 @@ test "a lifted line that's caught by a drag stays up" {
   var hook = Hook(), rope = slack_rope()
   hook.lift(rope, 570)
   _ = run(edit hook, edit rope, 5)
-  hook.drag(rope, 570, 10.0)
+  hook.drag(rope, 570.0, 10.0)
   expect run(edit hook, edit rope, 2).is_near(84.3 - 160.0, 0.5)
 }
 

@@ -48,6 +48,11 @@ pub fn nearest_knot(spot: Spot) -> KnotIndex {
   (F64(spot) / spacing).round().to_int_clamped(1, segments - 1)
 }
 
+// The knot that's nearest to being this far to the right of another, within the line's ends.
+pub fn knot_beside(knot: KnotIndex, distance: F64) -> KnotIndex {
+  (F64(knot) + distance / spacing).round().to_int_clamped(1, segments - 1)
+}
+
 // Which segment a spot is in, and how far along it.
 fn locate(spot: Spot) -> (Int, F64) {
   segment = (F64(spot) / spacing).to_int_clamped(0, segments - 1)

@@ -123,7 +123,7 @@ pub fn World.lift(edit self, spot: Spot) {
 pub fn World.lower(edit self) { @hook.lower() }
 
 pub fn World.drag(edit self, x: F64, distance: F64) {
-  @hook.drag(@rope, @rope.spot_at(x), distance)
+  @hook.drag(@rope, x, distance)
   @idle_ticks = 0
 }
 

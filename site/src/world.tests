@@ -438,9 +438,13 @@ test "a drag from anywhere takes a raised line where it's held, and moves as the
   var world = settled_world(:calm, tension, seed)
   knot = world.hold_up(spot, stage, tenths)
   held = world.rope.knot_point(knot)
+  height = world.rope.resting_height(knot) - held.y
   world.drag(F64(x), 9.0)
-  expect world.advance(2.0) == [] and world.held_knot() == knot
-  expect world.hook.tip.y.is_near(held.y + 9.0, 0.5)
+  news = world.advance(2.0)
+  expect world.held_knot() == knot and (stage != :lifted or news == [])
+
+  // This goes by where the line would hang, which is a little higher if a bird has left.
+  expect (world.rope.resting_height(knot) - world.hook.tip.y).is_near(height - 9.0, 0.5)
 
   // The knots are 30 mm apart, and the outermost that can be held are at 160 and 1240.
   for travel in travels {
@@ -448,6 +452,20 @@ test "a drag from anywhere takes a raised line where it's held, and moves as the
     wanted = (held.x + F64(travel)).clamp(160.0, 1240.0)
     expect world.rope.knot_point(world.held_knot()).x.is_near(wanted, 15.01)
   }
+}
+
+test "a drag that takes a moving line unseats nobody, at any moment of the lift or the lowering" {
+  set_time_limit(120s)
+  var world = World(:calm, each(0..4))
+  world.lift(570)
+  if each(false, true) {
+    _ = world.advance(5.0)
+    world.lower()
+  }
+
+  _ = world.advance(F64(each(0..20)) / 10.0)
+  world.drag(400.0, 9.0)
+  expect world.advance(3.0) == [] and world.held_knot() == 19
 }
 
 test "a lift takes a raised line where it's held" (
@@ -460,7 +478,8 @@ test "a lift takes a raised line where it's held" (
   var world = World(:calm, seed)
   knot = world.hold_up(spot, stage, tenths)
   world.lift(570)
-  expect world.advance(3.0) == [] and world.held_knot() == knot
+  news = world.advance(3.0)
+  expect world.held_knot() == knot and (stage != :lifted or news == [])
   expect world.hook.tip.y.is_near(world.rope.resting_height(knot) - world.rope.give(knot), 0.5)
 }
 
