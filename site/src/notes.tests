@@ -1,4 +1,4 @@
-import test_tabs { css, open_tab, wait }
+import test_tabs { BrowserTab, css, open_tab, wait }
 import ./helpers { open_calm }
 
 with test_tabs
@@ -73,4 +73,51 @@ test "changing the weather, watching a bird and asking for the same tension aren
   }
 
   expect most_flying == 12 and tab.texts(css(".done")) == earned and earned.size < 2
+}
+
+fn toasts_for(tab: BrowserTab, feat: Feat) -> Int {
+  tab.texts(css(".toast")).count(text => text.contains(feat.praise))
+}
+
+// Waits, and adds the feat of each toast that appears meanwhile to the list.
+fn listen(tab: BrowserTab, edit heard: List<Feat>, seconds: Int) {
+  for _ in 0..seconds * 2 {
+    before = Feat.all.map(feat => toasts_for(tab, feat))
+    wait(500ms)
+    for i, feat in Feat.all {
+      heard.grow_by(max(toasts_for(tab, feat) - before[i], 0), feat)
+    }
+  }
+}
+
+test "a later feat is announced too, and each just once" {
+  set_time_limit(120s)
+  tab = open_calm()
+  var heard = List<Feat>()
+  tab.click("Lift")
+  listen(tab, edit heard, 5)
+  expect heard == [:eight_stretched]
+
+  tab.click("Lower")
+  listen(tab, edit heard, 4)
+  tab.type("Tension", "100")
+  tab.click("Blackpoll Warbler")
+  listen(tab, edit heard, 14)
+
+  // It lets go in each round, and is only praised for the first.
+  for _ in 0..2 {
+    for _ in 0..6 {
+      if tab.count(css("#scene .kind-blackpoll.flying")) == 1 { break }
+      tab.press("6")
+      listen(tab, edit heard, 1)
+    }
+
+    expect tab.count(css("#scene .kind-blackpoll.flying")) == 1
+    listen(tab, edit heard, 20)
+  }
+
+  expect heard.has(:blackpoll)
+  expect tab.texts(css(".done"))
+    == Feat.all.filter(feat => heard.has(feat)).map(feat => "{feat.label} (done)")
+  expect Feat.all.all(feat => heard.count(other => other == feat) <= 1)
 }
