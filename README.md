@@ -47,7 +47,8 @@ The simulation moves in ticks, 240 to the second. These are proved, for any seat
 - **A steady head doesn't move while the feet are within the bird's own reach,** and past that reach the bird stops being steady. This is about the point that the head is held over. The head is posed by that point and the way that the bird faces, and nothing else. That a perched bird doesn't turn, and that the picture follows the pose, are only tested.
 - **The news has one item for each takeoff and each landing,** in order, and no others. A tick's takeoff gives the shaking that the bird had, and its landing gives a gap that's no narrower than the bird. The gap's exact width is only tested.
 - **The logbook has the latest forty items of the news,** newest first. It's written up at every tick, and nothing else changes it. An entry's time and wording are only tested.
-- **A feat is awarded just when it's earned,** and is never taken back. Feats are judged at every tick, so none is missed between two frames. That the page announces each one once, and that two seconds is long enough to wait for a late takeoff, are only tested.
+- **A feat is awarded just when it's earned,** and is never taken back. Feats are judged at every tick, so none is missed between two frames. That two seconds is long enough to wait for a late takeoff is only tested.
+- **Each feat is announced once, when it's earned.** The frame that earns it asks for one toast with its praise, and nothing else asks for that toast. That the toast is drawn is only tested.
 - **No feat is earned by a moment more than five seconds after the line was last handled,** or before it first was. Only having the hook on the line or changing its tension is handling. That the page's other controls do neither is only tested.
 - **The hook never jumps to another place on a line that it's holding up.** No pluck, lift or start of a drag moves it along such a line, and neither a pluck nor a lift takes it from a drag. How far it then moves with a drag, and what the pointer and the keys ask of it, are only tested.
 

@@ -3,6 +3,7 @@ import widgets/toasts
 import ./flock { News }
 import ./hook { Pluck }
 import ./lens { Lens }
+import ./logbook { Feat }
 import ./roost { Spot, line_length }
 import ./seating { seats_taken }
 import ./ship { Sea }
@@ -39,19 +40,35 @@ task sail {
     now = await Window.next_frame()
 
     // A hidden tab gets no frames, so a long gap counts as a short one.
-    advance(min(now - last_frame, 100.0) / 1000.0 * if @is_slow { slow_pace } else { 1.0 })
+    seconds = min(now - last_frame, 100.0) / 1000.0 * if @is_slow { slow_pace } else { 1.0 }
+    news = advance(edit @world, seconds)
+    @lens.follow(@world)
+    make_sounds(news)
     last_frame = now
   }
 }
 
-fn advance(seconds: F64) {
-  announced = copy @world.logbook.feats
-  news = @world.advance(seconds)
-  @lens.follow(@world)
-  make_sounds(news)
-  for feat in @world.logbook.feats {
-    if not announced.has(feat) { toasts.show(feat.praise, kind: :success) }
+// The world is a parameter, since the prover can't follow a claim about the var.
+fn advance(edit world: World, seconds: F64) -> List<News> {
+  // Each feat is announced once, in the frame that earns it.
+  claim every feat: Feat {
+    announce(feat).calls.size
+      == Int(world.logbook.feats.has(feat) and not (old world).logbook.feats.has(feat))
   }
+
+  announced = copy world.logbook.feats
+  news = world.advance(seconds)
+  for feat in world.logbook.feats {
+    if not announced.has(feat) { announce(feat) }
+  }
+
+  news
+}
+
+fn announce(feat: Feat) {
+  claim toasts.show.calls.size == 1 and toasts.show(feat.praise) called
+
+  toasts.show(feat.praise, kind: :success)
 }
 
 fn make_sounds(news: [News]) {
