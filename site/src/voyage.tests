@@ -1,0 +1,109 @@
+import test_tabs { BrowserTab, css, wait }
+import ./helpers { open_calm, part_of, point_in_scene }
+
+with test_tabs
+
+// All that would be lost if the visit started over.
+data Progress { feats: List<Text>, entries: List<Text>, seating: List<Warbler> }
+
+fn progress(tab: BrowserTab) -> Progress {
+  Progress {
+    feats: tab.texts(css(".done")),
+    entries: tab.texts(css(".entries li")),
+    seating: Warbler.all.sorted_by(bird => part_of(tab, bird.name, "body").x.to_int_clamped(0)),
+  }
+}
+
+// Earns a feat, loses some birds and waits for them to land, which takes until 0:29.
+fn open_well_under_way() -> BrowserTab {
+  tab = open_calm()
+  tab.click("Lift")
+  wait(5s)
+  tab.click("Lower")
+  wait(4s)
+  tab.click("Pluck hard")
+  wait(20s)
+  expect tab.texts(css(".done")).has("Stretch eight, lose none (done)")
+  expect tab.count(css(".takeoff")) > 0 and tab.count(css("#scene .flying")) == 0
+  tab
+}
+
+fn expect_no_new_start(tab: BrowserTab, before: Progress) {
+  wait(100ms)
+  expect progress(tab) == before
+}
+
+test "choosing a gale doesn't start the visit over, and the clock goes on" {
+  tab = open_well_under_way()
+  before = progress(tab)
+  tab.click("Gale")
+  expect_no_new_start(tab, before)
+
+  tab.click("Pluck hard")
+  wait(2s)
+  expect ["0:29", "0:30", "0:31"].has(tab.texts(css(".entries time"))[0])
+}
+
+test "no button starts the visit over, and nor does the slider" {
+  set_time_limit(120s)
+  tab = open_well_under_way()
+  before = progress(tab)
+  labels = each<List<Str>>(
+    ["Swell", "Gale", "Calm"],
+    ["Pluck softly", "Pluck firmly", "Pluck hard"],
+    ["Lift", "Lower"],
+    ["Slow motion", "Slow motion", "Pause", "Pause"],
+    ["Blackpoll Warbler", "How it works", "Back on deck"],
+  )
+
+  for label in labels {
+    tab.click(label)
+    expect_no_new_start(tab, before)
+  }
+
+  for tension in ["0", "100"] {
+    tab.type("Tension", tension)
+    expect_no_new_start(tab, before)
+  }
+}
+
+test "no key starts the visit over" {
+  set_time_limit(120s)
+  tab = open_well_under_way()
+  before = progress(tab)
+  for key in each("1 2 3", "4 5 6", "l l t e", "w w w b", "s s p p ? escape").words() {
+    tab.press(key)
+    expect_no_new_start(tab, before)
+  }
+}
+
+test "no tap or drag starts the visit over, and nor does the sound or leaving the tab" {
+  set_time_limit(120s)
+  tab = open_well_under_way()
+  before = progress(tab)
+  tab.click("Sound")
+  point_in_scene(tab, 700.0, 480.0)
+  tab.pointer_down()
+  tab.pointer_up()
+  expect_no_new_start(tab, before)
+
+  for is_interrupted in [false, true] {
+    point_in_scene(tab, 700.0, 480.0)
+    tab.pointer_down()
+    point_in_scene(tab, 700.0, 489.0)
+    expect_no_new_start(tab, before)
+    if is_interrupted {
+      tab.hide()
+      tab.show()
+    }
+
+    tab.pointer_up()
+    expect_no_new_start(tab, before)
+  }
+}
+
+test "a reload starts the visit over" {
+  tab = open_well_under_way()
+  tab.reload()
+  expect tab.texts(css(".score")) == ["0 of 4 feats"] and tab.count(css(".takeoff")) == 0
+}
