@@ -51,8 +51,9 @@ The simulation moves in ticks, 240 to the second. These are proved, for any seat
 - **Each feat is announced once, when it's earned.** The frame that earns it asks for one toast with its praise, and nothing else asks for that toast. That the toast is drawn is only tested.
 - **No feat is earned by a moment more than five seconds after the line was last handled,** or before it first was. Only having the hook on the line or changing its tension is handling. That the page's other controls do neither is only tested.
 - **The hook never jumps to another place on a line that it's holding up.** No pluck, lift or start of a drag moves it along such a line, and neither a pluck nor a lift takes it from a drag. How far it then moves with a drag, and what the pointer and the keys ask of it, are only tested.
+- **Nothing but a reload starts the visit over.** No control and neither of the page's tasks makes a new world, and only time changes a world's birds, logbook or clock. That none puts back a copy of an earlier world is only tested, and a task that's added needs a claim of its own.
 
-The proofs are about calls that return, so they don't rule out a panic. They say what a tick may do, and it's only tested that ticks come at the right pace. None stops a new handler from replacing the whole world, which would start the visit over, logbook and all. No rule is left to a check at run time.
+The proofs are about calls that return, so they don't rule out a panic. They say what a tick may do, and it's only tested that ticks come at the right pace. No rule is left to a check at run time.
 
 These are only tested:
 

@@ -17,6 +17,10 @@ claim never uses voyage.announce except [voyage.advance]
 claim never uses toasts.show except [voyage.announce]
 
 view Page() {
+  // No control starts the visit over, so the only world is the one that's made as the page loads.
+  // This doesn't cover a task at the top of a file, so each of those has to say it too.
+  claim never uses World.new except [voyage.world]
+
   <main class="sea-{voyage.world.ship.sea.name}" on.keydown={keys.press(event)}>
     <header>
       <h1>"Warblers on a Ship’s Line"</h1>

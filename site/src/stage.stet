@@ -8,6 +8,7 @@ import ./seascape { Rain, Seascape }
 import ./svg { translate }
 import ./voyage
 import ./warblers { Warbler }
+import ./world { World }
 
 const width = 1400.0
 const height = 600.0
@@ -73,6 +74,8 @@ fn abandon_press() {
 
 // A button that's let go in another window is never reported.
 task abandon_on_blur {
+  claim World.new never called
+
   loop {
     await Window.wait_for(["blur"])
     abandon_press()

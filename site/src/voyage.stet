@@ -35,6 +35,8 @@ fn first_sea() -> Sea {
 task sail {
   run while not @is_paused
 
+  claim World.new never called
+
   var last_frame = await Window.next_frame()
   loop {
     now = await Window.next_frame()

@@ -34,6 +34,8 @@ pub type World {
   claim every method except [advance, step] { identical(@flock, old @flock) }
   claim every method { only_the_shaken_left(old @flock, @flock) }
   claim nobody_endures_too_much(@flock)
+  // Nothing that the birdwatcher does sets the clock back.
+  claim every method except [advance, step] { identical(@seconds, old @seconds) }
   // Only time adds to the logbook, and a feat is never taken back.
   claim every method except [advance, step] { identical(@logbook, old @logbook) }
   claim every method {
