@@ -8,15 +8,6 @@ It's a page of HTML and SVG, written in Stet. Stet's pages are experimental, and
     stet test
     stet prove
 
-## Open questions
-
-The brief doesn't settle these. Each says what the page does today.
-
-- **Should tightening be gentle?** Hauling straight from the starting tension to the tightest in a swell unseats a bird in about two visits of three. The slack could be taken in more slowly.
-- **Should every feat be as easy on every visit?** A Blackpoll at the very end of a slack line is hard to unseat. Hard plucks on a tight line in a gale emptied it in all of 1,000 seatings.
-- **May tails and beaks cross?** Only the birds' stretches of line are kept apart. Keeping the drawings apart would need a longer line or fewer birds.
-- **Does the keyboard need a drag?** It can pluck under any bird, but can't pluck upward, choose a strength between the three, or slide the hook along.
-
 ## Using it
 
 - **Drag** up or down anywhere in the picture to pull the line, and let go to pluck it. A tap is a soft pluck. Nothing else takes the hook during a drag.
@@ -58,6 +49,7 @@ The proofs are about calls that return, so they don't rule out a panic. They say
 These are only tested:
 
 - The rope sags and swings as a string should, and the frame rate makes no difference to it, the news or the logbook.
+- The feats agree with a diary of generated visits, and a gale alone earns none on generated seatings.
 - A bird is never stretched past its own reach.
 - Lowering a line that's been held still in a calm unseats nobody, at generated tensions and spots. Lowering one that's still rising is tried on five seatings, and can rarely cost a bird.
 - A drag that takes a lifted line unseats nobody. Taking one that's still moving is tried on four seatings, and can rarely cost a bird. Lifting a line that's coming down quickly often does.
@@ -70,10 +62,13 @@ No test listens to the sound. One only checks that the page carries on with it o
 
 ## Where the brief was silent
 
-- A spot is a stretch of the line. Flying birds have none, and may pass in front of each other. A tail that's cocked or a body that's leaning may stick out a little past its bird's stretch.
+- A spot is a stretch of the line. Flying birds have none, and may pass in front of each other. A tail that's cocked or a body that's leaning may stick out a little past its bird's stretch, so tails and beaks may cross.
 - Shaking is the line's up-and-down acceleration under a bird's feet, added up over about the last second. A bird feels three tenths of it while its head is steady, and all of it once it's out of reach.
 - A bird that runs out of reach takes a third of a second to get its head back over its feet, and then holds it there.
 - The line is long enough for all twelve, so a gap can always be made. A tight line in a gale may still throw them off as fast as they land.
+- Hauling hard on the line may unseat birds, as plucking does.
+- Some seatings make a feat harder than others. A Blackpoll at the very end of a slack line is hard to unseat.
+- The keyboard needs no drag. It can pluck under any bird, but not upward, and doesn't slide the hook along.
 - The plumage and weights are roughly true to the species. The widths, reaches and tolerances are made up.
 
 ## The code
