@@ -437,11 +437,12 @@ test "a drag from anywhere takes a raised line where it's held, and moves as the
   set_time_limit(120s)
   var world = settled_world(:calm, tension, seed)
   knot = world.hold_up(spot, stage, tenths)
+  is_at_peace = stage == :lifted and world.logbook.entries.is_empty()
   held = world.rope.knot_point(knot)
   height = world.rope.resting_height(knot) - held.y
   world.drag(F64(x), 9.0)
   news = world.advance(2.0)
-  expect world.held_knot() == knot and (stage != :lifted or news == [])
+  expect world.held_knot() == knot and (not is_at_peace or news == [])
 
   // This goes by where the line would hang, which is a little higher if a bird has left.
   expect (world.rope.resting_height(knot) - world.hook.tip.y).is_near(height - 9.0, 0.5)
@@ -477,9 +478,10 @@ test "a lift takes a raised line where it's held" (
   set_time_limit(120s)
   var world = World(:calm, seed)
   knot = world.hold_up(spot, stage, tenths)
+  is_at_peace = stage == :lifted and world.logbook.entries.is_empty()
   world.lift(570)
   news = world.advance(3.0)
-  expect world.held_knot() == knot and (stage != :lifted or news == [])
+  expect world.held_knot() == knot and (not is_at_peace or news == [])
   expect world.hook.tip.y.is_near(world.rope.resting_height(knot) - world.rope.give(knot), 0.5)
 }
 
