@@ -14,7 +14,7 @@ It's a page of HTML and SVG, written in Stet. Stet's pages are experimental, and
 - **A line that's held up is taken where it's held,** by a drag, a pluck or Lift, even if it's still rising or being lowered. From there a drag moves the hook as far as the pointer moves, within the line's ends and its give. A moving line runs on a little, and then settles back. Any other line is caught under the pointer, including one that's back in place with the hook still easing off. The hook slides along in steps of 30 mm, which shake a line that's pulled far.
 - **The bar** plucks and lifts the middle of the line, tightens it and changes the weather. It also has slow motion, a pause and sound. Press `?` for the keys, which can also pluck by the bird that you're watching.
 - **Tap a bird,** or its tile, to turn the binoculars on it. The trace shows its feet moving under its head.
-- **The logbook** notes the latest forty takeoffs and landings, and has four feats to try. "Unseat just one bird" and "Stretch eight, lose none" are judged once the flock has settled: all twelve perched, with fewer than eight out of reach, for two seconds. A reload starts over, with the birds in a new order.
+- **The logbook** notes the latest forty takeoffs and landings, and has five feats to try. "Unseat just one bird" and "Stretch eight, lose none" are judged once the flock has settled: all twelve perched, with fewer than eight out of reach, for two seconds. A reload starts over, with the birds in a new order.
 - **Feats must be your own doing.** Each has a deciding moment, which counts only if you're handling the line then, or were in the five seconds before. That's by the logbook's clock, which slow motion slows and a pause stops. You're handling the line while the boathook is on it, and when you change its tension. Changing the weather, watching a bird and asking for the tension that's already set aren't handling. A takeoff that the weather caused still spoils "just one" and "lose none". If their moment counted, those two may be awarded long after it, even after a change of weather.
 
 | Feat | Its deciding moment |
@@ -23,8 +23,25 @@ It's a page of HTML and SVG, written in Stet. Stet's pages are experimental, and
 | Stretch eight, lose none | Any moment of the flurry when eight are out of reach |
 | Unseat the Blackpoll | Its takeoff |
 | Empty the line | The takeoff that leaves nobody perched |
+| See all twelve off | For each kind, a takeoff by which one of them flies on. Each kind counts once, and the twelfth earns it |
+
+For the other four feats, flying on is a takeoff like any other, and the flock hasn't settled until the newcomers have perched.
 
 On a phone, swipe the picture sideways to see the whole line. If the device asks for less motion, the sea starts calm, though the clouds and waves still drift.
+
+## Strength, and flying on
+
+Each bird has a strength from 0 to 100, which starts at 40 and is shown rounded down. By the logbook's clock, it rises by 1 every two seconds while the bird is perched with its head held still. It falls by 1 a second while it's out of reach, and by 2 a second while it's flying. At 0 a bird carries on as before.
+
+| Strength shown | Condition | Tolerance, rounded down | When it lets go |
+|-|-|-|-|
+| 0 to 19 | Spent | One and a half times its usual | It circles and comes back |
+| 20 to 79 | Tired | Its usual | It circles and comes back |
+| 80 to 100 | Rested | Four fifths of its usual | It flies on for good, whatever shook it |
+
+- **Fifteen seconds after a bird flies on,** a newcomer of its kind flies in from a side of the picture with a strength of 10, and takes over its tile and the binoculars. Until then the kind counts as flying, the binoculars say "Flown on", and a pluck by that bird is at the middle.
+- **A logbook entry** gives the tolerance that the bird had then, and says if it flew on, or if it's a newcomer's first landing.
+- **A tile** shows its bird's strength, a bar of its shaking that overflows at its present tolerance, and a mark once that kind has been seen off.
 
 ## The rules
 
