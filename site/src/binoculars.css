@@ -13,12 +13,14 @@
 p { margin: 0 }
 .facts, .legend, .shaking { color: var(--muted-foreground); font-size: 0.8rem }
 
+.condition { margin-top: 0.4rem; font-variant-numeric: tabular-nums }
+
 .reading {
   display: flex;
   align-items: baseline;
   justify-content: space-between;
   gap: 0 0.75rem;
-  margin-block: 0.55rem 0.3rem;
+  margin-block: 0 0.3rem;
   font-variant-numeric: tabular-nums;
   white-space: nowrap;
 }

@@ -11,12 +11,14 @@ pub const lens_radius = 62.0
 pub view Binoculars() {
   live warbler = voyage.lens.warbler
   live activity = voyage.world.flock.activity(@warbler)
+  live strength = voyage.world.flock.bird(@warbler).strength
 
   <section class="binoculars" aria-label="Binoculars">
     <CloseUp/>
     <div class="notes">
       <h2>{@warbler.title}</h2>
       <p class="facts">"{@warbler.grams} g · needs {@warbler.width} mm of line"</p>
+      <p class="condition">"{@strength.condition().label}, strength {@strength.points()}"</p>
       <p class="reading">
         <span class="activity">{@activity.label}</span>
         <span class="shaking">

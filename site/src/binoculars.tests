@@ -16,13 +16,27 @@ fn spread_of(tab: BrowserTab, trace: Str) -> F64 {
 test "the binoculars describe a bird at rest" {
   tab = open_calm()
   tab.click("Blackburnian Warbler")
-  expect tab.texts(css(".binoculars h2, .facts, .activity, .shaking")) == [
+  expect tab.texts(css(".binoculars h2, .facts, .condition, .activity, .shaking")) == [
     "Blackburnian Warbler",
     "10 g · needs 76 mm of line",
+    "Tired, strength 40",
     "Head held still",
     "Shaking 0, tolerates 70",
   ]
   expect tab.count(css(".lens .kind-blackburnian")) == 1
+}
+
+test "a pause stops a bird's resting, and slow motion slows it" {
+  tab = open_calm()
+  wait(21s)
+  expect tab.texts(css(".condition")) == ["Tired, strength 50"]
+  tab.click("Pause")
+  wait(30s)
+  expect tab.texts(css(".condition")) == ["Tired, strength 50"]
+  tab.click("Pause")
+  tab.click("Slow motion")
+  wait(20s)
+  expect tab.texts(css(".condition")) == ["Tired, strength 52"]
 }
 
 test "the trace shows the feet moving under a still head" {

@@ -7,7 +7,10 @@ import ./posture { Posture }
 import ./roost { Change, Roost, Spot, line_length, moved_a_step_at_most, nobody_swapped }
 import ./rope { Load, Rope, feel_the_same }
 import ./seating { Seat }
+import ./strength { Strength }
 import ./warblers { Warbler }
+
+const first_strength = 40
 
 // How hard a bird shoves the line as it leaves and as it lands, for each gram that it weighs.
 const takeoff_kick = 50.0
@@ -26,6 +29,7 @@ pub data Bird {
   facing: F64,
   posture: Posture,
   flight: Flight,
+  strength: Strength,
 }
 
 pub type News = let_go(warbler: Warbler, shaking: Int) | landed(warbler: Warbler, gap: Int)
@@ -86,6 +90,7 @@ pub fn loads(roost: Roost) -> List<Load> {
 pub fn Flock.new(roost: Roost, rope: Rope, take rng: Rng) -> Flock {
   claim every warbler: Warbler { result.posture(warbler).shaking() == 0 }
   claim every warbler: Warbler { result.stands_within(0, warbler, rope) }
+  claim every bird in result.birds { bird.strength.parts == 40 * 480 }
 
   var birds = List<Bird>()
   for done, warbler in Warbler.all {
@@ -103,6 +108,7 @@ pub fn Flock.new(roost: Roost, rope: Rope, take rng: Rng) -> Flock {
       facing,
       posture: Posture(feet),
       flight: Flight(feet, facing, edit rng),
+      strength: Strength(first_strength),
     })
   }
 
@@ -134,6 +140,8 @@ pub spec fn Flock.is_perched(self, warbler: Warbler) -> Bool { @roost.place(warb
 
 pub spec fn Flock.posture(self, warbler: Warbler) -> Posture { @birds[Int(warbler)].posture }
 
+pub spec fn Flock.strength(self, warbler: Warbler) -> Strength { @birds[Int(warbler)].strength }
+
 // Whoever was perched before and is flying after was being shaken by more than its tolerance.
 pub spec fn only_the_shaken_left(before: Flock, after: Flock) -> Bool {
   every warbler: Warbler {
@@ -155,6 +163,18 @@ pub spec fn Flock.stands_within(self, millimeters: Int, warbler: Warbler, rope: 
   :perched(spot) = @roost.place(warbler) else return true
   any near: Spot {
     (near - spot).abs() <= millimeters and identical(@posture(warbler).feet, rope.point_at(near))
+  }
+}
+
+// What one tick does to one bird's strength. A point is 480 parts, and a second is 240 ticks.
+pub spec fn tired_by_the_rules(warbler: Warbler, before: Flock, after: Flock) -> Bool {
+  (was, now) = (before.strength(warbler).parts, after.strength(warbler).parts)
+  if not before.is_perched(warbler) {
+    now == max(was - 2 * 480 / 240, 0)
+  } else if after.posture(warbler).is_steady() {
+    now == min(was + 480 / (2 * 240), 100 * 480)
+  } else {
+    now == max(was - 480 / 240, 0)
   }
 }
 
@@ -223,6 +243,7 @@ pub fn Flock.step(edit self, edit rope: Rope, edit news: List<News>) {
   claim nobody_endures_too_much(self)
   claim every warbler: Warbler { @stands_within(1, warbler, rope) }
   claim every warbler: Warbler { fared_by_the_rules(warbler, old self, self, rope) }
+  claim every warbler: Warbler { tired_by_the_rules(warbler, old self, self) }
   claim moved_a_step_at_most(old @roost, @roost)
   claim nobody_swapped(old @roost, @roost)
   claim adds_what_happened(old news, news, old self, self)
@@ -244,6 +265,7 @@ fn Flock.take_turns(edit self, edit rope: Rope, edit news: List<News>) {
   claim adds_what_happened(old news, news, old self, self)
   claim nobody_slid(old @roost, @roost)
   claim every warbler: Warbler { fared_by_the_rules(warbler, old self, self, old rope) }
+  claim every warbler: Warbler { tired_by_the_rules(warbler, old self, self) }
   claim every warbler: Warbler { @stands_within(0, warbler, old rope) }
   claim every warbler: Warbler { is_reported_truly(warbler, old news, news, old self, self) }
   claim feel_the_same(old rope, rope)
@@ -258,6 +280,10 @@ fn Flock.take_turns(edit self, edit rope: Rope, edit news: List<News>) {
       if Int(other) < done {
         fared_by_the_rules(other, old self, self, old rope) and @stands_within(0, other, old rope)
       }
+    }
+
+    invariant every other: Warbler {
+      if Int(other) < done { tired_by_the_rules(other, old self, self) }
     }
 
     invariant every other: Warbler {
@@ -276,11 +302,12 @@ spec fn nobody_slid(before: Roost, after: Roost) -> Bool {
 
 spec fn is_untouched(warbler: Warbler, before: Flock, after: Flock) -> Bool {
   after.roost.place(warbler) == before.roost.place(warbler)
-    and identical(after.posture(warbler), before.posture(warbler))
+    and identical(after.bird(warbler), before.bird(warbler))
 }
 
 fn Flock.take_turn(edit self, warbler: Warbler, edit rope: Rope, edit news: List<News>) {
   claim fared_by_the_rules(warbler, old self, self, old rope)
+  claim tired_by_the_rules(warbler, old self, self)
   claim @stands_within(0, warbler, old rope)
   claim adds_what_happened(old news, news, old self, self)
   claim feel_the_same(old rope, rope)
@@ -303,6 +330,7 @@ fn Flock.turn_and_shuffle(edit self, edit rope: Rope) {
   claim moved_a_step_at_most(old @roost, @roost)
   claim every warbler: Warbler { @is_perched(warbler) == (old self).is_perched(warbler) }
   claim every warbler: Warbler { identical(@posture(warbler), (old self).posture(warbler)) }
+  claim every warbler: Warbler { @strength(warbler) == (old self).strength(warbler) }
 
   for edit bird in @birds { bird.facing = walk(bird.facing, bird.flight.heading, 14.0) }
   @ticks += 1
@@ -315,6 +343,7 @@ fn Flock.turn_and_shuffle(edit self, edit rope: Rope) {
 fn Flock.ride(edit self, warbler: Warbler, spot: Spot, edit rope: Rope, edit news: List<News>) {
   edit bird = @birds[Int(warbler)]
   bird.posture.ride(rope.point_at(spot), rope.acceleration_at(spot), warbler.reach)
+  bird.strength = bird.strength.after(if bird.posture.is_steady() { :resting } else { :stretching })
   if @roost.shake(warbler, bird.posture.shaking()) {
     bird.flight = Flight(bird.posture.bob(), bird.flight.heading, edit @rng)
     rope.kick(spot, takeoff_kick * F64(warbler.grams))
@@ -325,6 +354,7 @@ fn Flock.ride(edit self, warbler: Warbler, spot: Spot, edit rope: Rope, edit new
 fn Flock.fly(edit self, warbler: Warbler, edit rope: Rope, edit news: List<News>) {
   proved require not @is_perched(warbler)
 
+  @birds[Int(warbler)].strength = @bird(warbler).strength.after(:flying)
   if @aim(warbler) is some(spot) {
     @come_in(warbler, spot, edit rope, edit news)
     return

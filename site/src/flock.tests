@@ -1,3 +1,4 @@
+import ./motion { Vector }
 import ./roost { Place }
 import ./ship { left_eye, right_eye }
 
@@ -36,6 +37,20 @@ fn Scene.places(self) -> List<Place> { Warbler.all.map(warbler => @flock.roost.p
 
 fn Scene.leavers(self) -> List<Warbler> {
   @news.filter_map(item => if item is :let_go(warbler, _) { some(warbler) } else { none })
+}
+
+test "a bird tires by 1 a second while it's out of reach, and by 2 while it's flying" {
+  var scene = packed()
+  scene.flock.birds[Int(Warbler.blackpoll)].posture.ride(Vector {}, 0.0, 20.0)
+  scene.run(60)
+  expect scene.flock.activity(:blackpoll) == :out_of_reach
+  expect scene.flock.bird(:blackpoll).strength.parts == 40 * 480 - 480 / 4
+
+  scene.jolt(:parula)
+  scene.run(1)
+  scene.flock.birds[Int(Warbler.parula)].strength = Strength(42)
+  scene.run(2 * 240)
+  expect scene.flock.bird(:parula).strength == Strength(38)
 }
 
 test "on a still line, nobody stirs" {

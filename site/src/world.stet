@@ -3,6 +3,7 @@ import random
 import ./flock {
   Flock, News, adds_what_happened, fared_by_the_rules, first_roost, held_its_head,
   is_reported_truly, loads, nobody_endures_too_much, only_the_shaken_left, tells_what_happened,
+  tired_by_the_rules,
 }
 import ./hook { Hook, Pluck }
 import ./logbook { Feat, Logbook, gives_no_more_credit, writes_down }
@@ -156,6 +157,15 @@ fn World.step(edit self, edit news: List<News>) {
   // The rope here is the one that's drawn after this tick.
   claim every warbler: Warbler { fared_by_the_rules(warbler, old @flock, @flock, @rope) }
   claim every warbler: Warbler { held_its_head(warbler, old @flock, @flock, @rope) }
+  claim every warbler: Warbler { tired_by_the_rules(warbler, old @flock, @flock) }
+
+  // Nothing but sitting with its head held still does a bird any good.
+  claim every warbler: Warbler {
+    if @flock.strength(warbler).parts > (old @flock).strength(warbler).parts {
+      (old @flock).is_perched(warbler) and @flock.posture(warbler).is_steady()
+    }
+  }
+
   claim moved_a_step_at_most(old @flock.roost, @flock.roost)
   claim nobody_swapped(old @flock.roost, @flock.roost)
   claim adds_what_happened(old news, news, old @flock, @flock)

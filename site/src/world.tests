@@ -1,6 +1,7 @@
 import ./logbook { Feat }
 import ./roost { Roost, line_length }
 import ./seating
+import ./strength { Condition }
 
 // These are all the seeds that a visit may get.
 type Seed = Int where 0 <= it < 1_000_000
@@ -493,4 +494,19 @@ test "the deck's roll doesn't slide the hook along a lifted line that a drag has
     _ = world.advance(0.2)
     expect world.held_knot() == knot
   }
+}
+
+fn World.all_have(self, points: Int, condition: Condition) -> Bool {
+  @flock.birds.all(
+    bird => bird.strength.points() == points and bird.strength.condition() == condition
+  )
+}
+
+test "birds that are left in a calm rest, and none leaves" {
+  var world = World(:calm, each(0..3))
+  expect world.all_have(40, :tired)
+  expect world.advance(21.0) == [] and world.all_have(50, :tired)
+  expect world.advance(58.0) == [] and world.all_have(79, :tired)
+  expect world.advance(2.0) == [] and world.all_have(80, :rested)
+  expect world.advance(99.0) == [] and world.all_have(100, :rested)
 }
