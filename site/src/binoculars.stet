@@ -12,6 +12,7 @@ pub view Binoculars() {
   live warbler = voyage.lens.warbler
   live activity = voyage.world.flock.activity(@warbler)
   live strength = voyage.world.flock.bird(@warbler).strength
+  live tolerance = voyage.world.flock.bird(@warbler).tolerance()
 
   <section class="binoculars" aria-label="Binoculars">
     <CloseUp/>
@@ -23,9 +24,9 @@ pub view Binoculars() {
         <span class="activity">{@activity.label}</span>
         <span class="shaking">
           if voyage.world.flock.shaking(@warbler) is some(shaking) {
-            "Shaking {shaking}, tolerates {@warbler.tolerance}"
+            "Shaking {shaking}, tolerates {@tolerance}"
           } else {
-            "Tolerates {@warbler.tolerance}"
+            "Tolerates {@tolerance}"
           }
         </span>
       </p>

@@ -26,6 +26,23 @@ test "the binoculars describe a bird at rest" {
   expect tab.count(css(".lens .kind-blackburnian")) == 1
 }
 
+fn reading_of(tab: BrowserTab, title: Str) -> List<Text> {
+  tab.click(title)
+  tab.texts(css(".condition, .shaking"))
+}
+
+test "birds that are left in peace become rested, and tolerate less" {
+  set_time_limit(120s)
+  tab = open_calm()
+  wait(79s)
+  expect reading_of(tab, "American Redstart") == ["Tired, strength 79", "Shaking 0, tolerates 24"]
+  wait(2s)
+  expect reading_of(tab, "American Redstart") == ["Rested, strength 80", "Shaking 0, tolerates 19"]
+  expect reading_of(tab, "Northern Parula") == ["Rested, strength 80", "Shaking 0, tolerates 25"]
+  expect reading_of(tab, "Hooded Warbler") == ["Rested, strength 80", "Shaking 0, tolerates 65"]
+  expect reading_of(tab, "Blackpoll Warbler") == ["Rested, strength 80", "Shaking 0, tolerates 128"]
+}
+
 test "a pause stops a bird's resting, and slow motion slows it" {
   tab = open_calm()
   wait(21s)

@@ -7,7 +7,7 @@ import ./posture { Posture }
 import ./roost { Change, Roost, Spot, line_length, moved_a_step_at_most, nobody_swapped }
 import ./rope { Load, Rope, feel_the_same }
 import ./seating { Seat }
-import ./strength { Strength }
+import ./strength { Condition, Strength }
 import ./warblers { Warbler }
 
 const first_strength = 40
@@ -32,17 +32,21 @@ pub data Bird {
   strength: Strength,
 }
 
-pub type News = let_go(warbler: Warbler, shaking: Int) | landed(warbler: Warbler, gap: Int)
+pub fn Bird.tolerance(self) -> Int { @warbler.tolerance(@strength.condition()) }
+
+pub type News =
+  | let_go(warbler: Warbler, shaking: Int, condition: Condition)
+  | landed(warbler: Warbler, gap: Int)
 
 pub fn News.subject(self) -> Warbler {
   match self {
-    :let_go(warbler, _) | :landed(warbler, _) => warbler
+    :let_go(warbler, _, _) | :landed(warbler, _) => warbler
   }
 }
 
 pub spec fn News.change(self) -> Change {
   match self {
-    :let_go(warbler, _) => :takeoff(warbler)
+    :let_go(warbler, _, _) => :takeoff(warbler)
     :landed(warbler, _) => :landing(warbler)
   }
 }
@@ -142,19 +146,31 @@ pub spec fn Flock.posture(self, warbler: Warbler) -> Posture { @birds[Int(warble
 
 pub spec fn Flock.strength(self, warbler: Warbler) -> Strength { @birds[Int(warbler)].strength }
 
+pub spec fn Flock.condition(self, warbler: Warbler) -> Condition { @strength(warbler).condition() }
+
 // Whoever was perched before and is flying after was being shaken by more than its tolerance.
 pub spec fn only_the_shaken_left(before: Flock, after: Flock) -> Bool {
   every warbler: Warbler {
     if before.is_perched(warbler) and not after.is_perched(warbler) {
-      after.posture(warbler).shaking() > warbler.tolerance
+      after.posture(warbler).shaking() > warbler.tolerance(after.condition(warbler))
     }
+  }
+}
+
+// The same, of every takeoff in the news. A flying bird's tolerance goes on changing, so over
+// several ticks only the news has the one that it had when it let go.
+pub spec fn tells_only_of_the_shaken(news: [News]) -> Bool {
+  every item in news {
+    if item is :let_go(warbler, shaking, condition) { shaking > warbler.tolerance(condition) }
   }
 }
 
 // No bird is still on the line with more shaking than it tolerates.
 pub spec fn nobody_endures_too_much(flock: Flock) -> Bool {
   every warbler: Warbler {
-    if flock.is_perched(warbler) { flock.posture(warbler).shaking() <= warbler.tolerance }
+    if flock.is_perched(warbler) {
+      flock.posture(warbler).shaking() <= warbler.tolerance(flock.condition(warbler))
+    }
   }
 }
 
@@ -179,13 +195,15 @@ pub spec fn tired_by_the_rules(warbler: Warbler, before: Flock, after: Flock) ->
 }
 
 // What one tick does to one bird. If it's perched, it rides the line at its own spot and with its
-// own reach, and stays if and only if it can tolerate that. If it lands, it starts out at ease.
+// own reach, and stays if and only if it can tolerate that in the condition that the tick leaves
+// it in. If it lands, it starts out at ease.
 pub spec fn fared_by_the_rules(warbler: Warbler, before: Flock, after: Flock, rope: Rope) -> Bool {
   posture = after.posture(warbler)
   if before.roost.place(warbler) is :perched(spot) {
     (feet, acceleration) = (rope.point_at(spot), rope.acceleration_at(spot))
     identical(posture, before.posture(warbler).ridden(feet, acceleration, warbler.reach))
-      and after.is_perched(warbler) == (posture.shaking() <= warbler.tolerance)
+      and after.is_perched(warbler)
+        == (posture.shaking() <= warbler.tolerance(after.condition(warbler)))
   } else if after.is_perched(warbler) {
     posture.shaking() == 0 and posture.is_steady() and identical(posture.anchor, posture.feet)
   } else {
@@ -230,7 +248,8 @@ pub spec fn is_reported_truly(
 ) -> Bool {
   (known, told) = (news_of(warbler, earlier), news_of(warbler, news))
   match (before.is_perched(warbler), after.is_perched(warbler)) {
-    (true, false) => told == known + [News.let_go(warbler, after.posture(warbler).shaking())]
+    (true, false) => told
+      == known + [News.let_go(warbler, after.posture(warbler).shaking(), after.condition(warbler))]
     (false, true) => told.last() is some(:landed(_, gap))
       and gap >= warbler.width
       and told == known + [News.landed(warbler, gap)]
@@ -247,6 +266,7 @@ pub fn Flock.step(edit self, edit rope: Rope, edit news: List<News>) {
   claim moved_a_step_at_most(old @roost, @roost)
   claim nobody_swapped(old @roost, @roost)
   claim adds_what_happened(old news, news, old self, self)
+  claim if tells_only_of_the_shaken(old news) { tells_only_of_the_shaken(news) }
   claim every warbler: Warbler { is_reported_truly(warbler, old news, news, old self, self) }
 
   @take_turns(edit rope, edit news)
@@ -263,6 +283,7 @@ pub fn Flock.step(edit self, edit rope: Rope, edit news: List<News>) {
 
 fn Flock.take_turns(edit self, edit rope: Rope, edit news: List<News>) {
   claim adds_what_happened(old news, news, old self, self)
+  claim if tells_only_of_the_shaken(old news) { tells_only_of_the_shaken(news) }
   claim nobody_slid(old @roost, @roost)
   claim every warbler: Warbler { fared_by_the_rules(warbler, old self, self, old rope) }
   claim every warbler: Warbler { tired_by_the_rules(warbler, old self, self) }
@@ -274,6 +295,7 @@ fn Flock.take_turns(edit self, edit rope: Rope, edit news: List<News>) {
     invariant nobody_slid(old @roost, @roost)
     invariant feel_the_same(old rope, rope)
     invariant adds_what_happened(old news, news, old self, self)
+    invariant if tells_only_of_the_shaken(old news) { tells_only_of_the_shaken(news) }
     invariant every other: Warbler { is_reported_truly(other, old news, news, old self, self) }
 
     invariant every other: Warbler {
@@ -310,6 +332,7 @@ fn Flock.take_turn(edit self, warbler: Warbler, edit rope: Rope, edit news: List
   claim tired_by_the_rules(warbler, old self, self)
   claim @stands_within(0, warbler, old rope)
   claim adds_what_happened(old news, news, old self, self)
+  claim if tells_only_of_the_shaken(old news) { tells_only_of_the_shaken(news) }
   claim feel_the_same(old rope, rope)
   claim nobody_slid(old @roost, @roost)
   claim every other: Warbler { other == warbler or is_untouched(other, old self, self) }
@@ -344,10 +367,11 @@ fn Flock.ride(edit self, warbler: Warbler, spot: Spot, edit rope: Rope, edit new
   edit bird = @birds[Int(warbler)]
   bird.posture.ride(rope.point_at(spot), rope.acceleration_at(spot), warbler.reach)
   bird.strength = bird.strength.after(if bird.posture.is_steady() { :resting } else { :stretching })
-  if @roost.shake(warbler, bird.posture.shaking()) {
+  (shaking, condition) = (bird.posture.shaking(), bird.strength.condition())
+  if @roost.shake(warbler, shaking, condition) {
     bird.flight = Flight(bird.posture.bob(), bird.flight.heading, edit @rng)
     rope.kick(spot, takeoff_kick * F64(warbler.grams))
-    news.push(:let_go(warbler, bird.posture.shaking()))
+    news.push(:let_go(warbler, shaking, condition))
   }
 }
 

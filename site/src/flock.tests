@@ -36,7 +36,7 @@ fn Scene.jolt(edit self, warbler: Warbler) {
 fn Scene.places(self) -> List<Place> { Warbler.all.map(warbler => @flock.roost.place(warbler)) }
 
 fn Scene.leavers(self) -> List<Warbler> {
-  @news.filter_map(item => if item is :let_go(warbler, _) { some(warbler) } else { none })
+  @news.filter_map(item => if item is :let_go(warbler, _, _) { some(warbler) } else { none })
 }
 
 test "a bird tires by 1 a second while it's out of reach, and by 2 while it's flying" {
@@ -51,6 +51,25 @@ test "a bird tires by 1 a second while it's out of reach, and by 2 while it's fl
   scene.flock.birds[Int(Warbler.parula)].strength = Strength(42)
   scene.run(2 * 240)
   expect scene.flock.bird(:parula).strength == Strength(38)
+}
+
+test "a bird lets go in the tick that its tolerance drops below its shaking" {
+  var scene = packed()
+  edit redstart = scene.flock.birds[Int(Warbler.redstart)]
+  redstart.strength = Strength(80).after(:stretching)
+  redstart.posture.ride(copy redstart.posture.feet, 176_000.0, 17.0)
+  scene.run(1)
+  expect scene.flock.shaking(:redstart) == 22
+  scene.run(1)
+  expect scene.news == [News.let_go(:redstart, 22, :rested)]
+}
+
+test "a spent bird sits through a takeoff that would unseat a tired one" {
+  var scene = packed()
+  scene.flock.birds[Int(Warbler.redstart)].strength = Strength(0)
+  scene.jolt(:ovenbird)
+  scene.run(2 * 240)
+  expect scene.leavers() == [:ovenbird]
 }
 
 test "on a still line, nobody stirs" {

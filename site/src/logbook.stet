@@ -79,8 +79,8 @@ pub fn Logbook.note(
   claim writes_down(news, old self, self)
   claim is_own_doing or gives_no_more_credit(old self, self)
 
-  spec takeoffs = old @flurry.takeoffs + news.count(item => item is :let_go(_, _))
-  spec unseats = is_own_doing and news.any(item => item is :let_go(_, _))
+  spec takeoffs = old @flurry.takeoffs + news.count(item => item is :let_go(_, _, _))
+  spec unseats = is_own_doing and news.any(item => item is :let_go(_, _, _))
   spec has_unseated = old @flurry.has_unseated or unseats
   spec has_stretched_eight =
     old @flurry.has_stretched_eight or (is_own_doing and stretched_count(flock) >= 8)
@@ -92,7 +92,7 @@ pub fn Logbook.note(
     spec is_earned = match feat {
       :just_one => is_over and takeoffs == 1 and has_unseated
       :eight_stretched => is_over and takeoffs == 0 and has_stretched_eight
-      :blackpoll => is_own_doing and news.any(item => item is :let_go(:blackpoll, _))
+      :blackpoll => is_own_doing and news.any(item => item is :let_go(:blackpoll, _, _))
       :empty_line => unseats and every warbler: Warbler { not flock.is_perched(warbler) }
     }
 
@@ -108,7 +108,7 @@ pub fn Logbook.note(
   for item in news {
     number = @entries.first().map(entry => entry.number + 1) else 1
     @entries.insert(0, Entry { number, seconds: seconds.to_int_clamped(0), news: item })
-    if item is :let_go(_, _) { @flurry.takeoffs += 1 }
+    if item is :let_go(_, _, _) { @flurry.takeoffs += 1 }
   }
 
   @entries.truncate(most_entries)
@@ -125,8 +125,8 @@ pub fn Logbook.note(
 
 fn Logbook.give_credit(edit self, news: [News], flock: Flock, are_eight_stretched: Bool) {
   if are_eight_stretched { @flurry.has_stretched_eight = true }
-  if news.any(item => item is :let_go(:blackpoll, _)) { @feats.add(:blackpoll) }
-  if news.any(item => item is :let_go(_, _)) {
+  if news.any(item => item is :let_go(:blackpoll, _, _)) { @feats.add(:blackpoll) }
+  if news.any(item => item is :let_go(_, _, _)) {
     @flurry.has_unseated = true
     if flock.roost.perched_count() == 0 { @feats.add(:empty_line) }
   }
@@ -181,7 +181,8 @@ pub fn Entry.time(self) -> Text { "{@seconds / 60}:{(@seconds % 60).zero_pad(2)}
 
 pub fn Entry.sentence(self) -> Text {
   match @news {
-    :let_go(bird, shaking) => "{bird.short_title()} let go at {shaking}, past its {bird.tolerance}."
+    :let_go(bird, shaking, condition) =>
+      "{bird.short_title()} let go at {shaking}, past its {bird.tolerance(condition)}."
     :landed(bird, gap) => "{bird.short_title()} fitted its {bird.width} mm into a gap of {gap}."
   }
 }

@@ -8,12 +8,12 @@ fn wait(edit world: World, seconds: Int, frame_rate: Int = 20) {
   for _ in 0..seconds * frame_rate { _ = world.advance(1.0 / F64(frame_rate)) }
 }
 
-fn Logbook.takeoffs(self) -> Int { @entries.count(entry => entry.news is :let_go(_, _)) }
+fn Logbook.takeoffs(self) -> Int { @entries.count(entry => entry.news is :let_go(_, _, _)) }
 
 test "entries give the time and the figures, newest first" {
   var logbook = Logbook()
   flock = World(:calm, 0).flock
-  logbook.note([:let_go(:hooded, 85)], 7.9, flock)
+  logbook.note([:let_go(:hooded, 85, :tired)], 7.9, flock)
   logbook.note([:landed(:ovenbird, 101)], 65.0, flock)
   expect logbook.entries.map(entry => "{entry.time()} {entry.sentence()}") == [
     "1:05 Ovenbird fitted its 92 mm into a gap of 101.",
@@ -21,9 +21,15 @@ test "entries give the time and the figures, newest first" {
   ]
 }
 
+test "an entry gives the tolerance that the bird had then" {
+  var logbook = Logbook()
+  logbook.note([:let_go(:blue, 150, :spent)], 7.9, World(:calm, 0).flock)
+  expect logbook.entries[0].sentence() == "Black-throated Blue let go at 150, past its 142."
+}
+
 test "only the latest forty entries are kept" {
   var logbook = Logbook()
-  logbook.note(List.filled(45, News.let_go(:hooded, 85)), 1.0, World(:calm, 0).flock)
+  logbook.note(List.filled(45, News.let_go(:hooded, 85, :tired)), 1.0, World(:calm, 0).flock)
   expect logbook.entries.map(entry => entry.number) == List.filled_by(40, i => 45 - i)
 }
 

@@ -22,7 +22,7 @@ pub view Notes() {
     <p class="proviso">"Feats must be your own doing, not the weather’s."</p>
     <ol class="entries" tabindex="0" aria-label="Takeoffs and landings, newest first">
       for entry in voyage.world.logbook.entries {
-        <li class.takeoff={entry.news is :let_go(_, _)}>
+        <li class.takeoff={entry.news is :let_go(_, _, _)}>
           <time>{entry.time()}</time>
           <span>{entry.sentence()}</span>
         </li>

@@ -50,7 +50,7 @@ fn blank_pose(bird: Bird) -> Pose {
 
 pub fn perched_pose(bird: Bird, spot: Spot, rope: Rope) -> Pose {
   posture = bird.posture
-  unease = min(F64(posture.shaking()) / F64(bird.warbler.tolerance), 1.0)
+  unease = min(F64(posture.shaking()) / F64(bird.tolerance()), 1.0)
   blank = blank_pose(bird)
 
   // The feet open and close as the spot changes, which makes a shuffle look like sidesteps.

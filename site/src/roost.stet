@@ -1,5 +1,6 @@
 // Who is on the line, and where. These are the page's rules, and the animation has to ask them
 // before any bird takes off, lands or takes a step.
+import ./strength { Condition }
 import ./warblers { Warbler }
 
 pub const line_length = 1140
@@ -87,13 +88,13 @@ pub fn Roost.has_room(self, bird: Warbler, spot: Spot) -> Bool {
 }
 
 // Tells a bird how hard it's being shaken, and returns whether it lets go.
-pub fn Roost.shake(edit self, bird: Warbler, shaking: Int) -> Bool {
-  claim result == (old @place(bird) != :flying and shaking > bird.tolerance)
+pub fn Roost.shake(edit self, bird: Warbler, shaking: Int, condition: Condition) -> Bool {
+  claim result == (old @place(bird) != :flying and shaking > bird.tolerance(condition))
   claim @place(bird) == if result { Place.flying } else { old @place(bird) }
   claim @history == if result { old @history + [Change.takeoff(bird)] } else { old @history }
   claim every other: Warbler { other == bird or @place(other) == old @place(other) }
 
-  if shaking <= bird.tolerance { return false }
+  if shaking <= bird.tolerance(condition) { return false }
   if @spots.swap_remove(bird) is none { return false }
   @history = proof_only(@history + [Change.takeoff(bird)])
   proof count_differs_at(Warbler.all, Int(bird), b => @spots.has(b), b => (old @spots).has(b))

@@ -7,15 +7,21 @@ fn roost_of(birds: [(Warbler, Spot)]) -> Roost {
 
 test "a bird sits through exactly its tolerance, and no more" {
   var roost = roost_of([(:redstart, 100), (:ovenbird, 300)])
-  expect not roost.shake(:redstart, 24)
-  expect roost.shake(:redstart, 25)
-  expect not roost.shake(:ovenbird, 25)
+  expect not roost.shake(:redstart, 24, :tired)
+  expect roost.shake(:redstart, 25, :tired)
+  expect not roost.shake(:ovenbird, 25, :tired)
   expect roost.place(:redstart) == :flying and roost.place(:ovenbird) == :perched(300)
+}
+
+test "what a bird sits through depends on its condition" {
+  (condition, most) = each<(Condition, Int)>((:spent, 36), (:rested, 19))
+  var roost = roost_of([(:redstart, 100)])
+  expect not roost.shake(:redstart, most, condition) and roost.shake(:redstart, most + 1, condition)
 }
 
 test "a bird that's already flying can't let go again" {
   var roost = Roost()
-  expect not roost.shake(:redstart, 1000)
+  expect not roost.shake(:redstart, 1000, :tired)
 }
 
 test "a gap that fits a small bird exactly is too narrow for a larger one" {

@@ -23,7 +23,7 @@ pub view Roster() {
 }
 
 view Tile(warbler: Warbler, shaking: Int?) {
-  live percent = 100 * (shaking else 0) / warbler.tolerance
+  live percent = 100 * (shaking else 0) / voyage.world.flock.bird(warbler).tolerance()
 
   <button
     class="plain tile"

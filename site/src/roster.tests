@@ -26,13 +26,16 @@ test "the tally and the tiles agree with the picture" {
   expect tab.count(css(".tile.away")) == flying and tab.count(css(".away .kind-redstart")) == 1
 }
 
-test "a bird's bar is its shaking as a share of its tolerance" {
+test "a bird's bar is its shaking as a share of the tolerance that it has now" {
+  set_time_limit(120s)
+  (rest, tolerance) = each((0s, 160), (90s, 128))
   tab = open_calm()
+  wait(rest)
   tab.click("Blackpoll Warbler")
   expect bar_of(tab, "Blackpoll Warbler").contains(" 0%")
   tab.click("Pluck firmly")
   wait(2s)
   reading = tab.texts(css(".shaking"))[0].replace(",", "").words().list()
   shaking = reading[1].to_int() else panic("the reading has no number")
-  expect shaking > 10 and bar_of(tab, "Blackpoll Warbler").contains(" {shaking * 100 / 160}%")
+  expect shaking > 10 and bar_of(tab, "Blackpoll Warbler").contains(" {shaking * 100 / tolerance}%")
 }

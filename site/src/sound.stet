@@ -25,7 +25,7 @@ pub fn twang(tautness: F64, pull: F64) {
 // A warbler's flight call is a thin rising "tseep", and a smaller bird's is higher.
 pub fn call(news: News) {
   match news {
-    :let_go(warbler, _) => {
+    :let_go(warbler, _, _) => {
       pitch = 5600.0 - 130.0 * F64(warbler.grams)
       play(Tone { from: pitch, to: pitch * 1.4, seconds: 0.16, volume: 0.07 })
     }

@@ -7,7 +7,8 @@ fn lasting(points: Points, effort: Effort, ticks: Int) -> Strength {
 test "in six seconds, rest gains 3, stretching costs 6 and flying costs 12" {
   expect lasting(42, :resting, 6 * 240) == Strength(45)
   expect lasting(42, :stretching, 6 * 240) == Strength(36)
-  expect lasting(42, :flying, 6 * 240) == Strength(30)
+  expect lasting(42, :flying, 6 * 240) == Strength(30) and Strength(30).condition() == :tired
+  expect lasting(30, :flying, 6 * 240) == Strength(18) and Strength(18).condition() == :spent
 }
 
 test "strength stops at 0 and at 100" {

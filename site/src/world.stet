@@ -3,7 +3,7 @@ import random
 import ./flock {
   Flock, News, adds_what_happened, fared_by_the_rules, first_roost, held_its_head,
   is_reported_truly, loads, nobody_endures_too_much, only_the_shaken_left, tells_what_happened,
-  tired_by_the_rules,
+  tells_only_of_the_shaken, tired_by_the_rules,
 }
 import ./hook { Hook, Pluck }
 import ./logbook { Feat, Logbook, gives_no_more_credit, writes_down }
@@ -33,7 +33,7 @@ pub type World {
 }
   // Only time moves a bird. Whatever the birdwatcher does has to reach it through the line.
   claim every method except [advance, step] { identical(@flock, old @flock) }
-  claim every method { only_the_shaken_left(old @flock, @flock) }
+  claim every method except [advance] { only_the_shaken_left(old @flock, @flock) }
   claim nobody_endures_too_much(@flock)
   // Nothing that the birdwatcher does sets the clock back.
   claim every method except [advance, step] { identical(@seconds, old @seconds) }
@@ -135,12 +135,13 @@ pub fn World.let_go(edit self) { @hook.let_go() }
 // Lets time pass, and returns who let go and who landed meanwhile.
 pub fn World.advance(edit self, seconds: F64) -> List<News> {
   claim tells_what_happened(result, old @flock, @flock)
+  claim tells_only_of_the_shaken(result)
   claim writes_down(result, old @logbook, @logbook)
 
   var news = List<News>()
   @spare_seconds += seconds
   while @spare_seconds >= tick {
-    invariant only_the_shaken_left(old @flock, @flock)
+    invariant tells_only_of_the_shaken(news)
     invariant writes_down(news, old @logbook, @logbook)
     invariant if (old self).is_left_alone() {
       @is_left_alone() and gives_no_more_credit(old @logbook, @logbook)
@@ -169,6 +170,7 @@ fn World.step(edit self, edit news: List<News>) {
   claim moved_a_step_at_most(old @flock.roost, @flock.roost)
   claim nobody_swapped(old @flock.roost, @flock.roost)
   claim adds_what_happened(old news, news, old @flock, @flock)
+  claim if tells_only_of_the_shaken(old news) { tells_only_of_the_shaken(news) }
   claim every warbler: Warbler {
     is_reported_truly(warbler, old news, news, old @flock, @flock)
   }

@@ -27,7 +27,7 @@ fn World.make(edit self, move: Move) {
   }
 }
 
-fn takeoffs(news: [News]) -> Int { news.count(item => item is :let_go(_, _)) }
+fn takeoffs(news: [News]) -> Int { news.count(item => item is :let_go(_, _, _)) }
 
 // Who goes depends on who is sitting next to whom, so this adds up three different seatings.
 fn takeoffs_after(move: Move) -> Int {
@@ -45,7 +45,7 @@ fn World.expect_peace(edit self, seconds: Int) {
   for _ in 0..seconds * 4 {
     expect @advance(0.25) == []
     for warbler in Warbler.all {
-      expect @flock.shaking(warbler) is some(shaking) and shaking <= warbler.tolerance / 2
+      expect @flock.shaking(warbler) is some(shaking) and shaking <= warbler.usual_tolerance / 2
     }
   }
 }
@@ -109,7 +109,7 @@ fn World.watch(edit self, seconds: F64) -> Int {
   news = @advance(seconds)
   for item in news {
     match item {
-      :let_go(warbler, shaking) => expect shaking > warbler.tolerance
+      :let_go(warbler, shaking, condition) => expect shaking > warbler.tolerance(condition)
       :landed(warbler, gap) => expect gap >= warbler.width
     }
   }
@@ -304,7 +304,7 @@ fn Diary.wait(edit self, ticks: Int) {
     now = @sightings.size + 1
     if @world.hook.grip() is not none { @last_handled = now }
     @sightings.push(Sighting {
-      left: news.filter(item => item is :let_go(_, _)).map(item => item.subject()),
+      left: news.filter(item => item is :let_go(_, _, _)).map(item => item.subject()),
       perched: @world.flock.roost.perched_count(),
       stretched: Warbler.all.count(warbler => @world.flock.activity(warbler) == :out_of_reach),
       counts: @last_handled is some(then) and now - then <= 5 * 240,
@@ -509,4 +509,18 @@ test "birds that are left in a calm rest, and none leaves" {
   expect world.advance(58.0) == [] and world.all_have(79, :tired)
   expect world.advance(2.0) == [] and world.all_have(80, :rested)
   expect world.advance(99.0) == [] and world.all_have(100, :rested)
+}
+
+test "a flight costs 2 a second, to the tick" {
+  var world = World(:calm, each(0..3)), ticks_flown = 0
+  expect world.advance(5.0) == []
+  world.pluck(570, :hard)
+  while world.flock.shaking(:redstart) is not none { _ = world.advance(tick) }
+  at_takeoff = world.flock.bird(:redstart).strength.parts
+  while world.flock.shaking(:redstart) is none {
+    _ = world.advance(tick)
+    ticks_flown += 1
+  }
+
+  expect world.flock.bird(:redstart).strength.parts == at_takeoff - 2 * 480 * ticks_flown / 240
 }
