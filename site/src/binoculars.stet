@@ -38,6 +38,7 @@ pub view Binoculars() {
 view CloseUp() {
   live center = voyage.lens.center
   live corner = @center - Vector { x: lens_radius, y: lens_radius }
+  live nearby = voyage.poses.filter(pose => (pose.body - @center).length() < 2.0 * lens_radius)
 
   <svg
     class="lens"
@@ -45,10 +46,9 @@ view CloseUp() {
     role="img"
     aria-label="The {voyage.lens.warbler.title}, close up"
   >
+    for pose in @nearby if pose.layer == :beyond { <Figure pose={pose}/> }
     <Line rope={voyage.world.rope}/>
-    for pose in voyage.poses if (pose.body - @center).length() < 2.0 * lens_radius {
-      <Figure pose={pose}/>
-    }
+    for pose in @nearby if pose.layer != :beyond { <Figure pose={pose}/> }
   </svg>
 }
 

@@ -1,11 +1,19 @@
 // A bird in the air. It circles the ship, comes to hover over the spot that it wants, and drops
-// onto it when it's told that the way is clear.
+// onto it when it's told that the way is clear. Or else it makes for the horizon.
 import random { Rng }
-import ./motion { Vector, ease, smooth, tick, walk }
+import ./motion { Vector, ease, mix, smooth, tick, walk }
 
 const top_speed = 640.0
 const hover_height = 92.0
 const drop_seconds = 0.35
+const seconds_in_sight = 7.0
+
+// Every bird that flies on goes the same way, to just above the sea on the sun's left.
+const vanishing_point = Vector { x: 985.0, y: 432.0 }
+
+// A newcomer starts this far to one side of the picture's middle, which is well outside it.
+const picture_middle = 700.0
+const offstage = 820.0
 
 // A circle round the ship, seen nearly edge on.
 data Orbit { center: Vector, radius: F64, angle: F64 }
@@ -21,6 +29,8 @@ pub type Flight {
   pub readonly distance: F64 = 0.0,
   // This runs from 0, hovering, to 1, with its feet on the perch.
   pub readonly drop: F64 = 0.0,
+  // This runs from 0, by the ship, to 1, out of sight over the horizon.
+  pub readonly remoteness: F64 = 0.0,
   perch: Vector = Vector {},
   orbit: Orbit,
   seconds_to_circle: F64,
@@ -40,6 +50,17 @@ pub fn Flight.new(position: Vector, heading: F64, edit rng: Rng) -> Flight {
   }
 }
 
+// A newcomer has no strength to spare for circling, so it looks for a gap at once.
+pub fn Flight.from_a_side(edit rng: Rng) -> Flight {
+  heading = if rng.chance(0.5) { 1.0 } else { -1.0 }
+  position = Vector { x: picture_middle - offstage * heading, y: 150.0 + 60.0 * rng.float() }
+  Flight {
+    ..Flight(position, heading, edit rng),
+    velocity: Vector { x: top_speed * heading },
+    seconds_to_circle: 0.0,
+  }
+}
+
 pub fn Flight.feet(self) -> Vector { @position.toward(@perch, smooth(@drop)) }
 
 pub fn Flight.is_done_circling(self) -> Bool { @seconds >= @seconds_to_circle }
@@ -52,6 +73,13 @@ pub fn Flight.circle(edit self) {
   bound = 26.0 * (@seconds * 6.0).sin()
   @steer(@orbit.center + Vector { x: @orbit.radius * cos, y: 48.0 * sin + bound })
   @distance = ease(@distance, (1.0 - sin) / 2.0, 2.0)
+}
+
+// It climbs clear of the line, and then sinks toward the horizon as it gets farther off.
+pub fn Flight.leave(edit self) {
+  @remoteness = walk(@remoteness, 1.0, 1.0 / seconds_in_sight)
+  y = mix(@orbit.center.y, vanishing_point.y, smooth(@remoteness))
+  @steer(Vector { x: mix(@position.x, vanishing_point.x, 0.2), y })
 }
 
 // Makes for a perch. A bird that has begun to drop goes back up if the way stops being clear.

@@ -11,6 +11,10 @@ import ./strength { Condition, Strength }
 import ./warblers { Warbler }
 
 const first_strength = 40
+const newcomer_strength = 10
+
+// A newcomer flies in fifteen seconds after the last of its kind flew on.
+const ticks_until_newcomer = 3600
 
 // How hard a bird shoves the line as it leaves and as it lands, for each gram that it weighs.
 const takeoff_kick = 50.0
@@ -22,6 +26,9 @@ const landing_speed = 220.0
 // A step is a millimeter, so this makes a shuffle of 80 mm a second.
 const ticks_per_step = 3
 
+// A bird is aboard from its first landing until it flies on, even while it's circling.
+pub type Passage = aboard | flown_on(ticks_ago: Int) | newcomer
+
 // The posture counts while the bird is perched, and the flight while it's flying.
 pub data Bird {
   key warbler: Warbler,
@@ -30,24 +37,28 @@ pub data Bird {
   posture: Posture,
   flight: Flight,
   strength: Strength,
+  passage: Passage = :aboard,
 }
+
+pub fn Bird.has_flown_on(self) -> Bool { @passage is :flown_on(_) }
 
 pub fn Bird.tolerance(self) -> Int { @warbler.tolerance(@strength.condition()) }
 
+// A bird that lets go while rested flies on.
 pub type News =
   | let_go(warbler: Warbler, shaking: Int, condition: Condition)
-  | landed(warbler: Warbler, gap: Int)
+  | landed(warbler: Warbler, gap: Int, is_new: Bool)
 
 pub fn News.subject(self) -> Warbler {
   match self {
-    :let_go(warbler, _, _) | :landed(warbler, _) => warbler
+    :let_go(warbler, _, _) | :landed(warbler, _, _) => warbler
   }
 }
 
 pub spec fn News.change(self) -> Change {
   match self {
     :let_go(warbler, _, _) => :takeoff(warbler)
-    :landed(warbler, _) => :landing(warbler)
+    :landed(warbler, _, _) => :landing(warbler)
   }
 }
 
@@ -61,6 +72,7 @@ pub table Activity | label: Str {
   circling         | "Circling"
   waiting          | "Waiting for a gap"
   landing          | "Coming in to land"
+  flown_on         | "Flown on"
 }
 
 pub type Flock {
@@ -74,6 +86,14 @@ pub type Flock {
   claim @birds.size == Warbler.all.size
   claim every i, bird in @birds { Int(bird.warbler) == i }
   claim every seat in @arriving { @roost.place(seat.bird) == :flying }
+  claim every bird in @birds {
+    bird.passage == :aboard or @roost.place(bird.warbler) == :flying
+  }
+  claim every bird in @birds {
+    if bird.passage is :flown_on(ticks) {
+      0 <= ticks < 15 * 240 and bird.strength.condition() == :rested
+    }
+  }
 
 // Seats the birds evenly, in an order that's different each time.
 pub fn first_roost(edit rng: Rng) -> Roost {
@@ -94,7 +114,7 @@ pub fn loads(roost: Roost) -> List<Load> {
 pub fn Flock.new(roost: Roost, rope: Rope, take rng: Rng) -> Flock {
   claim every warbler: Warbler { result.posture(warbler).shaking() == 0 }
   claim every warbler: Warbler { result.stands_within(0, warbler, rope) }
-  claim every bird in result.birds { bird.strength.parts == 40 * 480 }
+  claim every bird in result.birds { bird.strength.parts == 40 * 480 and bird.passage == :aboard }
 
   var birds = List<Bird>()
   for done, warbler in Warbler.all {
@@ -131,6 +151,7 @@ pub fn Flock.activity(self, warbler: Warbler) -> Activity {
     return if @bird(warbler).posture.is_steady() { :steady } else { :out_of_reach }
   }
 
+  if @bird(warbler).has_flown_on() { return :flown_on }
   spot = @aim(warbler) else return :circling
   if @roost.has_room(warbler, spot) { :landing } else { :waiting }
 }
@@ -147,6 +168,8 @@ pub spec fn Flock.posture(self, warbler: Warbler) -> Posture { @birds[Int(warble
 pub spec fn Flock.strength(self, warbler: Warbler) -> Strength { @birds[Int(warbler)].strength }
 
 pub spec fn Flock.condition(self, warbler: Warbler) -> Condition { @strength(warbler).condition() }
+
+pub spec fn Flock.passage(self, warbler: Warbler) -> Passage { @birds[Int(warbler)].passage }
 
 // Whoever was perched before and is flying after was being shaken by more than its tolerance.
 pub spec fn only_the_shaken_left(before: Flock, after: Flock) -> Bool {
@@ -185,12 +208,36 @@ pub spec fn Flock.stands_within(self, millimeters: Int, warbler: Warbler, rope: 
 // What one tick does to one bird's strength. A point is 480 parts, and a second is 240 ticks.
 pub spec fn tired_by_the_rules(warbler: Warbler, before: Flock, after: Flock) -> Bool {
   (was, now) = (before.strength(warbler).parts, after.strength(warbler).parts)
-  if not before.is_perched(warbler) {
+  if before.passage(warbler) is :flown_on(_) {
+    now == if after.passage(warbler) == :newcomer { 10 * 480 } else { was }
+  } else if not before.is_perched(warbler) {
     now == max(was - 2 * 480 / 240, 0)
   } else if after.posture(warbler).is_steady() {
     now == min(was + 480 / (2 * 240), 100 * 480)
   } else {
     now == max(was - 480 / 240, 0)
+  }
+}
+
+// A bird flies on just when it lets go while rested. Its kind is away for fifteen seconds, and then
+// has a newcomer, which is new until it lands.
+pub spec fn traveled_by_the_rules(warbler: Warbler, before: Flock, after: Flock) -> Bool {
+  (passage, is_perched) = (after.passage(warbler), after.is_perched(warbler))
+  match before.passage(warbler) {
+    :aboard => if before.is_perched(warbler)
+        and not is_perched
+        and after.condition(warbler) == :rested {
+      passage == :flown_on(0)
+    } else {
+      passage == :aboard
+    }
+    :flown_on(ticks) => not is_perched
+      and if ticks + 1 < 15 * 240 {
+        passage is :flown_on(later) and later == ticks + 1
+      } else {
+        passage == :newcomer
+      }
+    :newcomer => passage == if is_perched { Passage.aboard } else { Passage.newcomer }
   }
 }
 
@@ -250,9 +297,9 @@ pub spec fn is_reported_truly(
   match (before.is_perched(warbler), after.is_perched(warbler)) {
     (true, false) => told
       == known + [News.let_go(warbler, after.posture(warbler).shaking(), after.condition(warbler))]
-    (false, true) => told.last() is some(:landed(_, gap))
+    (false, true) => told.last() is some(:landed(_, gap, _))
       and gap >= warbler.width
-      and told == known + [News.landed(warbler, gap)]
+      and told == known + [News.landed(warbler, gap, before.passage(warbler) == :newcomer)]
     else => told == known
   }
 }
@@ -263,6 +310,7 @@ pub fn Flock.step(edit self, edit rope: Rope, edit news: List<News>) {
   claim every warbler: Warbler { @stands_within(1, warbler, rope) }
   claim every warbler: Warbler { fared_by_the_rules(warbler, old self, self, rope) }
   claim every warbler: Warbler { tired_by_the_rules(warbler, old self, self) }
+  claim every warbler: Warbler { traveled_by_the_rules(warbler, old self, self) }
   claim moved_a_step_at_most(old @roost, @roost)
   claim nobody_swapped(old @roost, @roost)
   claim adds_what_happened(old news, news, old self, self)
@@ -287,6 +335,7 @@ fn Flock.take_turns(edit self, edit rope: Rope, edit news: List<News>) {
   claim nobody_slid(old @roost, @roost)
   claim every warbler: Warbler { fared_by_the_rules(warbler, old self, self, old rope) }
   claim every warbler: Warbler { tired_by_the_rules(warbler, old self, self) }
+  claim every warbler: Warbler { traveled_by_the_rules(warbler, old self, self) }
   claim every warbler: Warbler { @stands_within(0, warbler, old rope) }
   claim every warbler: Warbler { is_reported_truly(warbler, old news, news, old self, self) }
   claim feel_the_same(old rope, rope)
@@ -305,7 +354,9 @@ fn Flock.take_turns(edit self, edit rope: Rope, edit news: List<News>) {
     }
 
     invariant every other: Warbler {
-      if Int(other) < done { tired_by_the_rules(other, old self, self) }
+      if Int(other) < done {
+        tired_by_the_rules(other, old self, self) and traveled_by_the_rules(other, old self, self)
+      }
     }
 
     invariant every other: Warbler {
@@ -330,6 +381,7 @@ spec fn is_untouched(warbler: Warbler, before: Flock, after: Flock) -> Bool {
 fn Flock.take_turn(edit self, warbler: Warbler, edit rope: Rope, edit news: List<News>) {
   claim fared_by_the_rules(warbler, old self, self, old rope)
   claim tired_by_the_rules(warbler, old self, self)
+  claim traveled_by_the_rules(warbler, old self, self)
   claim @stands_within(0, warbler, old rope)
   claim adds_what_happened(old news, news, old self, self)
   claim if tells_only_of_the_shaken(old news) { tells_only_of_the_shaken(news) }
@@ -354,6 +406,7 @@ fn Flock.turn_and_shuffle(edit self, edit rope: Rope) {
   claim every warbler: Warbler { @is_perched(warbler) == (old self).is_perched(warbler) }
   claim every warbler: Warbler { identical(@posture(warbler), (old self).posture(warbler)) }
   claim every warbler: Warbler { @strength(warbler) == (old self).strength(warbler) }
+  claim every warbler: Warbler { @passage(warbler) == (old self).passage(warbler) }
 
   for edit bird in @birds { bird.facing = walk(bird.facing, bird.flight.heading, 14.0) }
   @ticks += 1
@@ -370,6 +423,7 @@ fn Flock.ride(edit self, warbler: Warbler, spot: Spot, edit rope: Rope, edit new
   (shaking, condition) = (bird.posture.shaking(), bird.strength.condition())
   if @roost.shake(warbler, shaking, condition) {
     bird.flight = Flight(bird.posture.bob(), bird.flight.heading, edit @rng)
+    if condition == :rested { bird.passage = :flown_on(0) }
     rope.kick(spot, takeoff_kick * F64(warbler.grams))
     news.push(:let_go(warbler, shaking, condition))
   }
@@ -377,6 +431,11 @@ fn Flock.ride(edit self, warbler: Warbler, spot: Spot, edit rope: Rope, edit new
 
 fn Flock.fly(edit self, warbler: Warbler, edit rope: Rope, edit news: List<News>) {
   proved require not @is_perched(warbler)
+
+  if @bird(warbler).passage is :flown_on(ticks_ago) {
+    @birds[Int(warbler)].stay_away(ticks_ago + 1, edit @rng)
+    return
+  }
 
   @birds[Int(warbler)].strength = @bird(warbler).strength.after(:flying)
   if @aim(warbler) is some(spot) {
@@ -391,6 +450,19 @@ fn Flock.fly(edit self, warbler: Warbler, edit rope: Rope, edit news: List<News>
   }
 }
 
+// The bird that flew on is no longer the birdwatcher's concern, so its strength isn't followed.
+fn Bird.stay_away(edit self, ticks: Int, edit rng: Rng) {
+  if ticks < ticks_until_newcomer {
+    @passage = :flown_on(ticks)
+    @flight.leave()
+  } else {
+    @passage = :newcomer
+    @strength = Strength(newcomer_strength)
+    @flight = Flight.from_a_side(edit rng)
+    @facing = @flight.heading
+  }
+}
+
 fn Flock.come_in(edit self, warbler: Warbler, spot: Spot, edit rope: Rope, edit news: List<News>) {
   edit bird = @birds[Int(warbler)]
   is_clear = @roost.has_room(warbler, spot) and rope.speed_at(spot).abs() < landing_speed
@@ -399,9 +471,11 @@ fn Flock.come_in(edit self, warbler: Warbler, spot: Spot, edit rope: Rope, edit 
 
   gap = seating.gap_width_at(@roost, spot)
   if @roost.land(warbler, spot) {
+    is_new = bird.passage == :newcomer
+    bird.passage = :aboard
     bird.posture = Posture(rope.point_at(spot))
     @arriving.retain(seat => seat.bird != warbler)
     rope.kick(spot, landing_kick * F64(warbler.grams))
-    news.push(:landed(warbler, gap))
+    news.push(:landed(warbler, gap, is_new))
   }
 }

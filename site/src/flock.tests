@@ -72,6 +72,27 @@ test "a spent bird sits through a takeoff that would unseat a tired one" {
   expect scene.leavers() == [:ovenbird]
 }
 
+test "a rested bird kicks the line as ever, and its newcomer flies in after just fifteen seconds" {
+  var scene = packed()
+  scene.flock.birds[Int(Warbler.ovenbird)].strength = Strength(90)
+  scene.jolt(:ovenbird)
+  scene.run(15 * 240)
+  expect scene.leavers() == [:ovenbird, :redstart] and scene.flock.activity(:ovenbird) == :flown_on
+  scene.run(1)
+  newcomer = scene.flock.bird(:ovenbird)
+  expect newcomer.passage == :newcomer and newcomer.strength == Strength(10)
+  scene.run(8 * 240)
+  expect scene.news.any(item => item is :landed(:ovenbird, gap, true) and gap >= 92)
+}
+
+test "a bird that's just short of rested comes back, and so does one with no strength at all" {
+  var scene = packed()
+  scene.flock.birds[Int(Warbler.parula)].strength = Strength(each(0, 79))
+  scene.jolt(:parula)
+  scene.run(12 * 240)
+  expect scene.news.last() is some(:landed(:parula, _, false))
+}
+
 test "on a still line, nobody stirs" {
   var scene = packed()
   scene.run(2 * 240)
@@ -104,7 +125,7 @@ test "a bird that wants a spot between two others hovers until they've shuffled 
   scene.flock.arriving.push(Seat { bird: :parula, spot: 307 })
   expect scene.flock.activity(:parula) == :waiting
   scene.run(8 * 240)
-  expect scene.news.last() is some(:landed(:parula, gap)) and gap >= 68
+  expect scene.news.last() is some(:landed(:parula, gap, false)) and gap >= 68
   order = seating.seats_taken(scene.flock.roost).map(seat => seat.bird)
   expect order[2..5] == [:blue, :parula, :yellow]
   expect scene.flock.roost.place(:yellow) != packed().flock.roost.place(:yellow)
@@ -119,7 +140,8 @@ test "a bird whose place is still open comes straight in, and the news gives tha
   scene.flock.arriving.push(Seat { bird: :parula, spot })
   expect scene.flock.activity(:parula) == :landing
   scene.run(8 * 240)
-  expect scene.news.last() == some(News.landed(:parula, 88)) and scene.places() == packed().places()
+  expect scene.news.last() == some(News.landed(:parula, 88, false))
+    and scene.places() == packed().places()
 }
 
 test "the news gives a wide gap's whole width" {
@@ -130,5 +152,5 @@ test "the news gives a wide gap's whole width" {
   // The last bird left on the line ends at 1004, and the line at 1140.
   scene.flock.arriving.push(Seat { bird: :yellowthroat, spot: 1080 })
   scene.run(8 * 240)
-  expect scene.news.last() == some(News.landed(:yellowthroat, 136))
+  expect scene.news.last() == some(News.landed(:yellowthroat, 136, false))
 }

@@ -9,10 +9,10 @@ const most_entries = 40
 const ticks_to_settle = 480
 
 pub table Feat    | label: Str                 | praise: Str {
-  just_one        | "Unseat just one bird"     | "One bird left and came back, and the rest sat tight."
+  just_one        | "Unseat just one bird"     | "One bird left, and the rest sat tight."
   eight_stretched | "Stretch eight, lose none" | "Eight birds were out of reach at once, and every one held on."
-  blackpoll       | "Unseat the Blackpoll"     | "Even the Blackpoll, the steadiest bird aboard, has let go."
-  empty_line      | "Empty the line"           | "Every bird is in the air. Now let them rest."
+  blackpoll       | "Unseat the Blackpoll"     | "Even the Blackpoll, the steadiest kind of all, has let go."
+  empty_line      | "Empty the line"           | "Every bird is in the air. Now let whoever lands rest."
 }
 
 pub data Entry { key number: Int, seconds: Int, news: News }
@@ -157,7 +157,7 @@ pub fn Logbook.agrees_with(self, flock: Flock) -> Bool {
   Warbler.all.all(warbler => {
     is_perched = flock.roost.place(warbler) != :flying
     match @entries.first_where(entry => entry.news.subject() == warbler) {
-      some(latest) => is_perched == (latest.news is :landed(_, _))
+      some(latest) => is_perched == (latest.news is :landed(_, _, _))
       none => is_perched or @entries.size == most_entries
     }
   })
@@ -181,8 +181,13 @@ pub fn Entry.time(self) -> Text { "{@seconds / 60}:{(@seconds % 60).zero_pad(2)}
 
 pub fn Entry.sentence(self) -> Text {
   match @news {
-    :let_go(bird, shaking, condition) =>
-      "{bird.short_title()} let go at {shaking}, past its {bird.tolerance(condition)}."
-    :landed(bird, gap) => "{bird.short_title()} fitted its {bird.width} mm into a gap of {gap}."
+    :let_go(bird, shaking, condition) => {
+      ending = if condition == :rested { ", and flew on" } else { "" }
+      "{bird.short_title()} let go at {shaking}, past its {bird.tolerance(condition)}{ending}."
+    }
+    :landed(bird, gap, is_new) => {
+      opening = if is_new { "A new " } else { "" }
+      "{opening}{bird.short_title()} fitted its {bird.width} mm into a gap of {gap}."
+    }
   }
 }

@@ -14,7 +14,7 @@ test "entries give the time and the figures, newest first" {
   var logbook = Logbook()
   flock = World(:calm, 0).flock
   logbook.note([:let_go(:hooded, 85, :tired)], 7.9, flock)
-  logbook.note([:landed(:ovenbird, 101)], 65.0, flock)
+  logbook.note([:landed(:ovenbird, 101, false)], 65.0, flock)
   expect logbook.entries.map(entry => "{entry.time()} {entry.sentence()}") == [
     "1:05 Ovenbird fitted its 92 mm into a gap of 101.",
     "0:07 Hooded let go at 85, past its 82.",
@@ -25,6 +25,19 @@ test "an entry gives the tolerance that the bird had then" {
   var logbook = Logbook()
   logbook.note([:let_go(:blue, 150, :spent)], 7.9, World(:calm, 0).flock)
   expect logbook.entries[0].sentence() == "Black-throated Blue let go at 150, past its 142."
+}
+
+test "entries say who flew on, and who is new" {
+  var logbook = Logbook()
+  logbook.note(
+    [:let_go(:redstart, 21, :rested), :landed(:redstart, 80, true)],
+    7.9,
+    World(:calm, 0).flock,
+  )
+  expect logbook.entries.map(entry => entry.sentence()) == [
+    "A new Redstart fitted its 72 mm into a gap of 80.",
+    "Redstart let go at 21, past its 19, and flew on.",
+  ]
 }
 
 test "only the latest forty entries are kept" {
@@ -124,4 +137,29 @@ test "a flurry whose last landing unseats one more bird isn't just one" {
   world.pluck(570, :firm)
   wait(edit world, 24)
   expect world.logbook.takeoffs() == 10 and not world.logbook.feats.has(:just_one)
+}
+
+// Draws the line down a little under one bird, and lets go.
+fn nudge(edit world: World, warbler: Warbler, distance: F64) {
+  world.drag(world.pose(warbler).body.x, distance)
+  wait(edit world, 1)
+  world.let_go()
+  wait(edit world, 2)
+}
+
+test "just one bird that flies on counts once the flock has settled with its newcomer" {
+  var world = World(:calm, 0)
+  wait(edit world, 90)
+  nudge(edit world, :redstart, 15.0)
+  expect world.flock.activity(:redstart) == :flown_on
+  while world.flock.roost.perched_count() < 12 {
+    expect not world.logbook.feats.has(:just_one)
+    _ = world.advance(0.05)
+  }
+
+  wait(edit world, 1)
+  expect not world.logbook.feats.has(:just_one)
+  wait(edit world, 2)
+  expect world.logbook.takeoffs() == 1 and world.logbook.feats.has(:just_one)
+  expect Feat.just_one.praise == "One bird left, and the rest sat tight."
 }

@@ -12,7 +12,8 @@ const drawn_width = 76.0
 const body_over_feet = Vector { x: -1.0, y: -39.0 }
 const head_over_body = Vector { x: 11.0, y: -23.0 }
 
-pub type Layer = far | perched | near
+// A bird that's beyond the ship passes behind the line.
+pub type Layer = beyond | far | perched | near
 
 // The angles are in degrees.
 pub data Pose {
@@ -38,6 +39,8 @@ pub fn Pose.scaled(self, offset: Vector) -> Vector {
 
 // A point on the body, which tilts with it.
 pub fn Pose.on_body(self, offset: Vector) -> Vector { @body + @scaled(offset.rotated(@pitch)) }
+
+pub fn Pose.is_in_sight(self) -> Bool { @size > 0.0 }
 
 pub fn Pose.covers(self, point: Vector) -> Bool {
   (point - @body).length() < 30.0 * @size or (point - @head).length() < 20.0 * @size
@@ -71,15 +74,24 @@ pub fn perched_pose(bird: Bird, spot: Spot, rope: Rope) -> Pose {
 // in.
 pub fn flying_pose(bird: Bird) -> Pose {
   flight = bird.flight
-  pace = min(flight.velocity.x.abs() / 380.0, 1.0)
+
+  // One that's far off only seems slow.
+  pace = min(flight.velocity.x.abs() / 380.0 + 5.0 * flight.remoteness, 1.0)
   var pose = blank_pose(bird)
-  pose.size *= 1.0 - 0.45 * flight.distance
+  pose.size *= (1.0 - 0.45 * flight.distance) * (1.0 - flight.remoteness).pow(1.5)
   pose.pitch = pace * (42.0 + flight.velocity.y / 22.0)
   pose.tail = 14.0 * pace
   pose.body = flight.feet() + pose.scaled(body_over_feet)
   pose.head = pose.on_body(head_over_body)
   pose.wingbeat = (flight.seconds * 46.0).cos()
-  pose.layer = if flight.distance > 0.3 { :far } else { :near }
+  pose.layer = if flight.remoteness > 0.1 {
+    :beyond
+  } else if flight.distance > 0.3 {
+    :far
+  } else {
+    :near
+  }
+
   if flight.drop > 0.0 {
     pose.feet = [-5.0, 5.0].map(x => flight.feet() + Vector { x, y: 10.0 * (flight.drop - 1.0) })
   }

@@ -29,7 +29,7 @@ pub fn call(news: News) {
       pitch = 5600.0 - 130.0 * F64(warbler.grams)
       play(Tone { from: pitch, to: pitch * 1.4, seconds: 0.16, volume: 0.07 })
     }
-    :landed(_, _) => play(Tone { from: 3400.0, to: 2200.0, seconds: 0.05, volume: 0.05 })
+    :landed(_, _, _) => play(Tone { from: 3400.0, to: 2200.0, seconds: 0.05, volume: 0.05 })
   }
 }
 

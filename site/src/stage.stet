@@ -3,6 +3,7 @@ import page
 import ./binoculars { lens_radius }
 import ./figure { Figure }
 import ./motion { Vector }
+import ./pose { Pose }
 import ./rigging { Boathook, Deck, Line }
 import ./seascape { Rain, Seascape }
 import ./svg { translate }
@@ -106,15 +107,17 @@ pub view Stage() {
       on.contextmenu={if not event.touch { abandon_press() }}
     >
       <Seascape seconds={voyage.world.seconds}/>
+      for pose in voyage.poses if pose.layer == :beyond { <Target pose={pose}/> }
       <Deck ship={voyage.world.ship} tautness={voyage.world.rope.tautness}/>
       <circle class="watched" r={lens_radius} transform={translate(voyage.lens.center)}/>
       <Line rope={voyage.world.rope}/>
-      for pose in voyage.poses {
-        <g on.pointerdown={@bird_hit = pose.warbler}><Figure pose={pose}/></g>
-      }
-
+      for pose in voyage.poses if pose.layer != :beyond { <Target pose={pose}/> }
       <Boathook hook={voyage.world.hook}/>
       <Rain seconds={voyage.world.seconds}/>
     </svg>
   </div>
+}
+
+view Target(pose: Pose) {
+  <g on.pointerdown={@bird_hit = pose.warbler}><Figure pose={pose}/></g>
 }

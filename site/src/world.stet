@@ -3,7 +3,7 @@ import random
 import ./flock {
   Flock, News, adds_what_happened, fared_by_the_rules, first_roost, held_its_head,
   is_reported_truly, loads, nobody_endures_too_much, only_the_shaken_left, tells_what_happened,
-  tells_only_of_the_shaken, tired_by_the_rules,
+  tells_only_of_the_shaken, tired_by_the_rules, traveled_by_the_rules,
 }
 import ./hook { Hook, Pluck }
 import ./logbook { Feat, Logbook, gives_no_more_credit, writes_down }
@@ -96,9 +96,12 @@ pub proof fn a_held_head_is_posed_still(before: World, after: World, warbler: Wa
   claim identical(before.pose(warbler).head, after.pose(warbler).head)
 }
 
-// They come in the order to draw them, from back to front.
+// They come in the order to draw them, from back to front. One that's out of sight has none.
 pub fn World.poses(self) -> List<Pose> {
-  Warbler.all.map(warbler => @pose(warbler)).sorted_by(pose => Int(pose.layer))
+  Warbler.all
+    .map(warbler => @pose(warbler))
+    .filter(pose => pose.is_in_sight())
+    .sorted_by(pose => Int(pose.layer))
 }
 
 // The bird whose body or head is at a point, or nearly. Of two, it's the one in front.
@@ -159,11 +162,21 @@ fn World.step(edit self, edit news: List<News>) {
   claim every warbler: Warbler { fared_by_the_rules(warbler, old @flock, @flock, @rope) }
   claim every warbler: Warbler { held_its_head(warbler, old @flock, @flock, @rope) }
   claim every warbler: Warbler { tired_by_the_rules(warbler, old @flock, @flock) }
+  claim every warbler: Warbler { traveled_by_the_rules(warbler, old @flock, @flock) }
 
   // Nothing but sitting with its head held still does a bird any good.
   claim every warbler: Warbler {
     if @flock.strength(warbler).parts > (old @flock).strength(warbler).parts {
       (old @flock).is_perched(warbler) and @flock.posture(warbler).is_steady()
+    }
+  }
+
+  // No bird sets out to sea unless it's fit to, and was shaken off the line.
+  claim every warbler: Warbler {
+    if @flock.bird(warbler).has_flown_on() and not (old @flock).bird(warbler).has_flown_on() {
+      (old @flock).is_perched(warbler)
+        and @flock.strength(warbler).points() >= 80
+        and @flock.posture(warbler).shaking() > 0
     }
   }
 

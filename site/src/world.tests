@@ -110,7 +110,7 @@ fn World.watch(edit self, seconds: F64) -> Int {
   for item in news {
     match item {
       :let_go(warbler, shaking, condition) => expect shaking > warbler.tolerance(condition)
-      :landed(warbler, gap) => expect gap >= warbler.width
+      :landed(warbler, gap, _) => expect gap >= warbler.width
     }
   }
 
@@ -202,7 +202,7 @@ test "no bird jumps from one place to another as it leaves, circles or lands" {
   world.pluck(570, :hard)
   for _ in 0..16 * 60 {
     before = Warbler.all.map(warbler => world.pose(warbler).body)
-    landings += world.advance(1.0 / 60.0).count(item => item is :landed(_, _))
+    landings += world.advance(1.0 / 60.0).count(item => item is :landed(_, _, _))
     expect Warbler.all.all(
       warbler => (world.pose(warbler).body - before[Int(warbler)]).length() < 25.0
     )
@@ -523,4 +523,62 @@ test "a flight costs 2 a second, to the tick" {
   }
 
   expect world.flock.bird(:redstart).strength.parts == at_takeoff - 2 * 480 * ticks_flown / 240
+}
+
+// It's 2:10, and every bird has 100.
+fn rested_world(seed: Seed) -> World {
+  var world = World(:calm, seed)
+  expect world.advance(130.0) == []
+  world
+}
+
+test "rested birds that are plucked off fly on, and within a minute spent newcomers replace them" {
+  set_time_limit(120s)
+  var world = rested_world(each(0..12)), away = Map<Warbler, F64>(), newcomers = 0
+  world.pluck(570, :hard)
+  for _ in 0..60 * 20 {
+    for item in world.advance(0.05) {
+      match item {
+        :let_go(warbler, _, :rested) => away[warbler] = world.seconds
+        :let_go(_, _, _) => expect world.seconds > 135.0
+        :landed(warbler, _, is_new) => {
+          left_at = away.swap_remove(warbler)
+          expect is_new == (left_at is not none)
+          if left_at is some(then) {
+            expect world.seconds - then > 15.0
+            expect world.flock.bird(warbler).strength.condition() == :spent
+            newcomers += 1
+          }
+        }
+      }
+    }
+  }
+
+  expect newcomers >= 5 and world.flock.roost.perched_count() == 12
+}
+
+test "a bird that flies on dwindles to nothing, and its newcomer starts outside the picture" {
+  var world = rested_world(each(0..3)), departures = 0, arrivals = 0
+  world.pluck(570, :hard)
+  for _ in 0..30 * 60 {
+    before = world.poses()
+    _ = world.advance(1.0 / 60.0)
+    after = world.poses()
+    for pose in before {
+      if after.any(other => other.warbler == pose.warbler) { continue }
+      expect pose.size < 0.01 and 400.0 < pose.body.y < 452.0 and 200.0 < pose.body.x < 1200.0
+      departures += 1
+    }
+
+    for pose in after {
+      if before.first_where(other => other.warbler == pose.warbler) is some(earlier) {
+        expect (pose.body - earlier.body).length() < 25.0
+      } else {
+        expect pose.body.x < -80.0 or pose.body.x > 1480.0
+        arrivals += 1
+      }
+    }
+  }
+
+  expect departures >= 5 and arrivals >= 5
 }
