@@ -15,6 +15,9 @@ p { margin: 0 }
 
 .condition { margin-top: 0.4rem; font-variant-numeric: tabular-nums }
 
+/* These keep their room while the bird is away, so that nothing jumps. */
+.condition, .shaking { min-height: 1lh }
+
 .reading {
   display: flex;
   align-items: baseline;

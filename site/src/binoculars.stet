@@ -5,34 +5,45 @@ import ./rigging { Line }
 import ./svg { pair, path_through }
 import ./motion { Vector }
 import ./voyage
+import ./warblers { Warbler }
 
 pub const lens_radius = 62.0
 
 pub view Binoculars() {
   live warbler = voyage.lens.warbler
-  live activity = voyage.world.flock.activity(@warbler)
-  live strength = voyage.world.flock.bird(@warbler).strength
-  live tolerance = voyage.world.flock.bird(@warbler).tolerance()
 
   <section class="binoculars" aria-label="Binoculars">
     <CloseUp/>
     <div class="notes">
       <h2>{@warbler.title}</h2>
       <p class="facts">"{@warbler.grams} g · needs {@warbler.width} mm of line"</p>
-      <p class="condition">"{@strength.condition().label}, strength {@strength.points()}"</p>
-      <p class="reading">
-        <span class="activity">{@activity.label}</span>
-        <span class="shaking">
-          if voyage.world.flock.shaking(@warbler) is some(shaking) {
-            "Shaking {shaking}, tolerates {@tolerance}"
-          } else {
-            "Tolerates {@tolerance}"
-          }
-        </span>
-      </p>
+      <Readings warbler={@warbler}/>
       <Trace samples={voyage.lens.samples}/>
     </div>
   </section>
+}
+
+// Nothing is known of a bird that has flown on.
+view Readings(warbler: Warbler) {
+  live activity = voyage.world.flock.activity(warbler)
+  live strength = voyage.world.flock.bird(warbler).strength
+  live tolerance = voyage.world.flock.bird(warbler).tolerance()
+
+  <p class="condition">
+    if @activity != :flown_on {
+      "{@strength.condition().label}, strength {@strength.points()}"
+    }
+  </p>
+  <p class="reading">
+    <span class="activity">{@activity.label}</span>
+    <span class="shaking">
+      if voyage.world.flock.shaking(warbler) is some(shaking) {
+        "Shaking {shaking}, tolerates {@tolerance}"
+      } else if @activity != :flown_on {
+        "Tolerates {@tolerance}"
+      }
+    </span>
+  </p>
 }
 
 view CloseUp() {

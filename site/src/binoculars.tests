@@ -1,5 +1,5 @@
-import test_tabs { BrowserTab, css, wait }
-import ./helpers { numbers_in, open_calm, part_of, point_in_scene, sag }
+import test_tabs { BrowserTab, becomes_true, css, wait }
+import ./helpers { numbers_in, open_calm, open_rested, part_of, point_in_scene, sag }
 import ./warblers { Warbler }
 
 with test_tabs
@@ -41,6 +41,50 @@ test "birds that are left in peace become rested, and tolerate less" {
   expect reading_of(tab, "Northern Parula") == ["Rested, strength 80", "Shaking 0, tolerates 25"]
   expect reading_of(tab, "Hooded Warbler") == ["Rested, strength 80", "Shaking 0, tolerates 65"]
   expect reading_of(tab, "Blackpoll Warbler") == ["Rested, strength 80", "Shaking 0, tolerates 128"]
+}
+
+fn redstart_entries(tab: BrowserTab) -> List<Text> {
+  tab.texts(css(".entries span"))
+    .filter(entry => entry.contains("Redstart"))
+    .map(entry => Text(entry))
+}
+
+fn is_redstart_perched(tab: BrowserTab) -> Bool {
+  tab.count(css("#scene .kind-redstart:not(.flying)")) == 1
+}
+
+test "the binoculars see a bird fly on, and then watch its newcomer" {
+  set_time_limit(120s)
+  tab = open_rested()
+  tab.click("Pluck hard")
+  wait(3s)
+  expect tab.texts(css(".condition, .activity, .shaking")) == ["", "Flown on", ""]
+  expect tab.count(css(".lens .kind-redstart.flying")) == 1 and tab.count(css(".watched")) == 1
+  [farewell] = redstart_entries(tab) else panic("it should have one entry")
+  expect farewell.ends_with(", past its 19, and flew on.")
+
+  wait(12s)
+  expect tab.texts(css(".condition, .activity, .shaking")) == ["", "Flown on", ""]
+  expect tab.count(css("#scene .kind-redstart, .lens .kind-redstart, .watched")) == 0
+  expect tab.count(css("path.of-feet")) == 1
+
+  expect becomes_true(3s, () => tab.texts(css(".activity")) != ["Flown on"])
+  expect tab.texts(css(".condition, .shaking")) == ["Spent, strength 9", "Tolerates 36"]
+  expect tab.count(css("path.of-feet")) == 0
+
+  expect becomes_true(15s, () => is_redstart_perched(tab))
+  expect tab.texts(css(".condition"))[0].starts_with("Spent, ")
+  expect tab.texts(css(".shaking"))[0].ends_with(", tolerates 36")
+  expect redstart_entries(tab)[0].starts_with("A new Redstart fitted its 72 mm into a gap of ")
+  expect redstart_entries(tab)[1] == farewell
+
+  // It's unseated while it's spent, and comes back like any other bird.
+  tab.press("6")
+  wait(3s)
+  expect tab.texts(css(".activity")) == ["Circling"]
+  expect redstart_entries(tab)[0].ends_with(", past its 36.")
+  expect becomes_true(15s, () => is_redstart_perched(tab))
+  expect redstart_entries(tab)[0].starts_with("Redstart fitted its 72 mm into a gap of ")
 }
 
 test "a pause stops a bird's resting, and slow motion slows it" {

@@ -1,5 +1,5 @@
 // What the page tests use to read the drawing back.
-import test_tabs { BrowserTab, css, open_blank_tab, open_tab }
+import test_tabs { BrowserTab, css, open_blank_tab, open_tab, wait }
 import ./motion { Vector }
 
 // Opens the page in a flat calm, where nothing moves unless the test moves it.
@@ -25,3 +25,11 @@ pub fn part_of(tab: BrowserTab, kind: Str, part: Str) -> Vector {
 }
 
 pub fn point_in_scene(tab: BrowserTab, x: F64, y: F64) { tab.point_at(css("#scene"), x, y) }
+
+// Waits until every bird has 100, which takes until 2:10, and turns the binoculars on the Redstart.
+pub fn open_rested() -> BrowserTab {
+  tab = open_calm()
+  tab.click("American Redstart")
+  wait(130s)
+  tab
+}

@@ -1,5 +1,5 @@
 import test_tabs { css, role, wait }
-import ./helpers { numbers_in, open_calm, part_of, sag }
+import ./helpers { numbers_in, open_calm, open_rested, part_of, sag }
 
 with test_tabs
 
@@ -87,4 +87,15 @@ test "the keys that pluck by the watched bird are each harder than the last" {
   })
 
   expect 0 == lost[0] < lost[1] < lost[2]
+}
+
+test "a pluck by a bird that has flown on is at the middle" {
+  set_time_limit(120s)
+  tab = open_rested()
+  tab.click("Pluck hard")
+  wait(each(6s, 15s))
+  expect tab.texts(css(".activity")) == ["Flown on"]
+  tab.press("4")
+  wait(200ms)
+  expect numbers_in(tab, ".boathook", "transform")[0].is_near(700.0, 1.0)
 }

@@ -13,6 +13,7 @@ pub type Lens {
   pub readonly warbler: Warbler,
   pub readonly center: Vector,
   // The trace stops when the bird lets go, to show what made it, and starts over when it lands.
+  // A newcomer has none until then.
   pub readonly samples: List<Sample> = [],
   was_flying: Bool = false,
 }
@@ -33,7 +34,8 @@ fn middle_of(world: World, warbler: Warbler) -> Vector {
 pub fn Lens.follow(edit self, world: World) {
   @center = middle_of(world, @warbler)
   is_flying = world.flock.roost.place(@warbler) == :flying
-  if @was_flying and not is_flying { @samples.clear() }
+  is_new = world.flock.bird(@warbler).passage == :newcomer
+  if is_new or (@was_flying and not is_flying) { @samples.clear() }
   @was_flying = is_flying
   if is_flying { return }
 

@@ -109,7 +109,10 @@ pub view Stage() {
       <Seascape seconds={voyage.world.seconds}/>
       for pose in voyage.poses if pose.layer == :beyond { <Target pose={pose}/> }
       <Deck ship={voyage.world.ship} tautness={voyage.world.rope.tautness}/>
-      <circle class="watched" r={lens_radius} transform={translate(voyage.lens.center)}/>
+      if voyage.poses.any(pose => pose.warbler == voyage.lens.warbler) {
+        <circle class="watched" r={lens_radius} transform={translate(voyage.lens.center)}/>
+      }
+
       <Line rope={voyage.world.rope}/>
       for pose in voyage.poses if pose.layer != :beyond { <Target pose={pose}/> }
       <Boathook hook={voyage.world.hook}/>

@@ -107,9 +107,13 @@ pub fn pluck(strength: Pluck, spot: Spot = middle) {
   @is_paused = false
 }
 
-// If the bird is flying, this plucks the line below it.
+// If the bird is flying, this plucks the line below it. If it has flown on, it plucks the middle.
 pub fn pluck_by_watched_bird(strength: Pluck) {
-  pluck(strength, spot: @world.rope.spot_at(@world.pose(@lens.warbler).body.x))
+  if @world.flock.bird(@lens.warbler).has_flown_on() {
+    pluck(strength)
+  } else {
+    pluck(strength, spot: @world.rope.spot_at(@world.pose(@lens.warbler).body.x))
+  }
 }
 
 pub fn lift_or_lower() {
