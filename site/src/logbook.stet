@@ -13,6 +13,7 @@ pub table Feat    | label: Str                 | praise: Str {
   eight_stretched | "Stretch eight, lose none" | "Eight birds were out of reach at once, and every one held on."
   blackpoll       | "Unseat the Blackpoll"     | "Even the Blackpoll, the steadiest kind of all, has let go."
   empty_line      | "Empty the line"           | "Every bird is in the air. Now let whoever lands rest."
+  all_seen_off    | "See all twelve off"       | "One of every kind has rested and flown on. Fair winds to them."
 }
 
 pub data Entry { key number: Int, seconds: Int, news: News }
@@ -30,8 +31,11 @@ pub type Logbook {
   // The newest is first.
   pub readonly entries: List<Entry> = [],
   pub readonly feats: Set<Feat> = Set(),
+  // The kinds that have flown on by the birdwatcher's own doing.
+  pub readonly seen_off: Set<Warbler> = Set(),
   flurry: Flurry = Flurry {},
 }
+  claim @feats.has(:all_seen_off) == every kind: Warbler { @seen_off.has(kind) }
   claim @entries.size <= most_entries
   // The numbers count down, so no two entries have the same key.
   claim every i, entry in @entries { entry.number == @entries[0].number - i }
@@ -50,7 +54,7 @@ pub spec fn Logbook.gives_credit_for(self, feat: Feat) -> Bool {
 }
 
 pub spec fn gives_no_more_credit(before: Logbook, after: Logbook) -> Bool {
-  every feat: Feat {
+  after.seen_off == before.seen_off and every feat: Feat {
     if after.gives_credit_for(feat) { before.gives_credit_for(feat) }
   }
 }
@@ -87,6 +91,12 @@ pub fn Logbook.note(
   spec is_quiet = are_all_perched(flock) and stretched_count(flock) < 8
   spec is_over = is_quiet and old @flurry.quiet_ticks + 1 >= 2 * 240
 
+  // A kind is counted when one of them is first seen off, and stays counted.
+  claim every kind: Warbler {
+    spec flies_on = news.any(item => item is :let_go(warbler, _, :rested) and warbler == kind)
+    @seen_off.has(kind) == ((old @seen_off).has(kind) or (is_own_doing and flies_on))
+  }
+
   // A feat is awarded when it's first earned, and is kept from then on.
   claim every feat: Feat {
     spec is_earned = match feat {
@@ -94,6 +104,7 @@ pub fn Logbook.note(
       :eight_stretched => is_over and takeoffs == 0 and has_stretched_eight
       :blackpoll => is_own_doing and news.any(item => item is :let_go(:blackpoll, _, _))
       :empty_line => unseats and every warbler: Warbler { not flock.is_perched(warbler) }
+      :all_seen_off => every kind: Warbler { @seen_off.has(kind) }
     }
 
     @feats.has(feat) == ((old @feats).has(feat) or is_earned)
@@ -130,6 +141,15 @@ fn Logbook.give_credit(edit self, news: [News], flock: Flock, are_eight_stretche
     @flurry.has_unseated = true
     if flock.roost.perched_count() == 0 { @feats.add(:empty_line) }
   }
+
+  for item in news {
+    if item is :let_go(kind, _, :rested) { @see_off(kind) }
+  }
+}
+
+fn Logbook.see_off(edit self, kind: Warbler) {
+  @seen_off.add(kind)
+  if Warbler.all.all(other => @seen_off.has(other)) { @feats.add(:all_seen_off) }
 }
 
 fn Logbook.judge_flurry(edit self) {

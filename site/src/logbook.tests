@@ -163,3 +163,34 @@ test "just one bird that flies on counts once the flock has settled with its new
   expect world.logbook.takeoffs() == 1 and world.logbook.feats.has(:just_one)
   expect Feat.just_one.praise == "One bird left, and the rest sat tight."
 }
+
+test "each kind counts once, and only when it flies on by the birdwatcher's own doing" {
+  var logbook = Logbook()
+  flock = World(:calm, 0).flock
+  logbook.note([:let_go(:hooded, 70, :rested)], 1.0, flock, is_own_doing: false)
+  logbook.note(
+    [:let_go(:parula, 50, :tired), :let_go(:blue, 150, :spent)],
+    2.0,
+    flock,
+    is_own_doing: true,
+  )
+  expect logbook.seen_off.size == 0
+  for _ in 0..12 {
+    logbook.note([:let_go(:redstart, 21, :rested)], 3.0, flock, is_own_doing: true)
+  }
+
+  expect logbook.seen_off == Set.of([Warbler.redstart]) and not logbook.feats.has(:all_seen_off)
+}
+
+test "a gale sends rested birds on and brings newcomers, but adds no kind to the count" {
+  set_time_limit(120s)
+  var world = World(:calm, each(0..4))
+  world.set_tension(100)
+  _ = world.advance(180.0)
+  counted = copy world.logbook.seen_off
+  world.set_sea(:gale)
+  news = world.advance(120.0)
+  expect news.any(item => item is :let_go(_, _, :rested))
+  expect news.any(item => item is :landed(_, _, true))
+  expect world.logbook.seen_off == counted
+}

@@ -3,6 +3,8 @@ li { display: flex; gap: 0.45rem; margin: 0 }
 
 .feats { display: grid; grid-template-columns: repeat(auto-fit, minmax(max(10.5rem, 45%), 1fr)); gap: 0.25rem 0.5rem }
 .feats li { align-items: center }
+.feats li:has(.count) { grid-column: 1 / -1 }
+.count { color: var(--muted-foreground); font-variant-numeric: tabular-nums }
 .proviso { margin: 0.35rem 0 0; color: var(--muted-foreground); font-size: 0.85rem }
 .done { color: var(--primary) }
 

@@ -2,6 +2,7 @@
 import icons { Icon }
 import ./logbook { Feat }
 import ./voyage
+import ./warblers { Warbler }
 
 pub view Notes() {
   <section aria-label="Logbook">
@@ -15,6 +16,10 @@ pub view Notes() {
         <li class.done={is_done}>
           <Icon name={if is_done { icons.circle_check } else { icons.circle }}/>
           {feat.label}
+          if feat == :all_seen_off {
+            <span class="count">" {voyage.world.logbook.seen_off.size} of {Warbler.all.size}"</span>
+          }
+
           if is_done { <span class="sr-only">" (done)"</span> }
         </li>
       }

@@ -1,5 +1,5 @@
-import test_tabs { BrowserTab, css, open_tab, wait }
-import ./helpers { open_calm }
+import test_tabs { BrowserTab, css, open_tab, role, wait }
+import ./helpers { open_calm, open_rested }
 
 with test_tabs
 
@@ -18,10 +18,10 @@ test "the logbook starts empty, and then has each takeoff and each landing" {
 
 test "a feat is ticked off and announced" {
   tab = open_calm()
-  expect tab.texts(css(".score")) == ["0 of 4 feats"] and tab.count(css(".done")) == 0
+  expect tab.texts(css(".score")) == ["0 of 5 feats"] and tab.count(css(".done")) == 0
   tab.click("Lift")
   wait(4s)
-  expect tab.texts(css(".score")) == ["1 of 4 feats"]
+  expect tab.texts(css(".score")) == ["1 of 5 feats"]
   expect tab.texts(css(".done")) == ["Stretch eight, lose none (done)"]
   expect tab.has_text(css(".toast"), "Eight birds were out of reach")
   expect tab.count(css(".toast")) == 1
@@ -37,7 +37,7 @@ test "a gale that's left alone earns nothing, and the page says why" {
     expect tab.count(css(".toast")) == 0
   }
 
-  expect tab.texts(css(".score")) == ["0 of 4 feats"]
+  expect tab.texts(css(".score")) == ["0 of 5 feats"]
   expect tab.is_visible("Feats must be your own doing, not the weather’s.")
 }
 
@@ -120,4 +120,83 @@ test "a later feat is announced too, and each just once" {
   expect tab.texts(css(".done"))
     == Feat.all.filter(feat => heard.has(feat)).map(feat => "{feat.label} (done)")
   expect Feat.all.all(feat => heard.count(other => other == feat) <= 1)
+}
+
+fn seen_off(tab: BrowserTab) -> Text { tab.texts(css(".count"))[0] }
+
+test "each rested bird that a pluck unseats adds one to the count, and no newcomer adds more" {
+  set_time_limit(120s)
+  tab = open_rested()
+  expect seen_off(tab) == "0 of 12"
+  tab.click("Pluck hard")
+  wait(5s)
+  entries = tab.texts(css(".entries span"))
+  expect entries.size >= 5 and entries.all(entry => entry.ends_with(" and flew on."))
+  expect seen_off(tab) == "{entries.size} of 12"
+  expect tab.texts(css(".tally")) == ["{12 - entries.size} perched, {entries.size} flying"]
+  wait(55s)
+  expect tab.texts(css(".tally")) == ["12 perched, 0 flying"]
+  expect tab.texts(css(".entries span")).count(entry => entry.starts_with("A new ")) == entries.size
+  expect seen_off(tab) == "{entries.size} of 12"
+}
+
+// Plucks by a bird until it's off the line.
+fn pluck_off(tab: BrowserTab, edit heard: List<Feat>, warbler: Warbler) {
+  tab.click(role(:button, warbler.title))
+  for _ in 0..12 {
+    if tab.count(css(".tile.away .kind-{warbler.name}")) == 1 { return }
+    tab.press("6")
+    listen(tab, edit heard, 2)
+  }
+
+  panic("the {warbler.title} won't go")
+}
+
+// Reloads until a firm pluck unseats the Redstart alone, whose flight leaves it behind the others.
+fn open_with_a_weary_redstart() -> BrowserTab {
+  tab = open_calm()
+  for _ in 0..40 {
+    tab.click("Pluck firmly")
+    wait(4s)
+    if tab.count(css(".tile.away")) == 1 and tab.count(css(".away .kind-redstart")) == 1 {
+      return tab
+    }
+
+    tab.reload()
+    tab.click("Calm")
+  }
+
+  panic("no seating would do")
+}
+
+test "the twelfth kind earns the feat only once it's rested, and a reload starts over" {
+  set_time_limit(120s)
+  tab = open_with_a_weary_redstart()
+  var heard = List<Feat>()
+  wait(100s)
+  tab.type("Tension", "100")
+  for warbler in reverse Warbler.all[1..] { pluck_off(tab, edit heard, warbler) }
+  listen(tab, edit heard, 30)
+  expect seen_off(tab) == "11 of 12"
+
+  pluck_off(tab, edit heard, :redstart)
+  expect tab.texts(css(".condition"))[0].starts_with("Tired")
+  expect tab.texts(css(".activity")) == ["Circling"]
+  listen(tab, edit heard, 15)
+  expect tab.texts(css(".activity")) == ["Head held still"] and seen_off(tab) == "11 of 12"
+
+  wait(120s)
+  expect tab.texts(css(".condition"))[0].starts_with("Rested") and not heard.has(:all_seen_off)
+  pluck_off(tab, edit heard, :redstart)
+  expect tab.texts(css(".done")).has("See all twelve off 12 of 12 (done)")
+  expect heard.has(:all_seen_off)
+  listen(tab, edit heard, 30)
+  expect heard.count(feat => feat == :all_seen_off) == 1
+
+  tab.reload()
+  expect tab.texts(css(".score, .count")) == ["0 of 5 feats", "0 of 12"]
+  for warbler in Warbler.all {
+    tab.click(role(:button, warbler.title))
+    expect tab.texts(css(".condition")) == ["Tired, strength 40"]
+  }
 }

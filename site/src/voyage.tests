@@ -105,5 +105,5 @@ test "no tap or drag starts the visit over, and nor does the sound or leaving th
 test "a reload starts the visit over" {
   tab = open_well_under_way()
   tab.reload()
-  expect tab.texts(css(".score")) == ["0 of 4 feats"] and tab.count(css(".takeoff")) == 0
+  expect tab.texts(css(".score")) == ["0 of 5 feats"] and tab.count(css(".takeoff")) == 0
 }

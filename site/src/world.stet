@@ -37,10 +37,14 @@ pub type World {
   claim nobody_endures_too_much(@flock)
   // Nothing that the birdwatcher does sets the clock back.
   claim every method except [advance, step] { identical(@seconds, old @seconds) }
-  // Only time adds to the logbook, and a feat is never taken back.
+  // Only time adds to the logbook, and neither a feat nor a kind that's been seen off is taken
+  // back.
   claim every method except [advance, step] { identical(@logbook, old @logbook) }
   claim every method {
     every feat in old @logbook.feats { @logbook.feats.has(feat) }
+  }
+  claim every method {
+    every kind in old @logbook.seen_off { @logbook.seen_off.has(kind) }
   }
   // The line is being handled while the hook is on it and when its tension changes, and only then.
   claim if @hook.job != :resting { @idle_ticks == 0 }
@@ -53,7 +57,7 @@ pub type World {
   }
   // The weather earns nothing, before the line is first handled or once it's been left alone.
   claim if @idle_ticks is none {
-    every feat: Feat { not @logbook.gives_credit_for(feat) }
+    @logbook.seen_off.size == 0 and every feat: Feat { not @logbook.gives_credit_for(feat) }
   }
   claim every method {
     if (old self).is_left_alone() { gives_no_more_credit(old @logbook, @logbook) }

@@ -285,7 +285,13 @@ test "the feats that one pluck earns agree with how many birds it loses in the e
 }
 
 // What one tick looked like, and whether the line was handled then or in the five seconds before.
-data Sighting { left: List<Warbler>, perched: Int, stretched: Int, counts: Bool }
+data Sighting {
+  left: List<Warbler>,
+  flew_on: List<Warbler>,
+  perched: Int,
+  stretched: Int,
+  counts: Bool,
+}
 
 // A world that's watched tick by tick, to judge its feats without the logbook's help.
 data Diary { world: World, sightings: List<Sighting> = [], last_handled: Int? = none }
@@ -303,8 +309,10 @@ fn Diary.wait(edit self, ticks: Int) {
     news = @world.advance(tick)
     now = @sightings.size + 1
     if @world.hook.grip() is not none { @last_handled = now }
+    left = news.filter(item => item is :let_go(_, _, _)).map(item => item.subject())
     @sightings.push(Sighting {
-      left: news.filter(item => item is :let_go(_, _, _)).map(item => item.subject()),
+      left,
+      flew_on: left.filter(warbler => @world.flock.activity(warbler) == :flown_on),
       perched: @world.flock.roost.perched_count(),
       stretched: Warbler.all.count(warbler => @world.flock.activity(warbler) == :out_of_reach),
       counts: @last_handled is some(then) and now - then <= 5 * 240,
@@ -312,8 +320,13 @@ fn Diary.wait(edit self, ticks: Int) {
   }
 }
 
+fn Diary.seen_off(self) -> Set<Warbler> {
+  Set.of(@sightings.filter(seen => seen.counts).flat_map(seen => seen.flew_on))
+}
+
 fn Diary.feats(self) -> Set<Feat> {
   var feats = Set<Feat>(), start = 0, quiet = 0
+  if @seen_off().size == 12 { feats.add(:all_seen_off) }
   for i, seen in @sightings {
     if seen.counts and seen.left.has(:blackpoll) { feats.add(:blackpoll) }
     if seen.counts and seen.left.size > 0 and seen.perched == 0 { feats.add(:empty_line) }
@@ -343,10 +356,13 @@ test "the feats are just those whose deciding moments came within five seconds o
   waits: [Wait; 5],
   sea: Sea,
   tension: Tension,
+  are_rested: Bool,
   seed: Seed,
 ) {
   set_time_limit(120s)
-  var diary = Diary { world: settled_world(sea, tension, seed) }
+  var diary = Diary { world: settled_world(:calm, tension, seed) }
+  if are_rested { diary.wait(82 * 240) }
+  diary.make(:sea(sea))
   for i, move in moves {
     diary.wait(waits[i] * 240)
     expect diary.world.logbook.feats == diary.feats()
@@ -354,8 +370,9 @@ test "the feats are just those whose deciding moments came within five seconds o
   }
 
   diary.make(:let_go)
-  diary.wait(12 * 240)
+  diary.wait(if are_rested { 24 * 240 } else { 12 * 240 })
   expect diary.world.logbook.feats == diary.feats()
+  expect diary.world.logbook.seen_off == diary.seen_off()
 }
 
 test "a gale alone earns nothing, whatever the seating and the tension" (
@@ -394,6 +411,7 @@ test "a deciding moment counts five seconds after handling, and not a tick later
     :eight_stretched => seen.stretched >= 8
     :blackpoll => seen.left.has(:blackpoll)
     :empty_line => seen.perched == 0
+    :all_seen_off => panic("it takes longer than this diary is kept")
   })
 
   moment = 1 + try index
@@ -405,6 +423,23 @@ test "a deciding moment counts five seconds after handling, and not a tick later
   if feat != :eight_stretched {
     expect not gale_feats_if_flicked(tension, seed, moment).has(feat)
   }
+}
+
+test "a kind that flies on counts five seconds after handling, and not a tick later" {
+  set_time_limit(120s)
+  var start = rested_world(0)
+  start.set_sea(:gale)
+  var diary = Diary { world: copy start }
+  diary.wait(30 * 240)
+  index = try diary.sightings.find_last_where(seen => seen.flew_on.size > 0)
+  kind = diary.sightings[index].flew_on[0]
+
+  delay = each(5 * 240, 5 * 240 + 1)
+  for _ in 0..index + 1 - delay { _ = start.advance(tick) }
+  start.drag(700.0, 9.0)
+  start.let_go()
+  _ = start.advance(6.0)
+  expect start.logbook.seen_off.has(kind) == (delay == 5 * 240)
 }
 
 type Stage = rising | lifted | being_lowered | being_plucked
@@ -539,8 +574,10 @@ test "rested birds that are plucked off fly on, and within a minute spent newcom
   for _ in 0..60 * 20 {
     for item in world.advance(0.05) {
       match item {
-        :let_go(warbler, _, :rested) => away[warbler] = world.seconds
-        :let_go(_, _, _) => expect world.seconds > 135.0
+        :let_go(warbler, _, condition) => {
+          expect condition == :rested or world.seconds > 135.0
+          if condition == :rested { away[warbler] = world.seconds }
+        }
         :landed(warbler, _, is_new) => {
           left_at = away.swap_remove(warbler)
           expect is_new == (left_at is not none)
