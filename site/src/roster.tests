@@ -1,5 +1,5 @@
 import test_tabs { BrowserTab, css, wait }
-import ./helpers { open_calm }
+import ./helpers { open_calm, open_rested }
 
 with test_tabs
 
@@ -38,4 +38,36 @@ test "a bird's bar is its shaking as a share of the tolerance that it has now" {
   reading = tab.texts(css(".shaking"))[0].replace(",", "").words().list()
   shaking = reading[1].to_int() else panic("the reading has no number")
   expect shaking > 10 and bar_of(tab, "Blackpoll Warbler").contains(" {shaking * 100 / tolerance}%")
+}
+
+test "each tile shows its own bird's strength" {
+  tab = open_calm()
+  expect tab.texts(css(".strength")) == List.filled(12, Text("Tired, strength 40"))
+  tab.click("Pluck hard")
+  wait(5s)
+  strengths = tab.texts(css(".strength"))
+  expect Set.of(strengths).size > 2
+  for i, warbler in Warbler.all {
+    tab.click(warbler.title)
+    expect tab.texts(css(".condition")) == [strengths[i]]
+  }
+}
+
+test "a kind that's been seen off keeps its place and its mark, and its newcomer takes the tile" {
+  set_time_limit(120s)
+  tab = open_rested()
+  expect tab.count(css(".seen-off")) == 0
+  tab.click("Pluck hard")
+  wait(5s)
+  gone = Warbler.all.filter(warbler => tab.count(css(".away .kind-{warbler.name}")) == 1)
+  expect 0 < gone.size < 12
+  expect tab.texts(css(".away .strength .sr-only")) == gone.map(_ => Text("Flown on"))
+
+  wait(20s)
+  for i, warbler in Warbler.all {
+    tile = ".tile:nth-child({i + 1})"
+    expect tab.name_of(css(tile)) == warbler.title
+    expect tab.count(css("{tile} .seen-off")) == Int(gone.has(warbler))
+    expect tab.count(css("{tile} .spent")) == Int(gone.has(warbler))
+  }
 }
