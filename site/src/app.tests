@@ -72,6 +72,20 @@ test "a hard pluck sends birds up, and they all come back" {
   expect tab.count(css("#scene .flying")) == 0
 }
 
+test "rested birds are drawn alert, and their spent newcomers sleepy" {
+  set_time_limit(120s)
+  tab = open_calm()
+  expect tab.count(css("#scene .tired .drowsy")) == 12
+  wait(130s)
+  expect tab.count(css("#scene .rested")) == 12 and tab.count(css("#scene .drowsy")) == 0
+  tab.click("Pluck hard")
+  wait(3s)
+  gone = tab.count(css("#scene .rested.flying"))
+  wait(25s)
+  expect gone > 0 and tab.count(css("#scene .spent .drowsy")) == gone
+  expect tab.count(css("#scene .rested")) == 12 - gone
+}
+
 test "a pause freezes the birds in midair, and a pluck ends it" {
   tab = open_calm()
   tab.click("Pluck hard")

@@ -34,9 +34,24 @@
 .beak { fill: var(--beak, #33302f) }
 .leg { fill: none; stroke: var(--legs, #4a3a33); stroke-width: 2.2 }
 
-/* A bird that's at ease lets its eyes droop. */
+/* A tired bird that's at ease lets its eyes droop. */
 .lid { fill: var(--mask, var(--cheek, var(--face))); opacity: 0; transition: opacity 0.1s }
 .lid.drowsy { opacity: 1; transition: opacity 1.2s }
+
+/* A spent bird is fluffed up, with its eyes shut, and a rested one is sleek and wide-eyed. */
+.plumage, .gaze { transition: transform 1.2s }
+.fluff, .shut-eye { opacity: 0; pointer-events: none; transition: opacity 1.2s }
+.tuft { fill: var(--crown, var(--face)) }
+.shut-eye circle { fill: var(--mask, var(--cheek, var(--face))) }
+.shut-eye path { fill: none; stroke: var(--lashes, #0b0b0e); stroke-width: 1.4 }
+.spent .plumage { transform: scale(1.16, 1.06) }
+.spent .fluff, .spent:not(.flying) .shut-eye { opacity: 1; pointer-events: auto }
+.rested .plumage { transform: rotate(25deg) scale(0.8, 1.02) rotate(-25deg) }
+.rested .gaze { transform: translate(5px, -2px) scale(1.3) translate(-5px, 2px) }
+
+.kind-redstart, .kind-magnolia, .kind-yellowthroat, .kind-blackburnian, .kind-blue, .kind-black_and_white {
+  --lashes: #c9ccd4;
+}
 
 .kind-redstart {
   --face: var(--black); --throat: var(--black); --breast: var(--black); --back: var(--black);

@@ -7,14 +7,17 @@ import ./svg { pair, path_through, rotate, translate }
 const leg_bone = 15.0
 
 pub view Figure(pose: Pose) {
-  <g class="warbler kind-{pose.warbler.name}" class.flying={pose.wingbeat is not none}>
+  <g
+    class="warbler kind-{pose.warbler.name} {pose.condition.name}"
+    class.flying={pose.wingbeat is not none}
+  >
     for i, foot in pose.feet key i { <path class="leg" d={leg(pose, foot)}/> }
     <g class="body" transform="{placed(pose, pose.body)} {rotate(pose.pitch)}">
       if pose.wingbeat is some(beat) {
         <g class="far-side"><SpreadWing beat={beat} sweep={-14.0}/></g>
       }
       <Tail angle={pose.tail}/>
-      <Body/>
+      <g class="plumage"><Fluff/><Body/></g>
     </g>
     <path class="neck nape" stroke-width={21.0 * pose.size} d={neck(pose, -3.5)}/>
     <path class="neck gorget" stroke-width={17.0 * pose.size} d={neck(pose, 3.5)}/>
@@ -53,6 +56,20 @@ view Tail(angle: F64) {
   <g class="tail" transform="translate(-17 15) {rotate(angle)}">
     <path class="feathers" d="M -5 -5 L -23 25 q 1 4 6 3 q 0 5 6 4 L 7 3 z"/>
     <path class="flash" d="M -3 8 L -12 23 l 3 3 L 3 8 z"/>
+  </g>
+}
+
+// Loose feathers all round the body, which only a spent bird shows.
+view Fluff() {
+  <g class="fluff">
+    <path
+      class="belly"
+      d="M 20 -15 l 7 4 l -3 2 l 5 6 l -4 1 l 3 8 l -5 -1 l 1 9 l -5 -3 l -2 9 l -4 -4 l -4 8 l -3 -5 l -6 6 l -2 -5 l -7 4 L -12 20 z"
+    />
+    <path
+      class="back"
+      d="M 0 -24 l -10 -3 l 1 4 l -9 1 l 2 4 l -8 4 l 3 2 l -6 7 l 4 1 l -5 8 l 4 0 l -4 9 L -20 14 z"
+    />
   </g>
 }
 
@@ -101,6 +118,10 @@ view SpreadWing(beat: F64, sweep: F64) {
 
 view Head(is_drowsy: Bool) {
   <path class="beak" d="M 12 -3.5 L 26 0.5 L 12 3.5 z"/>
+  <path
+    class="fluff tuft"
+    d="M 6 -13 l -4 -5 l -2 3 l -6 -3 l 0 4 l -7 -1 l 1 4 l -6 2 l 3 3 l -4 5 l 5 1 z"
+  />
   <circle class="face" r="14.5"/>
   <path class="throat" d="M 14.3 2.4 Q 2 3 -5 13.6 A 14.5 14.5 0 0 0 14.3 2.4 z"/>
   <path class="crown" d="M 13.7 -4.8 A 14.6 14.6 0 0 0 -14.2 3.5 Q -7 -9 13.7 -4.8 z"/>
@@ -108,7 +129,13 @@ view Head(is_drowsy: Bool) {
   <path class="mask" d="M 14.3 -2.5 L 12.6 -7.2 Q -1 -9 -7 0 Q -9 7 -3 8 Q 5 7 14.4 1.5 z"/>
   <path class="cheek" d="M 13 -1.5 Q 2 -5 -7 -1 Q -7 7 -2 7 Q 2 3 13 -1.5 z"/>
   <path class="brow" d="M 9 -7.5 Q -1 -9.5 -8 -2"/>
-  <circle class="eye" cx="5" cy="-2" r="3"/>
-  <circle class="glint" cx="6" cy="-2.6" r="0.95"/>
+  <g class="gaze">
+    <circle class="eye" cx="5" cy="-2" r="3"/>
+    <circle class="glint" cx="6" cy="-2.6" r="0.95"/>
+  </g>
   <path class="lid" class.drowsy={is_drowsy} d="M 1.3 -2 a 3.7 3.7 0 0 1 7.4 0 z"/>
+  <g class="shut-eye">
+    <circle cx="5" cy="-2" r="3.9"/>
+    <path d="M 1.6 -2.2 q 3.4 3.4 6.8 0"/>
+  </g>
 }

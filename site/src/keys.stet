@@ -82,6 +82,14 @@ pub view Help() {
         "A tight line shakes much harder than a slack one."
       </p>
       <p>
+        "A bird gains strength while its head is still, and loses it while it’s out of reach or flying. "
+        "Below 20 it’s spent, and puts up with half as much again. From 80 it’s rested, and puts up with a fifth less."
+      </p>
+      <p>
+        "A rested bird that lets go flies on for good, and fifteen seconds later a spent newcomer takes its place. "
+        "Try to see one of each kind off."
+      </p>
+      <p>
         "A feat counts only if it’s decided while you’re handling the line, or within five seconds after. "
         "That means having the boathook on it, or changing its tension."
       </p>

@@ -50,6 +50,7 @@ test "the help opens by its button or its key, and closes" {
   tab = open_calm()
   tab.click("How it works")
   expect tab.has_text(role(:dialog), "Lift or lower")
+  expect tab.has_text(role(:dialog), "A rested bird that lets go flies on for good")
   tab.click("Back on deck")
   expect tab.count(role(:dialog)) == 0
   tab.press("?")

@@ -34,7 +34,7 @@ pub view Notes() {
       }
 
       if voyage.world.logbook.entries.is_empty() {
-        <li class="quiet">"All twelve are dozing. Takeoffs and landings will be noted here."</li>
+        <li class="quiet">"All twelve are resting. Takeoffs and landings will be noted here."</li>
       }
     </ol>
   </section>

@@ -3,6 +3,7 @@ import ./flock { Bird }
 import ./motion { Vector }
 import ./roost { Spot }
 import ./rope { Rope }
+import ./strength { Condition }
 import ./warblers { Warbler }
 
 // The drawing is of a bird that's this wide, and is scaled for the others.
@@ -28,6 +29,7 @@ pub data Pose {
   wing_lift: F64 = 0.0,
   // A flying bird's wings are spread, and this runs from 1, straight up, to -1, straight down.
   wingbeat: F64? = none,
+  condition: Condition = :tired,
   is_drowsy: Bool = false,
   layer: Layer = :perched,
 }
@@ -48,7 +50,14 @@ pub fn Pose.covers(self, point: Vector) -> Bool {
 
 fn blank_pose(bird: Bird) -> Pose {
   size = F64(bird.warbler.width) / drawn_width
-  Pose { warbler: bird.warbler, size, facing: bird.facing, body: Vector {}, head: Vector {} }
+  Pose {
+    warbler: bird.warbler,
+    size,
+    facing: bird.facing,
+    body: Vector {},
+    head: Vector {},
+    condition: bird.strength.condition(),
+  }
 }
 
 pub fn perched_pose(bird: Bird, spot: Spot, rope: Rope) -> Pose {
@@ -66,7 +75,11 @@ pub fn perched_pose(bird: Bird, spot: Spot, rope: Rope) -> Pose {
     pitch: 0.25 * posture.tail,
     tail: posture.tail,
     wing_lift: 55.0 * unease * unease,
-    is_drowsy: unease < 0.2,
+    is_drowsy: match blank.condition {
+      :spent => true
+      :tired => unease < 0.2
+      :rested => false
+    },
   }
 }
 
