@@ -43,7 +43,7 @@ h1 { margin: 0; font-size: clamp(1.6rem, 2.7vw, 3rem) }
   --water: #1b3540; --sheen: #9db8b8; --cloud: #2f3b4780; --sunlight: 0.1; --rain: 0.45;
 }
 
-/* The title is written across the sky, and lets the pointer through. */
+/* In a low window, the title is written across the sky, and lets the pointer through. */
 main > header {
   position: absolute;
   z-index: 1;
@@ -87,4 +87,25 @@ main > header p { margin: 0.15rem 0 0; font-size: 1rem }
 /* A window that's much wider than it's high shows the whole picture. */
 @media (width < 52rem) and (max-aspect-ratio: 9/5) {
   .swipe-hint { display: inline }
+}
+
+/* Wherever there's room, the title is above the picture, so no bird can fly through it. */
+@media (height >= 30rem) {
+  main { --widest-picture: calc((100svh - 6.75rem) * 7 / 3) }
+
+  main > header {
+    position: static;
+    display: flex;
+    flex-wrap: wrap;
+    align-items: baseline;
+    justify-content: center;
+    gap: 0 1.5rem;
+    margin: 0;
+    padding: 0.35rem 1rem;
+    text-align: center;
+    pointer-events: auto;
+  }
+
+  h1 { font-size: 1.6rem; line-height: 2rem }
+  main > header p { margin: 0; color: var(--muted-foreground) }
 }

@@ -189,3 +189,18 @@ test "in a window of any size, the page fits, can be scrolled, and opens its hel
     }
   }
 }
+
+// A bird is only drawn inside the picture.
+test "on a desktop the title is clear of the picture, and the bar still shows under it" {
+  set_time_limit(120s)
+  tab = open_sized(1280, 800)
+  tab.click("Pause")
+  for width in [800, 844, 1024, 1280, 1440, 1920, 2560] {
+    for height in [480, 600, 900, 1400] {
+      tab.resize(width, height)
+      title = tab.bounding_box(css("main > header"))
+      expect title.y >= 0.0 and title.y + title.height <= tab.bounding_box(css("#scene")).y
+      expect tab.bounding_box(css(".controls")).y <= F64(height - 48)
+    }
+  }
+}
