@@ -417,6 +417,8 @@ fn Flock.turn_and_shuffle(edit self, edit rope: Rope) {
 }
 
 fn Flock.ride(edit self, warbler: Warbler, spot: Spot, edit rope: Rope, edit news: List<News>) {
+  proved require @passage(warbler) == :aboard
+
   edit bird = @birds[Int(warbler)]
   bird.posture.ride(rope.point_at(spot), rope.acceleration_at(spot), warbler.reach)
   bird.strength = bird.strength.after(if bird.posture.is_steady() { :resting } else { :stretching })

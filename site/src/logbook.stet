@@ -59,6 +59,10 @@ pub spec fn gives_no_more_credit(before: Logbook, after: Logbook) -> Bool {
   }
 }
 
+spec fn flies_on(kind: Warbler, news: [News]) -> Bool {
+  news.any(item => item is :let_go(warbler, _, :rested) and warbler == kind)
+}
+
 // Each item gets an entry, newest first, and only those past the fortieth are lost.
 pub spec fn writes_down(news: [News], before: Logbook, after: Logbook) -> Bool {
   after.entries.size == min(news.size + before.entries.size, 40)
@@ -93,8 +97,7 @@ pub fn Logbook.note(
 
   // A kind is counted when one of them is first seen off, and stays counted.
   claim every kind: Warbler {
-    spec flies_on = news.any(item => item is :let_go(warbler, _, :rested) and warbler == kind)
-    @seen_off.has(kind) == ((old @seen_off).has(kind) or (is_own_doing and flies_on))
+    @seen_off.has(kind) == ((old @seen_off).has(kind) or (is_own_doing and flies_on(kind, news)))
   }
 
   // A feat is awarded when it's first earned, and is kept from then on.
@@ -142,14 +145,18 @@ fn Logbook.give_credit(edit self, news: [News], flock: Flock, are_eight_stretche
     if flock.roost.perched_count() == 0 { @feats.add(:empty_line) }
   }
 
-  for item in news {
-    if item is :let_go(kind, _, :rested) { @see_off(kind) }
-  }
+  add_those_that_flew_on(edit @seen_off, news)
+  if Warbler.all.all(kind => @seen_off.has(kind)) { @feats.add(:all_seen_off) }
 }
 
-fn Logbook.see_off(edit self, kind: Warbler) {
-  @seen_off.add(kind)
-  if Warbler.all.all(other => @seen_off.has(other)) { @feats.add(:all_seen_off) }
+fn add_those_that_flew_on(edit kinds: Set<Warbler>, news: [News]) {
+  claim every kind: Warbler {
+    kinds.has(kind) == ((old kinds).has(kind) or flies_on(kind, news))
+  }
+
+  for item in news {
+    if item is :let_go(kind, _, :rested) { kinds.add(kind) }
+  }
 }
 
 fn Logbook.judge_flurry(edit self) {
