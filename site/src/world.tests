@@ -127,14 +127,18 @@ fn World.watch(edit self, seconds: F64) -> Int {
     expect (posture.anchor - posture.feet).length() <= seat.bird.reach
   }
 
-  expect @poses().all(pose => 0.0 < pose.body.x < 1400.0 and -300.0 < pose.body.y < 900.0)
+  for pose in @poses() {
+    margin = if @flock.bird(pose.warbler).passage == :newcomer { 130.0 } else { 0.0 }
+    expect -margin < pose.body.x < 1400.0 + margin and -300.0 < pose.body.y < 900.0
+  }
+
   news.size
 }
 
 // The last one to land may unseat a neighbor, so this waits for ten seconds with all twelve down.
-fn World.expect_all_back(edit self) {
+fn World.expect_all_back(edit self, seconds: Int = 46) {
   var seconds_settled = 0
-  for _ in 0..46 {
+  for _ in 0..seconds {
     changes = @watch(1.0)
     is_settled = changes == 0 and @flock.roost.perched_count() == 12
     seconds_settled = if is_settled { seconds_settled + 1 } else { 0 }
@@ -161,6 +165,24 @@ test "after any mischief, every bird comes back to a line that's left in a calm 
     left_alone.set_sea(sea)
     left_alone.expect_all_back()
   }
+}
+
+// A landing may unseat a rested neighbor, and each that flies on makes another wait.
+test "after any mischief to a rested flock, newcomers fill a line that's left alone" (
+  moves: [Move; 6],
+  is_calm: Bool,
+  seed: Seed,
+) {
+  set_time_limit(120s)
+  var world = rested_world(seed)
+  for move in moves {
+    world.make(move)
+    _ = world.watch(0.6)
+  }
+
+  world.lower()
+  world.set_sea(if is_calm { :calm } else { :swell })
+  world.expect_all_back(seconds: 120)
 }
 
 // Drawn moves seldom clear the whole line.
