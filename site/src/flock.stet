@@ -344,7 +344,6 @@ fn Flock.take_turns(edit self, edit rope: Rope, edit news: List<News>) {
     invariant nobody_slid(old @roost, @roost)
     invariant feel_the_same(old rope, rope)
     invariant adds_what_happened(old news, news, old self, self)
-    invariant if tells_only_of_the_shaken(old news) { tells_only_of_the_shaken(news) }
     invariant every other: Warbler { is_reported_truly(other, old news, news, old self, self) }
 
     invariant every other: Warbler {

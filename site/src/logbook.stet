@@ -54,7 +54,8 @@ pub spec fn Logbook.gives_credit_for(self, feat: Feat) -> Bool {
 }
 
 pub spec fn gives_no_more_credit(before: Logbook, after: Logbook) -> Bool {
-  after.seen_off == before.seen_off and every feat: Feat {
+  counts_no_more = every kind: Warbler { after.seen_off.has(kind) == before.seen_off.has(kind) }
+  counts_no_more and every feat: Feat {
     if after.gives_credit_for(feat) { before.gives_credit_for(feat) }
   }
 }

@@ -57,7 +57,10 @@ pub type World {
   }
   // The weather earns nothing, before the line is first handled or once it's been left alone.
   claim if @idle_ticks is none {
-    @logbook.seen_off.size == 0 and every feat: Feat { not @logbook.gives_credit_for(feat) }
+    every feat: Feat { not @logbook.gives_credit_for(feat) }
+  }
+  claim if @idle_ticks is none {
+    every kind: Warbler { not @logbook.seen_off.has(kind) }
   }
   claim every method {
     if (old self).is_left_alone() { gives_no_more_credit(old @logbook, @logbook) }
@@ -193,6 +196,7 @@ fn World.step(edit self, edit news: List<News>) {
   }
 
   claim if @hook.job == :resting { @idle_ticks == (old @idle_ticks).map(ticks => ticks + 1) }
+  claim if (old self).is_left_alone() { @is_left_alone() }
 
   // The logbook sees every tick, as that tick leaves the flock.
   claim identical(
