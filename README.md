@@ -1,6 +1,6 @@
 # Warblers on a Ship's Line
 
-Twelve tired warblers are resting on a slack line while the deck rolls. They bob their bodies, hold their heads still, and leave only when they must. One takeoff kicks the line and may unseat others, who circle, land and shuffle their neighbors along.
+Twelve tired warblers are resting on a slack line while the deck rolls. They bob their bodies, hold their heads still, and leave only when they must. One takeoff kicks the line and may unseat others, who circle, land and shuffle their neighbors along. Left in peace they get their strength back, and can be seen on their way.
 
 It's a page of HTML and SVG, written in Stet. Stet's pages are experimental, and this one has only been tried in Chromium.
 
@@ -27,7 +27,7 @@ It's a page of HTML and SVG, written in Stet. Stet's pages are experimental, and
 
 For the other four feats, flying on is a takeoff like any other, and the flock hasn't settled until the newcomers have perched.
 
-On a phone, swipe the picture sideways to see the whole line. If the device asks for less motion, the sea starts calm, though the clouds and waves still drift.
+On a phone, swipe the picture sideways to see the whole line. If the device asks for less motion, the sea starts calm, though the clouds and waves still drift. The title is above the picture, except in a window under 480 pixels high, where it's across the sky.
 
 ## Strength, and flying on
 
@@ -42,22 +42,26 @@ Each bird has a strength from 0 to 100, which starts at 40 and is shown rounded 
 - **Fifteen seconds after a bird flies on,** a newcomer of its kind flies in from a side of the picture with a strength of 10, and takes over its tile and the binoculars. Until then the kind counts as flying, the binoculars say "Flown on", and a pluck by that bird is at the middle.
 - **A logbook entry** gives the tolerance that the bird had then, and says if it flew on, or if it's a newcomer's first landing.
 - **A tile** shows its bird's strength, a bar of its shaking that overflows at its present tolerance, and a mark once that kind has been seen off.
+- **In the picture,** a spent bird is fluffed up with its eyes shut, and a rested one is sleek and wide-eyed.
 
 ## The rules
 
 The simulation moves in ticks, 240 to the second. These are proved, for any seating, weather and handling of the line:
 
-- **Every bird is either perched or flying.** That's so by construction: a bird has one spot in the roost or none, and nothing else records it. The count of perched birds agrees with that, and so does whether a bird is posed with its wings spread.
+- **Every bird is either perched or flying.** That's so by construction: a bird has one spot in the roost or none, and nothing else records it. A kind that has flown on is flying until its newcomer lands. The count of perched birds agrees with that, and so does whether a bird is posed with its wings spread.
 - **No two share a spot.** Perched birds' widths never overlap or hang off an end. In each tick they keep their order, and each moves a millimeter at most.
-- **A bird lets go only when the shaking exceeds its own tolerance,** and it always lets go then, in that same tick. Plucking, lifting, dragging, tightening and changing the weather do nothing to any bird until time passes.
+- **A bird lets go only when the shaking exceeds the tolerance that it has at that moment,** and it always lets go then, in that same tick. Conditions and tolerances are as in the table above. Plucking, lifting, dragging, tightening and changing the weather do nothing to any bird until time passes.
+- **A bird gains strength only while it's perched with its head held still.** Strength starts at 40, stays within 0 to 100, and changes in each tick by just the rates above.
+- **A bird flies on just when it lets go while rested,** and never with no shaking. Nothing of its kind lands in the next fifteen seconds, and then a newcomer with a strength of 10 takes its place. Where the two fly is only tested.
 - **Each bird feels the line at its own spot.** In each tick, a perched bird gets the line's place and acceleration there, just once, and meets them with its own reach. Its feet are always on the line, within a millimeter of its spot. Reading the line at a spot, and adding up the shaking from that, are only tested.
-- **A bird returns only to a gap wide enough for it,** and the roost never refuses one that fits. Nothing else puts a bird on the line, and it lands steady and unshaken. That a bird ever tries to land is only tested.
+- **A bird or a newcomer lands only in a gap wide enough for it,** and the roost never refuses one that fits. Nothing else puts a bird on the line, and it lands steady and unshaken. That a bird ever tries to land is only tested.
 - **A steady head doesn't move while the feet are within the bird's own reach,** and past that reach the bird stops being steady. This is about the point that the head is held over. The head is posed by that point and the way that the bird faces, and nothing else. That a perched bird doesn't turn, and that the picture follows the pose, are only tested.
-- **The news has one item for each takeoff and each landing,** in order, and no others. A tick's takeoff gives the shaking that the bird had, and its landing gives a gap that's no narrower than the bird. The gap's exact width is only tested.
+- **The news has one item for each takeoff and each landing,** in order, and no others. A tick's takeoff gives the shaking and the condition that the bird had, and its landing gives a gap that's no narrower than the bird, and whether it's a newcomer. The gap's exact width is only tested.
 - **The logbook has the latest forty items of the news,** newest first. It's written up at every tick, and nothing else changes it. An entry's time and wording are only tested.
 - **A feat is awarded just when it's earned,** and is never taken back. Feats are judged at every tick, so none is missed between two frames. That two seconds is long enough to wait for a late takeoff is only tested.
+- **A kind is counted just when one of them flies on by your own doing,** and stays counted. "See all twelve off" is held just when all twelve are.
 - **Each feat is announced once, when it's earned.** The frame that earns it asks for one toast with its praise, and nothing else asks for that toast. That the toast is drawn is only tested.
-- **No feat is earned by a moment more than five seconds after the line was last handled,** or before it first was. Only having the hook on the line or changing its tension is handling. That the page's other controls do neither is only tested.
+- **No feat is earned and no kind is counted by a moment more than five seconds after the line was last handled,** or before it first was. Only having the hook on the line or changing its tension is handling. That the page's other controls do neither is only tested.
 - **The hook never jumps to another place on a line that it's holding up.** No pluck, lift or start of a drag moves it along such a line, and neither a pluck nor a lift takes it from a drag. How far it then moves with a drag, and what the pointer and the keys ask of it, are only tested.
 - **Nothing but a reload starts the visit over.** No control and neither of the page's tasks makes a new world, and only time changes a world's birds, logbook or clock. That none puts back a copy of an earlier world is only tested, and a task that's added needs a claim of its own.
 
@@ -66,22 +70,24 @@ The proofs are about calls that return, so they don't rule out a panic. They say
 These are only tested:
 
 - The rope sags and swings as a string should, and the frame rate makes no difference to it, the news or the logbook.
-- The feats agree with a diary of generated visits, and a gale alone earns none on generated seatings.
+- The feats and the kinds seen off agree with a diary of generated visits, both tired and rested, and a gale alone earns none on generated seatings.
 - A bird is never stretched past its own reach.
 - Lowering a line that's been held still in a calm unseats nobody, at generated tensions and spots. Lowering one that's still rising is tried on five seatings, and can rarely cost a bird.
 - A drag that takes a lifted line unseats nobody. Taking one that's still moving is tried on four seatings, and can rarely cost a bird. Lifting a line that's coming down quickly often does.
 - A heavy bird's takeoff can unseat a neighbor.
-- At the starting tension, the swell alone unseats nobody, and shakes nobody past half its tolerance. That's tried for 30 seconds on generated seatings, both even and crowded, and on three seatings for the ten and a half minutes in which the waves repeat.
-- Neighbors make room, and every bird comes back and settles on a line that's left alone in a calm or a swell. That's tried after generated mischief, and in a swell from an empty line at generated tensions.
-- What's drawn, each figure in the panels, that each feat can be done, the pointer, touch and keys, and the layout in fifty sizes of window.
+- At the starting tension, the swell alone unseats nobody, and shakes nobody past half its usual tolerance, which is well short of a rested bird's. That's tried for 30 seconds on generated seatings, both even and crowded, and on three seatings for the ten and a half minutes in which the waves repeat.
+- Neighbors make room, and every bird comes back and settles on a line that's left alone in a calm or a swell. That's tried after generated mischief, with newcomers in the place of rested birds, and in a swell from an empty line at generated tensions.
+- What's drawn, each figure in the panels, that each feat can be done, the pointer, touch and keys, and the layout in some eighty sizes of window.
 
-No test listens to the sound. One only checks that the page carries on with it on.
+The tiles' colors and the shapes of spent and rested birds were only checked by eye. No test listens to the sound. One only checks that the page carries on with it on.
 
 ## Where the brief was silent
 
 - A spot is a stretch of the line. Flying birds have none, and may pass in front of each other. A tail that's cocked or a body that's leaning may stick out a little past its bird's stretch, so tails and beaks may cross.
 - Shaking is the line's up-and-down acceleration under a bird's feet, added up over about the last second. A bird feels three tenths of it while its head is steady, and all of it once it's out of reach.
 - A bird that runs out of reach takes a third of a second to get its head back over its feet, and then holds it there.
+- A tick changes a bird's strength first, and then judges its shaking. So one that becomes rested while it's being shaken past its new tolerance lets go then, and flies on.
+- A newcomer looks for a gap at once, without circling. It tires on the way in as any flying bird does, so it lands with less than 10.
 - The line is long enough for all twelve, so a gap can always be made. A tight line in a gale may still throw them off as fast as they land.
 - Hauling hard on the line may unseat birds, as plucking does.
 - Some seatings make a feat harder than others. A Blackpoll at the very end of a slack line is hard to unseat.
@@ -94,7 +100,7 @@ It's all in site/src.
 
 | Part | Files |
 |-|-|
-| The rules | `roost` says who may leave, land and step, and `warblers` lists the birds. The claims about a whole tick are in `world` |
+| The rules | `roost` says who may leave, land and step, `strength` how a bird tires and rests, and `warblers` lists the birds. The claims about a whole tick are in `world` |
 | The simulation | `world` steps the `ship`, `hook`, `rope` and `flock`, and writes up the `logbook`. A bird has a `posture` and a `flight`, and `seating` makes room for it |
 | What's worked out for showing | `pose` and `lens` |
 | The page's state | `voyage` and `sound` |
