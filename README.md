@@ -42,7 +42,18 @@ Each bird has a strength from 0 to 100, which starts at 40 and is shown rounded 
 - **Fifteen seconds after a bird flies on,** a newcomer of its kind flies in from a side of the picture with a strength of 10, and takes over its tile and the binoculars. Until then the kind counts as flying, the binoculars say "Flown on", and a pluck by that bird is at the middle.
 - **A logbook entry** gives the tolerance that the bird had then, and says if it flew on, or if it's a newcomer's first landing.
 - **A tile** shows its bird's strength, a bar of its shaking that overflows at its present tolerance, and a mark once that kind has been seen off.
+- **Birds that fly on together spread out.** Each makes for its own point on the horizon, at a different height from its neighbors.
 - **In the picture,** a spent bird is fluffed up with its eyes shut, and a rested one is sleek and wide-eyed.
+
+## Mealworms
+
+The tin holds twelve for the visit, and only a reload refills it. The Feed button in the binoculars, or the key F, gives one to the watched bird, and ends a pause. That isn't handling the line, and gets no entry in the logbook.
+
+- **Eating one takes four seconds** by the logbook's clock, and adds 20 to the bird's strength, evenly, on top of what resting gives. A bird that reaches 100 finishes its mealworm, and what it eats at 100 is wasted. Several birds may eat at once, watched or not.
+- **A bird eats only while it's perched with its head held still,** since that's the only time that a bird may gain strength. One that's out of reach or flying can be given a mealworm, and holds what's left of it until it's still again. Meanwhile it tires as ever.
+- **A bird that flies on takes its mealworm with it.** Its newcomer has none.
+- **A press does nothing** if the tin is empty, or if the bird still has a mealworm, has a strength of 100 or has flown on. The button looks disabled then, and a pause goes on.
+- **The mealworm hangs from the bird's beak,** and gets shorter as it's eaten. The binoculars say "Eating", or "Holding a mealworm" while the bird can't eat.
 
 ## The rules
 
