@@ -7,7 +7,7 @@ import ./posture { Posture }
 import ./roost { Change, Roost, Spot, line_length, moved_a_step_at_most, nobody_swapped }
 import ./rope { Load, Rope, feel_the_same }
 import ./seating { Seat }
-import ./strength { Condition, Strength }
+import ./strength { Condition, Effort, Strength }
 import ./warblers { Warbler }
 
 const first_strength = 40
@@ -15,6 +15,11 @@ const newcomer_strength = 10
 
 // A newcomer flies in fifteen seconds after the last of its kind flew on.
 const ticks_until_newcomer = 3600
+
+// A bird takes one bite in a tick, so a mealworm lasts four seconds.
+pub const bites_per_mealworm = 960
+
+pub type Bites = Int where 0 <= it <= bites_per_mealworm
 
 // How hard a bird shoves the line as it leaves and as it lands, for each gram that it weighs.
 const takeoff_kick = 50.0
@@ -38,11 +43,22 @@ pub data Bird {
   flight: Flight,
   strength: Strength,
   passage: Passage = :aboard,
+  // What's left of the mealworm in its beak, which is 0 if it has none.
+  mealworm: Bites = 0,
 }
 
 pub fn Bird.has_flown_on(self) -> Bool { @passage is :flown_on(_) }
 
 pub fn Bird.tolerance(self) -> Int { @warbler.tolerance(@strength.condition()) }
+
+pub fn Bird.would_take_a_mealworm(self) -> Bool {
+  @mealworm == 0 and @strength.points() < 100 and not @has_flown_on()
+}
+
+// What a perched bird is doing. It can only eat while its head is still.
+fn Bird.effort(self) -> Effort {
+  if not @posture.is_steady() { :stretching } else if @mealworm > 0 { :eating } else { :resting }
+}
 
 // A bird that lets go while rested flies on.
 pub type News =
@@ -154,6 +170,14 @@ pub fn Flock.activity(self, warbler: Warbler) -> Activity {
   if @bird(warbler).has_flown_on() { return :flown_on }
   spot = @aim(warbler) else return :circling
   if @roost.has_room(warbler, spot) { :landing } else { :waiting }
+}
+
+pub fn Flock.is_eating(self, warbler: Warbler) -> Bool {
+  @roost.place(warbler) != :flying and @bird(warbler).effort() == :eating
+}
+
+pub fn Flock.give_mealworm(edit self, warbler: Warbler) {
+  @birds[Int(warbler)].mealworm = bites_per_mealworm
 }
 
 // This is none for a flying bird, which nothing shakes.
@@ -420,7 +444,9 @@ fn Flock.ride(edit self, warbler: Warbler, spot: Spot, edit rope: Rope, edit new
 
   edit bird = @birds[Int(warbler)]
   bird.posture.ride(rope.point_at(spot), rope.acceleration_at(spot), warbler.reach)
-  bird.strength = bird.strength.after(if bird.posture.is_steady() { :resting } else { :stretching })
+  effort = bird.effort()
+  bird.strength = bird.strength.after(effort)
+  if effort == :eating { bird.mealworm -= 1 }
   (shaking, condition) = (bird.posture.shaking(), bird.strength.condition())
   if @roost.shake(warbler, shaking, condition) {
     bird.flight = Flight(bird.posture.bob(), bird.flight.heading, edit @rng)
@@ -459,6 +485,7 @@ fn Bird.stay_away(edit self, ticks: Int, edit rng: Rng) {
   } else {
     @passage = :newcomer
     @strength = Strength(newcomer_strength)
+    @mealworm = 0
     @flight = Flight.from_a_side(edit rng)
     @facing = @flight.heading
   }

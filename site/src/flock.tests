@@ -154,3 +154,58 @@ test "the news gives a wide gap's whole width" {
   scene.run(8 * 240)
   expect scene.news.last() == some(News.landed(:yellowthroat, 136, false))
 }
+
+test "a mealworm adds 5 a second for just four seconds, on top of resting, to its own bird" {
+  var scene = packed()
+  scene.flock.give_mealworm(:parula)
+  scene.run(2 * 240)
+  expect scene.flock.bird(:parula).strength == Strength(51)
+  scene.run(2 * 240 - 1)
+  expect scene.flock.is_eating(:parula)
+  scene.run(1)
+  expect scene.flock.bird(:parula).strength == Strength(62) and not scene.flock.is_eating(:parula)
+  scene.run(2 * 240)
+  for bird in scene.flock.birds {
+    expect bird.strength == Strength(if bird.warbler == :parula { 63 } else { 43 })
+  }
+}
+
+test "a bird that reaches 100 finishes its mealworm, and the rest is wasted" {
+  var scene = packed()
+  scene.flock.birds[Int(Warbler.parula)].strength = Strength(95)
+  scene.flock.give_mealworm(:parula)
+  scene.run(240)
+  expect scene.flock.bird(:parula).strength == Strength(100) and scene.flock.is_eating(:parula)
+  scene.run(3 * 240)
+  expect scene.flock.bird(:parula).strength == Strength(100)
+  expect scene.flock.bird(:parula).mealworm == 0
+}
+
+test "a bird that's out of reach or flying holds its mealworm, and tires as ever" {
+  var scene = packed()
+  scene.flock.give_mealworm(:blackpoll)
+  scene.flock.birds[Int(Warbler.blackpoll)].posture.ride(Vector {}, 0.0, 20.0)
+  scene.run(60)
+  expect scene.flock.bird(:blackpoll).strength.parts == 40 * 480 - 480 / 4
+  expect scene.flock.bird(:blackpoll).mealworm == 960 and not scene.flock.is_eating(:blackpoll)
+
+  scene.jolt(:parula)
+  scene.run(1)
+  scene.flock.birds[Int(Warbler.parula)].strength = Strength(42)
+  scene.flock.give_mealworm(:parula)
+  scene.run(2 * 240)
+  expect scene.flock.bird(:parula).strength == Strength(38)
+  expect scene.flock.bird(:parula).mealworm == 960 and not scene.flock.is_eating(:parula)
+}
+
+test "a bird that flies on takes its mealworm along, and its newcomer has none" {
+  var scene = packed()
+  scene.flock.birds[Int(Warbler.ovenbird)].strength = Strength(80)
+  scene.flock.give_mealworm(:ovenbird)
+  scene.jolt(:ovenbird)
+  scene.run(15 * 240)
+  expect scene.flock.bird(:ovenbird).mealworm == 959
+  scene.run(1)
+  newcomer = scene.flock.bird(:ovenbird)
+  expect newcomer.mealworm == 0 and newcomer.strength == Strength(10)
+}

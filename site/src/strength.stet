@@ -10,9 +10,10 @@ pub table Condition | label: Str {
   rested            | "Rested"
 }
 
-// What a tick of each does to a bird's strength, in parts.
+// What a tick of each does to a bird's strength, in parts. An eating bird is resting too.
 pub table Effort | gain: Int {
   resting        | 1
+  eating         | 11
   stretching     | -2
   flying         | -4
 }

@@ -15,6 +15,7 @@ import ./ship { Sea, Ship, left_eye, right_eye }
 import ./warblers { Warbler }
 
 const first_tension = 15
+const full_tin = 12
 
 // For five seconds after the line was last handled, what happens is the birdwatcher's own doing.
 const ticks_of_credit = 1200
@@ -26,6 +27,8 @@ pub type World {
   pub readonly flock: Flock,
   pub readonly hook: Hook = Hook(),
   pub readonly logbook: Logbook = Logbook(),
+  // How many mealworms are left.
+  pub readonly tin: Int = full_tin,
   // Time that has passed, and is too short to make a tick.
   spare_seconds: F64 = 0.0,
   // The ticks since the line was last handled, or none if it never has been.
@@ -141,6 +144,18 @@ pub fn World.drag(edit self, x: F64, distance: F64) {
 }
 
 pub fn World.let_go(edit self) { @hook.let_go() }
+
+pub fn World.can_feed(self, warbler: Warbler) -> Bool {
+  @tin > 0 and @flock.bird(warbler).would_take_a_mealworm()
+}
+
+// Returns whether the bird was given a mealworm.
+pub fn World.feed(edit self, warbler: Warbler) -> Bool {
+  if not @can_feed(warbler) { return false }
+  @tin -= 1
+  @flock.give_mealworm(warbler)
+  true
+}
 
 // Lets time pass, and returns who let go and who landed meanwhile.
 pub fn World.advance(edit self, seconds: F64) -> List<News> {

@@ -641,3 +641,104 @@ test "a bird that flies on dwindles to nothing, and its newcomer starts outside 
 
   expect departures >= 5 and arrivals >= 5
 }
+
+// A bird's accounts, kept from the rules alone. Its strength is in 480ths of a point.
+data Account { strength: Int = 40 * 480, ticks_to_eat: Int = 0 }
+
+// A world beside the accounts that it should agree with.
+data Ledger { world: World, accounts: List<Account> = List.filled(12, Account {}), given: Int = 0 }
+
+fn Ledger.feed(edit self, warbler: Warbler) {
+  edit account = @accounts[Int(warbler)]
+  is_refused = @given == 12
+    or account.ticks_to_eat > 0
+    or account.strength == 100 * 480
+    or @world.flock.activity(warbler) == :flown_on
+  expect @world.feed(warbler) == not is_refused
+  if not is_refused {
+    account.ticks_to_eat = 4 * 240
+    @given += 1
+  }
+
+  expect @world.tin == 12 - @given
+}
+
+fn Ledger.wait(edit self, ticks: Int) {
+  for _ in 0..ticks {
+    before = Warbler.all.map(warbler => @world.flock.activity(warbler))
+    _ = @world.advance(tick)
+    for i, bird in @world.flock.birds {
+      edit account = @accounts[i]
+      match before[i] {
+        :flown_on => if not bird.has_flown_on() { account = Account { strength: 10 * 480 } }
+        :circling | :waiting | :landing => account.strength -= 4
+        :steady | :out_of_reach => account.perch(bird.posture.is_steady())
+      }
+
+      account.strength = account.strength.clamp(0, 100 * 480)
+      expect bird.strength.parts == account.strength and bird.mealworm == account.ticks_to_eat
+    }
+  }
+}
+
+fn Account.perch(edit self, is_still: Bool) {
+  @strength += if is_still { 1 } else { -2 }
+  if is_still and @ticks_to_eat > 0 {
+    @strength += 20 * 480 / (4 * 240)
+    @ticks_to_eat -= 1
+  }
+}
+
+test "strength and the tin agree with a ledger, whoever is fed amid whatever mischief" (
+  rounds: [(Move, [Warbler; 3], Wait); 7],
+  are_nearly_rested: Bool,
+  seed: Seed,
+) {
+  set_time_limit(120s)
+  var ledger = Ledger { world: World(:calm, seed) }
+  if are_nearly_rested { ledger.wait(76 * 240) }
+  for (move, warblers, seconds) in rounds {
+    for warbler in warblers { ledger.feed(warbler) }
+    ledger.world.make(move)
+    ledger.wait(seconds * 240)
+  }
+}
+
+test "a bird that's unseated in mid-meal finishes it once it's back" {
+  var ledger = Ledger { world: World(:calm, each(0..3)) }
+  ledger.feed(:redstart)
+  ledger.world.pluck(570, :hard)
+  ledger.wait(4 * 240)
+  expect ledger.world.flock.activity(:redstart) == :circling
+  expect ledger.world.flock.bird(:redstart).mealworm > 0
+  ledger.feed(:redstart)
+  ledger.wait(20 * 240)
+  expect ledger.world.flock.bird(:redstart).mealworm == 0 and ledger.world.tin == 11
+}
+
+test "a bird that has flown on can't be fed, and its newcomer can be on its way in" {
+  var ledger = Ledger { world: World(:calm, 0) }
+  ledger.wait(82 * 240)
+  ledger.world.pluck(570, :hard)
+  while not ledger.world.flock.bird(:redstart).has_flown_on() { ledger.wait(1) }
+  ledger.feed(:redstart)
+  expect ledger.world.tin == 12
+  ledger.wait(15 * 240)
+  ledger.feed(:redstart)
+  expect ledger.world.tin == 11
+  ledger.wait(20 * 240)
+  expect ledger.world.flock.bird(:redstart).strength.condition() == :tired
+}
+
+test "feeding isn't handling the line, so a fed flock that a gale sees off earns nothing" {
+  var world = settled_world(:calm, 100, 0)
+  _ = world.advance(60.0)
+  world.set_sea(:gale)
+  for warbler in Warbler.all {
+    _ = world.feed(warbler)
+    _ = world.advance(1.0)
+  }
+
+  expect world.flock.birds.any(bird => bird.has_flown_on())
+  expect world.logbook.feats.size == 0 and world.logbook.seen_off.size == 0
+}
