@@ -204,3 +204,19 @@ test "on a desktop the title is clear of the picture, and the bar still shows un
     }
   }
 }
+
+test "on a phone the Feed button is a finger's size, and fits on the screen with the line" {
+  set_time_limit(120s)
+  (width, height) = each((320, 568), (375, 550), (390, 664), (412, 780))
+  tab = open_sized(width, height)
+  button = tab.bounding_box("Feed, 12 left")
+  expect button.height >= 44.0 and button.width >= 120.0 and button.x + button.width <= F64(width)
+  expect button.y + button.height - tab.bounding_box(css("#scene .line")).y <= F64(height - 100)
+
+  // It stays put for the next press, whatever the binoculars say.
+  for _ in 0..12 {
+    tab.press("b")
+    tab.press("f")
+    expect tab.bounding_box(css(".feeding button")) == button
+  }
+}

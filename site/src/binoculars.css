@@ -1,7 +1,12 @@
-.binoculars { display: flex; align-items: center; gap: 1.1rem }
+.binoculars {
+  display: grid;
+  grid-template: "lens name" "lens feeding" "lens notes" / auto minmax(0, 1fr);
+  align-items: center;
+  column-gap: 1.1rem;
+}
 
 .lens {
-  flex: none;
+  grid-area: lens;
   width: clamp(7rem, 12vw, 11.5rem);
   aspect-ratio: 1;
   border-radius: 50%;
@@ -9,9 +14,24 @@
   box-shadow: 0 0 0 4px #060c14, 0 0 0 5px var(--border);
 }
 
-.notes { flex: 1; min-width: 0; container-type: inline-size }
+.name { grid-area: name }
+.notes { grid-area: notes; container-type: inline-size }
 p { margin: 0 }
 .facts, .legend, .shaking { color: var(--muted-foreground); font-size: 0.8rem }
+
+.feeding { grid-area: feeding; display: flex; align-items: center; gap: 0.75rem; margin-top: 0.4rem }
+.feeding button { min-width: 8rem; font-variant-numeric: tabular-nums; touch-action: manipulation }
+
+@media (width < 75rem) {
+  .feeding button { min-height: 2.75rem }
+}
+
+/* On a phone the button comes first, as near to the picture as it can be, and at the right thumb. */
+@media (width < 52rem) {
+  .binoculars { grid-template-areas: "feeding feeding" "lens name" "lens notes" }
+  .feeding { flex-direction: row-reverse; justify-content: space-between; margin-block: -0.4rem 0.5rem }
+  .feeding button { width: min(50%, 14rem) }
+}
 
 .condition { margin-top: 0.4rem; font-variant-numeric: tabular-nums }
 

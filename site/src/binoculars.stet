@@ -14,13 +14,38 @@ pub view Binoculars() {
 
   <section class="binoculars" aria-label="Binoculars">
     <CloseUp/>
-    <div class="notes">
+    <div class="name">
       <h2>{@warbler.title}</h2>
       <p class="facts">"{@warbler.grams} g · needs {@warbler.width} mm of line"</p>
+    </div>
+    <Feeding warbler={@warbler}/>
+    <div class="notes">
       <Readings warbler={@warbler}/>
       <Trace samples={voyage.lens.samples}/>
     </div>
   </section>
+}
+
+view Feeding(warbler: Warbler) {
+  live bird = voyage.world.flock.bird(warbler)
+
+  <div class="feeding">
+    // A button that was really disabled would lose the keyboard's focus at each mealworm.
+    <button
+      class="primary"
+      aria-disabled={not voyage.world.can_feed(warbler)}
+      on.click={voyage.feed()}
+    >
+      "Feed, {voyage.world.tin} left"
+    </button>
+    <p class="meal">
+      if voyage.world.flock.is_eating(warbler) {
+        "Eating"
+      } else if @bird.mealworm > 0 and not @bird.has_flown_on() {
+        "Holding a mealworm"
+      }
+    </p>
+  </div>
 }
 
 // Nothing is known of a bird that has flown on.

@@ -14,6 +14,7 @@ type Order =
   | haul(Int)
   | next_sea
   | next_bird
+  | feed
   | slow_motion
   | pause
   | sound
@@ -31,6 +32,7 @@ const commands: List<Command<Order>> = [
   Command { id: :haul(-5), label: "Ease off", keys: "e" },
   Command { id: :next_sea, label: "Change the weather", keys: "w" },
   Command { id: :next_bird, label: "Watch the next bird", keys: "b" },
+  Command { id: :feed, label: "Feed the watched bird", keys: "f" },
   Command { id: :slow_motion, label: "Slow motion", keys: "s" },
   Command { id: :pause, label: "Pause", keys: "p" },
   Command { id: :sound, label: "Sound", keys: "m" },
@@ -56,6 +58,7 @@ fn carry_out(order: Order) {
     :haul(change) => voyage.set_tension(voyage.world.rope.tension + change)
     :next_sea => voyage.set_sea(Sea.all[(Int(voyage.world.ship.sea) + 1) % Sea.all.size])
     :next_bird => voyage.watch(Warbler.all[(Int(voyage.lens.warbler) + 1) % Warbler.all.size])
+    :feed => voyage.feed()
     :slow_motion => voyage.toggle_slow_motion()
     :pause => voyage.toggle_pause()
     :sound => sound.toggle()
@@ -84,6 +87,10 @@ pub view Help() {
       <p>
         "A bird gains strength while its head is still, and loses it while it’s out of reach or flying. "
         "Below 20 it’s spent, and puts up with half as much again. From 80 it’s rested, and puts up with a fifth less."
+      </p>
+      <p>
+        "You have a tin of twelve mealworms for the visit. Feed gives one to the bird in the binoculars, and it adds 20 to its strength in four seconds. "
+        "A bird only eats while it’s perched with its head still, and holds its mealworm until then."
       </p>
       <p>
         "A rested bird that lets go flies on for good, and fifteen seconds later a spent newcomer takes its place. "

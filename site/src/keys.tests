@@ -51,6 +51,8 @@ test "the help opens by its button or its key, and closes" {
   tab.click("How it works")
   expect tab.has_text(role(:dialog), "Lift or lower")
   expect tab.has_text(role(:dialog), "A rested bird that lets go flies on for good")
+  expect tab.has_text(role(:dialog), "a tin of twelve mealworms")
+  expect tab.has_text(role(:dialog), "Feed the watched bird")
   tab.click("Back on deck")
   expect tab.count(role(:dialog)) == 0
   tab.press("?")

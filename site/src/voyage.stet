@@ -90,6 +90,11 @@ pub fn watch(warbler: Warbler) {
   if warbler != @lens.warbler { @lens = Lens(@world, warbler) }
 }
 
+// A press that gives no mealworm does nothing, and so leaves a pause as it is.
+pub fn feed() {
+  if @world.feed(@lens.warbler) { @is_paused = false }
+}
+
 // Whoever does something to the line wants to see what comes of it, so each of these ends a pause.
 
 pub fn set_sea(sea: Sea) {

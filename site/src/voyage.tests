@@ -53,7 +53,7 @@ test "no button starts the visit over, and nor does the slider" {
     ["Pluck softly", "Pluck firmly", "Pluck hard"],
     ["Lift", "Lower"],
     ["Slow motion", "Slow motion", "Pause", "Pause"],
-    ["Blackpoll Warbler", "How it works", "Back on deck"],
+    ["Blackpoll Warbler", "Feed, 12 left", "How it works", "Back on deck"],
   )
 
   for label in labels {
@@ -71,7 +71,7 @@ test "no key starts the visit over" {
   set_time_limit(120s)
   tab = open_well_under_way()
   before = progress(tab)
-  for key in each("1 2 3", "4 5 6", "l l t e", "w w w b", "s s p p ? escape").words() {
+  for key in each("1 2 3", "4 5 6", "l l t e", "w w w b f", "s s p p ? escape").words() {
     tab.press(key)
     expect_no_new_start(tab, before)
   }
