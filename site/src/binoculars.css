@@ -22,6 +22,9 @@ p { margin: 0 }
 .feeding { grid-area: feeding; display: flex; align-items: center; gap: 0.75rem; margin-top: 0.4rem }
 .feeding button { min-width: 8rem; font-variant-numeric: tabular-nums; touch-action: manipulation }
 
+/* The count still has to be readable. */
+.feeding button[aria-disabled="true"] { opacity: 1; color: var(--muted-foreground); background: var(--muted) }
+
 @media (width < 75rem) {
   .feeding button { min-height: 2.75rem }
 }

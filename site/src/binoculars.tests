@@ -1,5 +1,6 @@
 import test_tabs { BrowserTab, becomes_true, css, role, wait }
 import ./helpers { numbers_in, open_calm, open_rested, part_of, point_in_scene, sag }
+import ./motion { Vector }
 import ./warblers { Warbler }
 
 with test_tabs
@@ -317,6 +318,36 @@ test "a flying bird holds its mealworm, and eats it once it has landed" {
   wait(1s)
   expect tab.texts(css(".meal, .activity")) == ["Holding a mealworm", "Circling"]
   expect strengths(tab)[0] == before - 2 and not can_feed(tab)
+  expect tab.count(css("#scene .flying .mealworm")) == 1
   expect becomes_true(15s, () => meal_of(tab) == "Eating")
   expect is_redstart_perched(tab)
+}
+
+// How long the Redstart's mealworm is drawn, in the "#scene" or the ".lens".
+fn mealworm_length(tab: BrowserTab, picture: Str) -> F64 {
+  points = numbers_in(tab, "{picture} .kind-redstart .mealworm .flesh", "d")
+    .chunks(2)
+    .map(point => Vector { x: point[0], y: point[1] })
+  var length = 0.0
+  for i in 1..points.size { length += (points[i] - points[i - 1]).length() }
+  length
+}
+
+test "the mealworm is drawn in the fed bird's beak alone, and gets shorter until it's gone" {
+  tab = open_and_feed()
+  picture = each("#scene", ".lens")
+  whole = mealworm_length(tab, picture)
+  expect whole > 25.0 and tab.count(css(".mealworm")) == 2
+  wait(2s)
+  half = mealworm_length(tab, picture)
+  expect (half / whole).is_near(0.5, 0.03)
+
+  tab.press("p")
+  wait(1m)
+  expect mealworm_length(tab, picture) == half
+  tab.press("p")
+  wait(1s)
+  expect (mealworm_length(tab, picture) / whole).is_near(0.25, 0.05)
+  wait(1.3s)
+  expect tab.count(css(".mealworm")) == 0
 }

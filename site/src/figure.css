@@ -34,6 +34,11 @@
 .beak { fill: var(--beak, #33302f) }
 .leg { fill: none; stroke: var(--legs, #4a3a33); stroke-width: 2.2 }
 
+.mealworm { fill: none }
+.skin { stroke: #4a2a10; stroke-width: 6.4 }
+.flesh { stroke: #e9b062; stroke-width: 4.4 }
+.rings { stroke: #96591f; stroke-width: 4.4; stroke-dasharray: 1 3; stroke-linecap: butt }
+
 /* A tired bird that's at ease lets its eyes droop. */
 .lid { fill: var(--mask, var(--cheek, var(--face))); opacity: 0; transition: opacity 0.1s }
 .lid.drowsy { opacity: 1; transition: opacity 1.2s }

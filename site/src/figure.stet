@@ -28,7 +28,10 @@ pub view Figure(pose: Pose) {
         <FoldedWing lift={pose.wing_lift}/>
       }
     </g>
-    <g class="head" transform={placed(pose, pose.head)}><Head is_drowsy={pose.is_drowsy}/></g>
+    <g class="head" transform={placed(pose, pose.head)}>
+      if pose.mealworm > 0.0 { <Mealworm share={pose.mealworm}/> }
+      <Head is_drowsy={pose.is_drowsy}/>
+    </g>
   </g>
 }
 
@@ -114,6 +117,22 @@ view SpreadWing(beat: F64, sweep: F64) {
     <path class="bars" d="M 11 -24 Q -1 -18 -9 -5 M 11 -15 Q 3 -11 -2 -2"/>
     <path class="patch" d="M 9 -29 Q -3 -23 -13 -9 l 6 4 Q 1 -16 11 -20 z"/>
   </g>
+}
+
+// It hangs in a curve from the beak. It's drawn from its loose end, so its rings move up as it
+// goes.
+view Mealworm(share: F64) {
+  live path = path_through(List.filled_by(7, i => along_mealworm(share * F64(6 - i) / 6.0)))
+
+  <g class="mealworm">
+    <path class="skin" d={@path}/>
+    <path class="flesh" d={@path}/>
+    <path class="rings" d={@path}/>
+  </g>
+}
+
+fn along_mealworm(share: F64) -> Vector {
+  Vector { x: 7.0, y: 16.0 } + Vector { x: 21.0 }.rotated(85.0 * share - 42.0)
 }
 
 view Head(is_drowsy: Bool) {

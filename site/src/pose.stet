@@ -1,5 +1,5 @@
 // Works out where each part of a bird is to be drawn.
-import ./flock { Bird }
+import ./flock { Bird, bites_per_mealworm }
 import ./motion { Vector }
 import ./roost { Spot }
 import ./rope { Rope }
@@ -31,6 +31,8 @@ pub data Pose {
   wingbeat: F64? = none,
   condition: Condition = :tired,
   is_drowsy: Bool = false,
+  // How much of a mealworm is in its beak, from 0 to 1.
+  mealworm: F64 = 0.0,
   layer: Layer = :perched,
 }
 
@@ -57,6 +59,7 @@ fn blank_pose(bird: Bird) -> Pose {
     body: Vector {},
     head: Vector {},
     condition: bird.strength.condition(),
+    mealworm: F64(bird.mealworm) / F64(bites_per_mealworm),
   }
 }
 
