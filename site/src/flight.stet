@@ -8,8 +8,15 @@ const hover_height = 92.0
 const drop_seconds = 0.35
 const seconds_in_sight = 7.0
 
-// Every bird that flies on goes the same way, to just above the sea on the sun's left.
-const vanishing_point = Vector { x: 985.0, y: 432.0 }
+// A bird that flies on bears toward a point just above the sea on the sun's left. It's out of sight
+// when it has gone this share of the way across, so those that leave together stay side by side.
+const landfall = Vector { x: 985.0, y: 432.0 }
+const bearing_share = 0.25
+
+// How high it climbs goes by where it took off, and repeats about every third bird along the line.
+const highest_climb = 70.0
+const lowest_climb = 220.0
+const climb_period = 270.0
 
 // A newcomer starts this far to one side of the picture's middle, which is well outside it.
 const picture_middle = 700.0
@@ -32,6 +39,7 @@ pub type Flight {
   // This runs from 0, by the ship, to 1, out of sight over the horizon.
   pub readonly remoteness: F64 = 0.0,
   perch: Vector = Vector {},
+  takeoff_x: F64,
   orbit: Orbit,
   seconds_to_circle: F64,
 }
@@ -45,6 +53,7 @@ pub fn Flight.new(position: Vector, heading: F64, edit rng: Rng) -> Flight {
     position,
     velocity: Vector { x: 140.0 * heading, y: -430.0 },
     heading,
+    takeoff_x: position.x,
     orbit: Orbit { center, radius, angle },
     seconds_to_circle: 3.0 + 4.0 * rng.float(),
   }
@@ -78,8 +87,13 @@ pub fn Flight.circle(edit self) {
 // It climbs clear of the line, and then sinks toward the horizon as it gets farther off.
 pub fn Flight.leave(edit self) {
   @remoteness = walk(@remoteness, 1.0, 1.0 / seconds_in_sight)
-  y = mix(@orbit.center.y, vanishing_point.y, smooth(@remoteness))
-  @steer(Vector { x: mix(@position.x, vanishing_point.x, 0.2), y })
+  top = mix(highest_climb, lowest_climb, (@takeoff_x / climb_period).floor_mod(1.0))
+  @steer(Vector {
+    x: mix(@takeoff_x, landfall.x, bearing_share * @remoteness),
+    y: mix(top, landfall.y, smooth(@remoteness)),
+  })
+
+  @heading = if @takeoff_x < landfall.x { 1.0 } else { -1.0 }
 }
 
 // Makes for a perch. A bird that has begun to drop goes back up if the way stops being clear.

@@ -742,3 +742,29 @@ test "feeding isn't handling the line, so a fed flock that a gale sees off earns
   expect world.flock.birds.any(bird => bird.has_flown_on())
   expect world.logbook.feats.size == 0 and world.logbook.seen_off.size == 0
 }
+
+// A flying bird's head and body are about 70 long and 40 deep, at its full size.
+fn are_overlapping(one: Pose, other: Pose) -> Bool {
+  (apart, size) = (one.body - other.body, (one.size + other.size) / 2.0)
+  apart.x.abs() < 70.0 * size and apart.y.abs() < 40.0 * size
+}
+
+test "birds that fly on together stay apart, once each has had a second to draw clear" {
+  set_time_limit(120s)
+  var world = settled_world(:calm, each(15, 100), each(0..10))
+  expect world.advance(85.0) == []
+  world.pluck(570, :hard)
+  for _ in 0..12 * 10 {
+    _ = world.advance(0.1)
+    leavers = world.poses().filter(pose => {
+      world.flock.bird(pose.warbler).passage is :flown_on(ticks) and ticks >= 240
+    })
+
+    for i, pose in leavers {
+      expect not leavers[..i].any(other => are_overlapping(pose, other))
+      expect pose.body.y > 30.0
+    }
+  }
+
+  expect world.logbook.seen_off.size >= 7
+}
