@@ -12,6 +12,9 @@ import ./world { World }
 // No other handler or task lets time pass, which could earn a feat that's never announced.
 claim never uses World.advance except [voyage.advance]
 
+// No other handler or task takes from the tin.
+claim never uses World.feed except [voyage.feed]
+
 // Nothing else announces a feat, which could do so twice or too soon.
 claim never uses voyage.announce except [voyage.advance]
 claim never uses toasts.show except [voyage.announce]

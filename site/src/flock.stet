@@ -131,6 +131,7 @@ pub fn Flock.new(roost: Roost, rope: Rope, take rng: Rng) -> Flock {
   claim every warbler: Warbler { result.posture(warbler).shaking() == 0 }
   claim every warbler: Warbler { result.stands_within(0, warbler, rope) }
   claim every bird in result.birds { bird.strength.parts == 40 * 480 and bird.passage == :aboard }
+  claim every bird in result.birds { bird.mealworm == 0 }
 
   var birds = List<Bird>()
   for done, warbler in Warbler.all {
@@ -173,6 +174,9 @@ pub fn Flock.activity(self, warbler: Warbler) -> Activity {
 }
 
 pub fn Flock.is_eating(self, warbler: Warbler) -> Bool {
+  claim result
+    == (@is_perched(warbler) and @posture(warbler).is_steady() and @mealworm(warbler) > 0)
+
   @roost.place(warbler) != :flying and @bird(warbler).effort() == :eating
 }
 
@@ -194,6 +198,15 @@ pub spec fn Flock.strength(self, warbler: Warbler) -> Strength { @birds[Int(warb
 pub spec fn Flock.condition(self, warbler: Warbler) -> Condition { @strength(warbler).condition() }
 
 pub spec fn Flock.passage(self, warbler: Warbler) -> Passage { @birds[Int(warbler)].passage }
+
+pub spec fn Flock.mealworm(self, warbler: Warbler) -> Int { @birds[Int(warbler)].mealworm }
+
+// The bird has a whole mealworm, and nothing else about it or the flock has changed.
+pub spec fn was_only_fed(warbler: Warbler, before: Flock, after: Flock) -> Bool {
+  identical(after, Flock { ..before, birds: after.birds })
+    and identical(after.bird(warbler), Bird { ..before.bird(warbler), mealworm: 4 * 240 })
+    and every other: Warbler { other == warbler or is_untouched(other, before, after) }
+}
 
 // Whoever was perched before and is flying after was being shaken by more than its tolerance.
 pub spec fn only_the_shaken_left(before: Flock, after: Flock) -> Bool {
@@ -237,9 +250,23 @@ pub spec fn tired_by_the_rules(warbler: Warbler, before: Flock, after: Flock) ->
   } else if not before.is_perched(warbler) {
     now == max(was - 2 * 480 / 240, 0)
   } else if after.posture(warbler).is_steady() {
-    now == min(was + 480 / (2 * 240), 100 * 480)
+    bite = if before.mealworm(warbler) > 0 { 20 * 480 / (4 * 240) } else { 0 }
+    now == min(was + 480 / (2 * 240) + bite, 100 * 480)
   } else {
     now == max(was - 480 / 240, 0)
+  }
+}
+
+// A bird takes a bite in each tick that it's perched with its head still, and otherwise keeps what
+// it has. A newcomer brings nothing with it.
+pub spec fn ate_by_the_rules(warbler: Warbler, before: Flock, after: Flock) -> Bool {
+  (had, has) = (before.mealworm(warbler), after.mealworm(warbler))
+  if before.bird(warbler).has_flown_on() and after.passage(warbler) == :newcomer {
+    has == 0
+  } else if before.is_perched(warbler) and after.posture(warbler).is_steady() {
+    has == max(had - 1, 0)
+  } else {
+    has == had
   }
 }
 
@@ -334,6 +361,7 @@ pub fn Flock.step(edit self, edit rope: Rope, edit news: List<News>) {
   claim every warbler: Warbler { @stands_within(1, warbler, rope) }
   claim every warbler: Warbler { fared_by_the_rules(warbler, old self, self, rope) }
   claim every warbler: Warbler { tired_by_the_rules(warbler, old self, self) }
+  claim every warbler: Warbler { ate_by_the_rules(warbler, old self, self) }
   claim every warbler: Warbler { traveled_by_the_rules(warbler, old self, self) }
   claim moved_a_step_at_most(old @roost, @roost)
   claim nobody_swapped(old @roost, @roost)
@@ -359,6 +387,7 @@ fn Flock.take_turns(edit self, edit rope: Rope, edit news: List<News>) {
   claim nobody_slid(old @roost, @roost)
   claim every warbler: Warbler { fared_by_the_rules(warbler, old self, self, old rope) }
   claim every warbler: Warbler { tired_by_the_rules(warbler, old self, self) }
+  claim every warbler: Warbler { ate_by_the_rules(warbler, old self, self) }
   claim every warbler: Warbler { traveled_by_the_rules(warbler, old self, self) }
   claim every warbler: Warbler { @stands_within(0, warbler, old rope) }
   claim every warbler: Warbler { is_reported_truly(warbler, old news, news, old self, self) }
@@ -383,6 +412,10 @@ fn Flock.take_turns(edit self, edit rope: Rope, edit news: List<News>) {
     }
 
     invariant every other: Warbler {
+      if Int(other) < done { ate_by_the_rules(other, old self, self) }
+    }
+
+    invariant every other: Warbler {
       if Int(other) >= done { is_untouched(other, old self, self) }
     }
 
@@ -404,6 +437,7 @@ spec fn is_untouched(warbler: Warbler, before: Flock, after: Flock) -> Bool {
 fn Flock.take_turn(edit self, warbler: Warbler, edit rope: Rope, edit news: List<News>) {
   claim fared_by_the_rules(warbler, old self, self, old rope)
   claim tired_by_the_rules(warbler, old self, self)
+  claim ate_by_the_rules(warbler, old self, self)
   claim traveled_by_the_rules(warbler, old self, self)
   claim @stands_within(0, warbler, old rope)
   claim adds_what_happened(old news, news, old self, self)
@@ -430,6 +464,7 @@ fn Flock.turn_and_shuffle(edit self, edit rope: Rope) {
   claim every warbler: Warbler { identical(@posture(warbler), (old self).posture(warbler)) }
   claim every warbler: Warbler { @strength(warbler) == (old self).strength(warbler) }
   claim every warbler: Warbler { @passage(warbler) == (old self).passage(warbler) }
+  claim every warbler: Warbler { @mealworm(warbler) == (old self).mealworm(warbler) }
 
   for edit bird in @birds { bird.facing = walk(bird.facing, bird.flight.heading, 14.0) }
   @ticks += 1

@@ -1,9 +1,9 @@
 // Everything that moves, and the order that it moves in. It knows nothing about the page.
 import random
 import ./flock {
-  Flock, News, adds_what_happened, fared_by_the_rules, first_roost, held_its_head,
+  Flock, News, adds_what_happened, ate_by_the_rules, fared_by_the_rules, first_roost, held_its_head,
   is_reported_truly, loads, nobody_endures_too_much, only_the_shaken_left, tells_what_happened,
-  tells_only_of_the_shaken, tired_by_the_rules, traveled_by_the_rules,
+  tells_only_of_the_shaken, tired_by_the_rules, traveled_by_the_rules, was_only_fed,
 }
 import ./hook { Hook, Pluck }
 import ./logbook { Feat, Logbook, gives_no_more_credit, writes_down }
@@ -34,8 +34,15 @@ pub type World {
   // The ticks since the line was last handled, or none if it never has been.
   idle_ticks: Int? = none,
 }
-  // Only time moves a bird. Whatever the birdwatcher does has to reach it through the line.
-  claim every method except [advance, step] { identical(@flock, old @flock) }
+  // Only time moves a bird. Apart from a mealworm in its beak, whatever the birdwatcher does has to
+  // reach it through the line.
+  claim every method except [advance, step, feed] { identical(@flock, old @flock) }
+  // Only feeding changes the tin or hands out a mealworm, and the tin can't be overdrawn.
+  claim 0 <= @tin <= 12
+  claim every method except [feed] { @tin == old @tin }
+  claim every method except [feed] {
+    every warbler: Warbler { @flock.mealworm(warbler) <= (old @flock).mealworm(warbler) }
+  }
   claim every method except [advance] { only_the_shaken_left(old @flock, @flock) }
   claim nobody_endures_too_much(@flock)
   // Nothing that the birdwatcher does sets the clock back.
@@ -72,6 +79,9 @@ pub type World {
   claim every warbler: Warbler { @flock.stands_within(1, warbler, @rope) }
 
 pub fn World.new(sea: Sea, seed: Int) -> World {
+  claim result.tin == 12
+  claim every warbler: Warbler { result.flock.mealworm(warbler) == 0 }
+
   var rng = random.new(seed)
   roost = first_roost(edit rng)
   rope = Rope(left_eye, right_eye, first_tension, loads(roost))
@@ -146,11 +156,27 @@ pub fn World.drag(edit self, x: F64, distance: F64) {
 pub fn World.let_go(edit self) { @hook.let_go() }
 
 pub fn World.can_feed(self, warbler: Warbler) -> Bool {
+  claim result
+    == not (@tin == 0
+      or @flock.mealworm(warbler) > 0
+      or @flock.strength(warbler).parts == 100 * 480
+      or @flock.passage(warbler) is :flown_on(_))
+
   @tin > 0 and @flock.bird(warbler).would_take_a_mealworm()
 }
 
 // Returns whether the bird was given a mealworm.
 pub fn World.feed(edit self, warbler: Warbler) -> Bool {
+  claim result == (old self).can_feed(warbler)
+  claim if result {
+    @tin == old @tin - 1 and was_only_fed(warbler, old @flock, @flock)
+  }
+
+  claim if not result { identical(self, old self) }
+
+  // It leaves the line, the logbook and the time since the line was handled as they are.
+  claim identical(self, World { ..old self, flock: @flock, tin: @tin })
+
   if not @can_feed(warbler) { return false }
   @tin -= 1
   @flock.give_mealworm(warbler)
@@ -184,6 +210,7 @@ fn World.step(edit self, edit news: List<News>) {
   claim every warbler: Warbler { fared_by_the_rules(warbler, old @flock, @flock, @rope) }
   claim every warbler: Warbler { held_its_head(warbler, old @flock, @flock, @rope) }
   claim every warbler: Warbler { tired_by_the_rules(warbler, old @flock, @flock) }
+  claim every warbler: Warbler { ate_by_the_rules(warbler, old @flock, @flock) }
   claim every warbler: Warbler { traveled_by_the_rules(warbler, old @flock, @flock) }
 
   // Nothing but sitting with its head held still does a bird any good.
@@ -191,6 +218,14 @@ fn World.step(edit self, edit news: List<News>) {
     if @flock.strength(warbler).parts > (old @flock).strength(warbler).parts {
       (old @flock).is_perched(warbler) and @flock.posture(warbler).is_steady()
     }
+  }
+
+  // Beyond what resting gives, a bird gains no more than its own mealworm loses, reckoning a whole
+  // one at 20 points. So no mealworm adds more than that, or adds to another bird.
+  claim every warbler: Warbler {
+    spec gain = @flock.strength(warbler).parts - (old @flock).strength(warbler).parts
+    spec eaten = (old @flock).mealworm(warbler) - @flock.mealworm(warbler)
+    (gain - 1) * (4 * 240) <= eaten * (20 * 480)
   }
 
   // No bird sets out to sea unless it's fit to, and was shaken off the line.
@@ -223,6 +258,7 @@ fn World.step(edit self, edit news: List<News>) {
   @seconds += tick
   @ship.step()
   @hook.step(@rope)
+  prove if (old self).is_left_alone() { @hook.job == :resting }
   @rope.step(@ship.carry(left_eye), @ship.carry(right_eye), @hook.grip())
   @flock.step(edit @rope, edit news)
   @idle_ticks = if @hook.job == :resting { @idle_ticks.map(ticks => ticks + 1) } else { 0 }
