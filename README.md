@@ -15,7 +15,7 @@ It's a page of HTML and SVG, written in Stet. Stet's pages are experimental, and
 - **The bar** plucks and lifts the middle of the line, tightens it and changes the weather. It also has slow motion, a pause and sound. Press `?` for the keys, which can also pluck by the bird that you're watching.
 - **Tap a bird,** or its tile, to turn the binoculars on it. The trace shows its feet moving under its head.
 - **The logbook** notes the latest forty takeoffs and landings, and has five feats to try. "Unseat just one bird" and "Stretch eight, lose none" are judged once the flock has settled: all twelve perched, with fewer than eight out of reach, for two seconds. A reload starts over, with the birds in a new order.
-- **Feats must be your own doing.** Each has a deciding moment, which counts only if you're handling the line then, or were in the five seconds before. That's by the logbook's clock, which slow motion slows and a pause stops. You're handling the line while the boathook is on it, and when you change its tension. Changing the weather, watching a bird and asking for the tension that's already set aren't handling. A takeoff that the weather caused still spoils "just one" and "lose none". If their moment counted, those two may be awarded long after it, even after a change of weather.
+- **Feats must be your own doing.** Each has a deciding moment, which counts only if you're handling the line then, or were in the five seconds before. That's by the logbook's clock, which slow motion slows and a pause stops. You're handling the line while the boathook is on it, and when you change its tension. Changing the weather, watching or feeding a bird and asking for the tension that's already set aren't handling. A takeoff that the weather caused still spoils "just one" and "lose none". If their moment counted, those two may be awarded long after it, even after a change of weather.
 
 | Feat | Its deciding moment |
 |-|-|
@@ -62,7 +62,9 @@ The simulation moves in ticks, 240 to the second. These are proved, for any seat
 - **Every bird is either perched or flying.** That's so by construction: a bird has one spot in the roost or none, and nothing else records it. A kind that has flown on is flying until its newcomer lands. The count of perched birds agrees with that, and so does whether a bird is posed with its wings spread.
 - **No two share a spot.** Perched birds' widths never overlap or hang off an end. In each tick they keep their order, and each moves a millimeter at most.
 - **A bird lets go only when the shaking exceeds the tolerance that it has at that moment,** and it always lets go then, in that same tick. Conditions and tolerances are as in the table above. Plucking, lifting, dragging, tightening and changing the weather do nothing to any bird until time passes.
-- **A bird gains strength only while it's perched with its head held still.** Strength starts at 40, stays within 0 to 100, and changes in each tick by just the rates above.
+- **A bird gains strength only while it's perched with its head held still.** Strength starts at 40, stays within 0 to 100, and changes in each tick by just the rates above and what the bird eats.
+- **No mealworm adds more than 20, and it adds only to the bird that was given it.** It's eaten evenly over four seconds of sitting with the head held still, and is kept as it is at any other time. Only feeding hands one out, and a newcomer has none.
+- **The tin starts with twelve, and goes down by one for each mealworm given, and for nothing else.** It never goes up or below none. Feeding is refused just in the cases under "Mealworms", and then changes nothing. Otherwise it changes only the tin and that bird's mealworm, so it isn't handling and makes no entry. That the button and F feed the watched bird, once for a press, and end a pause, is only tested.
 - **A bird flies on just when it lets go while rested,** and never with no shaking. Nothing of its kind lands in the next fifteen seconds, and then a newcomer with a strength of 10 takes its place. Where the two fly is only tested.
 - **Each bird feels the line at its own spot.** In each tick, a perched bird gets the line's place and acceleration there, just once, and meets them with its own reach. Its feet are always on the line, within a millimeter of its spot. Reading the line at a spot, and adding up the shaking from that, are only tested.
 - **A bird or a newcomer lands only in a gap wide enough for it,** and the roost never refuses one that fits. Nothing else puts a bird on the line, and it lands steady and unshaken. That a bird ever tries to land is only tested.
@@ -74,7 +76,7 @@ The simulation moves in ticks, 240 to the second. These are proved, for any seat
 - **Each feat is announced once, when it's earned.** The frame that earns it asks for one toast with its praise, and nothing else asks for that toast. That the toast is drawn is only tested.
 - **No feat is earned and no kind is counted by a moment more than five seconds after the line was last handled,** or before it first was. Only having the hook on the line or changing its tension is handling. That the page's other controls do neither is only tested.
 - **The hook never jumps to another place on a line that it's holding up.** No pluck, lift or start of a drag moves it along such a line, and neither a pluck nor a lift takes it from a drag. How far it then moves with a drag, and what the pointer and the keys ask of it, are only tested.
-- **Nothing but a reload starts the visit over.** No control and neither of the page's tasks makes a new world, and only time changes a world's birds, logbook or clock. That none puts back a copy of an earlier world is only tested, and a task that's added needs a claim of its own.
+- **Nothing but a reload starts the visit over.** No control and neither of the page's tasks makes a new world, and only time changes a world's logbook, clock or birds, apart from giving one a mealworm. That none puts back a copy of an earlier world is only tested, and a task that's added needs a claim of its own.
 
 The proofs are about calls that return, so they don't rule out a panic. They say what a tick may do, and it's only tested that ticks come at the right pace. No rule is left to a check at run time.
 
@@ -82,15 +84,17 @@ These are only tested:
 
 - The rope sags and swings as a string should, and the frame rate makes no difference to it, the news or the logbook.
 - The feats and the kinds seen off agree with a diary of generated visits, both tired and rested, and a gale alone earns none on generated seatings.
+- The tin, the mealworms and the birds' strength agree with a ledger of generated visits.
+- The heads and bodies of birds that fly on together don't overlap in the picture, from a second after they let go. That's tried on ten seatings, on a slack line and a tight one.
 - A bird is never stretched past its own reach.
 - Lowering a line that's been held still in a calm unseats nobody, at generated tensions and spots. Lowering one that's still rising is tried on five seatings, and can rarely cost a bird.
 - A drag that takes a lifted line unseats nobody. Taking one that's still moving is tried on four seatings, and can rarely cost a bird. Lifting a line that's coming down quickly often does.
 - A heavy bird's takeoff can unseat a neighbor.
 - At the starting tension, the swell alone unseats nobody, and shakes nobody past half its usual tolerance, which is well short of a rested bird's. That's tried for 30 seconds on generated seatings, both even and crowded, and on three seatings for the ten and a half minutes in which the waves repeat.
 - Neighbors make room, and every bird comes back and settles on a line that's left alone in a calm or a swell. That's tried after generated mischief, with newcomers in the place of rested birds, and in a swell from an empty line at generated tensions.
-- What's drawn, each figure in the panels, that each feat can be done, the pointer, touch and keys, and the layout in some eighty sizes of window.
+- What's drawn, each figure in the panels, that each feat can be done, the pointer, touch and keys, and the layout in some eighty sizes of window. The Feed button is tried on four sizes of phone.
 
-The tiles' colors and the shapes of spent and rested birds were only checked by eye. No test listens to the sound. One only checks that the page carries on with it on.
+The tiles' colors and the shapes of mealworms and of spent and rested birds were only checked by eye. No test listens to the sound. One only checks that the page carries on with it on.
 
 ## Where the brief was silent
 
@@ -111,7 +115,7 @@ It's all in site/src.
 
 | Part | Files |
 |-|-|
-| The rules | `roost` says who may leave, land and step, `strength` how a bird tires and rests, and `warblers` lists the birds. The claims about a whole tick are in `world` |
+| The rules | `roost` says who may leave, land and step, `strength` how a bird tires, rests and gains by eating, and `warblers` lists the birds. The claims about a whole tick are in `world` |
 | The simulation | `world` steps the `ship`, `hook`, `rope` and `flock`, and writes up the `logbook`. A bird has a `posture` and a `flight`, and `seating` makes room for it |
 | What's worked out for showing | `pose` and `lens` |
 | The page's state | `voyage` and `sound` |
