@@ -57,30 +57,44 @@ The tin holds twelve for the visit, and only a reload refills it. The Feed butto
 
 ## The rules
 
-The simulation moves in ticks, 240 to the second. These are proved, for any seating, weather and handling of the line:
+The simulation moves in ticks, 240 to the second. These rules are proved of it, for any seating, weather and handling of the line.
 
-- **Every bird is either perched or flying.** That's so by construction: a bird has one spot in the roost or none, and nothing else records it. A kind that has flown on is flying until its newcomer lands. The count of perched birds agrees with that, and so does whether a bird is posed with its wings spread.
-- **No two share a spot.** Perched birds' widths never overlap or hang off an end. In each tick they keep their order, and each moves a millimeter at most.
-- **A bird lets go only when the shaking exceeds the tolerance that it has at that moment,** and it always lets go then, in that same tick. Conditions and tolerances are as in the table above. Plucking, lifting, dragging, tightening and changing the weather do nothing to any bird until time passes.
-- **A bird gains strength only while it's perched with its head held still.** Strength starts at 40, stays within 0 to 100, and changes in each tick by just the rates above and what the bird eats.
+The birds:
+
+- **Every bird is either perched or flying.** A kind that has flown on is flying until its newcomer lands. The count of perched birds agrees, and just the flying ones have their wings spread.
+- **No two share a spot.** Perched birds' widths never overlap or hang off an end. They keep their order, and move a millimeter a tick at most.
+- **Each bird feels the line at its own spot,** and its feet stay on the line there, to within a millimeter.
+- **A steady head doesn't move while the feet are within the bird's own reach.** Past that reach, the bird stops being steady. That it steadies again, and that it doesn't turn round while perched, are only tested.
+- **A bird lets go only when the shaking exceeds the tolerance that it has at that moment,** and it always lets go then. Tolerances are as in the table above. Nothing that you do to the line or the weather affects a bird until time passes.
+- **A bird or a newcomer lands only in a gap wide enough for it,** and it lands steady and unshaken. That a flying bird ever comes back is only tested.
+
+Strength and mealworms:
+
+- **A bird gains strength only while it's perched with its head held still.** Strength starts at 40, stays within 0 to 100, and changes by just the rates above and what the bird eats.
+- **A bird flies on just when it lets go while rested,** and never with no shaking. Nothing of its kind lands in the next fifteen seconds, and then a newcomer with a strength of 10 takes its place.
 - **No mealworm adds more than 20, and it adds only to the bird that was given it.** It's eaten evenly over four seconds of sitting with the head held still, and is kept as it is at any other time. Only feeding hands one out, and a newcomer has none.
-- **The tin starts with twelve, and goes down by one for each mealworm given, and for nothing else.** It never goes up or below none. Feeding is refused just in the cases under "Mealworms", and then changes nothing. Otherwise it changes only the tin and that bird's mealworm, so it isn't handling and makes no entry. That the button and F feed the watched bird, once for a press, and end a pause, is only tested.
-- **A bird flies on just when it lets go while rested,** and never with no shaking. Nothing of its kind lands in the next fifteen seconds, and then a newcomer with a strength of 10 takes its place. Where the two fly is only tested.
-- **Each bird feels the line at its own spot.** In each tick, a perched bird gets the line's place and acceleration there, just once, and meets them with its own reach. Its feet are always on the line, within a millimeter of its spot. Reading the line at a spot, and adding up the shaking from that, are only tested.
-- **A bird or a newcomer lands only in a gap wide enough for it,** and the roost never refuses one that fits. Nothing else puts a bird on the line, and it lands steady and unshaken. That a bird ever tries to land is only tested.
-- **A steady head doesn't move while the feet are within the bird's own reach,** and past that reach the bird stops being steady. This is about the point that the head is held over. The head is posed by that point and the way that the bird faces, and nothing else. That a perched bird doesn't turn, and that the picture follows the pose, are only tested.
-- **The news has one item for each takeoff and each landing,** in order, and no others. A tick's takeoff gives the shaking and the condition that the bird had, and its landing gives a gap that's no narrower than the bird, and whether it's a newcomer. The gap's exact width is only tested.
-- **The logbook has the latest forty items of the news,** newest first. It's written up at every tick, and nothing else changes it. An entry's time and wording are only tested.
-- **A feat is awarded just when it's earned,** and is never taken back. Feats are judged at every tick, so none is missed between two frames. That two seconds is long enough to wait for a late takeoff is only tested.
+- **The tin starts with twelve, and goes down by one for each mealworm given, and for nothing else.** It never goes up or below zero. Feeding is refused just in the cases under "Mealworms", and changes nothing but the tin and that bird's mealworm.
+
+The logbook:
+
+- **The logbook has the latest forty takeoffs and landings,** newest first, with one entry for each. A takeoff's entry has the shaking and the condition that the bird had. A landing's says whether it's a newcomer, and has a gap that's no narrower than the bird. The gap's exact width, and an entry's time and wording, are only tested.
+- **A feat is awarded just when it's earned,** is announced once, and is never taken back. That two seconds is long enough to wait for a late takeoff is only tested.
 - **A kind is counted just when one of them flies on by your own doing,** and stays counted. "See all twelve off" is held just when all twelve are.
-- **Each feat is announced once, when it's earned.** The frame that earns it asks for one toast with its praise, and nothing else asks for that toast. That the toast is drawn is only tested.
-- **No feat is earned and no kind is counted by a moment more than five seconds after the line was last handled,** or before it first was. Only having the hook on the line or changing its tension is handling. That the page's other controls do neither is only tested.
-- **The hook never jumps to another place on a line that it's holding up.** No pluck, lift or start of a drag moves it along such a line, and neither a pluck nor a lift takes it from a drag. How far it then moves with a drag, and what the pointer and the keys ask of it, are only tested.
-- **Nothing but a reload starts the visit over.** No control and neither of the page's tasks makes a new world, and only time changes a world's logbook, clock or birds, apart from giving one a mealworm. That none puts back a copy of an earlier world is only tested, and a task that's added needs a claim of its own.
+- **No feat is earned and no kind is counted by a moment more than five seconds after the line was last handled,** or before it first was. Only having the hook on the line or changing its tension is handling. That the hook comes off again after a pluck or after Lower is only tested.
 
-The proofs are about calls that return, so they don't rule out a panic. They say what a tick may do, and it's only tested that ticks come at the right pace. No rule is left to a check at run time.
+The hook and the visit:
 
-These are only tested:
+- **The hook never jumps to another place on a line that it's holding up.** What's proved is that the hook keeps its place along the line when a pluck, a lift or a drag begins, and that a pluck or a lift never takes it from a drag. That the line stays up, and how the hook then follows a drag, are only tested.
+- **Nothing but a reload starts the visit over.** What's proved is that no control begins a new visit, and that only time and feeding change the birds, the logbook or the clock. That no control puts back an earlier moment of this visit is only tested.
+
+The proofs leave out four things, which all of these rules share:
+
+- **What your input asks for.** It's only tested that a tap, a drag, a key or a button does what you meant, as in feeding the watched bird once, or leaving the line alone. On a phone that can go wrong: a tap that slips or a swipe that slants is taken for a drag, which can drop a lifted line, and counts as handling it. See REVIEWS.md.
+- **How much a bird is shaken.** The rules take the line's motion, and the shaking that it adds up to, as given. Working them out is only tested.
+- **What you see.** It's only tested that the picture, the panels and the announcements show what the simulation holds, and that birds fly where they should.
+- **That time keeps going.** The proofs say what a tick may do. They don't rule out a crash, and the pace of the ticks is only tested.
+
+These are also only tested:
 
 - The rope sags and swings as a string should, and the frame rate makes no difference to it, the news or the logbook.
 - The feats and the kinds seen off agree with a diary of generated visits, both tired and rested, and a gale alone earns none on generated seatings.
@@ -88,7 +102,7 @@ These are only tested:
 - The heads and bodies of birds that fly on together don't overlap in the picture, from a second after they let go. That's tried on ten seatings, on a slack line and a tight one.
 - A bird is never stretched past its own reach.
 - Lowering a line that's been held still in a calm unseats nobody, at generated tensions and spots. Lowering one that's still rising is tried on five seatings, and can rarely cost a bird.
-- A drag that takes a lifted line unseats nobody. Taking one that's still moving is tried on four seatings, and can rarely cost a bird. Lifting a line that's coming down quickly often does.
+- A drag that takes a lifted line unseats nobody. Taking one that's still moving is tried on four seatings at the starting tension, where it can rarely cost a bird. On a tight line it does more often. Lifting a line that's coming down quickly often does.
 - A heavy bird's takeoff can unseat a neighbor.
 - At the starting tension, the swell alone unseats nobody, and shakes nobody past half its usual tolerance, which is well short of a rested bird's. That's tried for 30 seconds on generated seatings, both even and crowded, and on three seatings for the ten and a half minutes in which the waves repeat.
 - Neighbors make room, and every bird comes back and settles on a line that's left alone in a calm or a swell. That's tried after generated mischief, with newcomers in the place of rested birds, and in a swell from an empty line at generated tensions.
@@ -118,7 +132,7 @@ It's all in site/src.
 | The rules | `roost` says who may leave, land and step, `strength` how a bird tires, rests and gains by eating, and `warblers` lists the birds. The claims about a whole tick are in `world` |
 | The simulation | `world` steps the `ship`, `hook`, `rope` and `flock`, and writes up the `logbook`. A bird has a `posture` and a `flight`, and `seating` makes room for it |
 | What's worked out for showing | `pose` and `lens` |
-| The page's state | `voyage` and `sound` |
+| The page's state | `voyage` and `sound`. A task that's added needs its own claim that it doesn't start the visit over |
 | The views | `app` lays out `stage`, `controls`, `binoculars`, `roster`, `notes` and `keys`. The drawings are `seascape`, `rigging` and `figure` |
 
 It uses Stet's look, icons, dialog, toasts, tooltips and shortcuts. It leaves out three parts that might have fitted. extra/data_table isn't used because the roster is twelve picture buttons and the logbook is a list of sentences, with no columns to sort. extra/zoomable and extra/gestures aren't used because they make a drag pan the picture, and here a drag pulls the line.
