@@ -33,3 +33,37 @@ README.md names the first four. A bird that's lost in any of these ways is gone 
 - **A mealworm can take longer than the ticket's four seconds,** since a bird eats only while its head is still. Of 30 meals on an untouched line, the longest took 4.7 seconds in the opening swell, and 7.2 in a gale.
 - **Lift and Lower aren't always gentle enough for rested birds on a tight line.** At a tension of 100, Lift alone lost a bird on 6 of 30 seatings, and so did Lower 0.7 seconds into the lift. Neither lost a tired one.
 - **The Feed button is below the first screen of a 390x664 phone.** On a touch screen the bar's buttons are larger, and it starts 702 px down. After a short scroll it shows together with the line.
+
+## 2027-01-09, a second look, at ed112bd
+
+The code is the same as in the review above, whose findings aren't repeated.
+
+### What was tried
+
+- **The built page, in Chromium 156.** That included scrolling, pinching and turning an emulated phone, high contrast, text at twice the size, a slowed processor, leaving in mid-meal and coming Back, keys while the help is open, and which sounds each action asks for. No real phone was used, and nobody listened.
+- **A visit of 66 minutes** on a hurried clock, with random keys. The picture, tiles, binoculars and logbook agreed in some 40,000 frames, and memory leveled off under 5 MB.
+- **The simulation,** in trials that aren't committed. In 72 visits across every sea, slack and tight, each pluck ended, no bird was in the air over twelve seconds unless it flew on, and none turned round while perched. On 30 seatings that landings had rearranged, birds that flew on together stayed apart.
+
+No proved rule was broken.
+
+### Bugs
+
+**1. On a phone, scrolling down to the Feed button can haul the line tight, and send rested birds off for good.**
+
+- *Input:* On a 390x664 touch screen, wait in a calm until 1:30. Put a finger down 257 px from the left and 561 from the top, which is on the tension slider's track and far from its knob. Swipe straight up 144 px to scroll the page.
+- *Right answer:* The page scrolls, and the tension stays at 15, as it does when the swipe starts on a button. The ticket says that the Feed button "must be easy to reach on a phone". It takes a scroll, the picture doesn't scroll the page, and the slider lies low in the middle of what's left.
+- *What it did:* The page scrolled, and the tension jumped to 97. In three tries, starting at that spot or 16 px above it, four, six and six birds flew on and were counted as seen off. Starting at the slider's middle set 48, and earned a feat. Such a scroll also ends a pause. The tension jumps at 360x640 and 412x780 too, and a bare slider does the same in Chromium.
+
+**2. In a high-contrast theme, the Feed button doesn't look disabled, and the tiles lose their bars.**
+
+- *Input:* At 1440x900, turn on forced colors with a light theme, as Windows' contrast themes do. Press F, and then 2.
+- *Right answer:* While the bird has its mealworm, "the button looks disabled", as the ticket says. Each tile shows "a bar of its shaking", as README.md says.
+- *What it did:* The button looked just as it does when it's enabled. Only the watched bird's tile had a bar, above a hint that still says "it lets go when its bar overflows". The bars go in a dark theme too.
+
+### For the owner to decide
+
+- **Trying to scroll or zoom from the picture is a hard pluck.** README.md says that a drag anywhere there pulls the line, but the picture is over half of a 390x664 screen. With a rested flock, one swipe up of 144 px sent all twelve off and earned three feats, "See all twelve off" among them. So did spreading two fingers, which doesn't zoom.
+- **Leaving the line lifted lets the weather earn feats for as long as you like.** README.md counts that as handling, though the page says "not the weather's". With Lift, Gale and then two minutes of doing nothing, one visit earned "Unseat just one bird", and a rested flock had eight kinds counted.
+- **Turning a phone sideways and back leaves the picture at the left mast.** The middle of the line, where the bar plucks and lifts, is then off the screen until you swipe.
+- **On a phone, announcements cover the birds that they're about.** At 390x664, those for the Blackpoll and the empty line came together, and hid much of the circling flock.
+- **The trace has only what you watched.** Turn the binoculars on a bird that has just let go, and its "last 5 s perched" is blank.
