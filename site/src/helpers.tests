@@ -33,3 +33,47 @@ pub fn open_rested() -> BrowserTab {
   wait(130s)
   tab
 }
+
+// Opens the page in a calm, on a touch screen.
+pub fn open_phone(width: Int = 390, height: Int = 664) -> BrowserTab {
+  tab = open_blank_tab()
+  tab.add_touch_screen()
+  tab.resize(width, height)
+  tab.set_frame_rate(10)
+  tab.visit("/")
+  tab.click("Calm")
+  tab
+}
+
+// A finger's points are in pixels from the window's top left corner, however the page has scrolled.
+pub fn touch_at(tab: BrowserTab, point: Vector, finger: Int = 1) {
+  page = tab.bounding_box(css("main"))
+  tab.finger_down(css("main"), point.x - page.x, point.y - page.y, finger: finger)
+}
+
+pub fn slide_to(tab: BrowserTab, point: Vector, finger: Int = 1) {
+  page = tab.bounding_box(css("main"))
+  tab.finger_move(css("main"), point.x - page.x, point.y - page.y, finger: finger)
+}
+
+pub fn swipe(tab: BrowserTab, from: Vector, travel: Vector) {
+  touch_at(tab, from)
+  slide_to(tab, from + travel)
+  tab.finger_up()
+}
+
+// The point of the slider's track where the knob would be at this tension.
+pub fn on_slider(tab: BrowserTab, tension: Int) -> Vector {
+  track = tab.bounding_box("Tension")
+  Vector {
+    x: track.x + 8.0 + (track.width - 16.0) * F64(tension) / 100.0,
+    y: track.y + track.height / 2.0,
+  }
+}
+
+pub fn is_paused(tab: BrowserTab) -> Bool { tab.attribute("Pause", "aria-pressed") == "true" }
+
+pub fn expect_nothing_happened(tab: BrowserTab) {
+  expect tab.value("Tension") == "15" and tab.texts(css(".tally")) == ["12 perched, 0 flying"]
+  expect tab.count(css(".entries .quiet")) == 1 and tab.texts(css(".score")) == ["0 of 5 feats"]
+}

@@ -1,0 +1,56 @@
+import test_tabs { BrowserTab, css, wait }
+import ./helpers {
+  expect_nothing_happened, is_paused, on_slider, open_calm, open_phone, slide_to, swipe, touch_at,
+}
+import ./motion { Vector }
+
+with test_tabs
+
+fn page_top(tab: BrowserTab) -> F64 { tab.bounding_box(css("main")).y }
+
+fn tension(tab: BrowserTab) -> Int { tab.value("Tension").to_int() else panic("it's no number") }
+
+test "a scroll that starts on the slider's track or its knob only scrolls, and keeps a pause" {
+  set_time_limit(120s)
+  tab = open_phone()
+  wait(90s)
+  for should_pause in [false, true] {
+    if should_pause { tab.click("Pause") }
+    for start in [97, 50, 15] {
+      top = page_top(tab)
+      swipe(tab, on_slider(tab, start), Vector { y: -144.0 })
+      expect page_top(tab) < top - 100.0
+      wait(5s)
+      expect_nothing_happened(tab)
+      expect is_paused(tab) == should_pause
+      swipe(tab, Vector { x: 5.0, y: 400.0 }, Vector { y: 200.0 })
+    }
+  }
+}
+
+test "a tap on the slider's track sets the tension, which then follows a sideways slide" {
+  tab = open_phone()
+  tab.click("Pause")
+  touch_at(tab, on_slider(tab, 100))
+  tab.finger_up()
+  expect tension(tab) > 90 and not is_paused(tab)
+
+  touch_at(tab, on_slider(tab, 100))
+  slide_to(tab, on_slider(tab, 50))
+  expect 48 <= tension(tab) <= 52
+  slide_to(tab, on_slider(tab, -10))
+  expect tension(tab) == 0
+  tab.finger_up()
+  expect tension(tab) == 0
+}
+
+test "a mouse sets the tension as it's pressed on the slider, and as it's dragged in any direction" {
+  tab = open_calm()
+  middle = tab.bounding_box("Tension").width / 2.0
+  tab.point_at("Tension", middle, 8.0)
+  tab.pointer_down()
+  expect tension(tab) == 50
+  tab.point_at("Tension", middle + 32.0, -100.0)
+  expect tension(tab) == 75
+  tab.pointer_up()
+}
