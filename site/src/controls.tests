@@ -54,3 +54,60 @@ test "a mouse sets the tension as it's pressed on the slider, and as it's dragge
   expect tension(tab) == 75
   tab.pointer_up()
 }
+
+type Setting = Int where 0 <= it <= 100
+type Degrees = Int where 0 <= it < 360
+
+// The first leg is short enough for the finger to turn before the browser has made up its mind.
+type FirstLeg = Int where 0 <= it <= 30
+
+data Stroke { start: Setting, first_leg: FirstLeg, heading: Degrees, turn: Degrees }
+
+test "a finger on the slider scrolls the page or handles the line, and never both" (
+  strokes: [Stroke; 4],
+) {
+  set_time_limit(120s)
+  tab = open_phone()
+  for stroke in strokes {
+    if not is_paused(tab) { tab.click("Pause") }
+    (top, before) = (page_top(tab), tension(tab))
+    start = on_slider(tab, stroke.start)
+    bend = start + Vector { y: -F64(stroke.first_leg) }.rotated(F64(stroke.heading))
+    touch_at(tab, start)
+    slide_to(tab, bend)
+    slide_to(tab, bend + Vector { y: -60.0 }.rotated(F64(stroke.turn)))
+    tab.finger_up()
+    expect page_top(tab) == top or (tension(tab) == before and is_paused(tab))
+  }
+}
+
+// Straight up is 0 degrees.
+test "a straight swipe sets the tension just if it's more sideways than up or down" {
+  set_time_limit(120s)
+  tab = open_phone()
+  for degrees in 5..360 by 10 {
+    if degrees % 90 == 45 { continue }
+    tab.type("Tension", "0")
+    tab.click("Pause")
+    travel = Vector { y: -48.0 }.rotated(F64(degrees))
+    swipe(tab, on_slider(tab, 50), travel)
+    if travel.x.abs() > travel.y.abs() {
+      expect F64(tension(tab)).is_near(50.0 + travel.x / 1.28, 1.5) and not is_paused(tab)
+    } else {
+      expect tension(tab) == 0 and is_paused(tab)
+      tab.click("Pause")
+    }
+  }
+}
+
+test "a finger that brushes the slider while another is scrolling the page leaves it alone" {
+  tab = open_phone()
+  tab.click("Pause")
+  touch_at(tab, Vector { x: 5.0, y: 560.0 })
+  slide_to(tab, Vector { x: 5.0, y: 500.0 })
+  touch_at(tab, on_slider(tab, 70), finger: 2)
+  slide_to(tab, on_slider(tab, 70) + Vector { y: -40.0 }, finger: 2)
+  tab.finger_up(finger: 2)
+  tab.finger_up()
+  expect tension(tab) == 15 and is_paused(tab)
+}
