@@ -29,6 +29,16 @@ For the other four feats, flying on is a takeoff like any other, and the flock h
 
 On a phone, swipe the picture sideways to see the whole line. If the device asks for less motion, the sea starts calm, though the clouds and waves still drift. The title is above the picture, except in a window under 480 pixels high, where it's across the sky.
 
+## Fingers
+
+**A finger is judged once, when it first gets more than 10 pixels from where it came down.** Until then it's a tap, on any size of screen. Then it's a drag if it has gone more along the control than across it, and otherwise it does nothing but scroll.
+
+| Where it came down | More up or down | More sideways |
+|-|-|-|
+| The slider | Scrolls the page | Slides the knob |
+
+- **A tap on the slider's track** sets the tension as the finger is lifted.
+
 ## Strength, and flying on
 
 Each bird has a strength from 0 to 100, which starts at 40 and is shown rounded down. By the logbook's clock, it rises by 1 every two seconds while the bird is perched with its head held still. It falls by 1 a second while it's out of reach, and by 2 a second while it's flying. At 0 a bird carries on as before.

@@ -9,8 +9,6 @@
   border-bottom: 1px solid var(--border);
 }
 
-.tension { display: flex; align-items: center; gap: 0.6rem; color: var(--muted-foreground) }
-.tension input { width: 9rem }
 .group { display: flex; flex-wrap: wrap; align-items: center; justify-content: center; gap: 0.35rem }
 .caption { margin-right: 0.25rem; color: var(--muted-foreground) }
 .lift { min-width: 5.75rem; margin-left: 0.75rem }

@@ -3,6 +3,7 @@ import icons { Icon }
 import ./hook { Pluck }
 import ./keys
 import ./ship { Sea }
+import ./slider { TensionSlider }
 import ./sound
 import ./voyage
 
@@ -31,21 +32,6 @@ view HookButtons() {
       if voyage.is_lifted { "Lower" } else { "Lift" }
     </button>
   </div>
-}
-
-view TensionSlider() {
-  <label class="tension">
-    <span aria-hidden="true">"Slack"</span>
-    <input
-      type="range"
-      aria-label="Tension"
-      min="0"
-      max="100"
-      value={Int(voyage.world.rope.tension)}
-      on.input={voyage.set_tension(value)}
-    />
-    <span aria-hidden="true">"Tight"</span>
-  </label>
 }
 
 view SeaButtons() {

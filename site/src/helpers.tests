@@ -1,4 +1,5 @@
 // What the page tests use to read the drawing back.
+import random { Rng }
 import test_tabs { BrowserTab, css, open_blank_tab, open_tab, wait }
 import ./motion { Vector }
 
@@ -59,6 +60,16 @@ pub fn slide_to(tab: BrowserTab, point: Vector, finger: Int = 1) {
 pub fn swipe(tab: BrowserTab, from: Vector, travel: Vector) {
   touch_at(tab, from)
   slide_to(tab, from + travel)
+  tab.finger_up()
+}
+
+// Goes up to 30 pixels in any direction, so that it may turn before or after it has been judged,
+// and then 60 in any other.
+pub fn bent_swipe(tab: BrowserTab, from: Vector, edit rng: Rng) {
+  bend = from + Vector { x: 30.0 * rng.float() }.rotated(360.0 * rng.float())
+  touch_at(tab, from)
+  slide_to(tab, bend)
+  slide_to(tab, bend + Vector { x: 60.0 }.rotated(360.0 * rng.float()))
   tab.finger_up()
 }
 

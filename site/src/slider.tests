@@ -1,6 +1,8 @@
+import random
 import test_tabs { BrowserTab, css, wait }
 import ./helpers {
-  expect_nothing_happened, is_paused, on_slider, open_calm, open_phone, slide_to, swipe, touch_at,
+  bent_swipe, expect_nothing_happened, is_paused, on_slider, open_calm, open_phone, slide_to, swipe,
+  touch_at,
 }
 import ./motion { Vector }
 
@@ -32,6 +34,7 @@ test "a tap on the slider's track sets the tension, which then follows a sideway
   tab = open_phone()
   tab.click("Pause")
   touch_at(tab, on_slider(tab, 100))
+  expect tension(tab) == 15 and is_paused(tab)
   tab.finger_up()
   expect tension(tab) > 90 and not is_paused(tab)
 
@@ -55,41 +58,33 @@ test "a mouse sets the tension as it's pressed on the slider, and as it's dragge
   tab.pointer_up()
 }
 
-type Setting = Int where 0 <= it <= 100
-type Degrees = Int where 0 <= it < 360
-
-// The first leg is short enough for the finger to turn before the browser has made up its mind.
-type FirstLeg = Int where 0 <= it <= 30
-
-data Stroke { start: Setting, first_leg: FirstLeg, heading: Degrees, turn: Degrees }
-
-test "a finger on the slider scrolls the page or handles the line, and never both" (
-  strokes: [Stroke; 4],
-) {
+// A drawn test would open Chromium hundreds of times, so this draws its own strokes.
+test "a finger on the slider scrolls the page or handles the line, and never both" {
   set_time_limit(120s)
   tab = open_phone()
-  for stroke in strokes {
+  var rng = random.new(each(0..2)), scrolls = 0
+  for _ in 0..12 {
     if not is_paused(tab) { tab.click("Pause") }
     (top, before) = (page_top(tab), tension(tab))
-    start = on_slider(tab, stroke.start)
-    bend = start + Vector { y: -F64(stroke.first_leg) }.rotated(F64(stroke.heading))
-    touch_at(tab, start)
-    slide_to(tab, bend)
-    slide_to(tab, bend + Vector { y: -60.0 }.rotated(F64(stroke.turn)))
-    tab.finger_up()
-    expect page_top(tab) == top or (tension(tab) == before and is_paused(tab))
+    bent_swipe(tab, on_slider(tab, rng.below(101)), edit rng)
+    if page_top(tab) != top {
+      expect tension(tab) == before and is_paused(tab)
+      scrolls += 1
+    }
   }
+
+  expect scrolls > 0
 }
 
 // Straight up is 0 degrees.
 test "a straight swipe sets the tension just if it's more sideways than up or down" {
   set_time_limit(120s)
   tab = open_phone()
-  for degrees in 5..360 by 10 {
-    if degrees % 90 == 45 { continue }
+  quarter = each(0, 90, 180, 270)
+  for angle in [5, 15, 25, 35, 55, 65, 75, 85] {
     tab.type("Tension", "0")
     tab.click("Pause")
-    travel = Vector { y: -48.0 }.rotated(F64(degrees))
+    travel = Vector { y: -48.0 }.rotated(F64(quarter + angle))
     swipe(tab, on_slider(tab, 50), travel)
     if travel.x.abs() > travel.y.abs() {
       expect F64(tension(tab)).is_near(50.0 + travel.x / 1.28, 1.5) and not is_paused(tab)
