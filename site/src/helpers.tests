@@ -19,6 +19,17 @@ pub fn numbers_in(tab: BrowserTab, selector: Str, attribute: Str) -> List<F64> {
 // The line's ends are 262 down the picture, and its middle is the 20th of its 39 points.
 pub fn sag(tab: BrowserTab) -> F64 { numbers_in(tab, "#scene .line", "d")[39] - 262.0 }
 
+// The least sag in the next three seconds.
+pub fn highest_swing(tab: BrowserTab) -> F64 {
+  var highest = sag(tab)
+  for _ in 0..30 {
+    wait(100ms)
+    highest = min(highest, sag(tab))
+  }
+
+  highest
+}
+
 // Where a part of a bird is drawn, such as its "head" or its "body".
 pub fn part_of(tab: BrowserTab, kind: Str, part: Str) -> Vector {
   numbers = numbers_in(tab, "#scene .kind-{kind} .{part}", "transform")

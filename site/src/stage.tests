@@ -1,5 +1,5 @@
 import test_tabs { BrowserTab, css, wait }
-import ./helpers { numbers_in, open_calm, point_in_scene, sag }
+import ./helpers { highest_swing, numbers_in, open_calm, point_in_scene, sag }
 
 with test_tabs
 
@@ -13,17 +13,6 @@ fn pull_down(tab: BrowserTab, distance: Int) {
   }
 
   wait(1s)
-}
-
-// The least sag in the next three seconds.
-fn highest_swing(tab: BrowserTab) -> F64 {
-  var highest = sag(tab)
-  for _ in 0..30 {
-    wait(100ms)
-    highest = min(highest, sag(tab))
-  }
-
-  highest
 }
 
 test "the line follows a drag, and springs back past its rest when it's let go" {

@@ -1,0 +1,59 @@
+// Fingers on the picture. Those on the slider are in slider.tests.
+import test_tabs { BrowserTab, css, wait }
+import ./helpers { highest_swing, open_phone, part_of, sag, slide_to, swipe, touch_at }
+import ./warblers { Warbler }
+
+with test_tabs
+
+// Where a point of the picture is in the window, in pixels.
+fn on_screen(tab: BrowserTab, point: Vector) -> Vector {
+  scene = tab.bounding_box(css("#scene"))
+  Vector { x: scene.x, y: scene.y } + point * (scene.width / 1400.0)
+}
+
+fn watched(tab: BrowserTab) -> Text { tab.texts(css(".binoculars h2"))[0] }
+
+// The bird that's nearest the middle of the line, of those that aren't being watched.
+fn other_bird(tab: BrowserTab) -> (Warbler, Vector) {
+  title = watched(tab)
+  (warbler, body) = Warbler.all
+      .filter(warbler => warbler.title != title)
+      .map(warbler => (warbler, part_of(tab, warbler.name, "body")))
+      .min_by(((_, body)) => (body.x - 700.0).abs().to_int_clamped(0))
+    else panic("there are no birds")
+  (warbler, on_screen(tab, body))
+}
+
+test "a tap that slips picks the bird, and leaves a lifted line up" {
+  set_time_limit(120s)
+  (width, height) = each((390, 664), (844, 340))
+  tab = open_phone(width: width, height: height)
+  tab.click("Lift")
+  wait(3s)
+  for slip in [5.0, 9.0, -9.0] {
+    (warbler, body) = other_bird(tab)
+    swipe(tab, body, Vector { y: slip })
+    wait(3s)
+    expect watched(tab) == warbler.title and tab.is_visible("Lower")
+    expect tab.count(css(".takeoff")) == 0
+  }
+}
+
+test "one finger pulls the line down, and it springs back past its rest when the finger's lifted" {
+  set_time_limit(120s)
+  tab = open_phone()
+  rest = sag(tab)
+  start = on_screen(tab, Vector { x: 700.0, y: 380.0 })
+  touch_at(tab, start)
+  for step in 1..=10 {
+    slide_to(tab, start + Vector { y: 6.0 * F64(step) })
+    wait(100ms)
+  }
+
+  // The picture is 832 pixels wide, so 60 of them are 101 mm.
+  expect tab.count(css(".boathook")) == 1 and sag(tab) > rest + 80.0
+  wait(500ms)
+  expect sag(tab).is_near(rest + 101.0, 3.0)
+  tab.finger_up()
+  expect highest_swing(tab) < rest - 35.0
+}
