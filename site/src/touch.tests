@@ -1,6 +1,9 @@
 // Fingers on the picture. Those on the slider are in slider.tests.
 import test_tabs { BrowserTab, css, wait }
-import ./helpers { highest_swing, open_phone, part_of, sag, slide_to, swipe, touch_at }
+import ./helpers {
+  highest_swing, is_paused, open_calm, open_phone, part_of, point_in_scene, sag, slide_to, swipe,
+  touch_at,
+}
 import ./warblers { Warbler }
 
 with test_tabs
@@ -56,4 +59,41 @@ test "one finger pulls the line down, and it springs back past its rest when the
   expect sag(tab).is_near(rest + 101.0, 3.0)
   tab.finger_up()
   expect highest_swing(tab) < rest - 35.0
+}
+
+// Anything that's done to the line ends a pause.
+test "on any size of screen, a finger that wanders within 10 pixels is a tap, and one at 11 drags" {
+  set_time_limit(120s)
+  (width, height) = each((320, 260), (390, 664), (844, 340), (1920, 1080))
+  tab = open_phone(width: width, height: height)
+  tab.click("Pause")
+  tab.scroll_by("Pause", 0.0, -500.0)
+  (warbler, body) = other_bird(tab)
+  touch_at(tab, body)
+  for degrees in 0..360 by 45 {
+    slide_to(tab, body + Vector { y: 10.0 }.rotated(F64(degrees)))
+  }
+
+  tab.finger_up()
+  expect watched(tab) == warbler.title and is_paused(tab)
+
+  swipe(tab, other_bird(tab).1, Vector { y: 11.0 })
+  expect watched(tab) == warbler.title and not is_paused(tab)
+}
+
+test "a finger that slips away from the birds is a soft pluck" {
+  tab = open_phone()
+  rest = sag(tab)
+  swipe(tab, on_screen(tab, Vector { x: 700.0, y: 420.0 }), Vector { y: -9.0 })
+  expect rest - 30.0 < highest_swing(tab) < rest - 10.0
+}
+
+test "a mouse still drags from 8 mm of the picture, however few pixels that is" {
+  tab = open_calm()
+  tab.resize(390, 664)
+  tab.click("Pause")
+  point_in_scene(tab, 300.0, 420.0)
+  tab.pointer_down()
+  point_in_scene(tab, 340.0, 429.0)
+  expect not is_paused(tab)
 }
