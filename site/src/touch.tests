@@ -97,3 +97,38 @@ test "a mouse still drags from 8 mm of the picture, however few pixels that is" 
   point_in_scene(tab, 340.0, 429.0)
   expect not is_paused(tab)
 }
+
+fn scene_left(tab: BrowserTab) -> F64 { tab.bounding_box(css("#scene")).x }
+
+test "a swipe that slants scrolls the picture, and keeps a pause and a lifted line" {
+  set_time_limit(120s)
+  tab = open_phone()
+  tab.click("Lift")
+  wait(3s)
+  tab.click("Pause")
+  for degrees in [20.0, 35.0, -35.0] {
+    left = scene_left(tab)
+    swipe(tab, Vector { x: 300.0, y: 250.0 }, Vector { x: -150.0 }.rotated(-degrees))
+    expect scene_left(tab) < left - 80.0 and is_paused(tab) and tab.is_visible("Lower")
+    swipe(tab, Vector { x: 100.0, y: 250.0 }, Vector { x: 150.0 })
+  }
+}
+
+test "swipes that slant don't make a gale the birdwatcher's doing" {
+  set_time_limit(120s)
+  tab = open_phone()
+  tab.type("Tension", "100")
+  wait(8s)
+  feats = tab.texts(css(".done"))
+  tab.click("Gale")
+  for i in 0..6 {
+    way = if i % 2 == 0 { -1.0 } else { 1.0 }
+    travel = Vector { x: 150.0 * way }.rotated(20.0 * way)
+    swipe(tab, Vector { x: 195.0 - 70.0 * way, y: 250.0 }, travel)
+    wait(100ms)
+    expect tab.count(css(".boathook")) == 0
+    wait(2900ms)
+  }
+
+  expect tab.count(css(".takeoff")) > 0 and tab.texts(css(".done")) == feats
+}
