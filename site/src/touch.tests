@@ -1,8 +1,9 @@
 // Fingers on the picture. Those on the slider are in slider.tests.
+import random
 import test_tabs { BrowserTab, css, wait }
 import ./helpers {
-  highest_swing, is_paused, open_calm, open_phone, part_of, point_in_scene, sag, slide_to, swipe,
-  touch_at,
+  bent_swipe, highest_swing, is_paused, numbers_in, open_calm, open_phone, part_of, point_in_scene,
+  sag, slide_to, swipe, touch_at,
 }
 import ./warblers { Warbler }
 
@@ -131,4 +132,71 @@ test "swipes that slant don't make a gale the birdwatcher's doing" {
   }
 
   expect tab.count(css(".takeoff")) > 0 and tab.texts(css(".done")) == feats
+}
+
+// A drawn test would open Chromium hundreds of times, so this draws its own strokes.
+test "a finger on the picture scrolls it or handles the line, and never both" {
+  set_time_limit(120s)
+  tab = open_phone()
+  var rng = random.new(each(0..2)), scrolls = 0
+  for _ in 0..12 {
+    if not is_paused(tab) { tab.click("Pause") }
+    (left, title) = (scene_left(tab), watched(tab))
+    bent_swipe(
+      tab,
+      Vector { x: 100.0 + 190.0 * rng.float(), y: 200.0 + 100.0 * rng.float() },
+      edit rng,
+    )
+    if scene_left(tab) != left {
+      expect is_paused(tab) and watched(tab) == title
+      scrolls += 1
+    }
+  }
+
+  expect scrolls > 0
+}
+
+test "a straight swipe takes the line just if it's more up or down than sideways" {
+  set_time_limit(120s)
+  tab = open_phone()
+  quarter = each(0, 90, 180, 270)
+  for angle in [5, 25, 43, 47, 65, 85] {
+    if not is_paused(tab) { tab.click("Pause") }
+    left = scene_left(tab)
+    travel = Vector { y: -48.0 }.rotated(F64(quarter + angle))
+    swipe(tab, Vector { x: 195.0, y: 250.0 }, travel)
+    is_sideways = travel.x.abs() > travel.y.abs()
+    expect is_paused(tab) == is_sideways and (scene_left(tab) != left) == is_sideways
+  }
+}
+
+// The browser makes up its own mind at 15 pixels.
+test "a finger that turns just after it's judged goes on as it began" {
+  tab = open_phone()
+  tab.click("Pause")
+  (start, left) = (on_screen(tab, Vector { x: 700.0, y: 420.0 }), scene_left(tab))
+  touch_at(tab, start)
+  slide_to(tab, start + Vector { x: 11.0 })
+  slide_to(tab, start + Vector { x: 11.0, y: 50.0 })
+  tab.finger_up()
+  expect is_paused(tab)
+
+  touch_at(tab, start)
+  slide_to(tab, start + Vector { y: 11.0 })
+  slide_to(tab, start + Vector { x: -107.0, y: 11.0 })
+  wait(1s)
+  expect scene_left(tab) == left
+  expect numbers_in(tab, ".boathook", "transform")[0].is_near(520.0, 1.0)
+}
+
+test "where there's nothing to scroll, a finger that slants still drags, and a level one is no tap" {
+  tab = open_phone(width: 844, height: 340)
+  tab.click("Pause")
+  start = on_screen(tab, Vector { x: 700.0, y: 420.0 })
+  swipe(tab, start, Vector { x: 150.0 })
+  expect is_paused(tab)
+  touch_at(tab, start)
+  slide_to(tab, start + Vector { x: 150.0 }.rotated(20.0))
+  wait(500ms)
+  expect tab.count(css(".boathook")) == 1
 }
