@@ -88,8 +88,9 @@ pub fn Hook.lift(edit self, rope: Rope, spot: Spot) {
 }
 
 // The first call of a drag catches the line, and later ones slide along it. The hook keeps under
-// the pointer, unless the line was held up. Then it moves as far as the pointer has.
-pub fn Hook.drag(edit self, rope: Rope, x: F64, distance: F64) {
+// the pointer, unless the line was held up. Then it moves as far as the pointer has. The first
+// call's distance may have a late part, which is taken up gently so as not to jerk the line.
+pub fn Hook.drag(edit self, rope: Rope, x: F64, distance: F64, late: F64 = 0.0) {
   claim if raises_the_line(old self) and old @job is not :dragging(_, _, _) { @knot == old @knot }
 
   if @job is :dragging(caught_at, _, takeover) {
@@ -103,7 +104,7 @@ pub fn Hook.drag(edit self, rope: Rope, x: F64, distance: F64) {
     takeover = if @is_holding_up() { some(Takeover { knot: @knot, pointer_x: x }) } else { none }
     @catch_line(rope, rope.spot_at(x))
     caught_at = @stretch(rope)
-    @lead = @pull - caught_at
+    @lead = @pull - caught_at - late
     @job = :dragging(caught_at, distance, takeover)
   }
 }

@@ -30,7 +30,7 @@ fn hear_knob(tension: Int) {
   match @touch?.meaning {
     none | some(:drag) => voyage.set_tension(tension)
     some(:tap) => @offer = tension
-    some(:nothing) => {}
+    some(:roaming | :nothing) => {}
   }
 }
 

@@ -7,6 +7,7 @@ import ./pose { Pose }
 import ./rigging { Boathook, Deck, Line }
 import ./seascape { Rain, Seascape }
 import ./svg { translate }
+import ./touch { Meaning, Touch, tap_radius }
 import ./voyage
 import ./warblers { Warbler }
 import ./world { World }
@@ -14,14 +15,29 @@ import ./world { World }
 const width = 1400.0
 const height = 600.0
 
-// A press becomes a drag once it has moved this far up or down. A sideways swipe is the browser's.
+// A mouse's press becomes a drag once it has moved this far up or down.
 const drag_distance = 8.0
 
+// In a window like this, stage.css leaves a sideways swipe to the browser.
+const narrow_window = "(width < 52rem)"
+
+// A pen counts as a finger, since it slips and scrolls as one does.
+type Pointer = mouse(is_drag: Bool) | finger(Touch)
+
 // The bird is the one that was under the pointer when it came down, and may have flown on since.
-data Press { pointer: Int, from: Vector, bird: Warbler?, is_drag: Bool = false }
+data Press { id: Int, pointer: Pointer, from: Vector, bird: Warbler? }
+
+fn Press.meaning(self) -> Meaning {
+  match @pointer {
+    :mouse(is_drag) => if is_drag { :drag } else { :tap }
+    :finger(touch) => touch.meaning
+  }
+}
 
 // There's one boathook, so only the first finger down counts.
 var press: Press? = none
+
+live is_dragging = @press?.meaning() == :drag
 
 // A bird's drawing hears a press just before the picture does, and leaves its name here.
 var bird_hit: Warbler? = none
@@ -31,9 +47,11 @@ fn scene_point(event: PointerEvent) -> Vector {
   Vector { x: event.x, y: event.y } * (width / event.width)
 }
 
+fn screen_point(event: PointerEvent) -> Vector { Vector { x: event.client_x, y: event.client_y } }
+
 fn press_of(event: PointerEvent) -> Press? {
   current = try @press
-  if current.pointer == event.id { current } else { none }
+  if current.id == event.id { current } else { none }
 }
 
 // The same pointer can come down twice if its release was lost, and then it starts over.
@@ -43,34 +61,56 @@ fn start_press(event: PointerEvent) {
   abandon_press()
   from = scene_point(event)
   bird = if hit is none { voyage.world.bird_at(from) } else { hit }
-  @press = Press { pointer: event.id, from, bird }
+  pointer: Pointer = if event.touch or event.pen {
+    :finger(
+      Touch(screen_point(event), :up_and_down, can_scroll: Window.matches_media(narrow_window))
+    )
+  } else {
+    :mouse(false)
+  }
+
+  @press = Press { id: event.id, pointer, from, bird }
 }
 
 fn move_press(event: PointerEvent) {
-  current = press_of(event) else return
+  var current = press_of(event) else return
   point = scene_point(event)
-  if not current.is_drag and (point.y - current.from.y).abs() < drag_distance { return }
-  @press = Press { ..current, is_drag: true }
-  voyage.drag(point.x, point.y - current.from.y)
+  distance = point.y - current.from.y
+  match edit current.pointer {
+    :mouse(is_drag) => if distance.abs() >= drag_distance { is_drag = true }
+    :finger(touch) => touch.move(screen_point(event))
+  }
+
+  @press = current
+  if @is_dragging {
+    voyage.drag(point.x, distance, late: late_part(event, current, distance))
+  }
+}
+
+// On a small screen, a finger goes farther than a mouse before it's known to be dragging. This is
+// by how much, in the picture.
+fn late_part(event: PointerEvent, current: Press, distance: F64) -> F64 {
+  if current.pointer is :mouse(_) { return 0.0 }
+  slip = max(tap_radius * width / event.width, drag_distance)
+  distance.clamp(-slip, slip) - distance.clamp(-drag_distance, drag_distance)
 }
 
 // A tap on a bird turns the binoculars on it, and one anywhere else plucks the line.
 fn finish_press(event: PointerEvent) {
   current = press_of(event) else return
   @press = none
-  if current.is_drag {
-    voyage.let_go()
-  } else if current.bird is some(warbler) {
-    voyage.watch(warbler)
-  } else {
-    voyage.pluck(:soft, spot: voyage.world.rope.spot_at(current.from.x))
+  match (current.meaning(), current.bird) {
+    (:drag, _) => voyage.let_go()
+    (:tap, some(warbler)) => voyage.watch(warbler)
+    (:tap, none) => voyage.pluck(:soft, spot: voyage.world.rope.spot_at(current.from.x))
+    (:roaming | :nothing, _) => {}
   }
 }
 
 // Nobody meant to pluck the line, so it's put back gently.
 fn abandon_press() {
   current = @press.take() else return
-  if current.is_drag { voyage.lower() }
+  if current.meaning() == :drag { voyage.lower() }
 }
 
 // A button that's let go in another window is never reported.
@@ -103,6 +143,8 @@ pub view Stage() {
       on.pointermove={move_press(event)}
       on.pointerup={finish_press(event)}
       on.pointercancel={if press_of(event) is not none { abandon_press() }}
+      // The browser judges a finger later, and mustn't scroll for one that has taken the line.
+      on.touchmove={if @is_dragging { event.prevent_default() }}
       // A menu swallows a mouse's release. A resting finger sends this too, and may still drag.
       on.contextmenu={if not event.touch { abandon_press() }}
     >

@@ -1,26 +1,43 @@
 // What a finger means, going by where it has been. Distances are in pixels on the screen.
 import ./motion { Vector }
 
-const tap_radius = 10.0
+pub const tap_radius = 10.0
 
-// The way that a control is dragged. The browser scrolls the other way.
+// The way that a control is dragged.
 pub type Way = up_and_down | sideways
 
-// A finger is a tap until it turns out to be something else.
-pub type Meaning = tap | drag | nothing
+// A finger is a tap until it turns out to be something else. One that's roaming is no tap, and may
+// yet drag.
+pub type Meaning = tap | roaming | drag | nothing
 
-pub type Touch { from: Vector, way: Way, pub readonly meaning: Meaning = :tap }
+pub type Touch {
+  from: Vector,
+  way: Way,
+  // Whether the browser scrolls for a finger that goes the other way.
+  can_scroll: Bool,
+  pub readonly meaning: Meaning = :tap,
+}
 
-pub fn Touch.new(from: Vector, way: Way) -> Touch { Touch { from, way } }
+pub fn Touch.new(from: Vector, way: Way, can_scroll: Bool = true) -> Touch {
+  Touch { from, way, can_scroll }
+}
 
-// A finger is judged once, by the way that it has gone when it's first too far off to be a tap.
+// A finger that could be scrolling is judged once, by the way that it has gone when it's first too
+// far off to be a tap.
 pub fn Touch.move(edit self, to: Vector) {
   travel = to - @from
-  if @meaning != :tap or travel.length().round() <= tap_radius { return }
+  if @meaning is :drag | :nothing or is_slip(travel.length()) { return }
   (along, across) = match @way {
     :up_and_down => (travel.y.abs(), travel.x.abs())
     :sideways => (travel.x.abs(), travel.y.abs())
   }
 
-  @meaning = if along > across { :drag } else { :nothing }
+  @meaning = if @can_scroll {
+    if along > across { :drag } else { :nothing }
+  } else {
+    if is_slip(along) { :roaming } else { :drag }
+  }
 }
+
+// This goes by whole pixels, since a browser's positions aren't exact.
+fn is_slip(distance: F64) -> Bool { distance.round() <= tap_radius }

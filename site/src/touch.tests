@@ -89,6 +89,20 @@ test "a finger that slips away from the birds is a soft pluck" {
   expect rest - 30.0 < highest_swing(tab) < rest - 10.0
 }
 
+// Those pixels are 26 mm of the picture there.
+test "a finger takes a lifted line gently enough for rested birds, and then it's caught up with" {
+  set_time_limit(120s)
+  tab = open_phone(width: 844, height: 340)
+  wait(95s)
+  tab.click("Lift")
+  wait(5s)
+  (lifted, start) = (sag(tab), on_screen(tab, Vector { x: 700.0, y: 420.0 }))
+  touch_at(tab, start)
+  slide_to(tab, start + Vector { y: 12.0 })
+  wait(3s)
+  expect tab.count(css(".takeoff")) == 0 and sag(tab).is_near(lifted + 26.1, 0.5)
+}
+
 test "a mouse still drags from 8 mm of the picture, however few pixels that is" {
   tab = open_calm()
   tab.resize(390, 664)

@@ -126,8 +126,8 @@ pub fn lift_or_lower() {
   @is_paused = false
 }
 
-pub fn drag(x: F64, distance: F64) {
-  @world.drag(x, distance)
+pub fn drag(x: F64, distance: F64, late: F64) {
+  @world.drag(x, distance, late: late)
   @is_paused = false
 }
 

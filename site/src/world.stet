@@ -148,8 +148,8 @@ pub fn World.lift(edit self, spot: Spot) {
 
 pub fn World.lower(edit self) { @hook.lower() }
 
-pub fn World.drag(edit self, x: F64, distance: F64) {
-  @hook.drag(@rope, x, distance)
+pub fn World.drag(edit self, x: F64, distance: F64, late: F64 = 0.0) {
+  @hook.drag(@rope, x, distance, late: late)
   @idle_ticks = 0
 }
 
