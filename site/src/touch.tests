@@ -89,18 +89,16 @@ test "a finger that slips away from the birds is a soft pluck" {
   expect rest - 30.0 < highest_swing(tab) < rest - 10.0
 }
 
-// Those pixels are 26 mm of the picture there.
-test "a finger takes a lifted line gently enough for rested birds, and then it's caught up with" {
-  set_time_limit(120s)
+// Here 12 pixels are 26.1 mm, and 13.7 of those are taken up at 12 mm a second.
+test "on a small screen a finger's first tug is no harder than a mouse's, and the line catches up" {
   tab = open_phone(width: 844, height: 340)
-  wait(95s)
-  tab.click("Lift")
-  wait(5s)
-  (lifted, start) = (sag(tab), on_screen(tab, Vector { x: 700.0, y: 420.0 }))
+  (rest, start) = (sag(tab), on_screen(tab, Vector { x: 700.0, y: 420.0 }))
   touch_at(tab, start)
   slide_to(tab, start + Vector { y: 12.0 })
-  wait(3s)
-  expect tab.count(css(".takeoff")) == 0 and sag(tab).is_near(lifted + 26.1, 0.5)
+  wait(400ms)
+  expect rest + 10.0 < sag(tab) < rest + 18.0
+  wait(2s)
+  expect sag(tab).is_near(rest + 26.1, 0.5)
 }
 
 test "a mouse still drags from 8 mm of the picture, however few pixels that is" {

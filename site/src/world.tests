@@ -527,6 +527,16 @@ test "a drag that takes a moving line unseats nobody, at any moment of the lift 
   expect world.advance(3.0) == [] and world.held_knot() == 19
 }
 
+// At 844x340, a finger that has gone 12 pixels has gone 26 mm, and 13.7 of those are late.
+test "a finger's first tug unseats no rested bird" {
+  set_time_limit(120s)
+  var world = rested_world(each(0..20))
+  world.lift(570)
+  expect world.advance(3.0) == []
+  world.drag(700.0, 26.0, late: 13.7)
+  expect world.advance(3.0) == []
+}
+
 test "a lift takes a raised line where it's held" (
   spot: Spot,
   stage: Stage,
