@@ -2,8 +2,8 @@
 import random
 import test_tabs { BrowserTab, css, wait }
 import ./helpers {
-  bent_swipe, highest_swing, is_paused, numbers_in, open_calm, open_phone, part_of, point_in_scene,
-  sag, slide_to, swipe, touch_at,
+  bent_swipe, expect_nothing_happened, highest_swing, is_paused, numbers_in, open_calm, open_phone,
+  part_of, point_in_scene, sag, slide_to, swipe, touch_at,
 }
 import ./warblers { Warbler }
 
@@ -211,4 +211,37 @@ test "where there's nothing to scroll, a finger that slants still drags, and a l
   slide_to(tab, start + Vector { x: 150.0 }.rotated(20.0))
   wait(500ms)
   expect tab.count(css(".boathook")) == 1
+}
+
+// Moves two fingers straight apart, over 0.4 seconds.
+fn spread(tab: BrowserTab, first: Vector, second: Vector, distance: F64) {
+  step = (second - first) * (distance / 4.0 / (second - first).length())
+  for i in 1..=4 {
+    slide_to(tab, first - step * F64(i))
+    slide_to(tab, second + step * F64(i), finger: 2)
+    wait(100ms)
+    expect tab.count(css(".boathook")) == 0
+  }
+}
+
+test "two fingers leave the line and the binoculars alone, spread or not, and the next tap counts" {
+  set_time_limit(120s)
+  tab = open_phone()
+  wait(90s)
+  for is_spread in [true, false] {
+    (title, (warbler, body)) = (watched(tab), other_bird(tab))
+    touch_at(tab, body)
+    touch_at(tab, body + Vector { y: 60.0 }, finger: 2)
+    if is_spread { spread(tab, body, body + Vector { y: 60.0 }, 80.0) }
+    tab.finger_up()
+    tab.finger_up(finger: 2)
+    wait(100ms)
+    expect tab.count(css(".boathook")) == 0
+    wait(5s)
+    expect_nothing_happened(tab)
+    expect watched(tab) == title
+
+    swipe(tab, body, Vector {})
+    expect watched(tab) == warbler.title
+  }
 }
