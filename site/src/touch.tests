@@ -2,8 +2,8 @@
 import random
 import test_tabs { BrowserTab, css, wait }
 import ./helpers {
-  bent_swipe, expect_nothing_happened, highest_swing, is_paused, numbers_in, open_calm, open_phone,
-  part_of, point_in_scene, sag, slide_to, swipe, touch_at,
+  bent_swipe, expect_nothing_happened, highest_swing, is_paused, numbers_in, on_slider, open_calm,
+  open_phone, part_of, point_in_scene, sag, slide_to, swipe, touch_at,
 }
 import ./warblers { Warbler }
 
@@ -244,4 +244,78 @@ test "two fingers leave the line and the binoculars alone, spread or not, and th
     swipe(tab, body, Vector {})
     expect watched(tab) == warbler.title
   }
+}
+
+type Site = bird | sky | slider | title
+
+// Each finger has a point of its own at each site.
+fn point_on(tab: BrowserTab, site: Site, finger: Int) -> Vector {
+  match site {
+    :bird => other_bird(tab).1 + Vector { y: F64(finger) }
+    :sky => Vector { x: 100.0 * F64(finger), y: 150.0 }
+    :slider => on_slider(tab, 40 * finger)
+    :title => Vector { x: 100.0 * F64(finger), y: 30.0 }
+  }
+}
+
+test "two fingers do nothing wherever they land, and nor does the one that's left" {
+  set_time_limit(120s)
+  tab = open_phone()
+  tab.click("Pause")
+  (title, first) = (watched(tab), each(Site.bird, :sky, :slider, :title))
+  for second in Site.all {
+    for lifted_first in [1, 2] {
+      points = [point_on(tab, first, 1), point_on(tab, second, 2)]
+      touch_at(tab, points[0])
+      touch_at(tab, points[1], finger: 2)
+      tab.finger_up(finger: lifted_first)
+
+      // The first finger goes the way that would drag, and the second is lifted as a tap would be.
+      if lifted_first == 2 and first != :title {
+        slide_to(
+          tab,
+          points[0] + if first == :slider { Vector { x: 40.0 } } else { Vector { y: 40.0 } },
+        )
+      }
+
+      tab.finger_up(finger: 3 - lifted_first)
+      expect is_paused(tab) and watched(tab) == title and tab.value("Tension") == "15"
+    }
+  }
+}
+
+test "a finger that's put down again in mid-pinch does nothing either" {
+  tab = open_phone()
+  tab.click("Pause")
+  touch_at(tab, point_on(tab, :sky, 1))
+  touch_at(tab, point_on(tab, :sky, 2), finger: 2)
+  tab.finger_up()
+  swipe(tab, point_on(tab, :sky, 1), Vector { y: 40.0 })
+  tab.finger_up(finger: 2)
+  expect is_paused(tab)
+}
+
+test "a second finger counts even below the end of the page" {
+  tab = open_phone(width: 1024, height: 2000)
+  tab.click("Pause")
+  page = tab.bounding_box(css("main"))
+  expect page.y + page.height < 1900.0
+  touch_at(tab, point_on(tab, :sky, 2))
+  tab.finger_down(css("html"), 500.0, 1950.0, finger: 2)
+  tab.finger_up(finger: 2)
+  tab.finger_up()
+  expect is_paused(tab)
+}
+
+test "one hand can work the slider while the other holds the line, whichever begins" {
+  tab = open_phone()
+  (sky, knob) = (point_on(tab, :sky, 2), on_slider(tab, 15))
+  hands: List<(Vector, Vector)> = [(sky, sky + Vector { y: 20.0 }), (knob, on_slider(tab, 40))]
+  for i, (from, to) in each(hands, hands.reversed()) {
+    touch_at(tab, from, finger: i + 1)
+    slide_to(tab, to, finger: i + 1)
+  }
+
+  wait(500ms)
+  expect tab.value("Tension") == "40" and tab.count(css(".boathook")) == 1
 }
