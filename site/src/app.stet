@@ -4,6 +4,7 @@ import ./binoculars { Binoculars }
 import ./controls { Controls }
 import ./keys
 import ./notes { Notes }
+import ./pinch
 import ./roster { Roster }
 import ./stage { Stage }
 import ./voyage
@@ -24,7 +25,7 @@ view Page() {
   // This doesn't cover a task at the top of a file, so each of those has to say it too.
   claim never uses World.new except [voyage.world]
 
-  <main class="sea-{voyage.world.ship.sea.name}" on.keydown={keys.press(event)}>
+  <main class="sea-{voyage.world.ship.sea.name}" on.keydown={keys.press(event)} on.mount={pinch.listen()}>
     <header>
       <h1>"Warblers on a Ship’s Line"</h1>
       <p>

@@ -11,6 +11,8 @@ var touch: Touch? = none
 // Where the browser put the knob for a finger that may still be a tap.
 var offer: Int? = none
 
+pub live is_dragging = @touch?.meaning == :drag
+
 // Where the first of the fingers that are on the slider is, if any is.
 fn finger_point(handle: EventHandle) -> Vector? {
   event = try (try browser.event_of(handle)).as<browser.TouchEvent>()
@@ -24,6 +26,10 @@ fn start_touch(point: Vector?) {
 
 fn move_touch(point: Vector?) {
   if edit @touch is some(current) and point is some(to) { current.move(to) }
+}
+
+pub fn hear_pinch() {
+  if edit @touch is some(current) { current.join_pinch() }
 }
 
 fn hear_knob(tension: Int) {

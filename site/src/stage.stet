@@ -37,7 +37,7 @@ fn Press.meaning(self) -> Meaning {
 // There's one boathook, so only the first finger down counts.
 var press: Press? = none
 
-live is_dragging = @press?.meaning() == :drag
+pub live is_dragging = @press?.meaning() == :drag
 
 // A bird's drawing hears a press just before the picture does, and leaves its name here.
 var bird_hit: Warbler? = none
@@ -105,6 +105,10 @@ fn finish_press(event: PointerEvent) {
     (:tap, none) => voyage.pluck(:soft, spot: voyage.world.rope.spot_at(current.from.x))
     (:roaming | :nothing, _) => {}
   }
+}
+
+pub fn hear_pinch() {
+  if edit @press is some(Press { pointer: :finger(touch), .. }) { touch.join_pinch() }
 }
 
 // Nobody meant to pluck the line, so it's put back gently.

@@ -39,5 +39,10 @@ pub fn Touch.move(edit self, to: Vector) {
   }
 }
 
+// A drag that has begun goes on.
+pub fn Touch.join_pinch(edit self) {
+  if @meaning != :drag { @meaning = :nothing }
+}
+
 // This goes by whole pixels, since a browser's positions aren't exact.
 fn is_slip(distance: F64) -> Bool { distance.round() <= tap_radius }
