@@ -25,7 +25,11 @@ view Page() {
   // This doesn't cover a task at the top of a file, so each of those has to say it too.
   claim never uses World.new except [voyage.world]
 
-  <main class="sea-{voyage.world.ship.sea.name}" on.keydown={keys.press(event)} on.mount={pinch.listen()}>
+  <main
+    class="sea-{voyage.world.ship.sea.name}"
+    on.keydown={keys.press(event)}
+    on.mount={pinch.listen()}
+  >
     <header>
       <h1>"Warblers on a Ship’s Line"</h1>
       <p>

@@ -5,7 +5,9 @@ import ./slider
 import ./stage
 
 // The second finger may land anywhere in the window.
-pub fn listen() { browser.document.on_touchstart(event => count_fingers(event.touches.size)) }
+pub fn listen() {
+  browser.document.on_touchstart(event => count_fingers(event.touches.size))
+}
 
 fn count_fingers(fingers: Int) {
   if fingers - Int(stage.is_dragging) - Int(slider.is_dragging) < 2 { return }

@@ -154,6 +154,24 @@ test "a drag takes a lifted line where it's held, moves it as far as the pointer
   expect lowest > rest + 35.0 and tab.count(css(".boathook")) == 0
 }
 
+test "a mouse slides the hook slowly along a lifted line, which stays up and loses nobody" {
+  set_time_limit(120s)
+  tab = open_calm()
+  tab.resize(1440, 900)
+  tab.click("Lift")
+  wait(5s)
+  start_drag(tab, 700.0, -10.0)
+  wait(2s)
+  for step in 1..=100 {
+    point_in_scene(tab, 700.0 + 3.0 * F64(step), 410.0)
+    wait(100ms)
+  }
+
+  wait(1s)
+  expect hook_x(tab).is_near(1000.0, 1.0) and hook_y(tab) < 262.0
+  expect tab.count(css(".takeoff")) == 0
+}
+
 test "a drag catches a line that's hanging free under the pointer" {
   tab = open_calm()
   start_drag(tab, 400.0, 9.0)

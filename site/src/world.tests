@@ -553,6 +553,32 @@ test "a lift takes a raised line where it's held" (
   expect world.hook.tip.y.is_near(world.rope.resting_height(knot) - world.rope.give(knot), 0.5)
 }
 
+// Moves the pointer a millimeter at a time, as a mouse does, and returns the news.
+fn World.slide(edit self, from: F64, travel: Int, speed: Int, distance: F64) -> List<News> {
+  var news = List<News>()
+  for step in 1..=travel.abs() {
+    @drag(from + F64(if travel < 0 { -step } else { step }), distance)
+    news.append(@advance(1.0 / F64(speed)))
+  }
+
+  news
+}
+
+test "sliding the hook slowly along a lifted line unseats nobody, tired or rested" {
+  set_time_limit(120s)
+  var start = World(:calm, each(0..20))
+  if each(false, true) { expect start.advance(95.0) == [] }
+  start.lift(570)
+  expect start.advance(5.0) == []
+  start.drag(700.0, -10.0)
+  expect start.advance(2.0) == []
+  for (travel, speed) in [(300, 10), (-300, 10), (300, 30), (-300, 30)] {
+    var world = copy start
+    expect world.slide(700.0, travel, speed, -10.0) == [] and world.advance(2.0) == []
+    expect world.hook.tip.x.is_near(700.0 + F64(travel), 0.5) and world.hook.tip.y < 262.0
+  }
+}
+
 test "the deck's roll doesn't slide the hook along a lifted line that a drag has taken" {
   var world = World(:gale, 0)
   knot = world.hold_up(570, :lifted, 5)
