@@ -1,4 +1,5 @@
 import ./logbook { Feat }
+import ./motion
 import ./roost { Roost, line_length }
 import ./seating
 import ./strength { Condition }
@@ -577,6 +578,56 @@ test "sliding the hook slowly along a lifted line unseats nobody, tired or reste
     expect world.slide(700.0, travel, speed, -10.0) == [] and world.advance(2.0) == []
     expect world.hook.tip.x.is_near(700.0 + F64(travel), 0.5) and world.hook.tip.y < 262.0
   }
+}
+
+type SlowSpeed = Int where 5 <= it <= 30
+type ShortTravel = Int where -100 <= it <= 100
+type Pull = Int where -170 <= it <= 170
+
+// Takes the line at a spot, pulls it gently, and waits for it to be still. Returns the pointer's x.
+fn World.pull_gently(edit self, spot: Spot, pull: Pull) -> F64 {
+  x = @rope.point_at(spot).x
+  for step in 0..=200 {
+    @drag(x, F64(pull) * motion.smooth(F64(step) / 200.0))
+    expect @advance(0.02) == []
+  }
+
+  expect @advance(3.0) == []
+  x
+}
+
+// The line is nowhere much steeper than 45 degrees, so as its shape moves along, no part of it has
+// to rise or fall much faster than the hook slides. A jolt is many times faster.
+test "a slow slide never jolts the line, wherever and however far it's pulled" (
+  spot: Spot,
+  pull: Pull,
+  travels: [ShortTravel; 2],
+  speed: SlowSpeed,
+  tension: Tension,
+  seed: Seed,
+) {
+  set_time_limit(120s)
+  var world = settled_world(:calm, tension, seed)
+  var x = world.pull_gently(spot, pull)
+  for travel in travels {
+    for _ in 0..travel.abs() {
+      x += if travel < 0 { -1.0 } else { 1.0 }
+      world.drag(x, F64(pull))
+      for _ in 0..240 / speed + 1 {
+        expect world.advance(tick) == []
+        for at in 0..=line_length by 30 { expect world.rope.speed_at(at).abs() < 60.0 }
+      }
+    }
+  }
+}
+
+test "a slide at 30 mm a second from end to end unseats no rested bird, up or down" {
+  set_time_limit(120s)
+  var world = rested_world(each(0..10))
+  pull = each<Pull>(-170, 170)
+  x = world.pull_gently(570, pull)
+  expect world.slide(x, 570, 30, F64(pull)) == []
+  expect world.slide(x + 570.0, -1140, 30, F64(pull)) == []
 }
 
 test "the deck's roll doesn't slide the hook along a lifted line that a drag has taken" {
