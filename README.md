@@ -11,7 +11,8 @@ It's a page of HTML and SVG, written in Stet. Stet's pages are experimental, and
 ## Using it
 
 - **Drag** up or down anywhere in the picture to pull the line, and let go to pluck it. A tap is a soft pluck. Nothing else takes the hook during a drag.
-- **A line that's held up is taken where it's held,** by a drag, a pluck or Lift, even if it's still rising or being lowered. From there a drag moves the hook as far as the pointer moves, within the line's ends and its give. A moving line runs on a little, and then settles back. Any other line is caught under the pointer, including one that's back in place with the hook still easing off. The hook slides along in steps of 30 mm, which shake a line that's pulled far.
+- **A line that's held up is taken where it's held,** by a drag, a pluck or Lift, even if it's still rising or being lowered. From there a drag moves the hook as far as the pointer moves, within the line's ends and its give. A moving line runs on a little, and then settles back. Any other line is caught under the pointer, including one that's back in place with the hook still easing off.
+- **A drag slides the hook along the line,** smoothly, and as far as the pointer moves. In a calm at the starting tension, up to 30 mm a second unseats nobody, tired or rested. A quicker slide may. A free line is caught within 15 mm of the pointer, and the hook then rolls with the deck.
 - **The bar** plucks and lifts the middle of the line, tightens it and changes the weather. It also has slow motion, a pause and sound. Press `?` for the keys, which can also pluck by the bird that you're watching.
 - **Tap a bird,** or its tile, to turn the binoculars on it. The trace shows its feet moving under its head.
 - **The logbook** notes the latest forty takeoffs and landings, and has five feats to try. "Unseat just one bird" and "Stretch eight, lose none" are judged once the flock has settled: all twelve perched, with fewer than eight out of reach, for two seconds. A reload starts over, with the birds in a new order.

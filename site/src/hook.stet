@@ -1,7 +1,7 @@
 // The birdwatcher's boathook, which plucks and lifts the line.
 import ./motion { Vector, ease, walk }
 import ./roost { Spot }
-import ./rope { Grip, KnotIndex, Rope, knot_beside, nearest_knot }
+import ./rope { Grip, Hold, Rope, hold_beside, nearest_knot }
 
 // When the hook moves by itself, it's this slow, so that only letting go shakes the birds.
 const gentle_speed = 130.0
@@ -17,6 +17,9 @@ const easing_rate = 1.3
 // lead at this speed, since stopping the line short would unseat birds.
 const settling_speed = 12.0
 
+// A pointer moves a pixel at a time or more, and the hook slides after it at this rate.
+const sliding_rate = 12.0
+
 // A pluck's strength is how much of the line's give it takes up.
 pub table Pluck | manner: Str | strength: F64 {
   soft          | "softly"    | 0.17
@@ -24,14 +27,14 @@ pub table Pluck | manner: Str | strength: F64 {
   hard          | "hard"      | 1.0
 }
 
-// Where a drag took over a line that was held up, and where the pointer was then.
-pub data Takeover { knot: KnotIndex, pointer_x: F64 }
+// Where a drag took the line, where the pointer was then, and where the hook is wanted now.
+pub data Slide { from: Hold, pointer_x: F64, to: Hold }
 
 // A drag's distance is measured from where the line was caught, and is negative going up. The
 // pace and the firmness run from 0 to 1.
 pub type Job =
   | resting
-  | dragging(caught_at: F64, distance: F64, takeover: Takeover?)
+  | dragging(caught_at: F64, distance: F64, slide: Slide)
   | plucking(Pluck)
   | lifting
   | lowering(pace: F64)
@@ -39,7 +42,7 @@ pub type Job =
 
 pub type Hook {
   pub readonly job: Job = :resting,
-  knot: KnotIndex = 1,
+  hold: Hold = 1.0,
   pull: F64 = 0.0,
   // How far the pull is ahead of where a drag wants it.
   lead: F64 = 0.0,
@@ -47,13 +50,17 @@ pub type Hook {
   pub readonly tip: Vector = Vector {},
   pub readonly presence: F64 = 0.0,
 }
-  // Moving to another knot would drop a line that's held up, which is worse than any pluck.
-  claim every method except [drag] {
-    if raises_the_line(old self) { @knot == old @knot }
+  // Jumping to another hold would drop a line that's held up, which is worse than any pluck. Only
+  // time moves the hook along such a line, as `step` says.
+  claim every method except [step] {
+    if raises_the_line(old self) { identical(@hold, old @hold) }
   }
   // A drag has the hook to itself until it ends.
   claim every method except [drag, lower, let_go, catch_line, let_go_at] {
-    if old @job is :dragging(_, _, _) { identical(@job, old @job) and @knot == old @knot }
+    if old @job is :dragging(_, _, _) { identical(@job, old @job) }
+  }
+  claim every method except [step, catch_line] {
+    if old @job is :dragging(_, _, _) { identical(@hold, old @hold) }
   }
 
 spec fn raises_the_line(hook: Hook) -> Bool {
@@ -69,8 +76,8 @@ fn Hook.is_holding_up(self) -> Bool { @job == :lifting or (@job != :resting and 
 pub fn Hook.grip(self) -> Grip? {
   match @job {
     :resting => none
-    :easing_off(firmness) => Grip { knot: @knot, pull: @pull, firmness }
-    else => Grip { knot: @knot, pull: @pull }
+    :easing_off(firmness) => Grip { hold: @hold, pull: @pull, firmness }
+    else => Grip { hold: @hold, pull: @pull }
   }
 }
 
@@ -87,25 +94,24 @@ pub fn Hook.lift(edit self, rope: Rope, spot: Spot) {
   @job = :lifting
 }
 
-// The first call of a drag catches the line, and later ones slide along it. The hook keeps under
-// the pointer, unless the line was held up. Then it moves as far as the pointer has. The first
-// call's distance may have a late part, which is taken up gently so as not to jerk the line.
+// The first call of a drag catches the line, and later ones slide the hook as far as the pointer
+// has moved. The first call's distance may have a late part, which is taken up gently so as not to
+// jerk the line.
 pub fn Hook.drag(edit self, rope: Rope, x: F64, distance: F64, late: F64 = 0.0) {
-  claim if raises_the_line(old self) and old @job is not :dragging(_, _, _) { @knot == old @knot }
+  claim if old @job is not :dragging(_, _, _) {
+    @job is :dragging(_, _, slide) and identical(slide.to, @hold)
+  }
 
-  if @job is :dragging(caught_at, _, takeover) {
-    @knot = match takeover {
-      some(from) => knot_beside(from.knot, x - from.pointer_x)
-      none => nearest_knot(rope.spot_at(x))
-    }
-
-    @job = :dragging(caught_at, distance, takeover)
+  if @job is :dragging(caught_at, _, slide) {
+    to = hold_beside(slide.from, x - slide.pointer_x)
+    @job = :dragging(caught_at, distance, Slide { ..slide, to })
   } else {
-    takeover = if @is_holding_up() { some(Takeover { knot: @knot, pointer_x: x }) } else { none }
+    // A hook that catches a free line from beyond its end waits there for the pointer.
+    pointer_x = if @is_holding_up() { x } else { rope.within_reach(x) }
     @catch_line(rope, rope.spot_at(x))
-    caught_at = @stretch(rope)
+    caught_at = rope.stretch(@hold)
     @lead = @pull - caught_at - late
-    @job = :dragging(caught_at, distance, takeover)
+    @job = :dragging(caught_at, distance, Slide { from: @hold, pointer_x, to: @hold })
   }
 }
 
@@ -120,19 +126,19 @@ pub fn Hook.let_go(edit self) { @job = :resting }
 // held up stays where it's held.
 fn Hook.catch_line(edit self, rope: Rope, spot: Spot) {
   if @is_holding_up() { return }
-  @knot = nearest_knot(spot)
-  @pull = @stretch(rope)
-  if @presence < 0.1 { @tip = rope.knot_point(@knot) }
+  @hold = nearest_knot(spot)
+  @pull = rope.stretch(@hold)
+  if @presence < 0.1 { @tip = rope.held_point(@hold) }
 }
 
-// How far the hook's knot is below where it would hang.
-fn Hook.stretch(self, rope: Rope) -> F64 { rope.knot_point(@knot).y - rope.resting_height(@knot) }
-
 pub fn Hook.step(edit self, rope: Rope) {
-  give = rope.give(@knot)
+  claim old @job is :dragging(_, _, _) or identical(@hold, old @hold)
+
+  give = rope.give(@hold)
   match @job {
     :resting => {}
-    :dragging(caught_at, distance, _) => {
+    :dragging(caught_at, distance, slide) => {
+      @hold = ease(@hold, slide.to, sliding_rate)
       @lead = walk(@lead, 0.0, settling_speed)
       @pull = (caught_at + distance + @lead).clamp(-give, give)
     }
@@ -148,13 +154,13 @@ pub fn Hook.step(edit self, rope: Rope) {
     }
   }
 
-  @follow(rope.knot_point(@knot))
+  @follow(rope.held_point(@hold))
 }
 
 // The line lags a little behind the pull, so this waits until it has caught up.
 fn Hook.let_go_at(edit self, goal: F64, rope: Rope) {
   @pull = walk(@pull, goal, gentle_speed)
-  lag = rope.resting_height(@knot) + goal - rope.knot_point(@knot).y
+  lag = goal - rope.stretch(@hold)
   if @pull == goal and lag.abs() < 4.0 { @let_go() }
 }
 

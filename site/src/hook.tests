@@ -47,6 +47,17 @@ test "a lifted line that's caught by a drag stays up" {
   expect run(edit hook, edit rope, 2).is_near(84.3 - 160.0, 0.5)
 }
 
+test "a drag that catches a free line from beyond its end slides the hook to the pointer" {
+  var hook = Hook(), rope = slack_rope()
+  hook.drag(rope, -90.0, 9.0)
+  hook.drag(rope, 10.0, 9.0)
+  _ = run(edit hook, edit rope, 1)
+  expect hook.tip.x.is_near(30.0, 0.1)
+  hook.drag(rope, 412.0, 9.0)
+  _ = run(edit hook, edit rope, 1)
+  expect hook.tip.x.is_near(412.0, 0.1)
+}
+
 test "lowering a line that isn't held does nothing" {
   var hook = Hook()
   hook.lower()

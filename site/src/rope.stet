@@ -14,16 +14,16 @@ const fiber_drag = 9.0
 
 pub type Tension = Int where 0 <= it <= 100
 
-// One of the knots between the ends.
-pub type KnotIndex = Int where 0 < it < segments
+// A place where the line can be held, counted in knots from its left end. It may be between two.
+pub type Hold = F64 where 1.0 <= it <= F64(segments - 1)
 
 pub data Load { spot: Spot, grams: Int }
 
 data Knot { y: F64 = 0.0, speed: F64 = 0.0, acceleration: F64 = 0.0, grams: F64 = knot_grams }
 
-// A knot that's being held, and how far below its resting height it's wanted. The firmness runs
-// from 1, held fast, to 0, free.
-pub data Grip { knot: KnotIndex, pull: F64, firmness: F64 = 1.0 }
+// Where the line is being held, and how far below its resting height it's wanted there. The
+// firmness runs from 1, held fast, to 0, free.
+pub data Grip { hold: Hold, pull: F64, firmness: F64 = 1.0 }
 
 pub type Rope {
   pub tension: Tension,
@@ -44,13 +44,27 @@ pub fn Rope.new(left: Vector, right: Vector, tension: Tension, loads: [Load]) ->
   rope
 }
 
-pub fn nearest_knot(spot: Spot) -> KnotIndex {
-  (F64(spot) / spacing).round().to_int_clamped(1, segments - 1)
+pub fn nearest_knot(spot: Spot) -> Hold {
+  (F64(spot) / spacing).round().clamp(1.0, F64(segments - 1))
 }
 
-// The knot that's nearest to being this far to the right of another, within the line's ends.
-pub fn knot_beside(knot: KnotIndex, distance: F64) -> KnotIndex {
-  (F64(knot) + distance / spacing).round().to_int_clamped(1, segments - 1)
+// The hold that's this far to the right of another, within the line's ends.
+pub fn hold_beside(hold: Hold, distance: F64) -> Hold {
+  (hold + distance / spacing).clamp(1.0, F64(segments - 1))
+}
+
+// The knot at a hold or just left of it, and how far the hold is toward the next.
+fn locate_hold(hold: Hold) -> (Int, F64) {
+  knot = hold.to_int_clamped(1, segments - 1)
+  (knot, hold - F64(knot))
+}
+
+// A line that's pulled between two knots bends there, so the straight segment between them falls
+// short of the hook, by this share of the pull. Without it the line would rise and dip at each knot
+// that a hook slid past.
+fn shortfall(hold: Hold) -> F64 {
+  (_, share) = locate_hold(hold)
+  F64(segments) * share * (1.0 - share) / (hold * (F64(segments) - hold))
 }
 
 // Which segment a spot is in, and how far along it.
@@ -85,9 +99,26 @@ pub fn Rope.spot_at(self, x: F64) -> Spot {
   ((x - @left.x) / (@right.x - @left.x) * F64(line_length)).round().to_int_clamped(0, line_length)
 }
 
-// The farthest that a knot can be pulled. There's less give near the ends and in a tight line.
-pub fn Rope.give(self, knot: KnotIndex) -> F64 {
-  share = F64(knot) / F64(segments)
+// The x that's nearest to this one, of those where the line can be held.
+pub fn Rope.within_reach(self, x: F64) -> F64 {
+  x.clamp(@knot_point(1).x, @knot_point(segments - 1).x)
+}
+
+// Where a hook is that has the line at a hold.
+pub fn Rope.held_point(self, hold: Hold) -> Vector {
+  (i, share) = locate_hold(hold)
+  @knot_point(i).toward(@knot_point(i + 1), share) + Vector { y: @stretch(hold) * shortfall(hold) }
+}
+
+// How far that is below where the line would hang.
+pub fn Rope.stretch(self, hold: Hold) -> F64 {
+  (i, share) = locate_hold(hold)
+  (mix(@knots[i].y, @knots[i + 1].y, share) - @resting_height_at(hold)) / (1.0 - shortfall(hold))
+}
+
+// The farthest that the line can be pulled. There's less give near the ends and in a tight line.
+pub fn Rope.give(self, hold: Hold) -> F64 {
+  share = hold / F64(segments)
   mix(170.0, 80.0, @tautness) * (4.0 * share * (1.0 - share)).pow(0.75)
 }
 
@@ -134,10 +165,7 @@ pub fn Rope.step(edit self, left: Vector, right: Vector, grip: Grip?) {
     @knots[i].acceleration = free_acceleration(@knots[i - 1], @knots[i], @knots[i + 1], stiffness)
   }
 
-  if grip is some(held) {
-    free = @knots[held.knot].acceleration
-    @knots[held.knot].acceleration = mix(free, @held_acceleration(held), held.firmness)
-  }
+  if grip is some(held) { @bear_on(held) }
 
   for i in 1..segments {
     @knots[i].speed += @knots[i].acceleration * tick
@@ -151,17 +179,36 @@ fn free_acceleration(before: Knot, knot: Knot, after: Knot, stiffness: F64) -> F
   gravity + (stiffness * bend + fiber_drag * knot_grams * rub) / knot.grams - air_drag * knot.speed
 }
 
-// A hand is far stronger than the rope, so a held knot goes where it's wanted and doesn't
+// The hook's force is shared between the knots to each side of it, as a bird's weight is.
+fn Rope.bear_on(edit self, grip: Grip) {
+  (i, share) = locate_hold(grip.hold)
+  free = mix(@knots[i].acceleration, @knots[i + 1].acceleration, share)
+  change = (@held_acceleration(grip) - free) * grip.firmness
+  (left_yield, right_yield) = ((1.0 - share) / @knots[i].grams, share / @knots[i + 1].grams)
+  held_yield = mix(left_yield, right_yield, share)
+  @knots[i].acceleration += change * (left_yield / held_yield)
+  @knots[i + 1].acceleration += change * (right_yield / held_yield)
+}
+
+// A hand is far stronger than the rope, so a held line goes where it's wanted and doesn't
 // overshoot.
 fn Rope.held_acceleration(self, grip: Grip) -> F64 {
   quickness = 16.0
-  knot = @knots[grip.knot]
-  quickness * (quickness * (@resting_height(grip.knot) + grip.pull - knot.y) - 2.0 * knot.speed)
+  (i, share) = locate_hold(grip.hold)
+  wanted = @resting_height_at(grip.hold) + grip.pull * (1.0 - shortfall(grip.hold))
+  y = mix(@knots[i].y, @knots[i + 1].y, share)
+  speed = mix(@knots[i].speed, @knots[i + 1].speed, share)
+  quickness * (quickness * (wanted - y) - 2.0 * speed)
 }
 
 fn Rope.stiffness(self) -> F64 {
   wave_speed = mix(1700.0, 3400.0, @tautness)
   knot_grams * (wave_speed / spacing).powi(2)
+}
+
+fn Rope.resting_height_at(self, hold: Hold) -> F64 {
+  (i, share) = locate_hold(hold)
+  mix(@resting_height(i), @resting_height(i + 1), share)
 }
 
 // Where a knot would hang if all were still. Each knot's weight pulls the rope into a V, and the

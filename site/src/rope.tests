@@ -26,7 +26,7 @@ test "a bird weighs the rope down, and then it hangs still" {
 
 test "a rope that's pulled and let go swings past its rest, and then settles" {
   var rope = Rope(left, right, 0, [])
-  run(edit rope, 8, grip: Grip { knot: 19, pull: 100.0 })
+  run(edit rope, 8, grip: Grip { hold: 19.0, pull: 100.0 })
   expect sag(rope).is_near(184.3, 0.1)
 
   var highest = sag(rope)
@@ -38,6 +38,18 @@ test "a rope that's pulled and let go swings past its rest, and then settles" {
   expect highest < 84.3 - 50.0
   run(edit rope, 15)
   expect sag(rope).is_near(84.3, 0.1)
+}
+
+// A string that's pulled at one point is drawn into a V from where it hung.
+test "a rope that's held between two knots takes the shape that a string would" {
+  var rope = Rope(left, right, 0, [])
+  hold = each(1.5, 9.3, 19.5, 36.9)
+  run(edit rope, 15, grip: Grip { hold, pull: -100.0 })
+  expect rope.stretch(hold).is_near(-100.0, 0.1)
+  for i in 0..=38 {
+    share = min(F64(i) / hold, F64(38 - i) / (38.0 - hold))
+    expect rope.knot_point(i).y.is_near(rope.resting_height(i) - 100.0 * share, 0.1)
+  }
 }
 
 test "a kick is felt nearby before it's felt far away" {

@@ -480,8 +480,13 @@ fn World.hold_up(edit self, spot: Spot, stage: Stage, tenths: Tenths) -> Int {
   @held_knot()
 }
 
+fn World.hold(self) -> F64 {
+  @hook.grip().map(grip => grip.hold) else panic("it's not held")
+}
+
 fn World.held_knot(self) -> Int {
-  @hook.grip().map(grip => grip.knot) else panic("it's not held")
+  expect @hold() == @hold().round()
+  @hold().to_int_clamped(0)
 }
 
 test "a drag from anywhere takes a raised line where it's held, and moves as the pointer does" (
@@ -506,11 +511,12 @@ test "a drag from anywhere takes a raised line where it's held, and moves as the
   // This goes by where the line would hang, which is a little higher if a bird has left.
   expect (world.rope.resting_height(knot) - world.hook.tip.y).is_near(height - 9.0, 0.5)
 
-  // The knots are 30 mm apart, and the outermost that can be held are at 160 and 1240.
+  // The outermost knots that can be held are at 160 and 1240.
   for travel in travels {
     world.drag(F64(x + travel), 9.0)
     wanted = (held.x + F64(travel)).clamp(160.0, 1240.0)
-    expect world.rope.knot_point(world.held_knot()).x.is_near(wanted, 15.01)
+    _ = world.advance(1.0)
+    expect world.rope.held_point(world.hold()).x.is_near(wanted, 0.01)
   }
 }
 
@@ -551,7 +557,7 @@ test "a lift takes a raised line where it's held" (
   world.lift(570)
   news = world.advance(3.0)
   expect world.held_knot() == knot and (not is_at_peace or news == [])
-  expect world.hook.tip.y.is_near(world.rope.resting_height(knot) - world.rope.give(knot), 0.5)
+  expect world.hook.tip.y.is_near(world.rope.resting_height(knot) - world.rope.give(F64(knot)), 0.5)
 }
 
 // Moves the pointer a millimeter at a time, as a mouse does, and returns the news.
@@ -619,6 +625,22 @@ test "a slow slide never jolts the line, wherever and however far it's pulled" (
       }
     }
   }
+}
+
+test "a line that's put back after a slide unseats nobody, and nor does taking it again" {
+  set_time_limit(120s)
+  var world = rested_world(each(0..10))
+  x = world.pull_gently(570, -170)
+  expect world.slide(x, 105, 30, -170.0) == [] and world.advance(2.0) == []
+  world.lower()
+  if each(false, true) {
+    expect world.advance(0.5) == []
+    world.drag(300.0, 9.0)
+    expect world.advance(3.0) == [] and world.hook.tip.x.is_near(805.0, 0.1)
+    world.lower()
+  }
+
+  expect world.advance(5.0) == [] and world.hook.job == :resting
 }
 
 test "a slide at 30 mm a second from end to end unseats no rested bird, up or down" {
