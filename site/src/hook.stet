@@ -132,7 +132,13 @@ fn Hook.catch_line(edit self, rope: Rope, spot: Spot) {
 }
 
 pub fn Hook.step(edit self, rope: Rope) {
-  claim old @job is :dragging(_, _, _) or identical(@hold, old @hold)
+  // Only a drag slides the hook, and a tick takes it a tenth of the way to the pointer at most.
+  claim if old @job is :dragging(_, _, slide) {
+    spec gap = (slide.to - old @hold).abs()
+    (@hold - old @hold).abs() <= 0.1 * gap + 1e-9 and (slide.to - @hold).abs() <= gap + 1e-9
+  } else {
+    identical(@hold, old @hold)
+  }
 
   give = rope.give(@hold)
   match @job {

@@ -17,14 +17,39 @@ pub type Touch {
   can_scroll: Bool,
   pub readonly meaning: Meaning = :tap,
 }
+  // A finger that has been taken for a scroll or a pinch never comes to do anything, and a drag
+  // stays a drag.
+  claim every method {
+    if old @meaning is :drag | :nothing { @meaning == old @meaning }
+  }
+  // One that has strayed and come back is no tap.
+  claim every method {
+    if @meaning == :tap { old @meaning == :tap }
+  }
+  // It's always judged from where it came down.
+  claim every method { identical(self, Touch { ..old self, meaning: @meaning }) }
 
 pub fn Touch.new(from: Vector, way: Way, can_scroll: Bool = true) -> Touch {
+  claim result.meaning == :tap
+
   Touch { from, way, can_scroll }
 }
 
 // A finger that could be scrolling is judged once, by the way that it has gone when it's first too
 // far off to be a tap.
 pub fn Touch.move(edit self, to: Vector) {
+  spec gone = to - old @from
+  spec has_strayed = not (gone.length().round() <= 10.0)
+  spec is_along = match old @way {
+    :up_and_down => gone.y.abs() > gone.x.abs()
+    :sideways => gone.x.abs() > gone.y.abs()
+  }
+
+  claim if old @meaning == :tap { (@meaning == :tap) == not has_strayed }
+  claim if old @meaning == :tap and has_strayed and @can_scroll {
+    @meaning == if is_along { Meaning.drag } else { Meaning.nothing }
+  }
+
   travel = to - @from
   if @meaning is :drag | :nothing or is_slip(travel.length()) { return }
   (along, across) = match @way {
@@ -41,6 +66,8 @@ pub fn Touch.move(edit self, to: Vector) {
 
 // A drag that has begun goes on.
 pub fn Touch.join_pinch(edit self) {
+  claim old @meaning == :drag or @meaning == :nothing
+
   if @meaning != :drag { @meaning = :nothing }
 }
 
