@@ -319,3 +319,28 @@ test "one hand can work the slider while the other holds the line, whichever beg
   wait(500ms)
   expect tab.value("Tension") == "40" and tab.count(css(".boathook")) == 1
 }
+
+// A test's finger can't fling, so the wheel stands in for the last of the glide.
+test "a finger that stops a gliding scroll is no tap, wherever it lands" {
+  set_time_limit(120s)
+  tab = open_phone()
+  tab.click("Pause")
+  title = watched(tab)
+  for (site, x, y) in [
+    (Site.sky, 6.0, 0.0),
+    (:sky, 0.0, 6.0),
+    (:bird, -6.0, 0.0),
+    (:slider, 0.0, 6.0),
+  ] {
+    before = tab.bounding_box(css("#scene"))
+    touch_at(tab, point_on(tab, site, 2))
+    tab.scroll_by(css("#stage"), x, y)
+    tab.finger_up()
+    expect tab.bounding_box(css("#scene")) != before
+    expect is_paused(tab) and watched(tab) == title and tab.value("Tension") == "15"
+  }
+
+  // Once it has stopped, a tap is a tap.
+  swipe(tab, point_on(tab, each(Site.sky, :slider), 2), Vector {})
+  expect not is_paused(tab)
+}
