@@ -43,6 +43,7 @@ On a phone, swipe the picture sideways to see the whole line. If the device asks
 - **In a window that's 832 pixels wide or more,** the picture doesn't scroll. There a finger drags once it's more than 10 pixels up or down, at any slant, and a level swipe does nothing.
 - **A pen counts as a finger.** A mouse drags once it has moved 8 mm of the picture up or down. What a finger has gone beyond that, in its first 10 pixels, is taken up gently over a second or so.
 - **Two fingers that are down before either has begun a drag** leave the line, its tension and the binoculars alone, wherever they are, until each is lifted. They don't zoom the picture. A finger that's added to a drag is ignored, though one hand can work the slider while the other holds the line.
+- **A finger that stops a gliding scroll is no tap.** That goes by whether the picture or the slider moved under it, so one that lands as the glide ends may still be.
 - **A tap on the slider's track** sets the tension as the finger is lifted.
 
 ## Strength, and flying on

@@ -1,6 +1,7 @@
 // The tension slider. The browser moves its knob to a finger as soon as that lands, even if it has
 // come to scroll, so the line only follows once the finger has turned out to be a tap or a drag.
 import browser
+import page
 import ./motion { Vector }
 import ./touch { Touch }
 import ./voyage
@@ -20,8 +21,15 @@ fn finger_point(handle: EventHandle) -> Vector? {
   Vector { x: finger.client_x, y: finger.client_y }
 }
 
+fn slider_corner() -> Vector {
+  box = page.rect("#tension") else panic("the slider isn't drawn")
+  Vector { x: box.x, y: box.y }
+}
+
 fn start_touch(point: Vector?) {
-  if @touch is none { @touch = point.map(from => Touch(from, :sideways)) }
+  if @touch is none {
+    @touch = point.map(from => Touch(from, slider_corner(), :sideways))
+  }
 }
 
 fn move_touch(point: Vector?) {
@@ -41,6 +49,7 @@ fn hear_knob(tension: Int) {
 }
 
 fn finish_touch() {
+  if edit @touch is some(current) { current.lift(slider_corner()) }
   if @touch?.meaning == :tap and @offer is some(tension) { voyage.set_tension(tension) }
   forget_touch()
 }
@@ -51,6 +60,7 @@ pub view TensionSlider() {
   <label class="tension">
     <span aria-hidden="true">"Slack"</span>
     <input
+      id="tension"
       type="range"
       aria-label="Tension"
       min="0"

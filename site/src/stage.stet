@@ -49,6 +49,10 @@ fn scene_point(event: PointerEvent) -> Vector {
 
 fn screen_point(event: PointerEvent) -> Vector { Vector { x: event.client_x, y: event.client_y } }
 
+fn scene_corner(event: PointerEvent) -> Vector {
+  screen_point(event) - Vector { x: event.x, y: event.y }
+}
+
 fn press_of(event: PointerEvent) -> Press? {
   current = try @press
   if current.id == event.id { current } else { none }
@@ -61,15 +65,13 @@ fn start_press(event: PointerEvent) {
   abandon_press()
   from = scene_point(event)
   bird = if hit is none { voyage.world.bird_at(from) } else { hit }
-  pointer: Pointer = if event.touch or event.pen {
-    :finger(
-      Touch(screen_point(event), :up_and_down, can_scroll: Window.matches_media(narrow_window))
-    )
-  } else {
-    :mouse(false)
-  }
+  @press = Press { id: event.id, pointer: new_pointer(event), from, bird }
+}
 
-  @press = Press { id: event.id, pointer, from, bird }
+fn new_pointer(event: PointerEvent) -> Pointer {
+  if not event.touch and not event.pen { return :mouse(false) }
+  can_scroll = Window.matches_media(narrow_window)
+  :finger(Touch(screen_point(event), scene_corner(event), :up_and_down, can_scroll: can_scroll))
 }
 
 fn move_press(event: PointerEvent) {
@@ -97,8 +99,9 @@ fn late_part(event: PointerEvent, current: Press, distance: F64) -> F64 {
 
 // A tap on a bird turns the binoculars on it, and one anywhere else plucks the line.
 fn finish_press(event: PointerEvent) {
-  current = press_of(event) else return
+  var current = press_of(event) else return
   @press = none
+  if edit current.pointer is :finger(touch) { touch.lift(scene_corner(event)) }
   match (current.meaning(), current.bird) {
     (:drag, _) => voyage.let_go()
     (:tap, some(warbler)) => voyage.watch(warbler)

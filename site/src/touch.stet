@@ -12,6 +12,8 @@ pub type Meaning = tap | roaming | drag | nothing
 
 pub type Touch {
   from: Vector,
+  // Where the control's corner was then.
+  corner: Vector,
   way: Way,
   // Whether the browser scrolls for a finger that goes the other way.
   can_scroll: Bool,
@@ -29,10 +31,10 @@ pub type Touch {
   // It's always judged from where it came down.
   claim every method { identical(self, Touch { ..old self, meaning: @meaning }) }
 
-pub fn Touch.new(from: Vector, way: Way, can_scroll: Bool = true) -> Touch {
+pub fn Touch.new(from: Vector, corner: Vector, way: Way, can_scroll: Bool = true) -> Touch {
   claim result.meaning == :tap
 
-  Touch { from, way, can_scroll }
+  Touch { from, corner, way, can_scroll }
 }
 
 // A finger that could be scrolling is judged once, by the way that it has gone when it's first too
@@ -62,6 +64,17 @@ pub fn Touch.move(edit self, to: Vector) {
   } else {
     if is_slip(along) { :roaming } else { :drag }
   }
+}
+
+// If the control has moved under the finger, that came down to stop a scroll that was gliding.
+pub fn Touch.lift(edit self, corner: Vector) {
+  claim if old @meaning == :tap {
+    (@meaning == :nothing) == ((corner - @corner).length() >= 1.0)
+  }
+
+  claim if @meaning == :drag { old @meaning == :drag }
+
+  if @meaning == :tap and (corner - @corner).length() >= 1.0 { @meaning = :nothing }
 }
 
 // A drag that has begun goes on.
