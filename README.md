@@ -41,7 +41,7 @@ On a phone, swipe the picture sideways to see the whole line. If the device asks
 
 - **The limit of that rule** is that a finger that curves goes on as it began. A swipe whose first 10 pixels are mostly up or down takes the line, and doesn't scroll. A pull that starts off sideways doesn't take it, and has to be begun again. Distances are to the nearest pixel, and on the slider Chromium first reports a move at 15.
 - **In a window that's 832 pixels wide or more,** the picture doesn't scroll. There a finger drags once it's more than 10 pixels up or down, at any slant, and a level swipe does nothing.
-- **A pen counts as a finger.** A mouse drags once it has moved 8 mm of the picture up or down. What a finger has gone beyond that, in its first 10 pixels, is taken up gently over a second or so.
+- **On the picture, a pen counts as a finger.** A mouse drags once it has moved 8 mm of the picture up or down. What a finger has gone beyond that, in its first 10 pixels, is taken up gently over a second or so.
 - **Two fingers that are down before either has begun a drag** leave the line, its tension and the binoculars alone, wherever they are, until each is lifted. They don't zoom the picture. A finger that's added to a drag is ignored, though one hand can work the slider while the other holds the line.
 - **A finger that stops a gliding scroll is no tap.** That goes by whether the picture or the slider moved under it, so one that lands as the glide ends may still be.
 - **A tap on the slider's track** sets the tension as the finger is lifted.
@@ -101,12 +101,16 @@ The logbook:
 
 The hook and the visit:
 
-- **The hook never jumps to another place on a line that it's holding up.** What's proved is that the hook keeps its place along the line when a pluck, a lift or a drag begins, and that a pluck or a lift never takes it from a drag. That the line stays up, and how the hook then follows a drag, are only tested.
+- **The hook never jumps to another place on a line that it's holding up.** What's proved is that the hook keeps its place along the line when a pluck, a lift or a drag begins, and that a pluck or a lift never takes it from a drag. Only a drag slides it, by no more in a tick than a tenth of the way to where it's wanted. That the line stays up, that the hook gets to the pointer, and that the line moves smoothly meanwhile, are only tested.
 - **Nothing but a reload starts the visit over.** What's proved is that no control begins a new visit, and that only time and feeding change the birds, the logbook or the clock. That no control puts back an earlier moment of this visit is only tested.
+
+Fingers:
+
+- **A finger that's taken for a scroll or a pinch never becomes a tap or a drag.** One that has gone over 10 pixels is never a tap again, and a drag stays a drag. Where it could be scrolling, it's a drag just if it first went more along the control than across. That's proved of how one finger is judged. Counting the fingers, telling the judge where they are and acting on its answer are only tested.
 
 The proofs leave out four things, which all of these rules share:
 
-- **What your input asks for.** It's only tested that a tap, a drag, a key or a button does what you meant, as in feeding the watched bird once, or leaving the line alone. On a phone that can go wrong: a tap that slips or a swipe that slants is taken for a drag, which can drop a lifted line, and counts as handling it. See REVIEWS.md.
+- **What your input asks for.** It's only tested that a tap, a drag, a key or a button does what you meant, as in feeding the watched bird once, or leaving the line alone. Fingers were tried on Chromium's emulated touch screen, and not on a real phone. No pen was tried.
 - **How much a bird is shaken.** The rules take the line's motion, and the shaking that it adds up to, as given. Working them out is only tested.
 - **What you see.** It's only tested that the picture, the panels and the announcements show what the simulation holds, and that birds fly where they should.
 - **That time keeps going.** The proofs say what a tick may do. They don't rule out a crash, and the pace of the ticks is only tested.
@@ -120,6 +124,8 @@ These are also only tested:
 - A bird is never stretched past its own reach.
 - Lowering a line that's been held still in a calm unseats nobody, at generated tensions and spots. Lowering one that's still rising is tried on five seatings, and can rarely cost a bird.
 - A drag that takes a lifted line unseats nobody. Taking one that's still moving is tried on four seatings at the starting tension, where it can rarely cost a bird. On a tight line it does more often. Lifting a line that's coming down quickly often does.
+- A slide at 10 or 30 mm a second along a lifted line unseats nobody, on twenty seatings, tired and rested. At up to 30 mm a second, no part of the line moves as fast as 60, at generated spots, pulls and tensions. Both move the pointer a millimeter at a time, and one that jumps 15 mm at a time can cost a rested bird.
+- No finger both scrolls and handles the line. That's tried with straight swipes all round the compass and with 48 bent ones, on the picture and the slider. Two fingers are tried on every pair of a bird, the sky, the slider and the title.
 - A heavy bird's takeoff can unseat a neighbor.
 - At the starting tension, the swell alone unseats nobody, and shakes nobody past half its usual tolerance, which is well short of a rested bird's. That's tried for 30 seconds on generated seatings, both even and crowded, and on three seatings for the ten and a half minutes in which the waves repeat.
 - Neighbors make room, and every bird comes back and settles on a line that's left alone in a calm or a swell. That's tried after generated mischief, with newcomers in the place of rested birds, and in a swell from an empty line at generated tensions.
@@ -148,8 +154,9 @@ It's all in site/src.
 |-|-|
 | The rules | `roost` says who may leave, land and step, `strength` how a bird tires, rests and gains by eating, and `warblers` lists the birds. The claims about a whole tick are in `world` |
 | The simulation | `world` steps the `ship`, `hook`, `rope` and `flock`, and writes up the `logbook`. A bird has a `posture` and a `flight`, and `seating` makes room for it |
+| Fingers | `touch` judges one, and `pinch` counts them |
 | What's worked out for showing | `pose` and `lens` |
 | The page's state | `voyage` and `sound`. A task that's added needs its own claim that it doesn't start the visit over |
-| The views | `app` lays out `stage`, `controls`, `binoculars`, `roster`, `notes` and `keys`. The drawings are `seascape`, `rigging` and `figure` |
+| The views | `app` lays out `stage`, `controls` with its `slider`, `binoculars`, `roster`, `notes` and `keys`. The drawings are `seascape`, `rigging` and `figure` |
 
 It uses Stet's look, icons, dialog, toasts, tooltips and shortcuts. It leaves out three parts that might have fitted. extra/data_table isn't used because the roster is twelve picture buttons and the logbook is a list of sentences, with no columns to sort. extra/zoomable and extra/gestures aren't used because they make a drag pan the picture, and here a drag pulls the line.
