@@ -1,6 +1,6 @@
 // What the page tests use to read the drawing back.
 import random { Rng }
-import test_tabs { BrowserTab, css, open_blank_tab, open_tab, wait }
+import test_tabs { BrowserTab, css, open_blank_tab, open_tab, role, wait }
 import ./motion { Vector }
 
 // Opens the page in a flat calm, where nothing moves unless the test moves it.
@@ -93,7 +93,10 @@ pub fn on_slider(tab: BrowserTab, tension: Int) -> Vector {
   }
 }
 
-pub fn is_paused(tab: BrowserTab) -> Bool { tab.attribute("Pause", "aria-pressed") == "true" }
+// The button's tooltip says "Pause" too.
+pub fn is_paused(tab: BrowserTab) -> Bool {
+  tab.attribute(role(:button, "Pause"), "aria-pressed") == "true"
+}
 
 pub fn expect_nothing_happened(tab: BrowserTab) {
   expect tab.value("Tension") == "15" and tab.texts(css(".tally")) == ["12 perched, 0 flying"]

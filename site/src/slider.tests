@@ -106,3 +106,22 @@ test "a finger that brushes the slider while another is scrolling the page leave
   tab.finger_up()
   expect tension(tab) == 15 and is_paused(tab)
 }
+
+test "a touch on the track that's canceled sets nothing, and one that slips 9 pixels is a tap" {
+  tab = open_phone()
+  tab.click("Pause")
+  touch_at(tab, on_slider(tab, 100))
+  tab.cancel_touch()
+  expect tension(tab) == 15 and is_paused(tab)
+  swipe(tab, on_slider(tab, 100), Vector { y: -9.0 })
+  expect tension(tab) == 100 and not is_paused(tab)
+}
+
+test "after a scroll from the track, an arrow key goes on from the old tension, and a tap sets it" {
+  tab = open_phone()
+  swipe(tab, on_slider(tab, 97), Vector { y: -144.0 })
+  tab.press_in("Tension", "right")
+  expect tension(tab) == 16
+  swipe(tab, on_slider(tab, 97), Vector {})
+  expect tension(tab) == 97
+}

@@ -1,5 +1,5 @@
 import test_tabs { BrowserTab, css, wait }
-import ./helpers { highest_swing, numbers_in, open_calm, point_in_scene, sag }
+import ./helpers { highest_swing, is_paused, numbers_in, open_calm, point_in_scene, sag }
 
 with test_tabs
 
@@ -195,4 +195,53 @@ test "Lift takes a line that's being lowered where it's held" {
   wait(2s)
   expect hook_x(tab).is_near(400.0, 1.0) and hook_y(tab) < held - 15.0
   expect tab.count(css(".takeoff")) == 0
+}
+
+// The picture is 1440 pixels wide, so the press is at 389 mm, and the nearest knot is at 400.
+test "a mouse that only moves sideways is a tap, and plucks the line below where it was pressed" {
+  tab = open_calm()
+  tab.resize(1440, 900)
+  tab.click("Pause")
+  rest = sag(tab)
+  tab.point_at(css("#stage"), 400.0, 480.0)
+  tab.pointer_down()
+  tab.point_at(css("#stage"), 700.0, 485.0)
+  wait(200ms)
+  expect is_paused(tab) and tab.count(css(".boathook")) == 0
+  tab.pointer_up()
+  wait(200ms)
+  expect not is_paused(tab) and hook_x(tab).is_near(400.0, 1.0)
+  expect highest_swing(tab) < rest - 5.0
+}
+
+test "a key plucks a line that's coming down where a slide has left the hook, and loses nobody" {
+  set_time_limit(120s)
+  tab = open_calm()
+  tab.resize(1440, 900)
+  rest = sag(tab)
+  tab.click("Lift")
+  wait(5s)
+  distance = -10.0 * 1400.0 / 1440.0
+  start_drag(tab, 700.0, distance)
+  wait(2s)
+  for step in 1..=35 {
+    point_in_scene(tab, 700.0 + 3.0 * F64(step), 420.0 + distance)
+    wait(100ms)
+  }
+
+  wait(2s)
+  tab.fire_event(css("#scene"), "contextmenu")
+  wait(200ms)
+  tab.press("1")
+
+  // A line that was only put back would come no lower than its rest.
+  var lowest = sag(tab)
+  for _ in 0..50 {
+    wait(100ms)
+    lowest = max(lowest, sag(tab))
+    if tab.count(css(".boathook")) == 1 { expect hook_x(tab).is_near(805.0, 1.0) }
+  }
+
+  expect lowest > rest + 15.0
+  expect tab.count(css(".boathook")) == 0 and tab.count(css(".takeoff")) == 0
 }

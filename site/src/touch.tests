@@ -344,3 +344,57 @@ test "a finger that stops a gliding scroll is no tap, wherever it lands" {
   swipe(tab, point_on(tab, each(Site.sky, :slider), 2), Vector {})
   expect not is_paused(tab)
 }
+
+test "a finger that rests on the picture does nothing if it's canceled, and is a tap if it's lifted" {
+  tab = open_phone()
+  tab.click("Pause")
+  point = on_screen(tab, Vector { x: 820.0, y: 480.0 })
+  touch_at(tab, point)
+  wait(2s)
+  tab.cancel_touch()
+  wait(200ms)
+  expect is_paused(tab) and tab.count(css(".boathook")) == 0
+
+  rest = sag(tab)
+  touch_at(tab, point)
+  wait(2s)
+  tab.finger_up()
+  wait(200ms)
+  expect not is_paused(tab) and numbers_in(tab, ".boathook", "transform")[0].is_near(820.0, 1.0)
+  expect highest_swing(tab) < rest - 10.0
+}
+
+// The picture is 832 pixels wide, so 10 of them are 16.8 mm.
+test "two more fingers that come and go leave a drag as it is" {
+  tab = open_phone()
+  start = on_screen(tab, Vector { x: 700.0, y: 262.0 + sag(tab) })
+  touch_at(tab, start)
+  for step in 1..=10 {
+    slide_to(tab, start + Vector { y: 3.0 * F64(step) })
+    wait(100ms)
+  }
+
+  wait(2s)
+  held = numbers_in(tab, ".boathook", "transform")[1]
+  for finger in [2, 3] { touch_at(tab, point_on(tab, :sky, finger), finger: finger) }
+  slide_to(tab, start + Vector { y: 40.0 })
+  wait(1s)
+  expect numbers_in(tab, ".boathook", "transform")[1].is_near(held + 16.8, 1.0)
+  for finger in [2, 3] { tab.finger_up(finger: finger) }
+  wait(1s)
+  expect numbers_in(tab, ".boathook", "transform")[1].is_near(held + 16.8, 1.0)
+}
+
+test "a finger that slants takes the line only in a window that's 832 pixels wide or more" {
+  set_time_limit(120s)
+  (width, height, is_drag) = each((831, 900, false), (667, 340, false), (832, 900, true))
+  tab = open_phone(width: width, height: height)
+  tab.click("Pause")
+  tab.scroll_by("Pause", 0.0, -500.0)
+  (rest, start) = (sag(tab), on_screen(tab, Vector { x: 850.0, y: 420.0 }))
+  touch_at(tab, start)
+  slide_to(tab, start + Vector { x: -141.0, y: 51.0 })
+  wait(1s)
+  expect is_paused(tab) == not is_drag and tab.count(css(".boathook")) == Int(is_drag)
+  expect if is_drag { sag(tab) > rest + 40.0 } else { sag(tab) == rest }
+}

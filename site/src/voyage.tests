@@ -1,5 +1,5 @@
 import test_tabs { BrowserTab, css, wait }
-import ./helpers { open_calm, part_of, point_in_scene }
+import ./helpers { is_paused, open_calm, part_of, point_in_scene }
 
 with test_tabs
 
@@ -106,4 +106,32 @@ test "a reload starts the visit over" {
   tab = open_well_under_way()
   tab.reload()
   expect tab.texts(css(".score")) == ["0 of 5 feats"] and tab.count(css(".takeoff")) == 0
+}
+
+test "a key for the line or the weather ends a pause, and a key for watching doesn't" {
+  set_time_limit(120s)
+  key = each("w", "t", "e", "l", "4", "b", "s", "m", "?")
+  tab = open_calm()
+  tab.click("Pause")
+  tab.press(key)
+  if key == "?" { tab.press("escape") }
+  expect is_paused(tab) == ["b", "s", "m", "?"].has(key)
+}
+
+type DragEvent = move | release | menu
+
+test "a pause in mid-drag ends if the pointer moves, and not if the drag only ends" {
+  next = each(DragEvent.all)
+  tab = open_calm()
+  point_in_scene(tab, 700.0, 480.0)
+  tab.pointer_down()
+  point_in_scene(tab, 700.0, 489.0)
+  tab.press("p")
+  match next {
+    :move => point_in_scene(tab, 700.0, 491.0)
+    :release => tab.pointer_up()
+    :menu => tab.fire_event(css("#scene"), "contextmenu")
+  }
+
+  expect is_paused(tab) == (next != :move)
 }
