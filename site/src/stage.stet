@@ -103,7 +103,7 @@ fn finish_press(event: PointerEvent) {
   @press = none
   if edit current.pointer is :finger(touch) { touch.lift(scene_corner(event)) }
   match (current.meaning(), current.bird) {
-    (:drag, _) => voyage.let_go()
+    (:drag, _) => voyage.release_drag()
     (:tap, some(warbler)) => voyage.watch(warbler)
     (:tap, none) => voyage.pluck(:soft, spot: voyage.world.rope.spot_at(current.from.x))
     (:roaming | :nothing, _) => {}
@@ -117,7 +117,7 @@ pub fn hear_pinch() {
 // Nobody meant to pluck the line, so it's put back gently.
 fn abandon_press() {
   current = @press.take() else return
-  if current.meaning() == :drag { voyage.lower() }
+  if current.meaning() == :drag { voyage.abandon_drag() }
 }
 
 // A button that's let go in another window is never reported.

@@ -90,27 +90,24 @@ pub fn watch(warbler: Warbler) {
   if warbler != @lens.warbler { @lens = Lens(@world, warbler) }
 }
 
-// A press that gives no mealworm does nothing, and so leaves a pause as it is.
+// Whoever acts on the world wants to see what comes of it, so acting ends a pause.
+fn act(deed: fn()) {
+  deed()
+  @is_paused = false
+}
+
+// A press that would give no mealworm is no act.
 pub fn feed() {
-  if @world.feed(@lens.warbler) { @is_paused = false }
+  if @world.can_feed(@lens.warbler) {
+    act(() => { _ = @world.feed(@lens.warbler) })
+  }
 }
 
-// Whoever does something to the line wants to see what comes of it, so each of these ends a pause.
+pub fn set_sea(sea: Sea) { act(() => @world.set_sea(sea)) }
 
-pub fn set_sea(sea: Sea) {
-  @world.set_sea(sea)
-  @is_paused = false
-}
+pub fn set_tension(tension: Int) { act(() => @world.set_tension(tension.clamp(0, 100))) }
 
-pub fn set_tension(tension: Int) {
-  @world.set_tension(tension.clamp(0, 100))
-  @is_paused = false
-}
-
-pub fn pluck(strength: Pluck, spot: Spot = middle) {
-  @world.pluck(spot, strength)
-  @is_paused = false
-}
+pub fn pluck(strength: Pluck, spot: Spot = middle) { act(() => @world.pluck(spot, strength)) }
 
 // If the bird is flying, this plucks the line below it. If it has flown on, it plucks the middle.
 pub fn pluck_by_watched_bird(strength: Pluck) {
@@ -122,15 +119,13 @@ pub fn pluck_by_watched_bird(strength: Pluck) {
 }
 
 pub fn lift_or_lower() {
-  if @is_lifted { @world.lower() } else { @world.lift(middle) }
-  @is_paused = false
+  act(() => if @is_lifted { @world.lower() } else { @world.lift(middle) })
 }
 
-pub fn drag(x: F64, distance: F64, late: F64) {
-  @world.drag(x, distance, late: late)
-  @is_paused = false
-}
+pub fn drag(x: F64, distance: F64, late: F64) { act(() => @world.drag(x, distance, late: late)) }
 
-pub fn let_go() { @world.let_go() }
+// The end of a drag is no new act, so neither of these ends a pause.
 
-pub fn lower() { @world.lower() }
+pub fn release_drag() { @world.let_go() }
+
+pub fn abandon_drag() { @world.lower() }
