@@ -1,33 +1,20 @@
-// What a mouse, a finger or a pen does in the picture.
+// What a mouse, a finger or a pen does in the picture. press.stet tells a tap from a drag.
 import ./motion { Vector }
+import ./press { Press, mouse_drag_distance, tap_radius }
 import ./scene
-import ./touch { Meaning, Touch, tap_radius }
 import ./voyage
 import ./warblers { Warbler }
 import ./world { World }
 
-// A mouse's press becomes a drag once it has moved this far up or down.
-const drag_distance = 8.0
+// It came down at this point of the picture, and on this bird, which may have flown on since.
+data Pointer { id: Int, press: Press, from: Vector, bird: Warbler? }
 
-// A pen counts as a finger, since it slips and scrolls as one does.
-type Pointer = mouse(is_drag: Bool) | finger(Touch)
+// There's one boathook, so the picture follows one pointer at a time. A finger that comes down
+// beside it isn't followed, though it may turn this one's press into a pinch.
+var followed: Pointer? = none
 
-// The bird is the one that was under the pointer when it came down, and may have flown on since.
-data Press { id: Int, pointer: Pointer, from: Vector, bird: Warbler? }
-
-fn Press.meaning(self) -> Meaning {
-  match @pointer {
-    :mouse(is_drag) => if is_drag { :drag } else { :tap }
-    :finger(touch) => touch.meaning
-  }
-}
-
-// There's one boathook, so the picture follows one press at a time. A finger that comes down beside
-// it gets no press of its own, though it may turn this one into a pinch.
-var press: Press? = none
-
-pub live is_pressed = @press is not none
-pub live is_dragging = @press?.meaning() == :drag
+pub live is_pressed = @followed is not none
+pub live is_dragging = @followed?.press.meaning == :drag
 
 // A bird's drawing hears a press just before the picture does, and leaves its name here.
 var bird_hit: Warbler? = none
@@ -40,75 +27,73 @@ fn scene_corner(event: PointerEvent) -> Vector {
   screen_point(event) - Vector { x: event.x, y: event.y }
 }
 
-fn press_of(event: PointerEvent) -> Press? {
-  current = try @press
-  if current.id == event.id { current } else { none }
+// This is none unless the event is from the pointer that's being followed.
+fn pointer_of(event: PointerEvent) -> Pointer? {
+  pointer = try @followed
+  if pointer.id == event.id { pointer } else { none }
 }
 
 // The same pointer can come down twice if its release was lost, and then it starts over.
 pub fn start_press(event: PointerEvent) {
   hit = @bird_hit.take()
-  if event.button != 0 or (@press is not none and press_of(event) is none) { return }
+  if event.button != 0 or (@is_pressed and pointer_of(event) is none) { return }
   abandon_press()
   from = scene.point_of(event)
   bird = if hit is none { voyage.world.bird_at(from) } else { hit }
-  @press = Press { id: event.id, pointer: new_pointer(event), from, bird }
+  @followed = Pointer { id: event.id, press: new_press(event), from, bird }
 }
 
-fn new_pointer(event: PointerEvent) -> Pointer {
-  if not event.touch and not event.pen { return :mouse(false) }
+// A pen counts as a finger, since it slips and scrolls as one does.
+fn new_press(event: PointerEvent) -> Press {
+  if not event.touch and not event.pen { return Press.by_mouse(scene.point_of(event)) }
   can_scroll = scene.can_scroll()
-  :finger(Touch(screen_point(event), scene_corner(event), :up_and_down, can_scroll: can_scroll))
+  Press.by_finger(screen_point(event), scene_corner(event), :up_and_down, can_scroll: can_scroll)
 }
 
 pub fn move_press(event: PointerEvent) {
-  var current = press_of(event) else return
+  var pointer = pointer_of(event) else return
   point = scene.point_of(event)
-  distance = point.y - current.from.y
-  match edit current.pointer {
-    :mouse(is_drag) => if distance.abs() >= drag_distance { is_drag = true }
-    :finger(touch) => touch.move(screen_point(event))
-  }
+  pointer.press.move(if pointer.press.is_by_mouse() { point } else { screen_point(event) })
+  @followed = pointer
+  if not @is_dragging { return }
 
-  @press = current
-  if @is_dragging {
-    voyage.drag(point.x, distance, late: late_part(event, current, distance))
-  }
+  distance = point.y - pointer.from.y
+  voyage.drag(point.x, distance, late: late_part(event, pointer.press, distance))
 }
 
 // On a small screen, a finger goes farther than a mouse before it's known to be dragging. This is
 // by how much, in the picture.
-fn late_part(event: PointerEvent, current: Press, distance: F64) -> F64 {
-  if current.pointer is :mouse(_) { return 0.0 }
-  slip = max(tap_radius * scene.width / event.width, drag_distance)
-  distance.clamp(-slip, slip) - distance.clamp(-drag_distance, drag_distance)
+fn late_part(event: PointerEvent, press: Press, distance: F64) -> F64 {
+  if press.is_by_mouse() { return 0.0 }
+  slip = max(tap_radius * scene.width / event.width, mouse_drag_distance)
+  distance.clamp(-slip, slip) - distance.clamp(-mouse_drag_distance, mouse_drag_distance)
 }
 
 // A tap on a bird turns the binoculars on it, and one anywhere else plucks the line.
 pub fn finish_press(event: PointerEvent) {
-  var current = press_of(event) else return
-  @press = none
-  if edit current.pointer is :finger(touch) { touch.lift(scene_corner(event)) }
-  match (current.meaning(), current.bird) {
+  var pointer = pointer_of(event) else return
+  @followed = none
+  pointer.press.lift(scene_corner(event))
+  match (pointer.press.meaning, pointer.bird) {
     (:drag, _) => voyage.release_drag()
     (:tap, some(warbler)) => voyage.watch(warbler)
-    (:tap, none) => voyage.pluck(:soft, spot: voyage.world.rope.spot_at(current.from.x))
+    (:tap, none) => voyage.pluck(:soft, spot: voyage.world.rope.spot_at(pointer.from.x))
     (:roaming | :nothing, _) => {}
   }
 }
 
 pub fn cancel_press(event: PointerEvent) {
-  if press_of(event) is not none { abandon_press() }
+  if pointer_of(event) is not none { abandon_press() }
 }
 
 pub fn hear_pinch() {
-  if edit @press is some(Press { pointer: :finger(touch), .. }) { touch.join_pinch() }
+  if edit @followed is some(pointer) { pointer.press.join_pinch() }
 }
 
 // Nobody meant to pluck the line, so it's put back gently.
 pub fn abandon_press() {
-  current = @press.take() else return
-  if current.meaning() == :drag { voyage.abandon_drag() }
+  pointer = @followed.take() else return
+  if pointer.press.meaning == :drag { voyage.abandon_drag() }
 }
 
 // A button that's let go in another window is never reported.

@@ -3,11 +3,11 @@
 import browser
 import page
 import ./motion { Vector }
-import ./touch { Touch }
+import ./press { Press }
 import ./voyage
 
 // This goes by touch events, since a finger that lands during a scroll sends no pointer events.
-var touch: Touch? = none
+var touch: Press? = none
 
 // Where the browser put the knob for a finger that may still be a tap.
 var offer: Int? = none
@@ -28,7 +28,7 @@ fn slider_corner() -> Vector {
 
 fn start_touch(point: Vector?) {
   if @touch is none {
-    @touch = point.map(from => Touch(from, slider_corner(), :sideways))
+    @touch = point.map(from => Press.by_finger(from, slider_corner(), :sideways))
   }
 }
 

@@ -5,14 +5,13 @@ import ./helpers {
   bent_swipe, expect_nothing_happened, highest_swing, is_paused, numbers_in, on_slider, open_calm,
   open_phone, part_of, point_in_scene, sag, slide_to, swipe, touch_at,
 }
-import ./warblers { Warbler }
 
 with test_tabs
 
 // Where a point of the picture is in the window, in pixels.
 fn on_screen(tab: BrowserTab, point: Vector) -> Vector {
-  scene = tab.bounding_box(css("#scene"))
-  Vector { x: scene.x, y: scene.y } + point * (scene.width / 1400.0)
+  picture = tab.bounding_box(css("#scene"))
+  Vector { x: picture.x, y: picture.y } + point * (picture.width / 1400.0)
 }
 
 fn watched(tab: BrowserTab) -> Text { tab.texts(css(".binoculars h2"))[0] }
