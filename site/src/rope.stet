@@ -21,6 +21,9 @@ pub data Load { spot: Spot, grams: Int }
 
 data Knot { y: F64 = 0.0, speed: F64 = 0.0, acceleration: F64 = 0.0, grams: F64 = knot_grams }
 
+// A point of the line: the knot at it or just left of it, and how far it is toward the next.
+data Between { knot: Int, share: F64 }
+
 // Where the line is being held, and how far below its resting height it's wanted there. The
 // firmness runs from 1, held fast, to 0, free.
 pub data Grip { hold: Hold, pull: F64, firmness: F64 = 1.0 }
@@ -44,53 +47,53 @@ pub fn Rope.new(left: Vector, right: Vector, tension: Tension, loads: [Load]) ->
   rope
 }
 
-pub fn nearest_knot(spot: Spot) -> Hold {
-  (F64(spot) / spacing).round().clamp(1.0, F64(segments - 1))
-}
+pub fn nearest_knot(spot: Spot) -> Hold { in_knots(spot).round().clamp(1.0, F64(segments - 1)) }
 
 // The hold that's this far to the right of another, within the line's ends.
 pub fn hold_beside(hold: Hold, distance: F64) -> Hold {
   (hold + distance / spacing).clamp(1.0, F64(segments - 1))
 }
 
-// The knot at a hold or just left of it, and how far the hold is toward the next.
-fn locate_hold(hold: Hold) -> (Int, F64) {
-  knot = hold.to_int_clamped(1, segments - 1)
-  (knot, hold - F64(knot))
+// A spot, counted in knots from the left end as a hold is.
+fn in_knots(spot: Spot) -> F64 { F64(spot) / spacing }
+
+fn locate(knots: F64) -> Between {
+  knot = knots.to_int_clamped(0, segments - 1)
+  Between { knot, share: knots - F64(knot) }
+}
+
+// What something is at this point, given what it is at each knot.
+fn Between.blend(self, at_knot: fn(Int) -> F64) -> F64 {
+  mix(at_knot(@knot), at_knot(@knot + 1), @share)
 }
 
 // A line that's pulled between two knots bends there, so the straight segment between them falls
 // short of the hook, by this share of the pull. Without it the line would rise and dip at each knot
 // that a hook slid past.
 fn shortfall(hold: Hold) -> F64 {
-  (_, share) = locate_hold(hold)
+  share = locate(hold).share
   F64(segments) * share * (1.0 - share) / (hold * (F64(segments) - hold))
 }
 
-// Which segment a spot is in, and how far along it.
-fn locate(spot: Spot) -> (Int, F64) {
-  segment = (F64(spot) / spacing).to_int_clamped(0, segments - 1)
-  (segment, F64(spot) / spacing - F64(segment))
-}
+pub fn Rope.point_at(self, spot: Spot) -> Vector { @point(locate(in_knots(spot))) }
 
-pub fn Rope.point_at(self, spot: Spot) -> Vector {
-  (i, share) = locate(spot)
-  @knot_point(i).toward(@knot_point(i + 1), share)
-}
+pub fn Rope.speed_at(self, spot: Spot) -> F64 { @speed(locate(in_knots(spot))) }
 
-pub fn Rope.speed_at(self, spot: Spot) -> F64 {
-  (i, share) = locate(spot)
-  mix(@knots[i].speed, @knots[i + 1].speed, share)
-}
+pub fn Rope.acceleration_at(self, spot: Spot) -> F64 { @acceleration(locate(in_knots(spot))) }
 
-pub fn Rope.acceleration_at(self, spot: Spot) -> F64 {
-  (i, share) = locate(spot)
-  mix(@knots[i].acceleration, @knots[i + 1].acceleration, share)
-}
+fn Rope.point(self, at: Between) -> Vector { Vector { x: at.blend(i => @knot_x(i)), y: @y(at) } }
 
-pub fn Rope.knot_point(self, i: Int) -> Vector {
-  Vector { x: mix(@left.x, @right.x, F64(i) / F64(segments)), y: @knots[i].y }
-}
+fn Rope.y(self, at: Between) -> F64 { at.blend(i => @knots[i].y) }
+
+fn Rope.resting_y(self, at: Between) -> F64 { at.blend(i => @resting_height(i)) }
+
+fn Rope.speed(self, at: Between) -> F64 { at.blend(i => @knots[i].speed) }
+
+fn Rope.acceleration(self, at: Between) -> F64 { at.blend(i => @knots[i].acceleration) }
+
+fn Rope.knot_x(self, i: Int) -> F64 { mix(@left.x, @right.x, F64(i) / F64(segments)) }
+
+pub fn Rope.knot_point(self, i: Int) -> Vector { Vector { x: @knot_x(i), y: @knots[i].y } }
 
 pub fn Rope.points(self) -> List<Vector> { List.filled_by(segments + 1, i => @knot_point(i)) }
 
@@ -100,20 +103,17 @@ pub fn Rope.spot_at(self, x: F64) -> Spot {
 }
 
 // The x that's nearest to this one, of those where the line can be held.
-pub fn Rope.within_reach(self, x: F64) -> F64 {
-  x.clamp(@knot_point(1).x, @knot_point(segments - 1).x)
-}
+pub fn Rope.within_reach(self, x: F64) -> F64 { x.clamp(@knot_x(1), @knot_x(segments - 1)) }
 
 // Where a hook is that has the line at a hold.
 pub fn Rope.held_point(self, hold: Hold) -> Vector {
-  (i, share) = locate_hold(hold)
-  @knot_point(i).toward(@knot_point(i + 1), share) + Vector { y: @stretch(hold) * shortfall(hold) }
+  @point(locate(hold)) + Vector { y: @stretch(hold) * shortfall(hold) }
 }
 
 // How far that is below where the line would hang.
 pub fn Rope.stretch(self, hold: Hold) -> F64 {
-  (i, share) = locate_hold(hold)
-  (mix(@knots[i].y, @knots[i + 1].y, share) - @resting_height_at(hold)) / (1.0 - shortfall(hold))
+  at = locate(hold)
+  (@y(at) - @resting_y(at)) / (1.0 - shortfall(hold))
 }
 
 // The farthest that the line can be pulled. There's less give near the ends and in a tight line.
@@ -136,9 +136,9 @@ pub fn Rope.carry(edit self, loads: [Load]) {
 
   for edit knot in @knots { knot.grams = knot_grams }
   for load in loads {
-    (i, share) = locate(load.spot)
-    @knots[i].grams += F64(load.grams) * (1.0 - share)
-    @knots[i + 1].grams += F64(load.grams) * share
+    at = locate(in_knots(load.spot))
+    @knots[at.knot].grams += F64(load.grams) * (1.0 - at.share)
+    @knots[at.knot + 1].grams += F64(load.grams) * at.share
   }
 }
 
@@ -181,34 +181,32 @@ fn free_acceleration(before: Knot, knot: Knot, after: Knot, stiffness: F64) -> F
 
 // The hook's force is shared between the knots to each side of it, as a bird's weight is.
 fn Rope.bear_on(edit self, grip: Grip) {
-  (i, share) = locate_hold(grip.hold)
-  free = mix(@knots[i].acceleration, @knots[i + 1].acceleration, share)
-  change = (@held_acceleration(grip) - free) * grip.firmness
-  (left_yield, right_yield) = ((1.0 - share) / @knots[i].grams, share / @knots[i + 1].grams)
-  held_yield = mix(left_yield, right_yield, share)
-  @knots[i].acceleration += change * (left_yield / held_yield)
-  @knots[i + 1].acceleration += change * (right_yield / held_yield)
+  at = locate(grip.hold)
+  change = (@held_acceleration(grip) - @acceleration(at)) * grip.firmness
+
+  // A yield is how much something speeds up for each unit of the hook's force. A knot's is its
+  // share of that force over its weight, and the held point's lies between those. So it takes a
+  // force of change / held_yield to make the change there, and each knot answers that by its own
+  // yield.
+  left_yield = (1.0 - at.share) / @knots[at.knot].grams
+  right_yield = at.share / @knots[at.knot + 1].grams
+  held_yield = mix(left_yield, right_yield, at.share)
+  @knots[at.knot].acceleration += change * (left_yield / held_yield)
+  @knots[at.knot + 1].acceleration += change * (right_yield / held_yield)
 }
 
 // A hand is far stronger than the rope, so a held line goes where it's wanted and doesn't
 // overshoot.
 fn Rope.held_acceleration(self, grip: Grip) -> F64 {
   quickness = 16.0
-  (i, share) = locate_hold(grip.hold)
-  wanted = @resting_height_at(grip.hold) + grip.pull * (1.0 - shortfall(grip.hold))
-  y = mix(@knots[i].y, @knots[i + 1].y, share)
-  speed = mix(@knots[i].speed, @knots[i + 1].speed, share)
-  quickness * (quickness * (wanted - y) - 2.0 * speed)
+  at = locate(grip.hold)
+  wanted = @resting_y(at) + grip.pull * (1.0 - shortfall(grip.hold))
+  quickness * (quickness * (wanted - @y(at)) - 2.0 * @speed(at))
 }
 
 fn Rope.stiffness(self) -> F64 {
   wave_speed = mix(1700.0, 3400.0, @tautness)
   knot_grams * (wave_speed / spacing).powi(2)
-}
-
-fn Rope.resting_height_at(self, hold: Hold) -> F64 {
-  (i, share) = locate_hold(hold)
-  mix(@resting_height(i), @resting_height(i + 1), share)
 }
 
 // Where a knot would hang if all were still. Each knot's weight pulls the rope into a V, and the
