@@ -1,7 +1,8 @@
 // The birdwatcher's boathook, which plucks and lifts the line.
+import ./drag { Catch, Drag }
 import ./motion { Vector, ease, walk }
 import ./roost { Spot }
-import ./rope { Grip, Hold, Rope, hold_beside, nearest_knot }
+import ./rope { Grip, Hold, Rope, nearest_knot }
 
 // When the hook moves by itself, it's this slow, so that only letting go shakes the birds.
 const gentle_speed = 130.0
@@ -13,10 +14,6 @@ const pickup_rate = 0.7
 const lowering_rate = 0.8
 const easing_rate = 1.3
 
-// A line that's rising or being lowered lags behind the pull. A drag that takes it gives up that
-// lead at this speed, since stopping the line short would unseat birds.
-const settling_speed = 12.0
-
 // A pointer moves a pixel at a time or more, and the hook slides after it at this rate.
 const sliding_rate = 12.0
 
@@ -27,14 +24,10 @@ pub table Pluck | manner: Str | strength: F64 {
   hard          | "hard"      | 1.0
 }
 
-// Where a drag took the line, where the pointer was then, and where the hook is wanted now.
-pub data Slide { from: Hold, pointer_x: F64, to: Hold }
-
-// A drag's distance is measured from where the line was caught, and is negative going up. The
-// pace and the firmness run from 0 to 1.
+// The pace and the firmness run from 0 to 1.
 pub type Job =
   | resting
-  | dragging(caught_at: F64, distance: F64, slide: Slide)
+  | dragging(Drag)
   | plucking(Pluck)
   | lifting
   | lowering(pace: F64)
@@ -44,8 +37,6 @@ pub type Hook {
   pub readonly job: Job = :resting,
   hold: Hold = 1.0,
   pull: F64 = 0.0,
-  // How far the pull is ahead of where a drag wants it.
-  lead: F64 = 0.0,
   // These are for the drawing. Presence runs from 0, out of sight, to 1, on the line.
   pub readonly tip: Vector = Vector {},
   pub readonly presence: F64 = 0.0,
@@ -55,12 +46,14 @@ pub type Hook {
   claim every method except [step] {
     if raises_the_line(old self) { identical(@hold, old @hold) }
   }
-  // A drag has the hook to itself until it ends.
-  claim every method except [drag, lower, let_go, catch_line, let_go_at] {
-    if old @job is :dragging(_, _, _) { identical(@job, old @job) }
+  // A drag has the hook to itself until it ends. Only its offset changes by itself.
+  claim every method except [move_drag, lower, let_go, catch_line, let_go_at] {
+    if old @job is :dragging(was) {
+      @job is :dragging(now) and identical(now, Drag { ..was, offset: now.offset })
+    }
   }
   claim every method except [step, catch_line] {
-    if old @job is :dragging(_, _, _) { identical(@hold, old @hold) }
+    if old @job is :dragging(_) { identical(@hold, old @hold) }
   }
 
 spec fn raises_the_line(hook: Hook) -> Bool {
@@ -83,36 +76,33 @@ pub fn Hook.grip(self) -> Grip? {
 
 // A line that's held up is drawn down and plucked where it's held.
 pub fn Hook.pluck(edit self, rope: Rope, spot: Spot, pluck: Pluck) {
-  if @job is :dragging(_, _, _) { return }
+  if @job is :dragging(_) { return }
   @catch_line(rope, spot)
   @job = :plucking(pluck)
 }
 
 pub fn Hook.lift(edit self, rope: Rope, spot: Spot) {
-  if @job is :dragging(_, _, _) { return }
+  if @job is :dragging(_) { return }
   @catch_line(rope, spot)
   @job = :lifting
 }
 
-// The first call of a drag catches the line, and later ones slide the hook as far as the pointer
-// has moved. The first call's distance may have a late part, which is taken up gently so as not to
-// jerk the line.
-pub fn Hook.drag(edit self, rope: Rope, x: F64, distance: F64, late: F64 = 0.0) {
-  claim if old @job is not :dragging(_, _, _) {
-    @job is :dragging(_, _, slide) and identical(slide.to, @hold)
-  }
+// Catches the line for a pointer that's at x, and has gone this far down. The `late` part of that
+// distance is taken up gently.
+pub fn Hook.start_drag(edit self, rope: Rope, x: F64, distance: F64, late: F64 = 0.0) {
+  claim if old @job is not :dragging(_) { @job is :dragging(drag) and identical(drag.goal, @hold) }
 
-  if @job is :dragging(caught_at, _, slide) {
-    to = hold_beside(slide.from, x - slide.pointer_x)
-    @job = :dragging(caught_at, distance, Slide { ..slide, to })
-  } else {
-    // A hook that catches a free line from beyond its end waits there for the pointer.
-    pointer_x = if @is_holding_up() { x } else { rope.within_reach(x) }
-    @catch_line(rope, rope.spot_at(x))
-    caught_at = rope.stretch(@hold)
-    @lead = @pull - caught_at - late
-    @job = :dragging(caught_at, distance, Slide { from: @hold, pointer_x, to: @hold })
-  }
+  if @job is :dragging(_) { return }
+
+  // A hook that catches a free line from beyond its end waits there for the pointer.
+  pointer_x = if @is_holding_up() { x } else { rope.within_reach(x) }
+  @catch_line(rope, rope.spot_at(x))
+  caught = Catch { hold: @hold, stretch: rope.stretch(@hold), pointer_x }
+  @job = :dragging(Drag(caught, @pull, distance, late))
+}
+
+pub fn Hook.move_drag(edit self, x: F64, distance: F64) {
+  if edit @job is :dragging(drag) { drag.move(x, distance) }
 }
 
 // Puts the line back where it hangs, and then lets go.
@@ -133,20 +123,20 @@ fn Hook.catch_line(edit self, rope: Rope, spot: Spot) {
 
 pub fn Hook.step(edit self, rope: Rope) {
   // Only a drag slides the hook, and a tick takes it a tenth of the way to the pointer at most.
-  claim if old @job is :dragging(_, _, slide) {
-    spec gap = (slide.to - old @hold).abs()
-    (@hold - old @hold).abs() <= 0.1 * gap + 1e-9 and (slide.to - @hold).abs() <= gap + 1e-9
+  claim if old @job is :dragging(drag) {
+    spec gap = (drag.goal - old @hold).abs()
+    (@hold - old @hold).abs() <= 0.1 * gap + 1e-9 and (drag.goal - @hold).abs() <= gap + 1e-9
   } else {
     identical(@hold, old @hold)
   }
 
   give = rope.give(@hold)
-  match @job {
+  match edit @job {
     :resting => {}
-    :dragging(caught_at, distance, slide) => {
-      @hold = ease(@hold, slide.to, sliding_rate)
-      @lead = walk(@lead, 0.0, settling_speed)
-      @pull = (caught_at + distance + @lead).clamp(-give, give)
+    :dragging(drag) => {
+      drag.settle()
+      @hold = ease(@hold, drag.goal, sliding_rate)
+      @pull = drag.pull().clamp(-give, give)
     }
     :lifting => @pull = walk(@pull, -give, gentle_speed)
     :plucking(pluck) => @let_go_at(give * pluck.strength, rope)

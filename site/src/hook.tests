@@ -35,7 +35,7 @@ test "a lift holds the line up until it's lowered, and lowering leaves it nearly
 
 test "a drag can't pull the line farther than it gives" {
   var hook = Hook(), rope = slack_rope()
-  hook.drag(rope, 570.0, 5000.0)
+  hook.start_drag(rope, 570.0, 5000.0)
   expect run(edit hook, edit rope, 2).is_near(84.3 + 170.0, 0.5)
 }
 
@@ -43,17 +43,17 @@ test "a lifted line that's caught by a drag stays up" {
   var hook = Hook(), rope = slack_rope()
   hook.lift(rope, 570)
   _ = run(edit hook, edit rope, 5)
-  hook.drag(rope, 570.0, 10.0)
+  hook.start_drag(rope, 570.0, 10.0)
   expect run(edit hook, edit rope, 2).is_near(84.3 - 160.0, 0.5)
 }
 
 test "a drag that catches a free line from beyond its end slides the hook to the pointer" {
   var hook = Hook(), rope = slack_rope()
-  hook.drag(rope, -90.0, 9.0)
-  hook.drag(rope, 10.0, 9.0)
+  hook.start_drag(rope, -90.0, 9.0)
+  hook.move_drag(10.0, 9.0)
   _ = run(edit hook, edit rope, 1)
   expect hook.tip.x.is_near(30.0, 0.1)
-  hook.drag(rope, 412.0, 9.0)
+  hook.move_drag(412.0, 9.0)
   _ = run(edit hook, edit rope, 1)
   expect hook.tip.x.is_near(412.0, 0.1)
 }
@@ -62,4 +62,14 @@ test "lowering a line that isn't held does nothing" {
   var hook = Hook()
   hook.lower()
   expect hook.grip() is none
+}
+
+test "a drag can't be moved before it has started, or started twice" {
+  var hook = Hook(), rope = slack_rope()
+  hook.move_drag(570.0, 50.0)
+  expect hook.grip() is none
+  hook.start_drag(rope, 570.0, 10.0)
+  hook.start_drag(rope, 300.0, 50.0)
+  _ = run(edit hook, edit rope, 5)
+  expect hook.tip.x.is_near(570.0, 0.1) and hook.tip.y.is_near(84.3 + 10.0, 0.5)
 }

@@ -54,7 +54,7 @@ test "unseating just one bird counts once it's back, and even after a larger flu
   expect flurry > 1 and not world.logbook.feats.has(:just_one)
 
   redstart = world.pose(:redstart).body
-  world.drag(redstart.x, 26.0)
+  world.start_drag(redstart.x, 26.0)
   wait(edit world, 1)
   world.let_go()
   wait(edit world, 2)
@@ -141,7 +141,7 @@ test "a flurry whose last landing unseats one more bird isn't just one" {
 
 // Draws the line down a little under one bird, and lets go.
 fn nudge(edit world: World, warbler: Warbler, distance: F64) {
-  world.drag(world.pose(warbler).body.x, distance)
+  world.start_drag(world.pose(warbler).body.x, distance)
   wait(edit world, 1)
   world.let_go()
   wait(edit world, 2)

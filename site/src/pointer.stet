@@ -52,13 +52,17 @@ fn new_press(event: PointerEvent) -> Press {
 
 pub fn move_press(event: PointerEvent) {
   var pointer = pointer_of(event) else return
+  was_dragging = @is_dragging
   point = scene.point_of(event)
   pointer.press.move(if pointer.press.is_by_mouse() { point } else { screen_point(event) })
   @followed = pointer
-  if not @is_dragging { return }
 
   distance = point.y - pointer.from.y
-  voyage.drag(point.x, distance, late: late_part(event, pointer.press, distance))
+  if was_dragging {
+    voyage.move_drag(point.x, distance)
+  } else if @is_dragging {
+    voyage.start_drag(point.x, distance, late_part(event, pointer.press, distance))
+  }
 }
 
 // On a small screen, a finger goes farther than a mouse before it's known to be dragging. This is

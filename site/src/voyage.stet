@@ -122,7 +122,11 @@ pub fn lift_or_lower() {
   act(() => if @is_lifted { @world.lower() } else { @world.lift(middle) })
 }
 
-pub fn drag(x: F64, distance: F64, late: F64) { act(() => @world.drag(x, distance, late: late)) }
+pub fn start_drag(x: F64, distance: F64, late: F64) {
+  act(() => @world.start_drag(x, distance, late: late))
+}
+
+pub fn move_drag(x: F64, distance: F64) { act(() => @world.move_drag(x, distance)) }
 
 // The end of a drag is no new act, so neither of these ends a pause.
 

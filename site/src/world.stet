@@ -148,10 +148,12 @@ pub fn World.lift(edit self, spot: Spot) {
 
 pub fn World.lower(edit self) { @hook.lower() }
 
-pub fn World.drag(edit self, x: F64, distance: F64, late: F64 = 0.0) {
-  @hook.drag(@rope, x, distance, late: late)
+pub fn World.start_drag(edit self, x: F64, distance: F64, late: F64 = 0.0) {
+  @hook.start_drag(@rope, x, distance, late: late)
   @idle_ticks = 0
 }
+
+pub fn World.move_drag(edit self, x: F64, distance: F64) { @hook.move_drag(x, distance) }
 
 pub fn World.let_go(edit self) { @hook.let_go() }
 

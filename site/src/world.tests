@@ -21,7 +21,11 @@ fn World.make(edit self, move: Move) {
     :pluck(spot, pluck) => @pluck(spot, pluck)
     :lift(spot) => @lift(spot)
     :lower => @lower()
-    :drag(x, distance) => @drag(F64(x), F64(distance))
+    :drag(x, distance) => if @hook.job is :dragging(_) {
+      @move_drag(F64(x), F64(distance))
+    } else {
+      @start_drag(F64(x), F64(distance))
+    }
     :let_go => @let_go()
     :tension(tension) => @set_tension(tension)
     :sea(sea) => @set_sea(sea)
@@ -264,8 +268,9 @@ test "a line that's put back unseats nobody, at any tension and wherever it was 
   set_time_limit(120s)
   var world = settled_world(:calm, tension, seed)
   x = world.rope.point_at(spot).x
+  world.start_drag(x, 0.0)
   for distance in 0..=170 {
-    world.drag(x, F64(if is_pulled_down { distance } else { -distance }))
+    world.move_drag(x, F64(if is_pulled_down { distance } else { -distance }))
     expect world.advance(0.015) == []
   }
 
@@ -412,7 +417,7 @@ test "a gale alone earns nothing, whatever the seating and the tension" (
 fn gale_feats_if_flicked(tension: Tension, seed: Seed, flick_tick: Int) -> Set<Feat> {
   var world = settled_world(:gale, tension, seed)
   for _ in 0..flick_tick { _ = world.advance(tick) }
-  world.drag(700.0, 9.0)
+  world.start_drag(700.0, 9.0)
   world.let_go()
   _ = world.advance(30.0)
   world.logbook.feats
@@ -459,7 +464,7 @@ test "a kind that flies on counts five seconds after handling, and not a tick la
 
   delay = each(5 * 240, 5 * 240 + 1)
   for _ in 0..index + 1 - delay { _ = start.advance(tick) }
-  start.drag(700.0, 9.0)
+  start.start_drag(700.0, 9.0)
   start.let_go()
   _ = start.advance(6.0)
   expect start.logbook.seen_off.has(kind) == (delay == 5 * 240)
@@ -504,7 +509,7 @@ test "a drag from anywhere takes a raised line where it's held, and moves as the
   is_at_peace = stage == :lifted and world.logbook.entries.is_empty()
   held = world.rope.knot_point(knot)
   height = world.rope.resting_height(knot) - held.y
-  world.drag(F64(x), 9.0)
+  world.start_drag(F64(x), 9.0)
   news = world.advance(2.0)
   expect world.held_knot() == knot and (not is_at_peace or news == [])
 
@@ -513,7 +518,7 @@ test "a drag from anywhere takes a raised line where it's held, and moves as the
 
   // The outermost knots that can be held are at 160 and 1240.
   for travel in travels {
-    world.drag(F64(x + travel), 9.0)
+    world.move_drag(F64(x + travel), 9.0)
     wanted = (held.x + F64(travel)).clamp(160.0, 1240.0)
     _ = world.advance(1.0)
     expect world.rope.held_point(world.hold()).x.is_near(wanted, 0.01)
@@ -530,7 +535,7 @@ test "a drag that takes a moving line unseats nobody, at any moment of the lift 
   }
 
   _ = world.advance(F64(each(0..20)) / 10.0)
-  world.drag(400.0, 9.0)
+  world.start_drag(400.0, 9.0)
   expect world.advance(3.0) == [] and world.held_knot() == 19
 }
 
@@ -540,7 +545,7 @@ test "a finger's first tug unseats no rested bird" {
   var world = rested_world(each(0..20))
   world.lift(570)
   expect world.advance(3.0) == []
-  world.drag(700.0, 26.0, late: 13.7)
+  world.start_drag(700.0, 26.0, late: 13.7)
   expect world.advance(3.0) == []
 }
 
@@ -564,7 +569,7 @@ test "a lift takes a raised line where it's held" (
 fn World.slide(edit self, from: F64, travel: Int, speed: Int, distance: F64) -> List<News> {
   var news = List<News>()
   for step in 1..=travel.abs() {
-    @drag(from + F64(if travel < 0 { -step } else { step }), distance)
+    @move_drag(from + F64(if travel < 0 { -step } else { step }), distance)
     news.append(@advance(1.0 / F64(speed)))
   }
 
@@ -577,7 +582,7 @@ test "sliding the hook slowly along a lifted line unseats nobody, tired or reste
   if each(false, true) { expect start.advance(95.0) == [] }
   start.lift(570)
   expect start.advance(5.0) == []
-  start.drag(700.0, -10.0)
+  start.start_drag(700.0, -10.0)
   expect start.advance(2.0) == []
   for (travel, speed) in [(300, 10), (-300, 10), (300, 30), (-300, 30)] {
     var world = copy start
@@ -593,8 +598,9 @@ type Pull = Int where -170 <= it <= 170
 // Takes the line at a spot, pulls it gently, and waits for it to be still. Returns the pointer's x.
 fn World.pull_gently(edit self, spot: Spot, pull: Pull) -> F64 {
   x = @rope.point_at(spot).x
+  @start_drag(x, 0.0)
   for step in 0..=200 {
-    @drag(x, F64(pull) * motion.smooth(F64(step) / 200.0))
+    @move_drag(x, F64(pull) * motion.smooth(F64(step) / 200.0))
     expect @advance(0.02) == []
   }
 
@@ -618,7 +624,7 @@ test "a slow slide never jolts the line, wherever and however far it's pulled" (
   for travel in travels {
     for _ in 0..travel.abs() {
       x += if travel < 0 { -1.0 } else { 1.0 }
-      world.drag(x, F64(pull))
+      world.move_drag(x, F64(pull))
       for _ in 0..240 / speed + 1 {
         expect world.advance(tick) == []
         for at in 0..=line_length by 30 { expect world.rope.speed_at(at).abs() < 60.0 }
@@ -635,7 +641,7 @@ test "a line that's put back after a slide unseats nobody, and nor does taking i
   world.lower()
   if each(false, true) {
     expect world.advance(0.5) == []
-    world.drag(300.0, 9.0)
+    world.start_drag(300.0, 9.0)
     expect world.advance(3.0) == [] and world.hook.tip.x.is_near(805.0, 0.1)
     world.lower()
   }
@@ -655,8 +661,9 @@ test "a slide at 30 mm a second from end to end unseats no rested bird, up or do
 test "the deck's roll doesn't slide the hook along a lifted line that a drag has taken" {
   var world = World(:gale, 0)
   knot = world.hold_up(570, :lifted, 5)
+  world.start_drag(400.0, 9.0)
   for step in 0..30 {
-    world.drag(400.0, 9.0 + F64(step))
+    world.move_drag(400.0, 9.0 + F64(step))
     _ = world.advance(0.2)
     expect world.held_knot() == knot
   }
