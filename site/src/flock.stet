@@ -1,25 +1,18 @@
 // The birds in motion. Whether each is perched or flying is the roost's to say, and only the
 // roost's.
 import random { Rng }
+import ./bird { Bird, Passage, bites_per_mealworm }
 import ./flight { Flight }
 import ./motion { walk }
+import ./news { News, news_of }
 import ./posture { Posture }
-import ./roost { Change, Roost, Spot, line_length, moved_a_step_at_most, nobody_swapped }
+import ./roost { Roost, Spot, line_length, moved_a_step_at_most, nobody_swapped }
 import ./rope { Load, Rope, feel_the_same }
 import ./seating { Seat }
-import ./strength { Condition, Effort, Strength }
+import ./strength { Condition, Strength }
 import ./warblers { Warbler }
 
 const first_strength = 40
-const newcomer_strength = 10
-
-// A newcomer flies in fifteen seconds after the last of its kind flew on.
-const ticks_until_newcomer = 3600
-
-// A bird takes one bite in a tick, so a mealworm lasts four seconds.
-pub const bites_per_mealworm = 960
-
-pub type Bites = Int where 0 <= it <= bites_per_mealworm
 
 // How hard a bird shoves the line as it leaves and as it lands, for each gram that it weighs.
 const takeoff_kick = 50.0
@@ -30,57 +23,6 @@ const landing_speed = 220.0
 
 // A step is a millimeter, so this makes a shuffle of 80 mm a second.
 const ticks_per_step = 3
-
-// A bird is aboard from its first landing until it flies on, even while it's circling.
-pub type Passage = aboard | flown_on(ticks_ago: Int) | newcomer
-
-// The posture counts while the bird is perched, and the flight while it's flying.
-pub data Bird {
-  key warbler: Warbler,
-  // This is 1 for a bird that faces right, and -1 for one that faces left.
-  facing: F64,
-  posture: Posture,
-  flight: Flight,
-  strength: Strength,
-  passage: Passage = :aboard,
-  // What's left of the mealworm in its beak, which is 0 if it has none.
-  mealworm: Bites = 0,
-}
-
-pub fn Bird.has_flown_on(self) -> Bool { @passage is :flown_on(_) }
-
-pub fn Bird.tolerance(self) -> Int { @warbler.tolerance(@strength.condition()) }
-
-pub fn Bird.would_take_a_mealworm(self) -> Bool {
-  @mealworm == 0 and @strength.points() < 100 and not @has_flown_on()
-}
-
-// What a perched bird is doing. It can only eat while its head is still.
-fn Bird.effort(self) -> Effort {
-  if not @posture.is_steady() { :stretching } else if @mealworm > 0 { :eating } else { :resting }
-}
-
-// A bird that lets go while rested flies on.
-pub type News =
-  | let_go(warbler: Warbler, shaking: Int, condition: Condition)
-  | landed(warbler: Warbler, gap: Int, is_new: Bool)
-
-pub fn News.subject(self) -> Warbler {
-  match self {
-    :let_go(warbler, _, _) | :landed(warbler, _, _) => warbler
-  }
-}
-
-pub spec fn News.change(self) -> Change {
-  match self {
-    :let_go(warbler, _, _) => :takeoff(warbler)
-    :landed(warbler, _, _) => :landing(warbler)
-  }
-}
-
-pub spec fn news_of(warbler: Warbler, news: [News]) -> [News] {
-  news.filter(item => item.subject() == warbler)
-}
 
 pub table Activity | label: Str {
   steady           | "Head held still"
@@ -509,20 +451,6 @@ fn Flock.fly(edit self, warbler: Warbler, edit rope: Rope, edit news: List<News>
   flight.circle()
   if flight.is_done_circling() {
     @arriving.push(Seat { bird: warbler, spot: seating.choose_spot(@roost, edit @rng) })
-  }
-}
-
-// The bird that flew on is no longer the birdwatcher's concern, so its strength isn't followed.
-fn Bird.stay_away(edit self, ticks: Int, edit rng: Rng) {
-  if ticks < ticks_until_newcomer {
-    @passage = :flown_on(ticks)
-    @flight.leave()
-  } else {
-    @passage = :newcomer
-    @strength = Strength(newcomer_strength)
-    @mealworm = 0
-    @flight = Flight.from_a_side(edit rng)
-    @facing = @flight.heading
   }
 }
 

@@ -1,5 +1,6 @@
 // The birdwatcher's notes: what has happened, and which of the things to try have been done.
-import ./flock { Flock, News }
+import ./flock { Flock }
+import ./news { News }
 import ./warblers { Warbler }
 
 const most_entries = 40

@@ -1,5 +1,5 @@
 // Works out where each part of a bird is to be drawn.
-import ./flock { Bird, bites_per_mealworm }
+import ./bird { Bird, bites_per_mealworm }
 import ./motion { Vector }
 import ./roost { Spot }
 import ./rope { Rope }

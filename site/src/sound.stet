@@ -1,7 +1,7 @@
 // The line's twang and the birds' calls. They're off until someone asks for them.
 import browser
-import ./flock { News }
 import ./motion { mix }
+import ./news { News }
 
 pub var is_on = false
 

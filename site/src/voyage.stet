@@ -1,9 +1,9 @@
 // The page's state, and the loop that keeps it moving.
 import widgets/toasts
-import ./flock { News }
 import ./hook { Pluck }
 import ./lens { Lens }
 import ./logbook { Feat }
+import ./news { News }
 import ./roost { Spot, line_length }
 import ./seating { seats_taken }
 import ./ship { Sea }

@@ -1,13 +1,14 @@
 // Everything that moves, and the order that it moves in. It knows nothing about the page.
 import random
 import ./flock {
-  Flock, News, adds_what_happened, ate_by_the_rules, fared_by_the_rules, first_roost, held_its_head,
+  Flock, adds_what_happened, ate_by_the_rules, fared_by_the_rules, first_roost, held_its_head,
   is_reported_truly, loads, nobody_endures_too_much, only_the_shaken_left, tells_what_happened,
   tells_only_of_the_shaken, tired_by_the_rules, traveled_by_the_rules, was_only_fed,
 }
 import ./hook { Hook, Pluck }
 import ./logbook { Feat, Logbook, gives_no_more_credit, writes_down }
 import ./motion { Vector, tick }
+import ./news { News }
 import ./pose { Pose, flying_pose, perched_pose }
 import ./roost { Spot, moved_a_step_at_most, nobody_swapped }
 import ./rope { Rope, Tension }
