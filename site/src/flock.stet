@@ -137,10 +137,7 @@ pub fn Flock.step(edit self, edit rope: Rope, edit news: List<News>) {
   claim only_the_shaken_left(old self, self)
   claim nobody_endures_too_much(self)
   claim every warbler: Warbler { @stands_within(1, warbler, rope) }
-  claim every warbler: Warbler { fared_by_the_rules(warbler, old self, self, rope) }
-  claim every warbler: Warbler { tired_by_the_rules(warbler, old self, self) }
-  claim every warbler: Warbler { ate_by_the_rules(warbler, old self, self) }
-  claim every warbler: Warbler { traveled_by_the_rules(warbler, old self, self) }
+  claim every warbler: Warbler { obeys_every_rule(warbler, old self, self, rope) }
   claim moved_a_step_at_most(old @roost, @roost)
   claim nobody_swapped(old @roost, @roost)
   claim adds_what_happened(old news, news, old self, self)
@@ -163,10 +160,7 @@ fn Flock.take_turns(edit self, edit rope: Rope, edit news: List<News>) {
   claim adds_what_happened(old news, news, old self, self)
   claim if tells_only_of_the_shaken(old news) { tells_only_of_the_shaken(news) }
   claim nobody_slid(old @roost, @roost)
-  claim every warbler: Warbler { fared_by_the_rules(warbler, old self, self, old rope) }
-  claim every warbler: Warbler { tired_by_the_rules(warbler, old self, self) }
-  claim every warbler: Warbler { ate_by_the_rules(warbler, old self, self) }
-  claim every warbler: Warbler { traveled_by_the_rules(warbler, old self, self) }
+  claim every warbler: Warbler { obeys_every_rule(warbler, old self, self, old rope) }
   claim every warbler: Warbler { @stands_within(0, warbler, old rope) }
   claim every warbler: Warbler { is_reported_truly(warbler, old news, news, old self, self) }
   claim feel_the_same(old rope, rope)
@@ -179,18 +173,8 @@ fn Flock.take_turns(edit self, edit rope: Rope, edit news: List<News>) {
 
     invariant every other: Warbler {
       if Int(other) < done {
-        fared_by_the_rules(other, old self, self, old rope) and @stands_within(0, other, old rope)
+        obeys_every_rule(other, old self, self, old rope) and @stands_within(0, other, old rope)
       }
-    }
-
-    invariant every other: Warbler {
-      if Int(other) < done {
-        tired_by_the_rules(other, old self, self) and traveled_by_the_rules(other, old self, self)
-      }
-    }
-
-    invariant every other: Warbler {
-      if Int(other) < done { ate_by_the_rules(other, old self, self) }
     }
 
     invariant every other: Warbler {
@@ -202,10 +186,7 @@ fn Flock.take_turns(edit self, edit rope: Rope, edit news: List<News>) {
 }
 
 fn Flock.take_turn(edit self, warbler: Warbler, edit rope: Rope, edit news: List<News>) {
-  claim fared_by_the_rules(warbler, old self, self, old rope)
-  claim tired_by_the_rules(warbler, old self, self)
-  claim ate_by_the_rules(warbler, old self, self)
-  claim traveled_by_the_rules(warbler, old self, self)
+  claim obeys_every_rule(warbler, old self, self, old rope)
   claim @stands_within(0, warbler, old rope)
   claim adds_what_happened(old news, news, old self, self)
   claim if tells_only_of_the_shaken(old news) { tells_only_of_the_shaken(news) }

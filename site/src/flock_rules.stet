@@ -55,8 +55,34 @@ pub spec fn Flock.stands_within(self, millimeters: Int, warbler: Warbler, rope: 
   }
 }
 
-// What one tick does to one bird's strength. A point is 480 parts, and a second is 240 ticks.
-pub spec fn tired_by_the_rules(warbler: Warbler, before: Flock, after: Flock) -> Bool {
+// All that one tick may do to one bird. A new rule about that goes in this list, and is then
+// claimed of each turn, of the flock's step and of the world's.
+pub spec fn obeys_every_rule(warbler: Warbler, before: Flock, after: Flock, rope: Rope) -> Bool {
+  obeys_riding_rule(warbler, before, after, rope)
+    and obeys_strength_rule(warbler, before, after)
+    and obeys_eating_rule(warbler, before, after)
+    and obeys_flying_on_rule(warbler, before, after)
+}
+
+// A perched bird rides the line at its own spot and with its own reach, and stays if and only if it
+// can tolerate that in the condition that the tick leaves it in. One that lands starts out at ease.
+spec fn obeys_riding_rule(warbler: Warbler, before: Flock, after: Flock, rope: Rope) -> Bool {
+  posture = after.posture(warbler)
+  if before.roost.place(warbler) is :perched(spot) {
+    (feet, acceleration) = (rope.point_at(spot), rope.acceleration_at(spot))
+    identical(posture, before.posture(warbler).ridden(feet, acceleration, warbler.reach))
+      and after.is_perched(warbler)
+        == (posture.shaking() <= warbler.tolerance(after.condition(warbler)))
+  } else if after.is_perched(warbler) {
+    posture.shaking() == 0 and posture.is_steady() and identical(posture.anchor, posture.feet)
+  } else {
+    identical(posture, before.posture(warbler))
+  }
+}
+
+// A bird gains by resting and eating, and loses by stretching and flying. A point is 480 parts, and
+// a second is 240 ticks.
+spec fn obeys_strength_rule(warbler: Warbler, before: Flock, after: Flock) -> Bool {
   (was, now) = (before.strength(warbler).parts, after.strength(warbler).parts)
   if before.passage(warbler) is :flown_on(_) {
     now == if after.passage(warbler) == :newcomer { 10 * 480 } else { was }
@@ -72,7 +98,7 @@ pub spec fn tired_by_the_rules(warbler: Warbler, before: Flock, after: Flock) ->
 
 // A bird takes a bite in each tick that it's perched with its head still, and otherwise keeps what
 // it has. A newcomer brings nothing with it.
-pub spec fn ate_by_the_rules(warbler: Warbler, before: Flock, after: Flock) -> Bool {
+spec fn obeys_eating_rule(warbler: Warbler, before: Flock, after: Flock) -> Bool {
   (had, has) = (before.mealworm(warbler), after.mealworm(warbler))
   if before.bird(warbler).has_flown_on() and after.passage(warbler) == :newcomer {
     has == 0
@@ -85,7 +111,7 @@ pub spec fn ate_by_the_rules(warbler: Warbler, before: Flock, after: Flock) -> B
 
 // A bird flies on just when it lets go while rested. Its kind is away for fifteen seconds, and then
 // has a newcomer, which is new until it lands.
-pub spec fn traveled_by_the_rules(warbler: Warbler, before: Flock, after: Flock) -> Bool {
+spec fn obeys_flying_on_rule(warbler: Warbler, before: Flock, after: Flock) -> Bool {
   (passage, is_perched) = (after.passage(warbler), after.is_perched(warbler))
   match before.passage(warbler) {
     :aboard => if before.is_perched(warbler)
@@ -102,23 +128,6 @@ pub spec fn traveled_by_the_rules(warbler: Warbler, before: Flock, after: Flock)
         passage == :newcomer
       }
     :newcomer => passage == if is_perched { Passage.aboard } else { Passage.newcomer }
-  }
-}
-
-// What one tick does to one bird. If it's perched, it rides the line at its own spot and with its
-// own reach, and stays if and only if it can tolerate that in the condition that the tick leaves
-// it in. If it lands, it starts out at ease.
-pub spec fn fared_by_the_rules(warbler: Warbler, before: Flock, after: Flock, rope: Rope) -> Bool {
-  posture = after.posture(warbler)
-  if before.roost.place(warbler) is :perched(spot) {
-    (feet, acceleration) = (rope.point_at(spot), rope.acceleration_at(spot))
-    identical(posture, before.posture(warbler).ridden(feet, acceleration, warbler.reach))
-      and after.is_perched(warbler)
-        == (posture.shaking() <= warbler.tolerance(after.condition(warbler)))
-  } else if after.is_perched(warbler) {
-    posture.shaking() == 0 and posture.is_steady() and identical(posture.anchor, posture.feet)
-  } else {
-    identical(posture, before.posture(warbler))
   }
 }
 

@@ -1,9 +1,9 @@
 // Everything that moves, and the order that it moves in. It knows nothing about the page.
 import random
 import ./flock {
-  Flock, adds_what_happened, ate_by_the_rules, fared_by_the_rules, first_roost, held_its_head,
-  is_reported_truly, loads, nobody_endures_too_much, only_the_shaken_left, tells_what_happened,
-  tells_only_of_the_shaken, tired_by_the_rules, traveled_by_the_rules, was_only_fed,
+  Flock, adds_what_happened, first_roost, held_its_head, is_reported_truly, loads,
+  nobody_endures_too_much, obeys_every_rule, only_the_shaken_left, tells_what_happened,
+  tells_only_of_the_shaken, was_only_fed,
 }
 import ./hook { Hook, Pluck }
 import ./logbook { Feat, Logbook, gives_no_more_credit, writes_down }
@@ -210,11 +210,8 @@ pub fn World.advance(edit self, seconds: F64) -> List<News> {
 
 fn World.step(edit self, edit news: List<News>) {
   // The rope here is the one that's drawn after this tick.
-  claim every warbler: Warbler { fared_by_the_rules(warbler, old @flock, @flock, @rope) }
+  claim every warbler: Warbler { obeys_every_rule(warbler, old @flock, @flock, @rope) }
   claim every warbler: Warbler { held_its_head(warbler, old @flock, @flock, @rope) }
-  claim every warbler: Warbler { tired_by_the_rules(warbler, old @flock, @flock) }
-  claim every warbler: Warbler { ate_by_the_rules(warbler, old @flock, @flock) }
-  claim every warbler: Warbler { traveled_by_the_rules(warbler, old @flock, @flock) }
 
   // Nothing but sitting with its head held still does a bird any good.
   claim every warbler: Warbler {
