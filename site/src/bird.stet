@@ -1,17 +1,15 @@
 // One bird, and all that it carries from tick to tick.
 import random { Rng }
 import ./flight { Flight }
+import ./motion { ticks_per_second }
 import ./posture { Posture }
-import ./strength { Effort, Strength }
+import ./strength { Effort, Strength, bites_per_mealworm }
 import ./warblers { Warbler }
 
 const newcomer_strength = 10
 
-// A newcomer flies in fifteen seconds after the last of its kind flew on.
-const ticks_until_newcomer = 3600
-
-// A bird takes one bite in a tick, so a mealworm lasts four seconds.
-pub const bites_per_mealworm = 960
+// A newcomer flies in this long after the last of its kind flew on.
+const ticks_until_newcomer = 15 * ticks_per_second
 
 pub type Bites = Int where 0 <= it <= bites_per_mealworm
 

@@ -1,15 +1,15 @@
 // The birds in motion. Whether each is perched or flying is the roost's to say, and only the
 // roost's. The rules that the claims here name are stated in flock_rules.stet.
 import random { Rng }
-import ./bird { Bird, Passage, bites_per_mealworm }
+import ./bird { Bird, Passage }
 import ./flight { Flight }
-import ./motion { walk }
+import ./motion { ticks_per_second, walk }
 import ./news { News, news_of }
 import ./posture { Posture }
 import ./roost { Roost, Spot, line_length, moved_a_step_at_most, nobody_swapped }
 import ./rope { Load, Rope, feel_the_same }
 import ./seating { Seat }
-import ./strength { Condition, Strength }
+import ./strength { Condition, Strength, bites_per_mealworm }
 import ./warblers { Warbler }
 
 part flock_rules
@@ -23,8 +23,9 @@ const landing_kick = 11.0
 // A bird won't drop onto a line that's moving faster than this.
 const landing_speed = 220.0
 
-// A step is a millimeter, so this makes a shuffle of 80 mm a second.
-const ticks_per_step = 3
+// A bird shuffles along the line in steps of a millimeter.
+const steps_per_second = 80
+const ticks_per_step = ticks_per_second / steps_per_second
 
 pub table Activity | label: Str {
   steady           | "Head held still"

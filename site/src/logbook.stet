@@ -1,5 +1,6 @@
 // The birdwatcher's notes: what has happened, and which of the things to try have been done.
 import ./flock { Flock }
+import ./motion { ticks_per_second }
 import ./news { News }
 import ./warblers { Warbler }
 
@@ -7,7 +8,7 @@ const most_entries = 40
 
 // A pluck or a landing can take a second to unseat a bird. So a flurry is only over, and can only
 // be judged, after two quiet seconds, with every bird perched and fewer than eight out of reach.
-const ticks_to_settle = 480
+const ticks_to_settle = 2 * ticks_per_second
 
 pub table Feat    | label: Str                 | praise: Str {
   just_one        | "Unseat just one bird"     | "One bird left, and the rest sat tight."

@@ -1,7 +1,10 @@
 // The small sums that everything that moves has in common.
 
-// The world moves in ticks of this many seconds, so that it behaves the same on every screen.
-pub const tick = 1.0 / 240.0
+// The world moves in ticks, so that it behaves the same on every screen.
+pub const ticks_per_second = 240
+
+// The length of one, in seconds.
+pub const tick = 1.0 / F64(ticks_per_second)
 
 // A position or a velocity, in millimeters, with y pointing down.
 pub data Vector { x: F64 = 0.0, y: F64 = 0.0 }

@@ -1,9 +1,9 @@
 // Works out where each part of a bird is to be drawn.
-import ./bird { Bird, bites_per_mealworm }
+import ./bird { Bird }
 import ./motion { Vector }
 import ./roost { Spot }
 import ./rope { Rope }
-import ./strength { Condition }
+import ./strength { Condition, bites_per_mealworm }
 import ./warblers { Warbler }
 
 // The drawing is of a bird that's this wide, and is scaled for the others.

@@ -1,9 +1,9 @@
 // How a perched bird rides the line. Its head stays put while its legs, neck and tail take up the
 // motion, and only moves once they've run out of reach.
-import ./motion { Vector, tick }
+import ./motion { Vector, tick, ticks_per_second }
 
-// After running out of reach, a bird takes this long to get its head back over its feet.
-const recovery_ticks = 84
+// After running out of reach, a bird takes 0.35 seconds to get its head back over its feet.
+const recovery_ticks = ticks_per_second * 35 / 100
 const recovery_rate = 9.0
 
 // Shaking is the line's recent acceleration, added up. It fades in about this many seconds.

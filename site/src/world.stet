@@ -7,7 +7,7 @@ import ./flock {
 }
 import ./hook { Hook, Pluck }
 import ./logbook { Feat, Logbook, gives_no_more_credit, writes_down }
-import ./motion { Vector, tick }
+import ./motion { Vector, tick, ticks_per_second }
 import ./news { News }
 import ./pose { Pose, flying_pose, perched_pose }
 import ./roost { Spot, moved_a_step_at_most, nobody_swapped }
@@ -18,8 +18,8 @@ import ./warblers { Warbler }
 const first_tension = 15
 const full_tin = 12
 
-// For five seconds after the line was last handled, what happens is the birdwatcher's own doing.
-const ticks_of_credit = 1200
+// For this long after the line was last handled, what happens is the birdwatcher's own doing.
+const ticks_of_credit = 5 * ticks_per_second
 
 pub type World {
   pub readonly seconds: F64 = 0.0,
