@@ -34,7 +34,7 @@ test "birds that have elbow room stay where they are" {
   expect plan(pair(), [Seat { bird: :parula, spot: 900 }]).map(seat => seat.spot) == [400, 500, 900]
 }
 
-test "the neighbors on both sides give way to a newcomer" {
+test "the neighbors on both sides give way to an arriving bird" {
   seats = plan(pair(), [Seat { bird: :parula, spot: 445 }])
   expect seats.map(seat => (seat.bird, seat.spot))
     == [(:redstart, 365), (:parula, 445), (:ovenbird, 535)]

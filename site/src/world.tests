@@ -1,3 +1,5 @@
+// Tests of the world as a whole, and first the worlds and moves that other files' tests start from.
+import random { Rng }
 import ./logbook { Feat }
 import ./motion
 import ./roost { Roost, line_length }
@@ -5,9 +7,33 @@ import ./seating
 import ./strength { Condition }
 
 // These are all the seeds that a visit may get.
-type Seed = Int where 0 <= it < 1_000_000
+pub type Seed = Int where 0 <= it < 1_000_000
 
-type Move =
+// A visit that starts with this seating and at this tension, so that no shaking is left over from
+// hauling.
+pub fn seated_world(sea: Sea, tension: Tension, roost: Roost, take rng: Rng) -> World {
+  rope = Rope(left_eye, right_eye, tension, loads(roost))
+  World { ship: Ship(sea), flock: Flock(roost, rope, rng), rope }
+}
+
+// The same, with the seating that a visit gets from this seed.
+pub fn settled_world(sea: Sea, tension: Tension, seed: Seed) -> World {
+  var rng = random.new(seed)
+  roost = first_roost(edit rng)
+  seated_world(sea, tension, roost, rng)
+}
+
+// It's 2:10, and every bird has 100.
+pub fn rested_world(seed: Seed) -> World {
+  var world = World(:calm, seed)
+  expect world.advance(130.0) == []
+  world
+}
+
+// How many seconds a generated visit waits between two moves.
+pub type Wait = Int where 0 <= it <= 10
+
+pub type Move =
   | pluck(Spot, Pluck)
   | lift(Spot)
   | lower
@@ -16,29 +42,29 @@ type Move =
   | tension(Tension)
   | sea(Sea)
 
-fn World.make(edit self, move: Move) {
+pub fn make_move(edit world: World, move: Move) {
   match move {
-    :pluck(spot, pluck) => @pluck(spot, pluck)
-    :lift(spot) => @lift(spot)
-    :lower => @lower()
-    :drag(x, distance) => if @hook.job is :dragging(_) {
-      @move_drag(F64(x), F64(distance))
+    :pluck(spot, pluck) => world.pluck(spot, pluck)
+    :lift(spot) => world.lift(spot)
+    :lower => world.lower()
+    :drag(x, distance) => if world.hook.job is :dragging(_) {
+      world.move_drag(F64(x), F64(distance))
     } else {
-      @start_drag(F64(x), F64(distance))
+      world.start_drag(F64(x), F64(distance))
     }
-    :let_go => @let_go()
-    :tension(tension) => @set_tension(tension)
-    :sea(sea) => @set_sea(sea)
+    :let_go => world.let_go()
+    :tension(tension) => world.set_tension(tension)
+    :sea(sea) => world.set_sea(sea)
   }
 }
 
-fn takeoffs(news: [News]) -> Int { news.count(item => item is :let_go(_, _, _)) }
+pub fn takeoffs(news: [News]) -> Int { news.count(item => item is :let_go(_, _, _)) }
 
 // Who goes depends on who is sitting next to whom, so this adds up three different seatings.
 fn takeoffs_after(move: Move) -> Int {
   [0, 1, 2].sum(seed => {
     var world = World(:calm, seed)
-    world.make(move)
+    make_move(edit world, move)
     takeoffs(world.advance(4.0))
   })
 }
@@ -82,8 +108,7 @@ test "the swell alone unseats nobody, with the flock crowded to the ends" (seed:
     edge += bird.width
   }
 
-  rope = Rope(left_eye, right_eye, first_tension, loads(roost))
-  var world = World { ship: Ship(:swell), flock: Flock(roost, rope, rng), rope }
+  var world = seated_world(:swell, first_tension, roost, rng)
   world.expect_peace(30)
 }
 
@@ -160,7 +185,7 @@ test "after any mischief, every bird comes back to a line that's left in a calm 
   set_time_limit(120s)
   var world = World(:swell, seed)
   for move in moves {
-    world.make(move)
+    make_move(edit world, move)
     _ = world.watch(0.6)
   }
 
@@ -181,7 +206,7 @@ test "after any mischief to a rested flock, newcomers fill a line that's left al
   set_time_limit(120s)
   var world = rested_world(seed)
   for move in moves {
-    world.make(move)
+    make_move(edit world, move)
     _ = world.watch(0.6)
   }
 
@@ -251,14 +276,6 @@ test "lowering a tight line unseats nobody" {
   expect world.advance(4.0) == []
 }
 
-// A visit that starts at this tension, so that no shaking is left over from hauling.
-fn settled_world(sea: Sea, tension: Tension, seed: Seed) -> World {
-  var rng = random.new(seed)
-  roost = first_roost(edit rng)
-  rope = Rope(left_eye, right_eye, tension, loads(roost))
-  World { ship: Ship(sea), flock: Flock(roost, rope, rng), rope }
-}
-
 test "a line that's put back unseats nobody, at any tension and wherever it was held" (
   tension: Tension,
   spot: Spot,
@@ -326,7 +343,7 @@ data Diary { world: World, sightings: List<Sighting> = [], last_handled: Int? = 
 
 fn Diary.make(edit self, move: Move) {
   tension = @world.rope.tension
-  @world.make(move)
+  make_move(edit @world, move)
   if @world.hook.grip() is not none or @world.rope.tension != tension {
     @last_handled = @sightings.size
   }
@@ -376,8 +393,6 @@ fn Diary.feats(self) -> Set<Feat> {
 
   feats
 }
-
-type Wait = Int where 0 <= it <= 10
 
 test "the feats are just those whose deciding moments came within five seconds of handling" (
   moves: [Move; 5],
@@ -470,18 +485,19 @@ test "a kind that flies on counts five seconds after handling, and not a tick la
   expect start.logbook.seen_off.has(kind) == (delay == 5 * 240)
 }
 
-type Stage = rising | lifted | being_lowered | being_plucked
+// What the hook is doing with a line that it holds up.
+type Phase = rising | lifted | being_lowered | being_plucked
 type Tenths = Int where 5 <= it <= 10
 type PointerX = Int where 0 <= it <= 1400
 type Travel = Int where -1400 <= it <= 1400
 
 // Returns the knot that the line is held at.
-fn World.hold_up(edit self, spot: Spot, stage: Stage, tenths: Tenths) -> Int {
+fn World.hold_up(edit self, spot: Spot, phase: Phase, tenths: Tenths) -> Int {
   @lift(spot)
-  if stage != :rising { _ = @advance(3.0) }
-  if stage == :being_lowered { @lower() }
-  if stage == :being_plucked { @pluck(spot, :soft) }
-  _ = @advance(F64(tenths) * if stage == :being_plucked { 0.005 } else { 0.1 })
+  if phase != :rising { _ = @advance(3.0) }
+  if phase == :being_lowered { @lower() }
+  if phase == :being_plucked { @pluck(spot, :soft) }
+  _ = @advance(F64(tenths) * if phase == :being_plucked { 0.005 } else { 0.1 })
   @held_knot()
 }
 
@@ -496,7 +512,7 @@ fn World.held_knot(self) -> Int {
 
 test "a drag from anywhere takes a raised line where it's held, and moves as the pointer does" (
   spot: Spot,
-  stage: Stage,
+  phase: Phase,
   tenths: Tenths,
   tension: Tension,
   x: PointerX,
@@ -505,8 +521,8 @@ test "a drag from anywhere takes a raised line where it's held, and moves as the
 ) {
   set_time_limit(120s)
   var world = settled_world(:calm, tension, seed)
-  knot = world.hold_up(spot, stage, tenths)
-  is_at_peace = stage == :lifted and world.logbook.entries.is_empty()
+  knot = world.hold_up(spot, phase, tenths)
+  is_at_peace = phase == :lifted and world.logbook.entries.is_empty()
   held = world.rope.knot_point(knot)
   height = world.rope.resting_height(knot) - held.y
   world.start_drag(F64(x), 9.0)
@@ -551,14 +567,14 @@ test "a finger's first tug unseats no rested bird" {
 
 test "a lift takes a raised line where it's held" (
   spot: Spot,
-  stage: Stage,
+  phase: Phase,
   tenths: Tenths,
   seed: Seed,
 ) {
   set_time_limit(120s)
   var world = World(:calm, seed)
-  knot = world.hold_up(spot, stage, tenths)
-  is_at_peace = stage == :lifted and world.logbook.entries.is_empty()
+  knot = world.hold_up(spot, phase, tenths)
+  is_at_peace = phase == :lifted and world.logbook.entries.is_empty()
   world.lift(570)
   news = world.advance(3.0)
   expect world.held_knot() == knot and (not is_at_peace or news == [])
@@ -698,13 +714,6 @@ test "a flight costs 2 a second, to the tick" {
   expect world.flock.bird(:redstart).strength.parts == at_takeoff - 2 * 480 * ticks_flown / 240
 }
 
-// It's 2:10, and every bird has 100.
-fn rested_world(seed: Seed) -> World {
-  var world = World(:calm, seed)
-  expect world.advance(130.0) == []
-  world
-}
-
 test "rested birds that are plucked off fly on, and within a minute spent newcomers replace them" {
   set_time_limit(120s)
   var world = rested_world(each(0..12)), away = Map<Warbler, F64>(), newcomers = 0
@@ -815,7 +824,7 @@ test "strength and the tin agree with a ledger, whoever is fed amid whatever mis
   if are_nearly_rested { ledger.wait(76 * 240) }
   for (move, warblers, seconds) in rounds {
     for warbler in warblers { ledger.feed(warbler) }
-    ledger.world.make(move)
+    make_move(edit ledger.world, move)
     ledger.wait(seconds * 240)
   }
 }
