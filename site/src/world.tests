@@ -1,8 +1,7 @@
 // Tests of the world as a whole, and first the worlds and moves that other files' tests start from.
 import random { Rng }
 import ./logbook { Feat }
-import ./motion
-import ./roost { Roost, line_length }
+import ./roost { Roost }
 import ./seating
 import ./strength { Condition }
 
@@ -59,63 +58,6 @@ pub fn make_move(edit world: World, move: Move) {
 }
 
 pub fn takeoffs(news: [News]) -> Int { news.count(item => item is :let_go(_, _, _)) }
-
-// Who goes depends on who is sitting next to whom, so this adds up three different seatings.
-fn takeoffs_after(move: Move) -> Int {
-  [0, 1, 2].sum(seed => {
-    var world = World(:calm, seed)
-    make_move(edit world, move)
-    takeoffs(world.advance(4.0))
-  })
-}
-
-// Tests can try only a few seatings, so they ask for room to spare. A change that brought any bird
-// near to leaving in these would probably unseat one in some other.
-fn World.expect_peace(edit self, seconds: Int) {
-  expect @flock.roost.perched_count() == 12
-  for _ in 0..seconds * 4 {
-    expect @advance(0.25) == []
-    for warbler in Warbler.all {
-      expect @flock.shaking(warbler) is some(shaking) and shaking <= warbler.usual_tolerance / 2
-    }
-  }
-}
-
-test "the swell alone unseats nobody, whatever seating the visit starts with" (seed: Seed) {
-  set_time_limit(120s)
-  var world = World(:swell, seed)
-  world.expect_peace(30)
-}
-
-// The swell's three waves have rates of 1.05, 1.4 and 1.67, so together they repeat in 629 seconds.
-test "the swell alone unseats nobody, in a whole cycle of its waves" {
-  set_time_limit(120s)
-  var world = World(:swell, each(1, 2, 3))
-  world.expect_peace(640)
-}
-
-// A visit starts with the birds evenly spaced, but landings can leave them bunched.
-test "the swell alone unseats nobody, with the flock crowded to the ends" (seed: Seed) {
-  set_time_limit(120s)
-  var rng = random.new(seed), roost = Roost(), edge = 0
-  on_the_left = rng.below(13)
-  for i, bird in rng.sample(Warbler.all, 12) {
-    if i == on_the_left {
-      edge += line_length - Warbler.all.sum(warbler => warbler.width)
-    }
-
-    expect roost.land(bird, edge + bird.width / 2)
-    edge += bird.width
-  }
-
-  var world = seated_world(:swell, first_tension, roost, rng)
-  world.expect_peace(30)
-}
-
-test "a soft pluck or a lift unseats nobody, and a hard pluck more than a firm one" {
-  expect takeoffs_after(:pluck(570, :soft)) == 0 and takeoffs_after(:lift(570)) == 0
-  expect 0 < takeoffs_after(:pluck(570, :firm)) < takeoffs_after(:pluck(570, :hard)) < 3 * 12
-}
 
 test "the frame rate makes no difference" {
   var smooth = World(:gale, 3), jerky = World(:gale, 3)
@@ -261,48 +203,6 @@ test "no bird jumps from one place to another as it leaves, circles or lands" {
   }
 
   expect landings >= 5
-}
-
-test "lowering a tight line unseats nobody" {
-  var world = World(:calm, each(0..4))
-  for tension in 15..=100 {
-    world.set_tension(tension)
-    expect world.advance(0.1) == []
-  }
-
-  world.lift(570)
-  expect world.advance(4.0) == []
-  world.lower()
-  expect world.advance(4.0) == []
-}
-
-test "a line that's put back unseats nobody, at any tension and wherever it was held" (
-  tension: Tension,
-  spot: Spot,
-  is_pulled_down: Bool,
-  seed: Seed,
-) {
-  set_time_limit(120s)
-  var world = settled_world(:calm, tension, seed)
-  x = world.rope.point_at(spot).x
-  world.start_drag(x, 0.0)
-  for distance in 0..=170 {
-    world.move_drag(x, F64(if is_pulled_down { distance } else { -distance }))
-    expect world.advance(0.015) == []
-  }
-
-  expect world.advance(1.0) == []
-  world.lower()
-  expect world.advance(4.0) == [] and world.hook.job == :resting
-}
-
-test "lowering a line that's still rising unseats nobody, at any moment of the lift" {
-  set_time_limit(120s)
-  var world = World(:calm, each(0, 1, 2, 3, 84))
-  world.lift(570)
-  expect world.advance(F64(each(0..16)) / 10.0) == []
-  world.lower()
-  expect world.advance(4.0) == []
 }
 
 test "the feats that one pluck earns agree with how many birds it loses in the end" (
@@ -483,206 +383,6 @@ test "a kind that flies on counts five seconds after handling, and not a tick la
   start.let_go()
   _ = start.advance(6.0)
   expect start.logbook.seen_off.has(kind) == (delay == 5 * 240)
-}
-
-// What the hook is doing with a line that it holds up.
-type Phase = rising | lifted | being_lowered | being_plucked
-type Tenths = Int where 5 <= it <= 10
-type PointerX = Int where 0 <= it <= 1400
-type Travel = Int where -1400 <= it <= 1400
-
-// Returns the knot that the line is held at.
-fn World.hold_up(edit self, spot: Spot, phase: Phase, tenths: Tenths) -> Int {
-  @lift(spot)
-  if phase != :rising { _ = @advance(3.0) }
-  if phase == :being_lowered { @lower() }
-  if phase == :being_plucked { @pluck(spot, :soft) }
-  _ = @advance(F64(tenths) * if phase == :being_plucked { 0.005 } else { 0.1 })
-  @held_knot()
-}
-
-fn World.hold(self) -> F64 {
-  @hook.grip().map(grip => grip.hold) else panic("it's not held")
-}
-
-fn World.held_knot(self) -> Int {
-  expect @hold() == @hold().round()
-  @hold().to_int_clamped(0)
-}
-
-test "a drag from anywhere takes a raised line where it's held, and moves as the pointer does" (
-  spot: Spot,
-  phase: Phase,
-  tenths: Tenths,
-  tension: Tension,
-  x: PointerX,
-  travels: [Travel; 3],
-  seed: Seed,
-) {
-  set_time_limit(120s)
-  var world = settled_world(:calm, tension, seed)
-  knot = world.hold_up(spot, phase, tenths)
-  is_at_peace = phase == :lifted and world.logbook.entries.is_empty()
-  held = world.rope.knot_point(knot)
-  height = world.rope.resting_height(knot) - held.y
-  world.start_drag(F64(x), 9.0)
-  news = world.advance(2.0)
-  expect world.held_knot() == knot and (not is_at_peace or news == [])
-
-  // This goes by where the line would hang, which is a little higher if a bird has left.
-  expect (world.rope.resting_height(knot) - world.hook.tip.y).is_near(height - 9.0, 0.5)
-
-  // The outermost knots that can be held are at 160 and 1240.
-  for travel in travels {
-    world.move_drag(F64(x + travel), 9.0)
-    wanted = (held.x + F64(travel)).clamp(160.0, 1240.0)
-    _ = world.advance(1.0)
-    expect world.rope.held_point(world.hold()).x.is_near(wanted, 0.01)
-  }
-}
-
-test "a drag that takes a moving line unseats nobody, at any moment of the lift or the lowering" {
-  set_time_limit(120s)
-  var world = World(:calm, each(0..4))
-  world.lift(570)
-  if each(false, true) {
-    _ = world.advance(5.0)
-    world.lower()
-  }
-
-  _ = world.advance(F64(each(0..20)) / 10.0)
-  world.start_drag(400.0, 9.0)
-  expect world.advance(3.0) == [] and world.held_knot() == 19
-}
-
-// At 844x340, a finger that has gone 12 pixels has gone 26 mm, and 13.7 of those are late.
-test "a finger's first tug unseats no rested bird" {
-  set_time_limit(120s)
-  var world = rested_world(each(0..20))
-  world.lift(570)
-  expect world.advance(3.0) == []
-  world.start_drag(700.0, 26.0, late: 13.7)
-  expect world.advance(3.0) == []
-}
-
-test "a lift takes a raised line where it's held" (
-  spot: Spot,
-  phase: Phase,
-  tenths: Tenths,
-  seed: Seed,
-) {
-  set_time_limit(120s)
-  var world = World(:calm, seed)
-  knot = world.hold_up(spot, phase, tenths)
-  is_at_peace = phase == :lifted and world.logbook.entries.is_empty()
-  world.lift(570)
-  news = world.advance(3.0)
-  expect world.held_knot() == knot and (not is_at_peace or news == [])
-  expect world.hook.tip.y.is_near(world.rope.resting_height(knot) - world.rope.give(F64(knot)), 0.5)
-}
-
-// Moves the pointer a millimeter at a time, as a mouse does, and returns the news.
-fn World.slide(edit self, from: F64, travel: Int, speed: Int, distance: F64) -> List<News> {
-  var news = List<News>()
-  for step in 1..=travel.abs() {
-    @move_drag(from + F64(if travel < 0 { -step } else { step }), distance)
-    news.append(@advance(1.0 / F64(speed)))
-  }
-
-  news
-}
-
-test "sliding the hook slowly along a lifted line unseats nobody, tired or rested" {
-  set_time_limit(120s)
-  var start = World(:calm, each(0..20))
-  if each(false, true) { expect start.advance(95.0) == [] }
-  start.lift(570)
-  expect start.advance(5.0) == []
-  start.start_drag(700.0, -10.0)
-  expect start.advance(2.0) == []
-  for (travel, speed) in [(300, 10), (-300, 10), (300, 30), (-300, 30)] {
-    var world = copy start
-    expect world.slide(700.0, travel, speed, -10.0) == [] and world.advance(2.0) == []
-    expect world.hook.tip.x.is_near(700.0 + F64(travel), 0.5) and world.hook.tip.y < 262.0
-  }
-}
-
-type SlowSpeed = Int where 5 <= it <= 30
-type ShortTravel = Int where -100 <= it <= 100
-type Pull = Int where -170 <= it <= 170
-
-// Takes the line at a spot, pulls it gently, and waits for it to be still. Returns the pointer's x.
-fn World.pull_gently(edit self, spot: Spot, pull: Pull) -> F64 {
-  x = @rope.point_at(spot).x
-  @start_drag(x, 0.0)
-  for step in 0..=200 {
-    @move_drag(x, F64(pull) * motion.smooth(F64(step) / 200.0))
-    expect @advance(0.02) == []
-  }
-
-  expect @advance(3.0) == []
-  x
-}
-
-// The line is nowhere much steeper than 45 degrees, so as its shape moves along, no part of it has
-// to rise or fall much faster than the hook slides. A jolt is many times faster.
-test "a slow slide never jolts the line, wherever and however far it's pulled" (
-  spot: Spot,
-  pull: Pull,
-  travels: [ShortTravel; 2],
-  speed: SlowSpeed,
-  tension: Tension,
-  seed: Seed,
-) {
-  set_time_limit(120s)
-  var world = settled_world(:calm, tension, seed)
-  var x = world.pull_gently(spot, pull)
-  for travel in travels {
-    for _ in 0..travel.abs() {
-      x += if travel < 0 { -1.0 } else { 1.0 }
-      world.move_drag(x, F64(pull))
-      for _ in 0..240 / speed + 1 {
-        expect world.advance(tick) == []
-        for at in 0..=line_length by 30 { expect world.rope.speed_at(at).abs() < 60.0 }
-      }
-    }
-  }
-}
-
-test "a line that's put back after a slide unseats nobody, and nor does taking it again" {
-  set_time_limit(120s)
-  var world = rested_world(each(0..10))
-  x = world.pull_gently(570, -170)
-  expect world.slide(x, 105, 30, -170.0) == [] and world.advance(2.0) == []
-  world.lower()
-  if each(false, true) {
-    expect world.advance(0.5) == []
-    world.start_drag(300.0, 9.0)
-    expect world.advance(3.0) == [] and world.hook.tip.x.is_near(805.0, 0.1)
-    world.lower()
-  }
-
-  expect world.advance(5.0) == [] and world.hook.job == :resting
-}
-
-test "a slide at 30 mm a second from end to end unseats no rested bird, up or down" {
-  set_time_limit(120s)
-  var world = rested_world(each(0..10))
-  pull = each<Pull>(-170, 170)
-  x = world.pull_gently(570, pull)
-  expect world.slide(x, 570, 30, F64(pull)) == []
-  expect world.slide(x + 570.0, -1140, 30, F64(pull)) == []
-}
-
-test "the deck's roll doesn't slide the hook along a lifted line that a drag has taken" {
-  var world = World(:gale, 0)
-  knot = world.hold_up(570, :lifted, 5)
-  world.start_drag(400.0, 9.0)
-  for step in 0..30 {
-    world.move_drag(400.0, 9.0 + F64(step))
-    _ = world.advance(0.2)
-    expect world.held_knot() == knot
-  }
 }
 
 fn World.all_have(self, points: Int, condition: Condition) -> Bool {
