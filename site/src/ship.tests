@@ -64,6 +64,7 @@ test "the swell alone unseats nobody, with the flock crowded to the ends" (seed:
     edge += bird.width
   }
 
-  var world = seated_world(:swell, 15, roost, rng)
+  first_tension = World(:swell, seed).rope.tension
+  var world = seated_world(:swell, first_tension, roost, rng)
   world.expect_peace(30)
 }
