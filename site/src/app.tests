@@ -1,5 +1,6 @@
-import test_tabs { BrowserTab, css, open_blank_tab, open_tab, wait }
-import ./helpers { numbers_in, open_calm, part_of, sag }
+import test_tabs { css, open_blank_tab, open_tab, wait }
+import ./helpers/readings { is_paused, numbers_in, part_of, sag, tension }
+import ./helpers/tabs { open_calm, open_sized }
 
 with test_tabs
 
@@ -9,7 +10,7 @@ test "a visit starts in a swell that unseats nobody, and a reload seats the bird
   kinds = ["redstart", "ovenbird", "blackpoll"]
   first_places = kinds.map(kind => part_of(tab, kind, "body").x)
   wait(10s)
-  expect tab.attribute("Swell", "aria-pressed") == "true" and tab.value("Tension") == "15"
+  expect tab.attribute("Swell", "aria-pressed") == "true" and tension(tab) == 15
   expect tab.texts(css(".tally")) == ["12 perched, 0 flying"]
   expect tab.count(css(".entries .quiet")) == 1
   tab.reload()
@@ -97,7 +98,7 @@ test "a pause freezes the birds in midair, and a pluck ends it" {
   tab.click("Pluck softly")
   wait(500ms)
   expect part_of(tab, "redstart", "body") != frozen
-  expect tab.attribute("Pause", "aria-pressed") == "false"
+  expect not is_paused(tab)
 }
 
 test "slow motion runs at a fifth of the speed" {
@@ -148,14 +149,6 @@ test "the line's ends stay on the masts as the deck rolls" {
   expect line[0].is_near(700.0 - 570.0 * cos + 458.0 * sin, 0.3)
   expect line[1].is_near(720.0 + heave - 570.0 * sin - 458.0 * cos, 0.3)
   expect line[77].is_near(720.0 + heave + 570.0 * sin - 458.0 * cos, 0.3)
-}
-
-fn open_sized(width: Int, height: Int) -> BrowserTab {
-  tab = open_blank_tab()
-  tab.resize(width, height)
-  tab.set_frame_rate(10)
-  tab.visit("/")
-  tab
 }
 
 // A finger on the picture pulls the line, so the page can only be scrolled from somewhere else.

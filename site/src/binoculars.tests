@@ -1,5 +1,7 @@
 import test_tabs { BrowserTab, becomes_true, css, role, wait }
-import ./helpers { numbers_in, open_calm, open_rested, part_of, point_in_scene, sag }
+import ./helpers/gestures { click_in_scene, press_in_scene }
+import ./helpers/readings { is_paused, numbers_in, part_of, sag, watched }
+import ./helpers/tabs { open_calm, open_rested }
 import ./motion { Vector }
 import ./warblers { Warbler }
 
@@ -112,11 +114,9 @@ test "a tap on a bird turns the binoculars on it, and leaves the line alone" {
   tab = open_calm()
   rest = sag(tab)
   body = part_of(tab, "redstart", "body")
-  point_in_scene(tab, body.x, body.y)
-  tab.pointer_down()
-  tab.pointer_up()
+  click_in_scene(tab, body.x, body.y)
   wait(300ms)
-  expect tab.texts(css(".binoculars h2")) == ["American Redstart"] and sag(tab) == rest
+  expect watched(tab) == "American Redstart" and sag(tab) == rest
 
   tab.click("Pluck hard")
   wait(3s)
@@ -130,27 +130,24 @@ test "a click on a flying bird turns the binoculars on it, though it moves on be
   tab.click("Pluck hard")
   wait(4s)
   body = part_of(tab, "redstart", "body")
-  point_in_scene(tab, body.x, body.y)
-  tab.pointer_down()
+  press_in_scene(tab, body.x, body.y)
   wait(200ms)
   tab.pointer_up()
-  expect tab.texts(css(".binoculars h2")) == ["American Redstart"]
+  expect watched(tab) == "American Redstart"
 }
 
 // Clicks a point on the drawing of a resting bird's "head" or "body".
 fn click_on(tab: BrowserTab, kind: Str, part: Str, x: F64, y: F64) {
   [left, top, across, down, ..] =
     numbers_in(tab, "#scene .kind-{kind} .{part}", "transform") else panic("it isn't placed")
-  point_in_scene(tab, left + across * x, top + down * y)
-  tab.pointer_down()
-  tab.pointer_up()
+  click_in_scene(tab, left + across * x, top + down * y)
 }
 
 test "a click on a bird's tail turns the binoculars on it" {
   tab = open_calm()
   tab.click("Blackpoll Warbler")
   click_on(tab, "redstart", "body", -31.0, 36.0)
-  expect tab.texts(css(".binoculars h2")) == ["American Redstart"]
+  expect watched(tab) == "American Redstart"
 }
 
 test "every bird can be picked by any part that's drawn, without plucking the line" {
@@ -166,12 +163,12 @@ test "every bird can be picked by any part that's drawn, without plucking the li
   for (part, x, y) in tail_wing_belly_and_beak {
     for warbler in Warbler.all {
       click_on(tab, warbler.name, part, x, y)
-      expect tab.texts(css(".binoculars h2")) == [warbler.title]
+      expect watched(tab) == warbler.title
     }
   }
 
   // A pluck would have ended the pause.
-  expect tab.attribute("Pause", "aria-pressed") == "true"
+  expect is_paused(tab)
 }
 
 fn tin_of(tab: BrowserTab) -> Text { tab.texts(css(".feeding button"))[0] }
@@ -295,7 +292,7 @@ test "a pause stops a meal, and only a press that gives a mealworm ends it" {
 
   tab.click(pause)
   tab.press("f")
-  expect tab.attribute(pause, "aria-pressed") == "false" and tin_of(tab) == "Feed, 10 left"
+  expect not is_paused(tab) and tin_of(tab) == "Feed, 10 left"
 }
 
 test "slow motion slows a meal" {

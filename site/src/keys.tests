@@ -1,5 +1,6 @@
 import test_tabs { css, role, wait }
-import ./helpers { numbers_in, open_calm, open_rested, part_of, sag }
+import ./helpers/readings { hook_x, part_of, sag, tension, watched }
+import ./helpers/tabs { open_calm, open_rested }
 
 with test_tabs
 
@@ -22,9 +23,9 @@ test "the number keys pluck, each harder than the last" {
 test "the keys change the tension, the weather and the bird, and stop or wrap at the ends" {
   tab = open_calm()
   tab.press("t")
-  expect tab.value("Tension") == "20"
+  expect tension(tab) == 20
   for _ in 0..6 { tab.press("e") }
-  expect tab.value("Tension") == "0"
+  expect tension(tab) == 0
 
   tab.click("Gale")
   tab.press("w")
@@ -32,7 +33,7 @@ test "the keys change the tension, the weather and the bird, and stop or wrap at
 
   tab.click("Blackpoll Warbler")
   tab.press("b")
-  expect tab.texts(css(".binoculars h2")) == ["American Redstart"]
+  expect watched(tab) == "American Redstart"
 }
 
 test "holding a key lifts once, but keeps tightening" {
@@ -43,7 +44,7 @@ test "holding a key lifts once, but keeps tightening" {
     tab.key_up(key)
   }
 
-  expect tab.is_visible("Lower") and tab.value("Tension") == "25"
+  expect tab.is_visible("Lower") and tension(tab) == 25
 }
 
 test "the help opens by its button or its key, and closes" {
@@ -66,15 +67,14 @@ test "the keyboard alone can pluck the line under any bird" {
   tab = open_calm()
   for _ in Warbler.all {
     tab.press("b")
-    title = tab.texts(css(".binoculars h2"))[0]
-    watched = Warbler.all.first_where(bird => bird.title == title) else panic("no such bird")
+    title = watched(tab)
+    warbler = Warbler.all.first_where(bird => bird.title == title) else panic("no such bird")
     tab.press("4")
     wait(200ms)
 
     // The hook takes the nearest knot, and they're 30 mm apart.
     expect tab.count(css(".boathook")) == 1
-    hook = numbers_in(tab, ".boathook", "transform")[0]
-    expect hook.is_near(part_of(tab, watched.name, "body").x, 20.0)
+    expect hook_x(tab).is_near(part_of(tab, warbler.name, "body").x, 20.0)
     wait(3s)
   }
 }
@@ -100,5 +100,5 @@ test "a pluck by a bird that has flown on is at the middle" {
   expect tab.texts(css(".activity")) == ["Flown on"]
   tab.press("4")
   wait(200ms)
-  expect numbers_in(tab, ".boathook", "transform")[0].is_near(700.0, 1.0)
+  expect hook_x(tab).is_near(700.0, 1.0)
 }

@@ -1,5 +1,5 @@
 import test_tabs { BrowserTab, css, open_tab, role, wait }
-import ./helpers { open_calm, open_rested }
+import ./helpers/tabs { open_calm, open_rested }
 
 with test_tabs
 

@@ -1,31 +1,16 @@
 // Fingers on the picture. Those on the slider are in slider.tests.
 import random
 import test_tabs { BrowserTab, css, wait }
-import ./helpers {
-  bent_swipe, expect_nothing_happened, highest_swing, is_paused, numbers_in, on_slider, open_calm,
-  open_phone, part_of, point_in_scene, sag, slide_to, swipe, touch_at,
+import ./helpers/gestures {
+  Site, bent_swipe, on_screen, on_slider, other_bird, point_in_scene, point_on, press_in_scene,
+  slide_to, swipe, tap, touch_at,
 }
+import ./helpers/readings {
+  expect_nothing_happened, highest_swing, hook_x, hook_y, is_paused, sag, tension, watched,
+}
+import ./helpers/tabs { open_calm, open_phone }
 
 with test_tabs
-
-// Where a point of the picture is in the window, in pixels.
-fn on_screen(tab: BrowserTab, point: Vector) -> Vector {
-  picture = tab.bounding_box(css("#scene"))
-  Vector { x: picture.x, y: picture.y } + point * (picture.width / 1400.0)
-}
-
-fn watched(tab: BrowserTab) -> Text { tab.texts(css(".binoculars h2"))[0] }
-
-// The bird that's nearest the middle of the line, of those that aren't being watched.
-fn other_bird(tab: BrowserTab) -> (Warbler, Vector) {
-  title = watched(tab)
-  (warbler, body) = Warbler.all
-      .filter(warbler => warbler.title != title)
-      .map(warbler => (warbler, part_of(tab, warbler.name, "body")))
-      .min_by(((_, body)) => (body.x - 700.0).abs().to_int_clamped(0))
-    else panic("there are no birds")
-  (warbler, on_screen(tab, body))
-}
 
 test "a tap that slips picks the bird, and leaves a lifted line up" {
   set_time_limit(120s)
@@ -104,8 +89,7 @@ test "a mouse still drags from 8 mm of the picture, however few pixels that is" 
   tab = open_calm()
   tab.resize(390, 664)
   tab.click("Pause")
-  point_in_scene(tab, 300.0, 420.0)
-  tab.pointer_down()
+  press_in_scene(tab, 300.0, 420.0)
   point_in_scene(tab, 340.0, 429.0)
   expect not is_paused(tab)
 }
@@ -197,7 +181,7 @@ test "a finger that turns just after it's judged goes on as it began" {
   slide_to(tab, start + Vector { x: -107.0, y: 11.0 })
   wait(1s)
   expect scene_left(tab) == left
-  expect numbers_in(tab, ".boathook", "transform")[0].is_near(520.0, 1.0)
+  expect hook_x(tab).is_near(520.0, 1.0)
 }
 
 test "where there's nothing to scroll, a finger that slants still drags, and a level one is no tap" {
@@ -240,20 +224,8 @@ test "two fingers leave the line and the binoculars alone, spread or not, and th
     expect_nothing_happened(tab)
     expect watched(tab) == title
 
-    swipe(tab, body, Vector {})
+    tap(tab, body)
     expect watched(tab) == warbler.title
-  }
-}
-
-type Site = bird | sky | slider | title
-
-// Each finger has a point of its own at each site.
-fn point_on(tab: BrowserTab, site: Site, finger: Int) -> Vector {
-  match site {
-    :bird => other_bird(tab).1 + Vector { y: F64(finger) }
-    :sky => Vector { x: 100.0 * F64(finger), y: 150.0 }
-    :slider => on_slider(tab, 40 * finger)
-    :title => Vector { x: 100.0 * F64(finger), y: 30.0 }
   }
 }
 
@@ -278,7 +250,7 @@ test "two fingers do nothing wherever they land, and nor does the one that's lef
       }
 
       tab.finger_up(finger: 3 - lifted_first)
-      expect is_paused(tab) and watched(tab) == title and tab.value("Tension") == "15"
+      expect is_paused(tab) and watched(tab) == title and tension(tab) == 15
     }
   }
 }
@@ -316,7 +288,7 @@ test "one hand can work the slider while the other holds the line, whichever beg
   }
 
   wait(500ms)
-  expect tab.value("Tension") == "40" and tab.count(css(".boathook")) == 1
+  expect tension(tab) == 40 and tab.count(css(".boathook")) == 1
 }
 
 // A test's finger can't fling, so the wheel stands in for the last of the glide.
@@ -336,11 +308,11 @@ test "a finger that stops a gliding scroll is no tap, wherever it lands" {
     tab.scroll_by(css("#stage"), x, y)
     tab.finger_up()
     expect tab.bounding_box(css("#scene")) != before
-    expect is_paused(tab) and watched(tab) == title and tab.value("Tension") == "15"
+    expect is_paused(tab) and watched(tab) == title and tension(tab) == 15
   }
 
   // Once it has stopped, a tap is a tap.
-  swipe(tab, point_on(tab, each(Site.sky, :slider), 2), Vector {})
+  tap(tab, point_on(tab, each(Site.sky, :slider), 2))
   expect not is_paused(tab)
 }
 
@@ -359,7 +331,7 @@ test "a finger that rests on the picture does nothing if it's canceled, and is a
   wait(2s)
   tab.finger_up()
   wait(200ms)
-  expect not is_paused(tab) and numbers_in(tab, ".boathook", "transform")[0].is_near(820.0, 1.0)
+  expect not is_paused(tab) and hook_x(tab).is_near(820.0, 1.0)
   expect highest_swing(tab) < rest - 10.0
 }
 
@@ -374,14 +346,14 @@ test "two more fingers that come and go leave a drag as it is" {
   }
 
   wait(2s)
-  held = numbers_in(tab, ".boathook", "transform")[1]
+  held = hook_y(tab)
   for finger in [2, 3] { touch_at(tab, point_on(tab, :sky, finger), finger: finger) }
   slide_to(tab, start + Vector { y: 40.0 })
   wait(1s)
-  expect numbers_in(tab, ".boathook", "transform")[1].is_near(held + 16.8, 1.0)
+  expect hook_y(tab).is_near(held + 16.8, 1.0)
   for finger in [2, 3] { tab.finger_up(finger: finger) }
   wait(1s)
-  expect numbers_in(tab, ".boathook", "transform")[1].is_near(held + 16.8, 1.0)
+  expect hook_y(tab).is_near(held + 16.8, 1.0)
 }
 
 test "a finger that slants takes the line only in a window that's 832 pixels wide or more" {

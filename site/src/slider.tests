@@ -1,16 +1,13 @@
 import random
 import test_tabs { BrowserTab, css, wait }
-import ./helpers {
-  bent_swipe, expect_nothing_happened, is_paused, on_slider, open_calm, open_phone, slide_to, swipe,
-  touch_at,
-}
+import ./helpers/gestures { bent_swipe, on_slider, slide_to, swipe, tap, touch_at }
+import ./helpers/readings { expect_nothing_happened, is_paused, tension }
+import ./helpers/tabs { open_calm, open_phone }
 import ./motion { Vector }
 
 with test_tabs
 
 fn page_top(tab: BrowserTab) -> F64 { tab.bounding_box(css("main")).y }
-
-fn tension(tab: BrowserTab) -> Int { tab.value("Tension").to_int() else panic("it's no number") }
 
 test "a scroll that starts on the slider's track or its knob only scrolls, and keeps a pause" {
   set_time_limit(120s)
@@ -122,6 +119,6 @@ test "after a scroll from the track, an arrow key goes on from the old tension, 
   swipe(tab, on_slider(tab, 97), Vector { y: -144.0 })
   tab.press_in("Tension", "right")
   expect tension(tab) == 16
-  swipe(tab, on_slider(tab, 97), Vector {})
+  tap(tab, on_slider(tab, 97))
   expect tension(tab) == 97
 }

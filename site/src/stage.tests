@@ -1,12 +1,13 @@
 import test_tabs { BrowserTab, css, wait }
-import ./helpers { highest_swing, is_paused, numbers_in, open_calm, point_in_scene, sag }
+import ./helpers/gestures { click_in_scene, point_in_scene, press_in_scene }
+import ./helpers/readings { highest_swing, hook_x, hook_y, is_paused, sag }
+import ./helpers/tabs { open_calm }
 
 with test_tabs
 
 // Presses in the middle of the picture, and moves down slowly enough to disturb nobody.
 fn pull_down(tab: BrowserTab, distance: Int) {
-  point_in_scene(tab, 700.0, 380.0)
-  tab.pointer_down()
+  press_in_scene(tab, 700.0, 380.0)
   for step in 1..=distance / 10 {
     point_in_scene(tab, 700.0, 380.0 + F64(10 * step))
     wait(100ms)
@@ -27,9 +28,7 @@ test "the line follows a drag, and springs back past its rest when it's let go" 
 test "a tap plucks the line softly" {
   tab = open_calm()
   rest = sag(tab)
-  point_in_scene(tab, 700.0, 420.0)
-  tab.pointer_down()
-  tab.pointer_up()
+  click_in_scene(tab, 700.0, 420.0)
   expect rest - 30.0 < highest_swing(tab) < rest - 10.0
 }
 
@@ -65,18 +64,13 @@ test "a second finger doesn't take the line from the first, and a canceled touch
   expect sag(tab).is_near(rest, 3.0)
 }
 
-fn hook_x(tab: BrowserTab) -> F64 { numbers_in(tab, ".boathook", "transform")[0] }
-
 test "the boathook takes the line where it's tapped or dragged, and slides along with the drag" {
   tab = open_calm()
-  point_in_scene(tab, 1000.0, 420.0)
-  tab.pointer_down()
-  tab.pointer_up()
+  click_in_scene(tab, 1000.0, 420.0)
   wait(200ms)
   expect hook_x(tab).is_near(1000.0, 1.0)
 
-  point_in_scene(tab, 400.0, 420.0)
-  tab.pointer_down()
+  press_in_scene(tab, 400.0, 420.0)
   point_in_scene(tab, 400.0, 440.0)
   wait(500ms)
   expect hook_x(tab).is_near(400.0, 1.0)
@@ -89,9 +83,7 @@ test "a tap on a lifted line is a soft pluck too" {
   tab = open_calm()
   tab.click("Lift")
   wait(3s)
-  point_in_scene(tab, 300.0, 420.0)
-  tab.pointer_down()
-  tab.pointer_up()
+  click_in_scene(tab, 300.0, 420.0)
   wait(4s)
   expect tab.texts(css(".tally")) == ["12 perched, 0 flying"] and tab.is_visible("Lift")
 }
@@ -116,11 +108,8 @@ test "a menu that opens during a drag puts the line back" {
   expect sag(tab).is_near(rest, 8.0)
 }
 
-fn hook_y(tab: BrowserTab) -> F64 { numbers_in(tab, ".boathook", "transform")[1] }
-
 fn start_drag(tab: BrowserTab, x: F64, distance: F64) {
-  point_in_scene(tab, x, 420.0)
-  tab.pointer_down()
+  press_in_scene(tab, x, 420.0)
   point_in_scene(tab, x, 420.0 + distance)
 }
 

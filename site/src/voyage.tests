@@ -1,5 +1,7 @@
 import test_tabs { BrowserTab, css, wait }
-import ./helpers { is_paused, open_calm, part_of, point_in_scene }
+import ./helpers/gestures { click_in_scene, point_in_scene, press_in_scene }
+import ./helpers/readings { is_paused, part_of }
+import ./helpers/tabs { open_calm }
 
 with test_tabs
 
@@ -82,14 +84,11 @@ test "no tap or drag starts the visit over, and nor does the sound or leaving th
   tab = open_well_under_way()
   before = progress(tab)
   tab.click("Sound")
-  point_in_scene(tab, 700.0, 480.0)
-  tab.pointer_down()
-  tab.pointer_up()
+  click_in_scene(tab, 700.0, 480.0)
   expect_no_new_start(tab, before)
 
   for is_interrupted in [false, true] {
-    point_in_scene(tab, 700.0, 480.0)
-    tab.pointer_down()
+    press_in_scene(tab, 700.0, 480.0)
     point_in_scene(tab, 700.0, 489.0)
     expect_no_new_start(tab, before)
     if is_interrupted {
@@ -123,8 +122,7 @@ type DragEvent = move | release | menu
 test "a pause in mid-drag ends if the pointer moves, and not if the drag only ends" {
   next = each(DragEvent.all)
   tab = open_calm()
-  point_in_scene(tab, 700.0, 480.0)
-  tab.pointer_down()
+  press_in_scene(tab, 700.0, 480.0)
   point_in_scene(tab, 700.0, 489.0)
   tab.press("p")
   match next {
