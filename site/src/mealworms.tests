@@ -1,4 +1,4 @@
-// The tin, and what a mealworm does for a bird.
+// The tin, and what a mealworm does for a bird. Feeding from the page is in feed_button.tests.
 import ./flock { packed }
 import ./motion { tick }
 import ./strength { Strength }

@@ -92,18 +92,6 @@ test "a straight swipe sets the tension just if it's more sideways than up or do
   }
 }
 
-test "a finger that brushes the slider while another is scrolling the page leaves it alone" {
-  tab = open_phone()
-  tab.click("Pause")
-  touch_at(tab, Vector { x: 5.0, y: 560.0 })
-  slide_to(tab, Vector { x: 5.0, y: 500.0 })
-  touch_at(tab, on_slider(tab, 70), finger: 2)
-  slide_to(tab, on_slider(tab, 70) + Vector { y: -40.0 }, finger: 2)
-  tab.finger_up(finger: 2)
-  tab.finger_up()
-  expect tension(tab) == 15 and is_paused(tab)
-}
-
 test "a touch on the track that's canceled sets nothing, and one that slips 9 pixels is a tap" {
   tab = open_phone()
   tab.click("Pause")

@@ -27,6 +27,10 @@ pub fn part_of(tab: BrowserTab, kind: Str, part: Str) -> Vector {
   Vector { x: numbers[0], y: numbers[1] }
 }
 
+pub fn is_perched(tab: BrowserTab, kind: Str) -> Bool {
+  tab.count(css("#scene .kind-{kind}:not(.flying)")) == 1
+}
+
 pub fn hook_x(tab: BrowserTab) -> F64 { numbers_in(tab, ".boathook", "transform")[0] }
 
 pub fn hook_y(tab: BrowserTab) -> F64 { numbers_in(tab, ".boathook", "transform")[1] }

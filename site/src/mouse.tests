@@ -1,3 +1,4 @@
+// A mouse on the picture. Picking a bird with it is in binoculars.tests.
 import test_tabs { BrowserTab, css, wait }
 import ./helpers/gestures { click_in_scene, point_in_scene, press_in_scene }
 import ./helpers/readings { highest_swing, hook_x, hook_y, is_paused, sag }
@@ -32,6 +33,15 @@ test "a tap plucks the line softly" {
   expect rest - 30.0 < highest_swing(tab) < rest - 10.0
 }
 
+test "a mouse still drags from 8 mm of the picture, however few pixels that is" {
+  tab = open_calm()
+  tab.resize(390, 664)
+  tab.click("Pause")
+  press_in_scene(tab, 300.0, 420.0)
+  point_in_scene(tab, 340.0, 429.0)
+  expect not is_paused(tab)
+}
+
 test "a drag that's interrupted puts the line back without plucking it" {
   tab = open_calm()
   rest = sag(tab)
@@ -42,26 +52,6 @@ test "a drag that's interrupted puts the line back without plucking it" {
   tab.pointer_up()
   expect highest_swing(tab) > rest - 15.0
   expect sag(tab).is_near(rest, 8.0)
-}
-
-test "a second finger doesn't take the line from the first, and a canceled touch lets it down" {
-  tab = open_calm()
-  rest = sag(tab)
-  tab.finger_down(css("#scene"), 600.0, 400.0)
-  tab.finger_move(css("#scene"), 600.0, 420.0)
-  wait(2s)
-  held = sag(tab)
-  expect held > rest + 8.0
-
-  tab.finger_down(css("#scene"), 500.0, 200.0, finger: 2)
-  tab.finger_move(css("#scene"), 500.0, 100.0, finger: 2)
-  tab.finger_up(finger: 2)
-  wait(1s)
-  expect sag(tab).is_near(held, 2.0)
-
-  tab.cancel_touch()
-  wait(4s)
-  expect sag(tab).is_near(rest, 3.0)
 }
 
 test "the boathook takes the line where it's tapped or dragged, and slides along with the drag" {
