@@ -38,6 +38,10 @@ pub type Press { device: Device, from: Vector, pub readonly meaning: Meaning = :
   claim every method {
     if @meaning == :tap { old @meaning == :tap }
   }
+  // Only moving changes what a mouse means.
+  claim every method except [move] {
+    if @is_by_mouse() { @meaning == old @meaning }
+  }
   // It's always judged from where it came down.
   claim every method { identical(self, Press { ..old self, meaning: @meaning }) }
 
