@@ -1,162 +1,181 @@
 # Warblers on a Ship's Line
 
-Twelve tired warblers are resting on a slack line while the deck rolls. They bob their bodies, hold their heads still, and leave only when they must. One takeoff kicks the line and may unseat others, who circle, land and shuffle their neighbors along. Left in peace they get their strength back, and can be seen on their way.
+This is a page for playing with twelve tired warblers, who are resting on a slack line while the deck rolls. You pluck, lift or tighten the line, and they bob their bodies, hold their heads still and leave only when they must. One takeoff kicks the line and may unseat others, who circle, land and shuffle their neighbors along. With rest and mealworms they get their strength back, and you can see them on their way.
 
-It's a page of HTML and SVG, written in Stet. Stet's pages are experimental, and this one has only been tried in Chromium.
+## A first visit
 
-    stet run --watch    # serves it at http://127.0.0.1:8080, and needs Node 22.15 or later
-    stet test
-    stet prove
+The page is HTML and SVG, written in Stet, whose pages are experimental. You need Stet, and Node 22.15 or later. Run this in the project's folder, and open http://127.0.0.1:8080.
 
-## Using it
+    stet run --watch
 
-- **Drag** up or down anywhere in the picture to pull the line, and let go to pluck it. A tap is a soft pluck. Nothing else takes the hook during a drag.
-- **A line that's held up is taken where it's held,** by a drag, a pluck or Lift, even if it's still rising or being lowered. From there a drag moves the hook as far as the pointer moves, within the line's ends and its give. A moving line runs on a little, and then settles back. Any other line is caught under the pointer, including one that's back in place with the hook still easing off.
-- **A drag slides the hook along the line,** smoothly, and as far as the pointer moves. In a calm at the starting tension, up to 30 mm a second unseats nobody, tired or rested. A quicker slide may. A free line is caught within 15 mm of the pointer, and the hook then rolls with the deck.
-- **The bar** plucks and lifts the middle of the line, tightens it and changes the weather. It also has slow motion, a pause and sound. Press `?` for the keys, which can also pluck by the bird that you're watching.
-- **Tap a bird,** or its tile, to turn the binoculars on it. The trace shows its feet moving under its head.
-- **The logbook** notes the latest forty takeoffs and landings, and has five feats to try. "Unseat just one bird" and "Stretch eight, lose none" are judged once the flock has settled: all twelve perched, with fewer than eight out of reach, for two seconds. A reload starts over, with the birds in a new order.
-- **Feats must be your own doing.** Each has a deciding moment, which counts only if you're handling the line then, or were in the five seconds before. That's by the logbook's clock, which slow motion slows and a pause stops. You're handling the line while the boathook is on it, and when you change its tension. Changing the weather, watching or feeding a bird and asking for the tension that's already set aren't handling. A takeoff that the weather caused still spoils "just one" and "lose none". If their moment counted, those two may be awarded long after it, even after a change of weather.
+1. Press **Calm** to stop the deck rolling.
+2. Press **Lift**, and wait five seconds. The birds stretch and hold on, and the logbook ticks off "Stretch eight, lose none". Press **Lower**.
+3. Under "The flock", press the first tile. The binoculars turn on the American Redstart.
+4. Press **Feed**, wait until the bird has finished eating, and do that once more. The binoculars now say "Rested".
+5. Press the key **6**, which plucks hard beside that bird. It makes for the horizon, the binoculars say "Flown on", and its tile gets a tick. A newcomer takes its place fifteen seconds later.
 
-| Feat | Its deciding moment |
-|-|-|
-| Unseat just one bird | The flurry's only takeoff |
-| Stretch eight, lose none | Any moment of the flurry when eight are out of reach |
-| Unseat the Blackpoll | Its takeoff |
-| Empty the line | The takeoff that leaves nobody perched |
-| See all twelve off | For each kind, a takeoff by which one of them flies on. Each kind counts once, and the twelfth earns it |
-
-For the other four feats, flying on is a takeoff like any other, and the flock hasn't settled until the newcomers have perched.
-
-On a phone, swipe the picture sideways to see the whole line. If the device asks for less motion, the sea starts calm, though the clouds and waves still drift. The title is above the picture, except in a window under 480 pixels high, where it's across the sky.
-
-## Fingers
-
-**A finger is judged once, when it first gets more than 10 pixels from where it came down.** Until then it's a tap, on any size of screen. Then it's a drag if it has gone more along the control than across it, and otherwise it does nothing but scroll.
-
-| Where it came down | More up or down | More sideways |
-|-|-|-|
-| The picture | Pulls the line | Scrolls the picture |
-| The slider | Scrolls the page | Slides the knob |
-
-- **The limit of that rule** is that a finger that curves goes on as it began. A swipe whose first 10 pixels are mostly up or down takes the line, and doesn't scroll. A pull that starts off sideways doesn't take it, and has to be begun again. Distances are to the nearest pixel, and on the slider Chromium first reports a move at 15.
-- **In a window that's 832 pixels wide or more,** the picture doesn't scroll. There a finger drags once it's more than 10 pixels up or down, at any slant, and a level swipe does nothing.
-- **On the picture, a pen counts as a finger.** A mouse drags once it has moved 8 mm of the picture up or down. What a finger has gone beyond that, in its first 10 pixels, is taken up gently over a second or so.
-- **Two fingers that are down before either has begun a drag** leave the line, its tension and the binoculars alone, wherever they are, until each is lifted. They don't zoom the picture. A finger that's added to a drag is ignored, though one hand can work the slider while the other holds the line.
-- **A finger that stops a gliding scroll is no tap.** That goes by whether the picture or the slider moved under it, so one that lands as the glide ends may still be.
-- **A tap on the slider's track** sets the tension as the finger is lifted.
-
-## Strength, and flying on
-
-Each bird has a strength from 0 to 100, which starts at 40 and is shown rounded down. By the logbook's clock, it rises by 1 every two seconds while the bird is perched with its head held still. It falls by 1 a second while it's out of reach, and by 2 a second while it's flying. At 0 a bird carries on as before.
-
-| Strength shown | Condition | Tolerance, rounded down | When it lets go |
-|-|-|-|-|
-| 0 to 19 | Spent | One and a half times its usual | It circles and comes back |
-| 20 to 79 | Tired | Its usual | It circles and comes back |
-| 80 to 100 | Rested | Four fifths of its usual | It flies on for good, whatever shook it |
-
-- **Fifteen seconds after a bird flies on,** a newcomer of its kind flies in from a side of the picture with a strength of 10, and takes over its tile and the binoculars. Until then the kind counts as flying, the binoculars say "Flown on", and a pluck by that bird is at the middle.
-- **A logbook entry** gives the tolerance that the bird had then, and says if it flew on, or if it's a newcomer's first landing.
-- **A tile** shows its bird's strength, a bar of its shaking that overflows at its present tolerance, and a mark once that kind has been seen off.
-- **Birds that fly on together spread out.** Each makes for its own point on the horizon, at a different height from its neighbors.
-- **In the picture,** a spent bird is fluffed up with its eyes shut, and a rested one is sleek and wide-eyed.
-
-## Mealworms
-
-The tin holds twelve for the visit, and only a reload refills it. The Feed button in the binoculars, or the key F, gives one to the watched bird, and ends a pause. That isn't handling the line, and gets no entry in the logbook.
-
-- **Eating one takes four seconds** by the logbook's clock, and adds 20 to the bird's strength, evenly, on top of what resting gives. A bird that reaches 100 finishes its mealworm, and what it eats at 100 is wasted. Several birds may eat at once, watched or not.
-- **A bird eats only while it's perched with its head held still,** since that's the only time that a bird may gain strength. One that's out of reach or flying can be given a mealworm, and holds what's left of it until it's still again. Meanwhile it tires as ever.
-- **A bird that flies on takes its mealworm with it.** Its newcomer has none.
-- **A press does nothing** if the tin is empty, or if the bird still has a mealworm, has a strength of 100 or has flown on. The button looks disabled then, and a pause goes on.
-- **The mealworm hangs from the bird's beak,** and gets shorter as it's eaten. The binoculars say "Eating", or "Holding a mealworm" while the bird can't eat.
+Now drag the line down and let go, or try a gale. There are five feats to earn, and **?** lists the keys.
 
 ## The rules
 
-The simulation moves in ticks, 240 to the second. These rules are proved of it, for any seating, weather and handling of the line.
+Under each subject, the rules that are **proved** hold for any seating, weather and handling of the line. The others are **only tested**, on examples and generated visits. Times are by the logbook's clock, which slow motion slows and a pause stops.
 
-The birds:
+### Perching
 
-- **Every bird is either perched or flying.** A kind that has flown on is flying until its newcomer lands. The count of perched birds agrees, and just the flying ones have their wings spread.
-- **No two share a spot.** Perched birds' widths never overlap or hang off an end. They keep their order, and move a millimeter a tick at most.
-- **Each bird feels the line at its own spot,** and its feet stay on the line there, to within a millimeter.
-- **A steady head doesn't move while the feet are within the bird's own reach.** Past that reach, the bird stops being steady. That it steadies again, and that it doesn't turn round while perched, are only tested.
-- **A bird lets go only when the shaking exceeds the tolerance that it has at that moment,** and it always lets go then. Tolerances are as in the table above. Nothing that you do to the line or the weather affects a bird until time passes.
-- **A bird or a newcomer lands only in a gap wide enough for it,** and it lands steady and unshaken. That a flying bird ever comes back is only tested.
+A bird's spot is a stretch of the line, and a flying bird has none. Shaking is the line's up-and-down acceleration under a bird's feet, added up over about the last second.
 
-Strength and mealworms:
+**Proved**
 
-- **A bird gains strength only while it's perched with its head held still.** Strength starts at 40, stays within 0 to 100, and changes by just the rates above and what the bird eats.
-- **A bird flies on just when it lets go while rested,** and never with no shaking. Nothing of its kind lands in the next fifteen seconds, and then a newcomer with a strength of 10 takes its place.
-- **No mealworm adds more than 20, and it adds only to the bird that was given it.** It's eaten evenly over four seconds of sitting with the head held still, and is kept as it is at any other time. Only feeding hands one out, and a newcomer has none.
-- **The tin starts with twelve, and goes down by one for each mealworm given, and for nothing else.** It never goes up or below zero. Feeding is refused just in the cases under "Mealworms", and changes nothing but the tin and that bird's mealworm.
+- Every bird is either perched or flying. The count of perched birds agrees, and just the flying ones have their wings spread.
+- No two birds share a spot, and none hangs off an end. Perched birds keep their order, and move a millimeter at most in a tick, which is a 240th of a second.
+- Each bird feels the line at its own spot, and its feet stay within a millimeter of it. A steady head doesn't move while the feet are within the bird's reach, and past that the bird stops being steady.
+- A bird lets go when its shaking exceeds the tolerance that it has at that moment, and at no other time. Nothing that you do to the line or the weather affects it until time passes.
+- A bird lands only in a gap that's wide enough for it, and it lands steady and unshaken.
 
-The logbook:
+**Only tested**
 
-- **The logbook has the latest forty takeoffs and landings,** newest first, with one entry for each. A takeoff's entry has the shaking and the condition that the bird had. A landing's says whether it's a newcomer, and has a gap that's no narrower than the bird. The gap's exact width, and an entry's time and wording, are only tested.
-- **A feat is awarded just when it's earned,** is announced once, and is never taken back. That two seconds is long enough to wait for a late takeoff is only tested.
-- **A kind is counted just when one of them flies on by your own doing,** and stays counted. "See all twelve off" is held just when all twelve are.
-- **No feat is earned and no kind is counted by a moment more than five seconds after the line was last handled,** or before it first was. Only having the hook on the line or changing its tension is handling. That the hook comes off again after a pluck or after Lower is only tested.
+- A steady bird feels three tenths of the shaking, and one that's out of reach feels all of it. It's never stretched past its reach, and it steadies again in a third of a second. It doesn't turn round while it's perched.
+- A heavy bird's takeoff can unseat a neighbor, and so can hauling hard on the line. At the starting tension, the swell alone shakes nobody past half its usual tolerance.
+- The line is long enough for all twelve, and neighbors make room. So every bird comes back and settles on a line that's left alone in a calm or a swell. A tight line in a gale may throw them off as fast as they land.
 
-The hook and the visit:
+### Strength and flying on
 
-- **The hook never jumps to another place on a line that it's holding up.** What's proved is that the hook keeps its place along the line when a pluck, a lift or a drag begins, and that a pluck or a lift never takes it from a drag. Only a drag slides it, by no more in a tick than a tenth of the way to where it's wanted. That the line stays up, that the hook gets to the pointer, and that the line moves smoothly meanwhile, are only tested.
-- **Nothing but a reload starts the visit over.** What's proved is that no control begins a new visit, and that only time and feeding change the birds, the logbook or the clock. That no control puts back an earlier moment of this visit is only tested.
+| Strength, rounded down | Condition | Tolerance, rounded down | When it lets go |
+|-|-|-|-|
+| 0 to 19 | Spent | One and a half times its usual | It circles |
+| 20 to 79 | Tired | Its usual | It circles |
+| 80 to 100 | Rested | Four fifths of its usual | It flies on for good, whatever shook it |
 
-Fingers:
+**Proved**
 
-- **A finger that's taken for a scroll or a pinch never becomes a tap or a drag.** One that has gone over 10 pixels is never a tap again, and a drag stays a drag. Where it could be scrolling, it's a drag just if it first went more along the control than across. That's proved of how one finger is judged. Counting the fingers, telling the judge where they are and acting on its answer are only tested.
+- Strength starts at 40, stays within 0 to 100, and sets the bird's condition and tolerance as in the table. A tick changes a bird's strength before it judges the shaking.
+- A bird gains strength only while it's perched with its head held still, by 1 every two seconds and by what it eats. It loses 1 a second while it's out of reach, and 2 a second while it's flying.
+- A bird flies on just when it lets go while rested, and never with no shaking. Fifteen seconds later, a newcomer of its kind takes its place, with a strength of 10 and no mealworm. The kind counts as flying until the newcomer lands.
 
-The proofs leave out four things, which all of these rules share:
+**Only tested**
 
-- **What your input asks for.** It's only tested that a tap, a drag, a key or a button does what you meant, as in feeding the watched bird once, or leaving the line alone. Fingers were tried on Chromium's emulated touch screen, and not on a real phone. No pen was tried.
-- **How much a bird is shaken.** The rules take the line's motion, and the shaking that it adds up to, as given. Working them out is only tested.
-- **What you see.** It's only tested that the picture, the panels and the announcements show what the simulation holds, and that birds fly where they should.
-- **That time keeps going.** The proofs say what a tick may do. They don't rule out a crash, and the pace of the ticks is only tested.
+- A bird at 0 carries on as before.
+- Birds that fly on together make for different points and heights, and don't overlap after their first second.
+- A newcomer flies in from one side and looks for a gap at once. It takes over its kind's tile and the binoculars, which say "Flown on" until then.
 
-These are also only tested:
+### Mealworms
 
-- The rope sags and swings as a string should, and the frame rate makes no difference to it, the news or the logbook.
-- The feats and the kinds seen off agree with a diary of generated visits, both tired and rested, and a gale alone earns none on generated seatings.
-- The tin, the mealworms and the birds' strength agree with a ledger of generated visits.
-- The heads and bodies of birds that fly on together don't overlap in the picture, from a second after they let go. That's tried on ten seatings, on a slack line and a tight one.
-- A bird is never stretched past its own reach.
-- Lowering a line that's been held still in a calm unseats nobody, at generated tensions and spots. Lowering one that's still rising is tried on five seatings, and can rarely cost a bird.
-- A drag that takes a lifted line unseats nobody. Taking one that's still moving is tried on four seatings at the starting tension, where it can rarely cost a bird. On a tight line it does more often. Lifting a line that's coming down quickly often does.
-- A slide at 10 or 30 mm a second along a lifted line unseats nobody, on twenty seatings, tired and rested. At up to 30 mm a second, no part of the line moves as fast as 60, at generated spots, pulls and tensions. Both move the pointer a millimeter at a time, and one that jumps 15 mm at a time can cost a rested bird.
-- No finger both scrolls and handles the line. That's tried with straight swipes all round the compass and with 48 bent ones, on the picture and the slider. Two fingers are tried on every pair of a bird, the sky, the slider and the title.
-- A heavy bird's takeoff can unseat a neighbor.
-- At the starting tension, the swell alone unseats nobody, and shakes nobody past half its usual tolerance, which is well short of a rested bird's. That's tried for 30 seconds on generated seatings, both even and crowded, and on three seatings for the ten and a half minutes in which the waves repeat.
-- Neighbors make room, and every bird comes back and settles on a line that's left alone in a calm or a swell. That's tried after generated mischief, with newcomers in the place of rested birds, and in a swell from an empty line at generated tensions.
-- What's drawn, each figure in the panels, that each feat can be done, the pointer, touch and keys, and the layout in some eighty sizes of window. The Feed button is tried on four sizes of phone.
+**Proved**
 
-The tiles' colors and the shapes of mealworms and of spent and rested birds were only checked by eye. No test listens to the sound. One only checks that the page carries on with it on.
+- The tin starts with twelve. It goes down by one for each mealworm given, and changes for nothing else.
+- A mealworm adds 20 to its own bird's strength, evenly, over four seconds of sitting with the head held still. At any other time the bird holds what's left. One that reaches 100 finishes its mealworm, and the rest is wasted. Several birds may eat at once.
+- Feeding is refused just if the tin is empty, or the bird still has a mealworm, has a strength of 100 or has flown on. It changes nothing but the tin and that bird's mealworm.
 
-## Where the brief was silent
+**Only tested**
 
-- A spot is a stretch of the line. Flying birds have none, and may pass in front of each other. A tail that's cocked or a body that's leaning may stick out a little past its bird's stretch, so tails and beaks may cross.
-- Shaking is the line's up-and-down acceleration under a bird's feet, added up over about the last second. A bird feels three tenths of it while its head is steady, and all of it once it's out of reach.
-- A bird that runs out of reach takes a third of a second to get its head back over its feet, and then holds it there.
-- A tick changes a bird's strength first, and then judges its shaking. So one that becomes rested while it's being shaken past its new tolerance lets go then, and flies on.
-- A newcomer looks for a gap at once, without circling. It tires on the way in as any flying bird does, so it lands with less than 10.
-- The line is long enough for all twelve, so a gap can always be made. A tight line in a gale may still throw them off as fast as they land.
-- Hauling hard on the line may unseat birds, as plucking does.
-- Some seatings make a feat harder than others. A Blackpoll at the very end of a slack line is hard to unseat.
-- The keyboard needs no drag. It can pluck under any bird, but not upward, and doesn't slide the hook along.
-- The plumage and weights are roughly true to the species. The widths, reaches and tolerances are made up.
+- Feed, or the key F, gives one mealworm to the watched bird. When that would be refused, the button looks disabled and a press does nothing.
+- The mealworm hangs from the bird's beak, and gets shorter. The binoculars say "Eating" or "Holding a mealworm".
+
+### The logbook and its feats
+
+You're *handling* the line while the boathook is on it, and when you change its tension. The flock has *settled* once all twelve have been perched for two seconds, with fewer than eight out of reach. A *flurry* is all that happens until it next settles.
+
+| Feat | Its deciding moment | When it's awarded |
+|-|-|-|
+| Unseat just one bird | The flurry's only takeoff | When the flock settles |
+| Stretch eight, lose none | Any moment when eight are out of reach, in a flurry with no takeoff | When the flock settles |
+| Unseat the Blackpoll | Its takeoff | At once |
+| Empty the line | The takeoff that leaves nobody perched | At once |
+| See all twelve off | For each kind, a takeoff by which one of them flies on | When the twelfth kind is counted |
+
+**Proved**
+
+- The logbook has one entry for each of the latest forty takeoffs and landings, newest first. A takeoff's has the shaking and the condition that the bird had. A landing's says whether it's a newcomer, and has a gap that's no narrower than the bird.
+- A feat is awarded just as the table says, and is announced once. Neither a feat nor a counted kind is ever taken back.
+- A deciding moment counts only if you're handling the line then, or were in the five seconds before. Nothing else that you do is handling. Any takeoff spoils the first two feats, even one that the weather caused or by which a bird flew on.
+
+**Only tested**
+
+- An entry gives its time, and the gap's exact width or the tolerance that the bird had, and says if the bird flew on.
+- Two seconds is long enough to wait for a late takeoff.
+- Each feat can be done, though some seatings make it harder. A Blackpoll at the very end of a slack line is hard to unseat.
+
+### The boathook
+
+**Proved**
+
+- A pluck, a lift or a drag takes a line that's held up just where it's held, even if it's rising or being lowered.
+- No pluck or lift takes the hook from a drag. Only a drag slides it along the line, by at most a tenth of the way to where it's wanted in each tick.
+
+**Only tested**
+
+- Dragging up or down anywhere in the picture pulls the line, and letting go plucks it. A tap away from the birds is a soft pluck below where it came down. A drag that's interrupted lowers the line.
+- A line that isn't held up is caught within 15 mm of the pointer, even if the hook is still easing off it.
+- From where it took the line, the hook moves smoothly and as far as the pointer does, within the line's ends and its give, and it rolls with the deck. A raised line stays up, and one that was moving runs on a little and settles back.
+- The bar plucks and lifts the middle of the line. The keys can also pluck by the watched bird, or at the middle if it has flown on, but they can't pull upward or slide. The hook comes off after a pluck or Lower.
+- In a calm, lowering a line that has been held still unseats nobody, and nor does taking a lifted one. At the starting tension, nor does sliding at up to 30 mm a second, though a pointer that's quicker or jumps 15 mm at a time may.
+
+### Taps, drags and fingers
+
+| Where a finger came down | If it goes more up or down | If it goes more sideways |
+|-|-|-|
+| The picture | It pulls the line | It scrolls the picture |
+| The slider | It scrolls the page | It slides the knob |
+
+**Proved, of how one press is judged**
+
+- A mouse's press is a tap until it has moved 8 mm of the picture up or down, and then it's a drag.
+- A finger is a tap until it's more than 10 pixels from where it came down, to the nearest pixel. Where it could be scrolling, it's then judged once, as a drag just if it has gone more along the control than across. So one that curves goes on as it began.
+- A finger is no tap if the control moved under it, as when it stops a gliding scroll. One that lands as the glide ends may still be.
+- A drag stays a drag, and a finger that's taken for a scroll or a pinch never becomes a tap or a drag.
+
+**Only tested**
+
+- A finger does what the table says, and never both scrolls and handles the line. On the slider, Chromium first reports a move at 15 pixels, and a tap sets the tension as the finger is lifted.
+- In a window that's 832 pixels wide or more, the picture doesn't scroll. There a finger drags once it's more than 10 pixels up or down, at any slant, and a level swipe does nothing.
+- Whatever a finger has gone beyond a mouse's 8 mm in its first 10 pixels is taken up gently, over a second or so.
+- Two fingers that are down before either drags do nothing until each is lifted, wherever they are, and don't zoom the picture. A finger that's added to a drag is ignored, but one hand can work the slider while the other holds the line.
+
+### The visit
+
+**Proved**
+
+- No control begins a new visit, and only time and feeding change the birds, the logbook or the clock.
+
+**Only tested**
+
+- A reload starts over, with the birds in a new order. No control puts back an earlier moment.
+- The rope sags and swings as a string should, and the frame rate makes no difference to it, the birds or the logbook.
+- The bar also sets the tension and the weather, and has slow motion, a pause and sound. Working the line or its tension, choosing the weather or giving a mealworm ends a pause. Ending a drag doesn't.
+- A tap on a bird or its tile turns the binoculars on it, and their trace shows its feet moving under its head. A tile shows the bird's strength, a bar of its shaking that overflows at its present tolerance, and a tick once its kind has been seen off.
+- The page fits some eighty sizes of window. The title is above the picture, except in a window under 480 pixels high, where it's across the sky. If the device asks for less motion, the sea starts calm, though the clouds and waves still drift.
+
+### What the proofs leave out
+
+The proofs say what a tick may do, given the line's motion and the shaking that it adds up to. It's only tested that those are worked out rightly, that your input asks for what you meant, that the page shows what the simulation holds, and that time keeps going at the right pace with no crash.
+
+The tests run in Chromium or a simulated browser, with an emulated touch screen. Nobody has tried another browser, a real phone or a pen, which counts as a finger on the picture. No test listens to the sound. The tiles' colors and the shapes of the mealworms and the birds were checked by eye: a spent bird is fluffed up with its eyes shut, and a rested one is sleek and wide-eyed.
+
+The plumage and weights are roughly true to the species, and the widths, reaches and tolerances are made up. Flying birds may pass in front of each other, and tails and beaks may cross.
+
+## Known limits
+
+- In a high-contrast theme, the tiles lose their bars and Feed doesn't look disabled.
+- Lifting a line that's coming down can cost birds, and so can taking or lowering one that's rising. On a tight line, Lift or Lower alone can cost a rested one.
+- A line that's left lifted counts as handled, so a gale can then earn feats.
+- One finger swiped up in the picture is a pluck, and never scrolls the page.
+- On a phone, Feed is below the first screen, announcements cover the birds, and turning it sideways and back leaves the picture at the left mast.
+- The trace has only what was watched, and a meal takes longer in rough weather.
 
 ## The code
 
-It's all in site/src.
+`stet test` runs the tests, which takes a few minutes and needs Chromium. `stet prove` proves the claims. Everything is in site/src.
 
 | Part | Files |
 |-|-|
-| The rules | `roost` says who may leave, land and step, `strength` how a bird tires, rests and gains by eating, and `warblers` lists the birds. The claims about a whole tick are in `world` |
-| The simulation | `world` steps the `ship`, `hook`, `rope` and `flock`, and writes up the `logbook`. A bird has a `posture` and a `flight`, and `seating` makes room for it |
-| Fingers | `touch` judges one, and `pinch` counts them |
-| What's worked out for showing | `pose` and `lens` |
+| The rules | `roost` says who may leave, land and step, `strength` how a bird tires and gains, and `warblers` lists the kinds. `flock_rules` states what a tick may do to a bird, and `world` has the claims about a whole tick |
+| The simulation | `world` steps the `ship`, `hook`, `rope` and `flock`, and writes the flock's `news` in the `logbook`. The hook may have a `drag`. A `bird` has a `posture` and a `flight`, and `seating` makes room for it. `motion` has the tick and the shared sums |
+| Input | `press` tells a tap from a drag, `pointer` follows one in the picture, and `pinch` counts the fingers |
+| What's worked out for showing | `pose` places a bird's parts, `lens` keeps the trace, `scene` measures the picture, and `svg` writes positions |
 | The page's state | `voyage` and `sound`. A task that's added needs its own claim that it doesn't start the visit over |
 | The views | `app` lays out `stage`, `controls` with its `slider`, `binoculars`, `roster`, `notes` and `keys`. The drawings are `seascape`, `rigging` and `figure` |
+| The tests | Most are beside their modules. `feats`, `flying_on`, `mealworms`, `feed_button`, `mouse` and `fingers` each test a subject that spans several. The simulation's tests start from the worlds in world.tests or the `Trial` in flock.tests, and the page's use helpers/ |
 
-It uses Stet's look, icons, dialog, toasts, tooltips and shortcuts. It leaves out three parts that might have fitted. extra/data_table isn't used because the roster is twelve picture buttons and the logbook is a list of sentences, with no columns to sort. extra/zoomable and extra/gestures aren't used because they make a drag pan the picture, and here a drag pulls the line.
+The spec functions, the figures written in claims, and the tests' `Diary` and `Ledger` are second opinions. Don't merge them with the code that they check, or give them its constants.
+
+The page uses Stet's look, icons, dialog, toasts, tooltips and shortcuts. It leaves out extra/data_table, because the roster is twelve picture buttons and the logbook is a list of sentences, with no columns to sort. It leaves out extra/zoomable and extra/gestures, because they make a drag pan the picture, and here a drag pulls the line.

@@ -1,8 +1,30 @@
-import test_tabs { css, open_blank_tab, open_tab, wait }
-import ./helpers/readings { is_paused, numbers_in, part_of, sag, tension }
+import test_tabs { becomes_true, css, open_blank_tab, open_tab, wait }
+import ./helpers/readings { is_paused, numbers_in, part_of, sag, tension, watched }
 import ./helpers/tabs { open_calm, open_sized }
 
 with test_tabs
+
+test "the first visit in README.md goes as it says" {
+  set_time_limit(120s)
+  tab = open_calm()
+  tab.click("Lift")
+  wait(5s)
+  expect tab.texts(css(".done")) == ["Stretch eight, lose none (done)"]
+  tab.click("Lower")
+  tab.click(css(".tile:first-child"))
+  expect watched(tab) == "American Redstart"
+  for _ in 0..2 {
+    tab.click(css(".feeding button"))
+    expect becomes_true(10s, () => tab.texts(css(".meal")) == [""])
+  }
+
+  expect tab.texts(css(".condition"))[0].starts_with("Rested")
+  tab.press("6")
+  expect becomes_true(5s, () => tab.texts(css(".activity")) == ["Flown on"])
+  expect tab.count(css(".tile:first-child .seen-off")) == 1
+  wait(15.2s)
+  expect tab.texts(css(".condition"))[0].starts_with("Spent")
+}
 
 test "a visit starts in a swell that unseats nobody, and a reload seats the birds anew" {
   tab = open_tab("/")
