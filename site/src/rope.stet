@@ -62,11 +62,6 @@ fn locate(knots: F64) -> Between {
   Between { knot, share: knots - F64(knot) }
 }
 
-// What something is at this point, given what it is at each knot.
-fn Between.blend(self, at_knot: fn(Int) -> F64) -> F64 {
-  mix(at_knot(@knot), at_knot(@knot + 1), @share)
-}
-
 // A line that's pulled between two knots bends there, so the straight segment between them falls
 // short of the hook, by this share of the pull. Without it the line would rise and dip at each knot
 // that a hook slid past.
@@ -75,21 +70,29 @@ fn shortfall(hold: Hold) -> F64 {
   F64(segments) * share * (1.0 - share) / (hold * (F64(segments) - hold))
 }
 
+// How the line lies and moves at this point, going by the two knots beside it.
+fn Rope.blend(self, at: Between) -> Knot {
+  (left, right) = (@knots[at.knot], @knots[at.knot + 1])
+  Knot {
+    y: mix(left.y, right.y, at.share),
+    speed: mix(left.speed, right.speed, at.share),
+    acceleration: mix(left.acceleration, right.acceleration, at.share),
+  }
+}
+
+fn Rope.point(self, at: Between) -> Vector {
+  Vector { x: mix(@knot_x(at.knot), @knot_x(at.knot + 1), at.share), y: @blend(at).y }
+}
+
+fn Rope.resting_y(self, at: Between) -> F64 {
+  mix(@resting_height(at.knot), @resting_height(at.knot + 1), at.share)
+}
+
 pub fn Rope.point_at(self, spot: Spot) -> Vector { @point(locate(in_knots(spot))) }
 
-pub fn Rope.speed_at(self, spot: Spot) -> F64 { @speed(locate(in_knots(spot))) }
+pub fn Rope.speed_at(self, spot: Spot) -> F64 { @blend(locate(in_knots(spot))).speed }
 
-pub fn Rope.acceleration_at(self, spot: Spot) -> F64 { @acceleration(locate(in_knots(spot))) }
-
-fn Rope.point(self, at: Between) -> Vector { Vector { x: at.blend(i => @knot_x(i)), y: @y(at) } }
-
-fn Rope.y(self, at: Between) -> F64 { at.blend(i => @knots[i].y) }
-
-fn Rope.resting_y(self, at: Between) -> F64 { at.blend(i => @resting_height(i)) }
-
-fn Rope.speed(self, at: Between) -> F64 { at.blend(i => @knots[i].speed) }
-
-fn Rope.acceleration(self, at: Between) -> F64 { at.blend(i => @knots[i].acceleration) }
+pub fn Rope.acceleration_at(self, spot: Spot) -> F64 { @blend(locate(in_knots(spot))).acceleration }
 
 fn Rope.knot_x(self, i: Int) -> F64 { mix(@left.x, @right.x, F64(i) / F64(segments)) }
 
@@ -113,7 +116,7 @@ pub fn Rope.held_point(self, hold: Hold) -> Vector {
 // How far that is below where the line would hang.
 pub fn Rope.stretch(self, hold: Hold) -> F64 {
   at = locate(hold)
-  (@y(at) - @resting_y(at)) / (1.0 - shortfall(hold))
+  (@blend(at).y - @resting_y(at)) / (1.0 - shortfall(hold))
 }
 
 // The farthest that the line can be pulled. There's less give near the ends and in a tight line.
@@ -182,12 +185,11 @@ fn free_acceleration(before: Knot, knot: Knot, after: Knot, stiffness: F64) -> F
 // The hook's force is shared between the knots to each side of it, as a bird's weight is.
 fn Rope.bear_on(edit self, grip: Grip) {
   at = locate(grip.hold)
-  change = (@held_acceleration(grip) - @acceleration(at)) * grip.firmness
+  change = (@held_acceleration(grip) - @blend(at).acceleration) * grip.firmness
 
   // A yield is how much something speeds up for each unit of the hook's force. A knot's is its
-  // share of that force over its weight, and the held point's lies between those. So it takes a
-  // force of change / held_yield to make the change there, and each knot answers that by its own
-  // yield.
+  // share of that force over its weight, and the held point's lies between those. So the force has
+  // to be change / held_yield, and each knot answers that by its own yield.
   left_yield = (1.0 - at.share) / @knots[at.knot].grams
   right_yield = at.share / @knots[at.knot + 1].grams
   held_yield = mix(left_yield, right_yield, at.share)
@@ -201,7 +203,8 @@ fn Rope.held_acceleration(self, grip: Grip) -> F64 {
   quickness = 16.0
   at = locate(grip.hold)
   wanted = @resting_y(at) + grip.pull * (1.0 - shortfall(grip.hold))
-  quickness * (quickness * (wanted - @y(at)) - 2.0 * @speed(at))
+  held = @blend(at)
+  quickness * (quickness * (wanted - held.y) - 2.0 * held.speed)
 }
 
 fn Rope.stiffness(self) -> F64 {
